@@ -1,0 +1,46 @@
+// Who is calling, and which rows they may reach. A statement takes each table from one of these
+// functions, whose parameter says which role it needs.
+import json { Json }
+import sql { Row }
+import server/auth
+import server/db
+import server/http
+import server/session
+import server/tables
+
+// In order of rank, since the library knows a role by its number. Each includes those before it.
+pub type Role = judge | referee | head_referee
+pub Role is Json
+pub Role is Row
+
+// A tablet holds its session in a cookie, so that a browser can use it too.
+pub const session_rules = session.Rules {}
+
+pub type Officials {}
+
+Officials is tables.Shared {
+  name = "official"
+  fixed = ["name"]
+}
+
+pub data Credentials is Row { name: Text, role: Role, password_hash: Text }
+
+// Returns none if there's no such official, or they've been removed.
+pub fn find_credentials(name: Str) -> Credentials? {
+  db.one<Credentials>("""
+    select name, role, password_hash from {Officials.rows()}
+    where name = {name} and password_hash is not null
+    """)
+}
+
+// The role is read for each request, and a session ends when its official's password changes.
+pub fn sign_in(request: http.SignInRequest) -> auth.SignIn<Text> {
+  session.identify(request, session_rules, name => {
+    official = find_credentials(name) else return session.Account<Text>.unknown
+    stamp = session.Stamp { hash: official.password_hash }
+    session.Account<Text>.found(stamp, name, Int(official.role))
+  })
+}
+
+// Every official, with no caller. package.stet says which modules may call this.
+pub fn officials_at_startup() -> sql.Writable<Officials, sql.Everyone> { Officials.rows() }

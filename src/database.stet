@@ -1,0 +1,25 @@
+// The tables. Every statement in the program is checked against them.
+import server/db
+import server/session_sql
+
+pub type Migrations {}
+
+// At startup the server runs any of these that it hasn't run before. To change a table, add a step
+// at the end, and never edit one that has run.
+pub Migrations is db.Schema {
+  steps = [
+    db.app_id("98b8784ea2874343"),
+    session_sql.create_table,
+    // Rulings name their officials for good, so one who is removed only loses their password.
+    db.step(
+      "create_official",
+      """
+        create table official (
+          name text primary key,
+          role text not null check (role in ('judge', 'referee', 'head_referee')),
+          password_hash text);
+        create unique index one_head_referee on official (role) where role = 'head_referee'
+        """,
+    ),
+  ]
+}

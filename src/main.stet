@@ -1,0 +1,45 @@
+// A service that rules on the exchanges of swimming relays. Any number of copies can share its
+// database. NOTES.md lists the rules that must always hold.
+import cores
+import settings
+import system
+import server/account
+import server/config
+import server/db { Db }
+import server/http
+import server/session
+import server/session_sql
+import ./access
+import ./database
+import ./head_referee
+import ./sessions
+
+fn add_routes(edit router: http.Router<Text>) {
+  sessions.add_routes(edit router)
+  router.health("/healthz", () => true)
+}
+
+// HOSTS lists the names that the server answers to, and DATABASE_URL names the database.
+fn main() {
+  system.private_file_modes()
+  host = settings.host("HOST") else "127.0.0.1"
+  port = settings.port("PORT") else 8080
+  head_referee_name = head_referee.name_from_settings()
+  http_config = http.Config { max_body: 65_536 }
+
+  // Check the settings first, since a migration can't be undone.
+  http_config.validate(host)
+  account.reserve_hash_memory()
+
+  // Transactions behave as if they ran one at a time, across all copies of the server. So what a
+  // handler has checked is still true when it commits.
+  var opened = db.open_from_settings(db.all_serializable())
+  opened.migrate<database.Migrations>()
+  with Db = opened { head_referee.appoint(head_referee_name) }
+
+  cores.each(config.core_count(port), _ => {
+    with Db = opened, session.Sessions = session_sql.in_db() {
+      http.serve(host, port, http_config, access.sign_in, http.json_errors, add_routes)
+    }
+  })
+}
