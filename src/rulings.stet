@@ -1,0 +1,54 @@
+// The rules of a relay exchange, as pure functions.
+import json { Json }
+import sql { Row }
+
+// Hundredths of a second. Fifteen digits is what a tablet's JavaScript holds without rounding.
+pub type Hundredths = Int where 0 <= it <= 999_999_999_999_999
+
+// What an official records, with both times from the same clock. A time is none if it's missing. A
+// pad that failed may still have shown one, which is kept for the referee.
+pub data Readings is Json, Row {
+  touch: Hundredths? = none,
+  departure: Hundredths? = none,
+  pad_failed: Bool = false,
+}
+
+// What the readings alone say. `referred` means that they can't, so a referee has to.
+pub type Ruling = legal | early | referred
+pub Ruling is Json
+pub Ruling is Row
+
+// How long before the touch the next swimmer left, or none if the readings can't tell.
+pub fn Readings.early_by(self) -> Int? {
+  if @pad_failed { return none }
+  (try @touch) - (try @departure)
+}
+
+pub fn rule(readings: Readings, tolerance: Hundredths) -> Ruling {
+  // With two good readings, it's early exactly when the difference exceeds the tolerance.
+  claim if not readings.pad_failed
+      and readings.touch is some(touch)
+      and readings.departure is some(departure) {
+    result == if touch - departure > tolerance { Ruling.early } else { Ruling.legal }
+  }
+
+  // It goes to a referee exactly when a reading is missing or the pad failed.
+  claim (result == :referred)
+    == (readings.pad_failed or readings.touch is none or readings.departure is none)
+
+  // A swimmer who waited for the touch is never ruled early, whatever the tolerance.
+  claim if readings.touch is some(touch) and readings.departure is some(departure) {
+    departure < touch or result != :early
+  }
+
+  margin = readings.early_by() else return :referred
+  if margin > tolerance { :early } else { :legal }
+}
+
+// Leaving later never turns an exchange into an early one.
+claim every readings: Readings, later: Hundredths, tolerance: Hundredths {
+  if readings.departure is some(departure) and departure <= later {
+    rule(readings, tolerance) == :early
+      or rule(Readings { ..readings, departure: later }, tolerance) != :early
+  }
+}
