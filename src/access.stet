@@ -7,11 +7,18 @@ import server/db
 import server/http
 import server/session
 import server/tables
+import server/verbs
 
 // In order of rank, since the library knows a role by its number. Each includes those before it.
 pub type Role = judge | referee | head_referee
 pub Role is Json
 pub Role is Row
+
+// A handler's first parameter is one of these.
+pub type Official = http.SignedIn<Text>
+pub type HeadReferee = verbs.HasRole<Text, 2>
+
+expect Int(Role.head_referee) == 2
 
 // A tablet holds its session in a cookie, so that a browser can use it too.
 pub const session_rules = session.Rules {}
@@ -44,3 +51,9 @@ pub fn sign_in(request: http.SignInRequest) -> auth.SignIn<Text> {
 
 // Every official, with no caller. package.stet says which modules may call this.
 pub fn officials_at_startup() -> sql.Writable<Officials, sql.Everyone> { Officials.rows() }
+
+pub fn officials(_: HeadReferee) -> sql.Writable<Officials, sql.Everyone> { Officials.rows() }
+
+pub fn own_account(official: Official) -> sql.Writable<Officials, sql.Everyone> {
+  Officials.rows().where("name = {official.id}")
+}

@@ -1,17 +1,24 @@
-// Officials sign in on their tablets.
+// Officials sign in and out on their tablets.
+import error
 import json { Json }
 import unicode
 import server/account { Password }
+import server/db
 import server/http { Anyone, NoLimit, Request, Response }
 import server/session
 import server/verbs { Verbs }
-import ./access { session_rules }
+import ./access { Official, Role, session_rules }
 
 // Hashing a password is slow, so a rush of sign-ins before a session waits and isn't refused.
 pub const password_options = http.Options { time_limit: 60s, cancel_on_disconnect: true }
 
 pub fn add_routes(edit router: http.Router<Text>) {
-  router.with(password_options, group => { group.write("POST /session", sign_in) })
+  router.read("GET /session", show_session)
+  router.write("DELETE /session", sign_out)
+  router.with(password_options, group => {
+    group.write("POST /session", sign_in)
+    group.write("POST /password", change_password)
+  })
 }
 
 pub type OfficialName = Text
@@ -31,4 +38,38 @@ data Login is Json { name: Text, password: Password }
 fn sign_in(_: Anyone<NoLimit>, request: Request, login: Login) -> Response {
   official = account.authenticate(request, normalize(login.name), login.password, find_hash)
   session.begin(request, official, session_rules, http.empty(204))
+}
+
+data Session is Json { name: Text, role: Role }
+
+fn show_session(official: Official) -> Session {
+  Session { name: official.id, role: Role.all[official.role] }
+}
+
+fn sign_out(_: Official, request: Request) -> Response {
+  session.end_current(request, session_rules, http.empty(204))
+}
+
+data PasswordChange is Json { old_password: Password, new_password: Password }
+
+// That ends all of the official's sessions, so this tablet is given a new one.
+fn change_password(official: Official, request: Request, change: PasswordChange) -> Response {
+  if official.role == Int(Role.head_referee) {
+    fail error.conflict("the head referee's password is one of the server's settings")
+  }
+
+  verified = account.change_password_with_rules(
+    request,
+    official.owner(),
+    change.old_password,
+    change.new_password,
+    account.PasswordRules {},
+    find_hash,
+    (_, old_hash, new_hash) => db.transaction(tx => tx.must_change("""
+      update {access.own_account(official)} set password_hash = {new_hash}
+      where password_hash = {old_hash}
+      """)),
+  )
+
+  session.begin(request, verified, session_rules, http.empty(204))
 }
