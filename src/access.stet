@@ -5,9 +5,12 @@ import sql { Row }
 import server/auth
 import server/db
 import server/http
+import server/row_ids
 import server/session
 import server/tables
 import server/verbs
+
+// ## Callers
 
 // In order of rank, since the library knows a role by its number. Each includes those before it.
 pub type Role = judge | referee | head_referee
@@ -16,12 +19,15 @@ pub Role is Row
 
 // A handler's first parameter is one of these.
 pub type Official = http.SignedIn<Text>
+pub type Referee = verbs.HasRole<Text, 1>
 pub type HeadReferee = verbs.HasRole<Text, 2>
 
-expect Int(Role.head_referee) == 2
+expect Int(Role.referee) == 1 and Int(Role.head_referee) == 2
 
 // A tablet holds its session in a cookie, so that a browser can use it too.
 pub const session_rules = session.Rules {}
+
+// ## Officials
 
 pub type Officials {}
 
@@ -57,3 +63,38 @@ pub fn officials(_: HeadReferee) -> sql.Writable<Officials, sql.Everyone> { Offi
 pub fn own_account(official: Official) -> sql.Writable<Officials, sql.Everyone> {
   Officials.rows().where("name = {official.id}")
 }
+
+// ## Meets
+// The officials are one crew, so each of them may read every meet.
+
+pub type Meets {}
+
+Meets is tables.Shared {
+  name = "meet"
+  fixed = ["tolerance"]
+}
+
+pub Meets is row_ids.Table {
+  Key = Int
+  fn column() -> row_ids.Column { Meets.whole().ids_in("id") }
+}
+
+pub fn meets(_: Official) -> sql.Rows<Meets> { Meets.rows().read_only() }
+
+pub fn meets_to_add(_: HeadReferee) -> sql.Writable<Meets, sql.Everyone> { Meets.rows() }
+
+pub type Relays {}
+
+Relays is tables.Shared {
+  name = "relay"
+  fixed = ["meet_id", "legs"]
+}
+
+pub Relays is row_ids.Table {
+  Key = Int
+  fn column() -> row_ids.Column { Relays.whole().ids_in("id") }
+}
+
+pub fn relays(_: Official) -> sql.Rows<Relays> { Relays.rows().read_only() }
+
+pub fn relays_to_enter(_: Referee) -> sql.Writable<Relays, sql.Everyone> { Relays.rows() }

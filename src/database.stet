@@ -1,5 +1,7 @@
 // The tables. Every statement in the program is checked against them.
 import server/db
+import server/db_rules
+import server/idempotency_sql
 import server/session_sql
 
 pub type Migrations {}
@@ -19,6 +21,31 @@ pub Migrations is db.Schema {
           role text not null check (role in ('judge', 'referee', 'head_referee')),
           password_hash text);
         create unique index one_head_referee on official (role) where role = 'head_referee'
+        """,
+    ),
+    idempotency_sql.create_table,
+    db.step(
+      "create_meet",
+      """
+        create table meet (
+          id bigserial primary key,
+          name text not null,
+          tolerance bigint not null check (tolerance >= 0))
+        """,
+    ),
+    db_rules.on_update("tolerance_is_fixed", "meet", "new.tolerance = old.tolerance"),
+    db.step(
+      "create_relay",
+      """
+        create table relay (
+          id bigserial primary key,
+          meet_id bigint not null references meet,
+          event int not null,
+          heat int not null,
+          lane int not null,
+          team text not null,
+          legs int not null check (legs >= 2),
+          unique (meet_id, event, heat, lane))
         """,
     ),
   ]

@@ -12,12 +12,14 @@ import server/session_sql
 import ./access
 import ./database
 import ./head_referee
+import ./meets
 import ./officials
 import ./sessions
 
 fn add_routes(edit router: http.Router<Text>) {
   sessions.add_routes(edit router)
   officials.add_routes(edit router)
+  meets.add_routes(edit router)
   router.health("/healthz", () => true)
 }
 

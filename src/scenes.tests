@@ -1,5 +1,6 @@
 // Helpers for the tests that run the real server beside an empty database.
 import json
+import sql
 import server/db { Schema }
 import server/scenarios { Reply, TestClient, anonymous, as_user }
 import server/test_db
@@ -37,4 +38,39 @@ pub fn is_signed_in(tablet: TestClient) -> Bool {
   status = tablet.get("/session").status()
   expect status is 200 | 401
   status == 200
+}
+
+pub fn open_meet(head: TestClient, tolerance: Int) -> Int {
+  body = json.object().put("name", "Winter Open").put("tolerance", tolerance)
+  head.post("/meets", body.finish()).int_at("id")
+}
+
+pub fn try_enter(by: TestClient, meet: Int, lane: Int, team: Str = "Otters") -> Reply {
+  body = json.object().put("event", 1).put("heat", 1).put("lane", lane).put("team", team)
+  by.post("/meets/{meet}/relays", body.finish())
+}
+
+// A meet whose tolerance is 3, with a signed-in official in each role.
+pub data Pool { head: TestClient, referee: TestClient, judge: TestClient, meet: Int }
+
+pub fn with_pool(scene: fn(Pool)) {
+  with_server(() => {
+    head = sign_in("hana")
+    (referee, judge) = (add_official(head, "ray", "referee"), add_official(head, "jo", "judge"))
+    scene(Pool { head, referee, judge, meet: open_meet(head, 3) })
+  })
+}
+
+// Enters a relay of four legs, and returns its id.
+pub fn Pool.enter(self, lane: Int, team: Str = "Otters") -> Int {
+  try_enter(@referee, @meet, lane, team).int_at("id")
+}
+
+// Whether the database rejects a statement that no route would send.
+pub fn is_rejected(statement: sql.Statement) -> Bool {
+  with db.Pool = db.new_pool(), db.Db = test_db.of_scene() {
+    db.transaction(tx => tx.must_change(statement)) catch e { return e.status != 404 }
+  }
+
+  false
 }

@@ -1,0 +1,91 @@
+// A meet states its tolerance, and lists the relays that will swim.
+import error
+import json { Json }
+import sql { Row }
+import unicode
+import server/db { Page, Tx }
+import server/http { Created }
+import server/owned
+import server/row
+import server/row_ids { Id }
+import server/verbs { Verbs }
+import ./access { HeadReferee, Meets, Official, Referee, Relays }
+import ./rulings { Hundredths }
+
+pub fn add_routes(edit router: http.Router<Text>) {
+  router.query("GET /meets", list_meets)
+  router.change("POST /meets", add_meet)
+  router.query("GET /meets/:meet_id/relays", list_relays)
+  router.change("POST /meets/:meet_id/relays", enter_relay)
+}
+
+// Far more than any real meet has. With the limit on legs, it keeps a meet's results in memory.
+const max_relays = 10_000
+
+type Paging = owned.Wanted<200>
+
+type Name = Text
+  where it.char_count() <= 100 and not unicode.trim(it).is_empty(), "must have 1 to 100 characters"
+
+// The number of an event, a heat or a lane. A pool with ten lanes has a lane 0.
+type Number = Int where 0 <= it <= 99_999
+
+pub type Legs = Int where 2 <= it <= 20
+
+pub data Meet is Json, Row { id: Id<Meets>, name: Text, tolerance: Hundredths }
+
+pub fn find_meet(official: Official, edit tx: Tx, id: Id<Meets>) -> Meet {
+  error.found(tx.find<Meet>(access.meets(official), id))
+}
+
+fn list_meets(official: Official, edit tx: Tx, paging: Paging) -> Page<Meet> {
+  tx.page<Meet>(access.meets(official), "id desc", paging.page())
+}
+
+data NewMeet is Json { name: Name, tolerance: Hundredths }
+
+fn add_meet(head: HeadReferee, edit tx: Tx, new: NewMeet) -> Created<Meet> {
+  Created(row.required(tx.execute_one<Meet>("""
+    insert into {access.meets_to_add(head)} (name, tolerance) values ({new.name}, {new.tolerance})
+    returning *
+    """)))
+}
+
+// One team's swim in one heat.
+pub data Relay is Json, Row {
+  id: Id<Relays>,
+  meet_id: Id<Meets>,
+  event: Int,
+  heat: Int,
+  lane: Int,
+  team: Text,
+  legs: Legs,
+}
+
+pub fn find_relay(official: Official, edit tx: Tx, id: Id<Relays>) -> Relay {
+  error.found(tx.find<Relay>(access.relays(official), id))
+}
+
+fn list_relays(official: Official, edit tx: Tx, meet_id: Id<Meets>, paging: Paging) -> Page<Relay> {
+  meet = find_meet(official, edit tx, meet_id)
+  relays = access.relays(official).where("meet_id = {meet.id}")
+  tx.page<Relay>(relays, "event, heat, lane", paging.page())
+}
+
+data NewRelay is Json { event: Number, heat: Number, lane: Number, team: Name, legs: Legs = 4 }
+
+fn enter_relay(referee: Referee, edit tx: Tx, meet_id: Id<Meets>, new: NewRelay) -> Created<Relay> {
+  meet = find_meet(referee.caller, edit tx, meet_id)
+  relays = access.relays_to_enter(referee)
+  entered = row.required(tx.one<Int>("select count(*) from {relays} where meet_id = {meet.id}"))
+  if entered >= max_relays {
+    fail error.conflict("a meet can have {max_relays} relays", code: "meet_full")
+  }
+
+  relay = tx.execute_one<Relay>("""
+    insert into {relays} (meet_id, event, heat, lane, team, legs)
+    values ({meet.id}, {new.event}, {new.heat}, {new.lane}, {new.team}, {new.legs})
+    on conflict (meet_id, event, heat, lane) do nothing returning *
+    """)
+  Created(relay else fail error.conflict("that lane already has a relay", code: "lane_taken"))
+}

@@ -1,0 +1,45 @@
+import keys { FakeKeys }
+import tasks
+import server/scenarios
+import ./scenes { open_meet, is_rejected, try_enter, with_pool }
+
+with scenarios, Keys, KeyChecks = FakeKeys.with_keys([("DATABASE_URL", "".bytes)])
+
+test "the head referee states a meet's tolerance, in whole hundredths" {
+  with_pool(pool => {
+    expect pool.judge.get("/meets").int_at("items.0.tolerance") == 3
+    expect pool.referee.post("/meets", `{"name":"Gala","tolerance":3}`).status() == 403
+    for body in [
+      `{"name":"Gala"}`,
+      `{"name":"Gala","tolerance":-1}`,
+      `{"name":"Gala","tolerance":0.03}`,
+      `{"name":" ","tolerance":3}`,
+    ] {
+      expect pool.head.post("/meets", body).status() == 400
+    }
+
+    expect is_rejected("update meet set tolerance = 4")
+    expect not is_rejected("update meet set name = 'Gala'")
+  })
+}
+
+test "referees enter relays, which are listed by meet in the order of the program" {
+  with_pool(pool => {
+    _ = (pool.enter(10), pool.enter(2))
+    expect try_enter(pool.referee, open_meet(pool.head, 0), 2).status() == 201
+    expect try_enter(pool.judge, pool.meet, 3).status() == 403
+    expect try_enter(pool.referee, 99, 3).status() == 404
+
+    listed = pool.judge.get("/meets/{pool.meet}/relays")
+    expect listed.int_at("items.size") == 2 and listed.int_at("items.0.legs") == 4
+    expect listed.int_at("items.0.lane") == 2 and listed.int_at("items.1.lane") == 10
+  })
+}
+
+test "when two relays are entered in one lane at once, only one gets it" {
+  with_pool(pool => {
+    referees = [pool.head, pool.referee]
+    statuses = tasks.map_index(2, i => try_enter(referees[i], pool.meet, 4).status())
+    expect statuses.sorted() == [201, 409]
+  })
+}
