@@ -98,3 +98,15 @@ pub Relays is row_ids.Table {
 pub fn relays(_: Official) -> sql.Rows<Relays> { Relays.rows().read_only() }
 
 pub fn relays_to_enter(_: Referee) -> sql.Writable<Relays, sql.Everyone> { Relays.rows() }
+
+// ## Exchanges
+
+pub type Exchanges {}
+Exchanges is tables.Shared { name = "exchange" }
+
+pub Exchanges is row_ids.Table {
+  Key = Int
+  fn column() -> row_ids.Column { Exchanges.whole().ids_in("id") }
+}
+
+pub fn exchanges(_: Official) -> sql.Writable<Exchanges, sql.Everyone> { Exchanges.rows() }

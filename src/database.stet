@@ -48,5 +48,42 @@ pub Migrations is db.Schema {
           unique (meet_id, event, heat, lane))
         """,
     ),
+    db.step(
+      "create_exchange",
+      """
+        create table exchange (
+          id bigserial primary key,
+          relay_id bigint not null references relay,
+          number int not null,
+          touch bigint check (touch >= 0),
+          departure bigint check (departure >= 0),
+          pad_failed boolean not null,
+          ruling text not null check (ruling in ('legal', 'early', 'referred')),
+          recorded_by text not null references official,
+          recorded_at timestamptz not null default now(),
+          unique (relay_id, number),
+          constraint bad_readings_are_referred
+            check ((ruling = 'referred') = (pad_failed or touch is null or departure is null)))
+        """,
+    ),
+    db_rules.on_insert(
+      "exchange_is_between_legs",
+      "exchange",
+      """
+        new.number >= 1 and new.number < (select legs from relay where id = new.relay_id)
+        """,
+    ),
+    db_rules.on_update(
+      "ruling_is_fixed",
+      "exchange",
+      """
+        (new.relay_id, new.number, new.touch, new.departure, new.pad_failed, new.ruling,
+          new.recorded_by, new.recorded_at)
+        is not distinct from
+        (old.relay_id, old.number, old.touch, old.departure, old.pad_failed, old.ruling,
+          old.recorded_by, old.recorded_at)
+        """,
+    ),
+    db_rules.on_delete("exchange_is_kept", "exchange", "false"),
   ]
 }

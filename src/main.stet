@@ -11,6 +11,7 @@ import server/session
 import server/session_sql
 import ./access
 import ./database
+import ./exchanges
 import ./head_referee
 import ./meets
 import ./officials
@@ -20,6 +21,7 @@ fn add_routes(edit router: http.Router<Text>) {
   sessions.add_routes(edit router)
   officials.add_routes(edit router)
   meets.add_routes(edit router)
+  exchanges.add_routes(edit router)
   router.health("/healthz", () => true)
 }
 

@@ -66,6 +66,14 @@ pub fn Pool.enter(self, lane: Int, team: Str = "Otters") -> Int {
   try_enter(@referee, @meet, lane, team).int_at("id")
 }
 
+pub const legal_times: Str = `{"touch":2500,"departure":2497}`
+pub const early_times: Str = `{"touch":2500,"departure":2496}`
+pub const no_touch: Str = `{"departure":2496}`
+
+pub fn Pool.record(self, relay: Int, number: Int, readings: Str) -> Reply {
+  @judge.put("/relays/{relay}/exchanges/{number}", readings)
+}
+
 // Whether the database rejects a statement that no route would send.
 pub fn is_rejected(statement: sql.Statement) -> Bool {
   with db.Pool = db.new_pool(), db.Db = test_db.of_scene() {

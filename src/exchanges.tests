@@ -1,0 +1,99 @@
+import keys { FakeKeys }
+import tasks
+import server/scenarios
+import ./scenes { early_times, is_rejected, legal_times, no_touch, open_meet, try_enter, with_pool }
+
+with scenarios, Keys, KeyChecks = FakeKeys.with_keys([("DATABASE_URL", "".bytes)])
+
+test "an exchange is ruled by its own meet's tolerance" {
+  with_pool(pool => {
+    relay = pool.enter(1)
+    expect pool.record(relay, 1, legal_times).text_at("ruling") == "legal"
+    expect pool.record(relay, 2, early_times).text_at("ruling") == "early"
+
+    lenient = try_enter(pool.referee, open_meet(pool.head, 4), 1).int_at("id")
+    expect pool.record(lenient, 1, early_times).text_at("ruling") == "legal"
+    strict = try_enter(pool.referee, open_meet(pool.head, 2), 1).int_at("id")
+    expect pool.record(strict, 1, legal_times).text_at("ruling") == "early"
+
+    listed = pool.referee.get("/relays/{relay}/exchanges")
+    expect listed.int_at("items.size") == 2 and listed.text_at("items.1.recorded_by") == "jo"
+    expect listed.json_at("items.1.readings")
+      == `{"touch":2500,"departure":2496,"pad_failed":false}`
+  })
+}
+
+test "a missing or failed reading is referred" {
+  with_pool(pool => {
+    for lane, readings in [
+      no_touch,
+      `{"touch":null,"departure":2400}`,
+      `{"touch":2500,"departure":2400,"pad_failed":true}`,
+      `{"departure":2400,"pad_failed":true}`,
+      `{"touch":2500}`,
+    ] {
+      expect pool.record(pool.enter(lane), 1, readings).text_at("ruling") == "referred"
+    }
+  })
+}
+
+test "times that aren't whole hundredths, and exchanges that a relay lacks, are refused" {
+  with_pool(pool => {
+    relay = pool.enter(1)
+    for readings in [
+      `{"touch":25.04,"departure":2500}`,
+      `{"touch":"2504","departure":2500}`,
+      `{"touch":2500,"departure":-1}`,
+      `{"touch":9223372036854775807,"departure":0}`,
+      `{"touch":2500,"departure":2400,"pad_faild":true}`,
+      `{"touch":2500,"departure":2400,"ruling":"legal"}`,
+    ] {
+      expect pool.record(relay, 1, readings).status() == 400
+    }
+
+    expect pool.record(relay, 0, legal_times).status() == 404
+    expect pool.record(relay, 4, legal_times).status() == 404
+    expect pool.record(relay + 1, 1, legal_times).status() == 404
+    expect pool.judge.get("/relays/{relay}/exchanges").int_at("items.size") == 0
+  })
+}
+
+test "when two officials record different readings at once, the second is told" {
+  with_pool(pool => {
+    path = "/relays/{pool.enter(1)}/exchanges/1"
+    (tablets, readings) = ([pool.judge, pool.referee], [legal_times, early_times])
+    replies = tasks.map_index(2, i => tablets[i].put(path, readings[i]))
+    expect replies.map(reply => reply.status()).sorted() == [200, 409]
+
+    first = replies.first_where(reply => reply.status() == 200) else panic("one was saved")
+    expect pool.judge.get("/exchanges/{first.int_at("id")}").body == first.body
+  })
+}
+
+test "a tablet that loses a reply can send its readings again" {
+  with_pool(pool => {
+    relay = pool.enter(1)
+    _ = simulate(only: [:lost_reply], () => pool.record(relay, 1, early_times))
+    expect pool.record(relay, 1, early_times).text_at("ruling") == "early"
+    expect pool.judge.get("/relays/{relay}/exchanges").int_at("items.size") == 1
+  })
+}
+
+fn insertion(number: Int, pad_failed: Bool) -> sql.Statement {
+  """
+    insert into exchange (relay_id, number, touch, departure, pad_failed, ruling, recorded_by)
+    values (1, {number}, 2500, 2400, {pad_failed}, 'early', 'jo')
+    """
+}
+
+test "the database refuses to rule on a failed pad, or to alter or lose a ruling" {
+  with_pool(pool => {
+    _ = pool.enter(1)
+    expect is_rejected(insertion(1, pad_failed: true))
+    expect is_rejected(insertion(4, pad_failed: false))
+    expect not is_rejected(insertion(1, pad_failed: false))
+    expect is_rejected("update exchange set ruling = 'legal'")
+    expect is_rejected("update exchange set departure = 2500")
+    expect is_rejected("delete from exchange")
+  })
+}
