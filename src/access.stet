@@ -110,3 +110,15 @@ pub Exchanges is row_ids.Table {
 }
 
 pub fn exchanges(_: Official) -> sql.Writable<Exchanges, sql.Everyone> { Exchanges.rows() }
+
+pub type Reviews {}
+Reviews is tables.Shared { name = "review" }
+
+pub Reviews is row_ids.Table {
+  Key = Int
+  fn column() -> row_ids.Column { Reviews.whole().ids_in("id") }
+}
+
+pub fn reviews(_: Official) -> sql.Rows<Reviews> { Reviews.rows().read_only() }
+
+pub fn reviews_to_add(_: Referee) -> sql.Writable<Reviews, sql.Everyone> { Reviews.rows() }

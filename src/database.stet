@@ -85,5 +85,21 @@ pub Migrations is db.Schema {
         """,
     ),
     db_rules.on_delete("exchange_is_kept", "exchange", "false"),
+    db.step(
+      "create_review",
+      """
+        create table review (
+          id bigserial primary key,
+          exchange_id bigint not null references exchange,
+          number int not null check (number >= 1),
+          verdict text not null check (verdict in ('legal', 'early')),
+          reason text not null check (reason <> ''),
+          referee text not null references official,
+          reviewed_at timestamptz not null default now(),
+          unique (exchange_id, number))
+        """,
+    ),
+    db_rules.on_update("review_is_fixed", "review", "false"),
+    db_rules.on_delete("review_is_kept", "review", "false"),
   ]
 }

@@ -1,5 +1,6 @@
 // Officials record the readings of each exchange, and get its ruling.
 import error
+import format { Flat }
 import json { Json }
 import sql { Row }
 import server/db { Tx }
@@ -7,14 +8,14 @@ import server/http
 import server/row
 import server/row_ids { Id }
 import server/verbs { Verbs }
-import ./access { Exchanges, Official, Relays }
+import ./access { Exchanges, Official, Relays, Reviews }
 import ./meets
-import ./rulings { Readings, Ruling }
+import ./rulings { Readings, Ruling, Standing, Verdict }
 
 pub fn add_routes(edit router: http.Router<Text>) {
   router.change("PUT /relays/:relay_id/exchanges/:number", record_exchange)
   router.query("GET /relays/:relay_id/exchanges", list_exchanges)
-  router.query("GET /exchanges/:id", find_exchange)
+  router.query("GET /exchanges/:id", find_report)
 }
 
 // Exchange number n is from leg n to the next one.
@@ -28,8 +29,28 @@ pub data Exchange is Json, Row {
   recorded_at: Moment,
 }
 
-pub fn find_exchange(official: Official, edit tx: Tx, id: Id<Exchanges>) -> Exchange {
-  error.found(tx.find<Exchange>(access.exchanges(official), id))
+pub data Review is Json, Row {
+  id: Id<Reviews>,
+  verdict: Verdict,
+  reason: Text,
+  referee: Text,
+  reviewed_at: Moment,
+}
+
+// An exchange as it was recorded, with each review of it, oldest first.
+pub data Report is Json { exchange: Flat<Exchange>, reviews: List<Review>, standing: Standing }
+
+fn report_on(official: Official, edit tx: Tx, take exchange: Exchange) -> Report {
+  reviews = tx.all<Review>("""
+    select * from {access.reviews(official)} where exchange_id = {exchange.id} order by number
+    """)
+  standing = rulings.standing(exchange.ruling, reviews.last()?.verdict)
+  Report { exchange: Flat(exchange), reviews, standing }
+}
+
+pub fn find_report(official: Official, edit tx: Tx, id: Id<Exchanges>) -> Report {
+  exchange = error.found(tx.find<Exchange>(access.exchanges(official), id))
+  report_on(official, edit tx, exchange)
 }
 
 // An exchange is recorded once. A tablet may send the same readings again, as when it loses a
@@ -40,7 +61,7 @@ fn record_exchange(
   relay_id: Id<Relays>,
   number: Int,
   readings: Readings,
-) -> Exchange {
+) -> Report {
   relay = meets.find_relay(official, edit tx, relay_id)
   if not (1 <= number < relay.legs) { fail error.not_found("the relay has no such exchange") }
 
@@ -61,15 +82,15 @@ fn record_exchange(
     fail error.conflict("that exchange has other readings", code: "already_recorded")
   }
 
-  saved
+  report_on(official, edit tx, saved)
 }
 
-data ExchangeList is Json { items: List<Exchange> }
+data Reports is Json { items: List<Report> }
 
-fn list_exchanges(official: Official, edit tx: Tx, relay_id: Id<Relays>) -> ExchangeList {
+fn list_exchanges(official: Official, edit tx: Tx, relay_id: Id<Relays>) -> Reports {
   relay = meets.find_relay(official, edit tx, relay_id)
-  items = tx.all<Exchange>("""
+  exchanges = tx.all<Exchange>("""
     select * from {access.exchanges(official)} where relay_id = {relay.id} order by number
     """)
-  ExchangeList { items }
+  Reports { items: exchanges.map(exchange => report_on(official, edit tx, exchange)) }
 }

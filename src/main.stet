@@ -15,6 +15,7 @@ import ./exchanges
 import ./head_referee
 import ./meets
 import ./officials
+import ./reviews
 import ./sessions
 
 fn add_routes(edit router: http.Router<Text>) {
@@ -22,6 +23,7 @@ fn add_routes(edit router: http.Router<Text>) {
   officials.add_routes(edit router)
   meets.add_routes(edit router)
   exchanges.add_routes(edit router)
+  reviews.add_routes(edit router)
   router.health("/healthz", () => true)
 }
 

@@ -52,3 +52,38 @@ claim every readings: Readings, later: Hundredths, tolerance: Hundredths {
       or rule(Readings { ..readings, departure: later }, tolerance) != :early
   }
 }
+
+// What a referee finds.
+pub type Verdict = legal | early
+pub Verdict is Json
+pub Verdict is Row
+
+// What counts for the team now.
+pub type Standing = legal | early | waiting
+pub Standing is Json
+
+// `verdict` is that of the latest review, if there has been one.
+pub fn standing(ruling: Ruling, verdict: Verdict?) -> Standing {
+  // A referee has the last word.
+  claim if verdict is some(found) {
+    result == if found == :early { Standing.early } else { Standing.legal }
+  }
+
+  // Until then the ruling stands, unless it's one for a referee.
+  claim if verdict is none {
+    (result == :early) == (ruling == :early) and (result == :legal) == (ruling == :legal)
+  }
+
+  match (verdict, ruling) {
+    (some(:legal), _) | (none, :legal) => :legal
+    (some(:early), _) | (none, :early) => :early
+    (none, :referred) => :waiting
+  }
+}
+
+// A bad pad alone neither costs a team its race nor lets it off.
+claim every readings: Readings, tolerance: Hundredths {
+  if readings.pad_failed or readings.touch is none {
+    standing(rule(readings, tolerance), none) == :waiting
+  }
+}

@@ -74,6 +74,18 @@ pub fn Pool.record(self, relay: Int, number: Int, readings: Str) -> Reply {
   @judge.put("/relays/{relay}/exchanges/{number}", readings)
 }
 
+pub fn try_review(
+  by: TestClient,
+  exchange: Int,
+  verdict: Str,
+  reason: Str = "Seen on video",
+  reviews_seen: Int = 0,
+) -> Reply {
+  body =
+    json.object().put("verdict", verdict).put("reason", reason).put("reviews_seen", reviews_seen)
+  by.post("/exchanges/{exchange}/reviews", body.finish())
+}
+
 // Whether the database rejects a statement that no route would send.
 pub fn is_rejected(statement: sql.Statement) -> Bool {
   with db.Pool = db.new_pool(), db.Db = test_db.of_scene() {

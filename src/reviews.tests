@@ -1,0 +1,88 @@
+import keys { FakeKeys }
+import tasks
+import server/scenarios { kill, start }
+import ./scenes { early_times, is_rejected, legal_times, no_touch, try_review, with_pool }
+
+with scenarios, Keys, KeyChecks = FakeKeys.with_keys([("DATABASE_URL", "".bytes)])
+
+test "an overruled ruling keeps the original, the referee and the reason" {
+  with_pool(pool => {
+    id = pool.record(pool.enter(1), 1, early_times).int_at("id")
+    overruled = try_review(pool.referee, id, "legal", "Soft touch")
+    expect overruled.status() == 201 and overruled.text_at("standing") == "legal"
+
+    // It all outlasts another overruling, the first referee's removal and a crash.
+    expect try_review(pool.head, id, "early", "Video is clear", reviews_seen: 1).status() == 201
+    expect pool.head.delete("/officials/ray").status() == 204
+    kill()
+    start([])
+
+    report = pool.judge.get("/exchanges/{id}")
+    expect report.text_at("ruling") == "early" and report.text_at("standing") == "early"
+    fields = ["verdict", "referee", "reason"]
+    expect fields.map(field => report.text_at("reviews.0.{field}"))
+      == ["legal", "ray", "Soft touch"]
+    expect fields.map(field => report.text_at("reviews.1.{field}"))
+      == ["early", "hana", "Video is clear"]
+  })
+}
+
+test "a failed pad waits for a referee, and its ruling stays referred whatever they find" {
+  with_pool(pool => {
+    for lane, verdict in ["legal", "early"] {
+      recorded = pool.record(pool.enter(lane), 1, no_touch)
+      expect recorded.text_at("standing") == "waiting"
+      reviewed = try_review(pool.referee, recorded.int_at("id"), verdict)
+      expect reviewed.text_at("ruling") == "referred" and reviewed.text_at("standing") == verdict
+    }
+  })
+}
+
+test "only a referee overrules, and only with a reason" {
+  with_pool(pool => {
+    id = pool.record(pool.enter(1), 1, legal_times).int_at("id")
+    expect try_review(pool.judge, id, "early").status() == 403
+    for reason in ["", " \n", "\u{a0}", "x".repeat(1001)] {
+      expect try_review(pool.referee, id, "early", reason).status() == 400
+    }
+
+    expect pool.referee.post("/exchanges/{id}/reviews", `{"verdict":"early"}`).status() == 400
+    expect try_review(pool.referee, id, "referred").status() == 400
+    expect try_review(pool.referee, id + 1, "early").status() == 404
+    expect pool.judge.get("/exchanges/{id}").text_at("standing") == "legal"
+  })
+}
+
+test "when two referees review an exchange at once, the second is told" {
+  with_pool(pool => {
+    id = pool.record(pool.enter(1), 1, no_touch).int_at("id")
+    (referees, verdicts) = ([pool.head, pool.referee], ["legal", "early"])
+    replies = tasks.map_index(2, i => try_review(referees[i], id, verdicts[i]))
+    expect replies.map(reply => reply.status()).sorted() == [201, 409]
+
+    first = replies.find_where(reply => reply.status() == 201) else panic("one was saved")
+    expect replies[1 - first].text_at("code") == "already_reviewed"
+    report = pool.judge.get("/exchanges/{id}")
+    expect report.int_at("reviews.size") == 1 and report.text_at("standing") == verdicts[first]
+  })
+}
+
+test "a review that's sent again after a lost reply is saved once" {
+  with_pool(pool => {
+    id = pool.record(pool.enter(1), 1, early_times).int_at("id")
+    referee = pool.referee.with_header("idempotency-key", "k")
+    _ = simulate(only: [:lost_reply], () => try_review(referee, id, "legal"))
+    expect try_review(referee, id, "legal").status() == 201
+    expect pool.judge.get("/exchanges/{id}").int_at("reviews.size") == 1
+  })
+}
+
+test "the database refuses to alter or lose a review" {
+  with_pool(pool => {
+    id = pool.record(pool.enter(1), 1, early_times).int_at("id")
+    expect try_review(pool.referee, id, "legal").status() == 201
+    expect is_rejected("update review set referee = 'hana'")
+    expect is_rejected("delete from review")
+    expect is_rejected("delete from official where name = 'ray'")
+  })
+}
