@@ -101,5 +101,16 @@ pub Migrations is db.Schema {
     ),
     db_rules.on_update("review_is_fixed", "review", "false"),
     db_rules.on_delete("review_is_kept", "review", "false"),
+    db.step(
+      "add_exchange_doubt",
+      """
+        alter table exchange
+          add column doubt text,
+          add column doubted_by text references official,
+          add check ((doubt is null) = (doubted_by is null));
+        create index exchange_for_review on exchange (id)
+          where ruling = 'referred' or doubt is not null
+        """,
+    ),
   ]
 }

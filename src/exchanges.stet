@@ -27,6 +27,8 @@ pub data Exchange is Json, Row {
   ruling: Ruling,
   recorded_by: Text,
   recorded_at: Moment,
+  doubt: Text?,  // Why an official asked for a review.
+  doubted_by: Text?,
 }
 
 pub data Review is Json, Row {
@@ -44,7 +46,7 @@ fn report_on(official: Official, edit tx: Tx, take exchange: Exchange) -> Report
   reviews = tx.all<Review>("""
     select * from {access.reviews(official)} where exchange_id = {exchange.id} order by number
     """)
-  standing = rulings.standing(exchange.ruling, reviews.last()?.verdict)
+  standing = rulings.standing(exchange.ruling, exchange.doubt is not none, reviews.last()?.verdict)
   Report { exchange: Flat(exchange), reviews, standing }
 }
 

@@ -1,22 +1,73 @@
-// Referees review exchanges. A review is added beside the ruling, and never replaces anything.
+// Officials doubt rulings, and referees review them. A review is added beside the ruling, and never
+// replaces anything.
 import error
 import json { Json }
+import sql { Row }
 import unicode
-import server/db { Tx }
+import server/db { Page, Tx }
 import server/http { Created }
+import server/owned
 import server/row_ids { Id }
 import server/verbs { Verbs }
-import ./access { Exchanges, Referee }
-import ./exchanges { Report }
-import ./rulings { Verdict }
+import ./access { Exchanges, Official, Referee }
+import ./exchanges { Exchange, Report }
+import ./rulings { Hundredths, Verdict }
 
 pub fn add_routes(edit router: http.Router<Text>) {
+  router.change("POST /exchanges/:id/doubt", doubt_ruling)
+  router.query("GET /waiting", list_waiting)
   router.change("POST /exchanges/:id/reviews", review_exchange)
 }
 
 type Reason = Text
   where it.char_count() <= 1000 and not unicode.trim(it).is_empty(),
     "must have 1 to 1000 characters"
+
+data Doubt is Json { reason: Reason }
+
+// Any official may hold a ruling for review, but can't reopen what a referee has decided.
+fn doubt_ruling(official: Official, edit tx: Tx, id: Id<Exchanges>, doubt: Doubt) -> Report {
+  if not exchanges.find_report(official, edit tx, id).reviews.is_empty() {
+    fail error.conflict("a referee has reviewed that exchange", code: "already_reviewed")
+  }
+
+  changed = tx.execute_and_count("""
+    update {access.exchanges(official)} set doubt = {doubt.reason}, doubted_by = {official.id}
+    where id = {id} and doubt is null
+    """)
+  if changed == 0 {
+    fail error.conflict("that ruling is already doubted", code: "already_doubted")
+  }
+
+  exchanges.find_report(official, edit tx, id)
+}
+
+// An exchange that's waiting for a referee, with what they need to find it and decide.
+pub data Waiting is Json, Row {
+  meet: Text,
+  tolerance: Hundredths,
+  event: Int,
+  heat: Int,
+  lane: Int,
+  team: Text,
+  exchange: Exchange,
+}
+
+pub type Paging = owned.Wanted<50>
+
+// Oldest first. The condition has to pick just those that `rulings.standing` calls waiting.
+pub fn list_waiting(referee: Referee, edit tx: Tx, paging: Paging) -> Page<Waiting> {
+  official = referee.caller
+  waiting: sql.Rows<Waiting> = """
+    select meet.name as meet, tolerance, event, heat, lane, team, exchange.*
+    from {access.exchanges(official)}
+    join {access.relays(official)} on relay.id = exchange.relay_id
+    join {access.meets(official)} on meet.id = relay.meet_id
+    where (ruling = 'referred' or doubt is not null)
+      and not exists (select 1 from {access.reviews(official)} where exchange_id = exchange.id)
+    """
+  tx.page<Waiting>(waiting, "id", paging.page())
+}
 
 // `reviews_seen` is how many reviews the exchange had when the referee looked at it, so that nobody
 // overrules a colleague without knowing.

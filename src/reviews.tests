@@ -1,7 +1,9 @@
 import keys { FakeKeys }
 import tasks
 import server/scenarios { kill, start }
-import ./scenes { early_times, is_rejected, legal_times, no_touch, try_review, with_pool }
+import ./scenes {
+  early_times, is_rejected, legal_times, no_touch, try_doubt, try_review, with_pool,
+}
 
 with scenarios, Keys, KeyChecks = FakeKeys.with_keys([("DATABASE_URL", "".bytes)])
 
@@ -84,5 +86,43 @@ test "the database refuses to alter or lose a review" {
     expect is_rejected("update review set referee = 'hana'")
     expect is_rejected("delete from review")
     expect is_rejected("delete from official where name = 'ray'")
+  })
+}
+
+test "a doubted ruling waits, and can't be reopened once a referee has reviewed it" {
+  with_pool(pool => {
+    id = pool.record(pool.enter(1), 1, early_times).int_at("id")
+    doubted = try_doubt(pool.judge, id)
+    expect doubted.text_at("ruling") == "early" and doubted.text_at("standing") == "waiting"
+    expect try_doubt(pool.head, id, "Me too").text_at("code") == "already_doubted"
+
+    upheld = try_review(pool.referee, id, "early")
+    expect upheld.text_at("standing") == "early" and upheld.text_at("doubted_by") == "jo"
+    expect upheld.text_at("doubt") == "Splash on the pad"
+    expect try_doubt(pool.judge, id).text_at("code") == "already_reviewed"
+  })
+}
+
+test "referees are listed every exchange that's waiting, and no other" {
+  with_pool(pool => {
+    var waiting = List<Int>(), lane = 0
+    for readings in [legal_times, early_times, no_touch] {
+      for is_doubted in [false, true] {
+        for is_reviewed in [false, true] {
+          lane += 1
+          id = pool.record(pool.enter(lane), 1, readings).int_at("id")
+          if is_doubted { expect try_doubt(pool.judge, id).status() == 200 }
+          if is_reviewed { expect try_review(pool.referee, id, "legal").status() == 201 }
+          if pool.judge.get("/exchanges/{id}").text_at("standing") == "waiting" { waiting.push(id) }
+        }
+      }
+    }
+
+    first = pool.referee.get("/waiting?limit=3")
+    rest = pool.referee.get("/waiting?after={first.text_at("next")}")
+    expect waiting.size == 4 and rest.int_at("items.size") == 1
+    for i in 0..3 { expect first.int_at("items.{i}.exchange.id") == waiting[i] }
+    expect rest.int_at("items.0.exchange.id") == waiting[3] and rest.int_at("items.0.lane") == 11
+    expect pool.judge.get("/waiting").status() == 403
   })
 }

@@ -63,27 +63,28 @@ pub type Standing = legal | early | waiting
 pub Standing is Json
 
 // `verdict` is that of the latest review, if there has been one.
-pub fn standing(ruling: Ruling, verdict: Verdict?) -> Standing {
+pub fn standing(ruling: Ruling, is_doubted: Bool, verdict: Verdict?) -> Standing {
   // A referee has the last word.
   claim if verdict is some(found) {
     result == if found == :early { Standing.early } else { Standing.legal }
   }
 
-  // Until then the ruling stands, unless it's one for a referee.
+  // Until then the ruling stands, unless it's doubted or referred.
   claim if verdict is none {
-    (result == :early) == (ruling == :early) and (result == :legal) == (ruling == :legal)
+    (result == :early) == (ruling == :early and not is_doubted)
+      and (result == :legal) == (ruling == :legal and not is_doubted)
   }
 
-  match (verdict, ruling) {
-    (some(:legal), _) | (none, :legal) => :legal
-    (some(:early), _) | (none, :early) => :early
-    (none, :referred) => :waiting
+  match (verdict, is_doubted, ruling) {
+    (some(:legal), _, _) | (none, false, :legal) => :legal
+    (some(:early), _, _) | (none, false, :early) => :early
+    (none, true, _) | (none, _, :referred) => :waiting
   }
 }
 
 // A bad pad alone neither costs a team its race nor lets it off.
-claim every readings: Readings, tolerance: Hundredths {
+claim every readings: Readings, tolerance: Hundredths, is_doubted: Bool {
   if readings.pad_failed or readings.touch is none {
-    standing(rule(readings, tolerance), none) == :waiting
+    standing(rule(readings, tolerance), is_doubted, none) == :waiting
   }
 }

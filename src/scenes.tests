@@ -74,6 +74,10 @@ pub fn Pool.record(self, relay: Int, number: Int, readings: Str) -> Reply {
   @judge.put("/relays/{relay}/exchanges/{number}", readings)
 }
 
+pub fn try_doubt(by: TestClient, exchange: Int, reason: Str = "Splash on the pad") -> Reply {
+  by.post("/exchanges/{exchange}/doubt", json.object().put("reason", reason).finish())
+}
+
 pub fn try_review(
   by: TestClient,
   exchange: Int,
