@@ -15,6 +15,7 @@ import ./exchanges
 import ./head_referee
 import ./meets
 import ./officials
+import ./results
 import ./reviews
 import ./sessions
 
@@ -24,6 +25,7 @@ fn add_routes(edit router: http.Router<Text>) {
   meets.add_routes(edit router)
   exchanges.add_routes(edit router)
   reviews.add_routes(edit router)
+  results.add_routes(edit router)
   router.health("/healthz", () => true)
 }
 

@@ -88,3 +88,19 @@ claim every readings: Readings, tolerance: Hundredths, is_doubted: Bool {
     standing(rule(readings, tolerance), is_doubted, none) == :waiting
   }
 }
+
+// What the scoreboard is told of a relay.
+pub type Outcome = legal | disqualified | pending
+
+// `standings` has an item for each of the relay's exchanges, which is none until that's recorded.
+pub fn outcome(standings: [Standing?]) -> Outcome {
+  // One early exchange disqualifies a team, and nothing else does.
+  claim (result == :disqualified)
+    == (not every i in 0..standings.size { standings[i] != some(:early) })
+
+  // A team is cleared exactly when all of its exchanges are recorded and legal.
+  claim (result == :legal) == (every i in 0..standings.size { standings[i] == some(:legal) })
+
+  if standings.has(some(:early)) { return :disqualified }
+  if standings.all(standing => standing == some(:legal)) { :legal } else { :pending }
+}

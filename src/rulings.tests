@@ -25,3 +25,10 @@ test "a missing or failed reading is referred, however the other time looks" {
   expect rule(Readings { touch: 2500, departure: time, pad_failed: true }, 3) == :referred
   expect rule(Readings {}, 3) == :referred
 }
+
+test "a relay is pending until it's settled either way" {
+  expect outcome([:legal, :legal, :legal]) == :legal
+  expect outcome([:legal, :waiting, :legal]) == :pending
+  expect outcome([:legal, :legal, none]) == :pending
+  expect outcome([:waiting, :early, none]) == :disqualified
+}
