@@ -6,8 +6,9 @@ import server/account { Password }
 import server/db
 import server/http { Anyone, NoLimit, Request, Response }
 import server/session
+import server/session_sql
 import server/verbs { Verbs }
-import ./access { Official, Role, session_rules }
+import ./access { HeadReferee, Official, Role, session_rules }
 
 // Hashing a password is slow, so a rush of sign-ins before a session waits and isn't refused.
 pub const password_options = http.Options { time_limit: 60s, cancel_on_disconnect: true }
@@ -17,6 +18,7 @@ pub fn add_routes(edit router: http.Router<Text>) {
   router.write("DELETE /session", sign_out)
   router.with(password_options, group => {
     group.write("POST /session", sign_in)
+    group.write("POST /session/end-others", sign_out_other_tablets)
     group.write("POST /password", change_password)
   })
 }
@@ -48,6 +50,27 @@ fn show_session(official: Official) -> Session {
 
 fn sign_out(_: Official, request: Request) -> Response {
   session.end_current(request, session_rules, http.empty(204))
+}
+
+pub data Confirmation is Json { password: Password }
+
+// Signs out every tablet but the one that asks, including the head referee's own spares. If it
+// fails part of the way through, that tablet is still signed in and can ask again.
+pub fn sign_out_other_tablets(head: HeadReferee, request: Request, confirmation: Confirmation) {
+  // A 401 would tell the tablet that it had been signed out itself.
+  verified = account.authenticate(
+    request, head.caller.id, confirmation.password, find_hash,
+  ) catch error.Error { status: 401, .. } {
+    fail error.forbidden("wrong password", code: "wrong_password")
+  }
+
+  // `end_others` only covers the head referee's sessions, so the other officials' are ended after.
+  others = db.transaction(tx => {
+    session_sql.end_others(edit tx, request, verified, session_rules)
+    tx.all<Text>("select name from {access.officials(head)} where name <> {head.caller.id}")
+  })
+
+  for name in others { session.end_all(name) }
 }
 
 data PasswordChange is Json { old_password: Password, new_password: Password }
