@@ -1,6 +1,7 @@
 // A service that rules on the exchanges of swimming relays. Any number of copies can share its
 // database. NOTES.md lists the rules that must always hold.
 import cores
+import error
 import settings
 import system
 import server/account
@@ -16,6 +17,7 @@ import ./head_referee
 import ./meets
 import ./officials
 import ./results
+import ./review_page
 import ./reviews
 import ./sessions
 
@@ -26,7 +28,14 @@ fn add_routes(edit router: http.Router<Text>) {
   exchanges.add_routes(edit router)
   reviews.add_routes(edit router)
   results.add_routes(edit router)
+  review_page.add_routes(edit router)
   router.health("/healthz", () => true)
+}
+
+// The review page's errors are read by people, and the rest by programs.
+fn explain_error(request: http.Request, e: error.Error) -> http.Response {
+  if review_page.has_path(request.path) { return review_page.explain_error(e) }
+  http.json_errors(request, e)
 }
 
 // HOSTS lists the names that the server answers to, and DATABASE_URL names the database.
@@ -49,7 +58,7 @@ fn main() {
 
   cores.each(config.core_count(port), _ => {
     with Db = opened, session.Sessions = session_sql.in_db() {
-      http.serve(host, port, http_config, access.sign_in, http.json_errors, add_routes)
+      http.serve(host, port, http_config, access.sign_in, explain_error, add_routes)
     }
   })
 }

@@ -38,6 +38,10 @@ pub fn find_meet(official: Official, edit tx: Tx, id: Id<Meets>) -> Meet {
   error.found(tx.find<Meet>(access.meets(official), id))
 }
 
+pub fn latest_meets(official: Official, edit tx: Tx) -> List<Meet> {
+  tx.all<Meet>("select * from {access.meets(official)} order by id desc limit 10")
+}
+
 fn list_meets(official: Official, edit tx: Tx, paging: Paging) -> Page<Meet> {
   tx.page<Meet>(access.meets(official), "id desc", paging.page())
 }

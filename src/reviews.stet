@@ -19,7 +19,7 @@ pub fn add_routes(edit router: http.Router<Text>) {
   router.change("POST /exchanges/:id/reviews", review_exchange)
 }
 
-type Reason = Text
+pub type Reason = Text
   where it.char_count() <= 1000 and not unicode.trim(it).is_empty(),
     "must have 1 to 1000 characters"
 

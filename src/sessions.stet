@@ -36,10 +36,15 @@ fn find_hash(name: Str) -> (Text, Text)? {
 
 data Login is Json { name: Text, password: Password }
 
-// The account library slows down guessing, so the route needs no limit of its own.
 fn sign_in(_: Anyone<NoLimit>, request: Request, login: Login) -> Response {
-  official = account.authenticate(request, normalize(login.name), login.password, find_hash)
-  session.begin(request, official, session_rules, http.empty(204))
+  begin(request, login.name, login.password, http.empty(204))
+}
+
+// Adds a new session's cookie to `response`, or fails with 401. The account library slows down
+// guessing, so a route that calls this needs no limit of its own.
+pub fn begin(request: Request, name: Str, password: Password, take response: Response) -> Response {
+  official = account.authenticate(request, normalize(name), password, find_hash)
+  session.begin(request, official, session_rules, response)
 }
 
 data Session is Json { name: Text, role: Role }

@@ -1,0 +1,176 @@
+// The page where referees see the exchanges that are waiting for them. Its forms call the same
+// functions as the JSON routes.
+import error
+import markup
+import server/account { Password }
+import server/db { Page, Tx }
+import server/http { Anyone, NoLimit, Request, Response }
+import server/page
+import server/row_ids { Id }
+import server/session
+import server/verbs { Verbs }
+import ./access { Exchanges, HeadReferee, Official, Referee, Role }
+import ./meets { Meet }
+import ./reviews { NewReview, Reason, Waiting }
+import ./rulings { Hundredths, Verdict }
+import ./sessions
+
+pub fn add_routes(edit router: http.Router<Text>) {
+  router.query("GET /review", show_waiting)
+  router.change("POST /review/exchanges/:id", decide)
+  router.write("POST /review/sign-out", sign_out)
+  router.with(sessions.password_options, group => {
+    group.write("POST /review/sign-in", sign_in)
+    group.write("POST /review/end-others", sign_out_other_tablets)
+  })
+}
+
+pub fn has_path(path: Str) -> Bool { path == "/review" or path.starts_with("/review/") }
+
+// ## Handlers
+
+fn show_waiting(referee: Referee, edit tx: Tx, paging: reviews.Paging) -> Response {
+  waiting = queue(reviews.list_waiting(referee, edit tx, paging))
+  results = result_links(meets.latest_meets(referee.caller, edit tx))
+  respond(200, "Waiting for review", "{waiting}{results}{session_forms(referee.caller)}")
+}
+
+data Decision is http.Form { verdict: Verdict, reason: Reason }
+
+// The page only shows exchanges that have no review, so this is refused if one has come since.
+fn decide(referee: Referee, edit tx: Tx, id: Id<Exchanges>, decision: Decision) -> Response {
+  review = NewReview { verdict: decision.verdict, reason: decision.reason, reviews_seen: 0 }
+  _ = reviews.review_exchange(referee, edit tx, id, review)
+  http.redirect("/review")
+}
+
+data Login is http.Form { name: Text, password: Password }
+
+fn sign_in(_: Anyone<NoLimit>, request: Request, login: Login) -> Response {
+  sessions.begin(request, login.name, login.password, http.redirect("/review"))
+}
+
+fn sign_out(_: Official, request: Request) -> Response {
+  session.end_current(request, access.session_rules, http.redirect("/review"))
+}
+
+data Confirmation is http.Form { password: Password }
+
+fn sign_out_other_tablets(head: HeadReferee, request: Request, form: Confirmation) -> Response {
+  sessions.sign_out_other_tablets(head, request, sessions.Confirmation { password: form.password })
+  respond(200, "Session ended", "<p>Every other tablet has been signed out.</p>{back_link}")
+}
+
+// Someone who isn't signed in, or hasn't the role, gets the form that would mend that.
+pub fn explain_error(e: error.Error) -> Response {
+  message: Html = "<p role='alert'>{e.public_message()}</p>"
+  match e.status {
+    401 => respond(401, "Sign in", "{message}{sign_in_form}")
+    403 => respond(403, "Not allowed", "{message}{back_link}{sign_in_form}")
+    else => respond(e.status, "That didn't work", "{message}{back_link}")
+  }
+}
+
+// ## Markup
+
+const style: Html = embed "review_style.html"
+const back_link: Html = "<p><a href='/review'>Back to the exchanges</a></p>"
+
+const sign_in_form: Html = """
+  <form method="post" action="/review/sign-in">
+    <label>Name <input name="name" autocomplete="username" required></label>
+    <label>Password <input name="password" type="password" required></label>
+    <button>Sign in</button>
+  </form>
+  """
+
+fn respond(status: u16, title: Str, content: Html) -> Response {
+  page.html(status, """
+    <!doctype html><html lang="en"><meta charset="utf-8">
+    <meta name="viewport" content="width=device-width, initial-scale=1">
+    <title>{title}</title>{style}<h1>{title}</h1>{content}</html>
+    """)
+}
+
+fn queue(waiting: Page<Waiting>) -> Html {
+  if waiting.items.is_empty() { return "<p>No exchanges are waiting.</p>" }
+  more: Html = if waiting.next is some(next) {
+    "<p><a href='/review?after={next}'>Later exchanges</a></p>"
+  } else {
+    ""
+  }
+
+  "{waiting.items.map(card)}{more}"
+}
+
+// The verdict is a choice, and not two buttons, since the Enter key would press the first of those.
+fn card(waiting: Waiting) -> Html {
+  exchange = waiting.exchange
+  readings = exchange.readings
+  failed = if readings.pad_failed { " (pad failed)" } else { "" }
+  doubt: Html = if exchange.doubt is some(reason) and exchange.doubted_by is some(official) {
+    "<p>Doubted by {official}: <q>{reason}</q></p>"
+  } else {
+    ""
+  }
+
+  """
+    <article>
+      <h2>Event {waiting.event}, heat {waiting.heat}, lane {waiting.lane}: {waiting.team}</h2>
+      <p>{waiting.meet}, leg {exchange.number} to {exchange.number + 1}, recorded by {exchange.recorded_by}</p>
+      <dl>
+        <div><dt>Touch</dt><dd>{describe_time(readings.touch)}{failed}</dd></div>
+        <div><dt>Departure</dt><dd>{describe_time(readings.departure)}</dd></div>
+        <div><dt>Left</dt><dd>{describe_margin(readings.early_by())}</dd></div>
+        <div><dt>Tolerance</dt><dd>{seconds(waiting.tolerance)}</dd></div>
+        <div><dt>Ruling</dt><dd>{exchange.ruling.name}</dd></div>
+      </dl>
+      {doubt}
+      <form method="post" action="/review/exchanges/{exchange.id.value}">
+        <label><input type="radio" name="verdict" value="legal" required> Legal</label>
+        <label><input type="radio" name="verdict" value="early" required> Early</label>
+        <label>Reason <input name="reason" maxlength="1000" required></label>
+        <button>Decide</button>
+      </form>
+    </article>
+    """
+}
+
+fn seconds(time: Hundredths) -> Text { "{time / 100}.{(time % 100).zero_pad(2)} s" }
+
+fn describe_time(time: Hundredths?) -> Text { seconds(time else return "missing") }
+
+fn describe_margin(early_by: Int?) -> Text {
+  match early_by {
+    none => "unknown"
+    some(0) => "at the touch"
+    some(margin) if margin > 0 => "{seconds(margin)} before"
+    some(margin) => "{seconds(-margin)} after"
+  }
+}
+
+fn result_links(latest: [Meet]) -> Html {
+  "<h2>Results for the scoreboard</h2><ul>{latest.map(result_link)}</ul>"
+}
+
+fn result_link(meet: Meet) -> Html {
+  "<li><a href='/meets/{meet.id.value}/results.csv'>{meet.name}</a></li>"
+}
+
+fn session_forms(official: Official) -> Html {
+  end_others: Html = if official.role == Int(Role.head_referee) {
+    """
+      <form method="post" action="/review/end-others">
+        <label>Your password <input name="password" type="password" required></label>
+        <button>Sign out every other tablet</button>
+      </form>
+      """
+  } else {
+    ""
+  }
+
+  """
+    <h2>Signed in as {official.id}</h2>{end_others}
+    <form method="post" action="/review/sign-out"><button>Sign out this tablet</button></form>
+    """
+}

@@ -1,0 +1,90 @@
+import keys { FakeKeys }
+import server/scenarios { BrowserClient, anonymous }
+import ./scenes {
+  early_times, is_signed_in, legal_times, no_touch, try_doubt, try_review, with_pool,
+}
+
+with scenarios, Keys, KeyChecks = FakeKeys.with_keys([("DATABASE_URL", "".bytes)])
+
+expect seconds(3) == "0.03 s" and seconds(6150) == "61.50 s"
+expect describe_margin(4) == "0.04 s before" and describe_margin(-104) == "1.04 s after"
+expect describe_margin(0) == "at the touch" and describe_margin(none) == "unknown"
+
+fn browser_of(name: Str) -> BrowserClient {
+  var browser = anonymous().with_cookies()
+  _ = browser.post("/review/sign-in", "name={name}&password={name}+at+the+pool")
+  browser
+}
+
+test "the page shows what's waiting, with people's words escaped" {
+  with_pool(pool => {
+    _ = pool.record(pool.enter(1, "Settled"), 1, legal_times)
+    _ = pool.record(pool.enter(2, "<b>Eels"), 3, no_touch)
+    _ = pool.record(pool.enter(3), 1, `{"touch":2600,"departure":2400,"pad_failed":true}`)
+    _ = try_doubt(pool.judge, pool.record(pool.enter(4), 1, early_times).int_at("id"), "<i>Splash")
+
+    var browser = browser_of("ray")
+    shown = browser.get("/review").body
+    for part in [
+      "lane 2: &lt;b&gt;Eels",
+      "leg 3 to 4",
+      "Touch</dt><dd>missing",
+      "26.00 s (pad failed)",
+      "0.04 s before",
+      "Doubted by jo: <q>&lt;i&gt;Splash",
+      "/meets/{pool.meet}/results.csv",
+    ] {
+      expect shown.contains(part)
+    }
+
+    expect shown.count("<article>") == 3 and not shown.contains("Settled")
+    expect browser.get("/review?limit=2").contains("Later exchanges")
+  })
+}
+
+test "a referee decides on the page, unless a colleague got there first" {
+  with_pool(pool => {
+    relay = pool.enter(1)
+    (mine, taken) =
+      (pool.record(relay, 1, no_touch).int_at("id"), pool.record(relay, 2, no_touch).int_at("id"))
+    var browser = browser_of("ray")
+    expect try_review(pool.head, taken, "legal").status() == 201
+    expect browser.post("/review/exchanges/{taken}", "verdict=early&reason=Jumped").status() == 409
+
+    path = "/review/exchanges/{mine}"
+    expect browser.post(path, "verdict=early&reason=+").status() == 400
+    expect browser.post_cross_site(path, "verdict=legal&reason=Forged").status() == 403
+    expect browser.post(path, "verdict=early&reason=Jumped").contains("No exchanges are waiting")
+    report = pool.judge.get("/exchanges/{mine}")
+    expect report.text_at("standing") == "early" and report.text_at("reviews.0.referee") == "ray"
+  })
+}
+
+test "anyone but a referee is asked to sign in" {
+  with_pool(pool => {
+    _ = pool.record(pool.enter(1), 1, no_touch)
+    for (client, status) in [(anonymous(), 401), (pool.judge, 403)] {
+      reply = client.get("/review")
+      expect reply.status() == status and reply.contains("/review/sign-in")
+      expect not reply.contains("Otters")
+    }
+
+    var browser = browser_of("ray")
+    expect browser.post("/review/sign-out", "").status() == 401
+  })
+}
+
+test "the head referee signs out the other tablets from the page" {
+  with_pool(pool => {
+    var hana = browser_of("hana"), ray = browser_of("ray")
+    expect hana.get("/review").contains("/review/end-others")
+    expect not ray.get("/review").contains("/review/end-others")
+    expect ray.post("/review/end-others", "password=ray+at+the+pool").status() == 403
+    expect hana.post("/review/end-others", "password=hana+at+the+pool").status() == 200
+    expect hana.get("/review").status() == 200 and ray.get("/review").status() == 401
+    expect not is_signed_in(pool.judge) and not is_signed_in(pool.head)
+
+    // An ended session's cookie doesn't get in the way of signing in again.
+    expect ray.post("/review/sign-in", "name=ray&password=ray+at+the+pool").status() == 200
+  })
+}
