@@ -1,6 +1,9 @@
 // These tests run the real server beside an empty database, on a simulated network and clock.
+import json
 import keys { FakeKeys }
+import server/access_test { Customer }
 import server/scenarios { as_user, start }
+import server/test_db
 import ./scenes { add_official, is_signed_in, sign_in, try_add_official, try_sign_in, with_server }
 
 // The test database accepts any client, so its password is empty.
@@ -84,4 +87,55 @@ test "an official changes the password that they were given" {
     expect hana.post("/password", wrong.replace("a wrong guess", "hana at the pool")).status()
       == 409
   })
+}
+
+// Every official works at the same meets, so the two crews here only differ in their names.
+fn set_up_crew(name: Str) -> Customer {
+  head = sign_in("hana")
+  referee = add_official(head, "{name} referee", "referee")
+  judge = add_official(head, "{name} judge", "judge")
+  pool = scenes.Pool { head, referee, judge, meet: scenes.open_meet(head, 3) }
+  relay = pool.enter(1, name)
+  ids = [1, 2, 3].map(number => pool.record(relay, number, scenes.no_touch).int_at("id"))
+  _ = scenes.try_doubt(judge, ids[0], name)
+  _ = scenes.try_review(referee, ids[0], "legal", name)
+  _ = referee.post("/review/exchanges/{ids[1]}", "verdict=early&reason={name}", :form)
+  for lane, pad_failed in [false, true] {
+    readings = json.object().put("touch", 2500).put("departure", 2400).put("pad_failed", pad_failed)
+    _ = pool.record(pool.enter(lane + 2, name), 1, readings.finish())
+  }
+
+  Customer {
+    people: [head, referee, judge],
+    never_changes: [
+      ([judge], "select * from review order by id"),
+      ([judge], "select * from relay order by id"),
+      ([judge, referee], "select * from meet order by id"),
+      ([judge, referee], "select name, role from official order by name"),
+    ],
+    never_sees: [([head, referee, judge], "select password_hash from official")],
+    refused: [
+      (judge, "GET /waiting"),
+      (judge, "GET /review"),
+      (judge, "GET /meets/:meet_id/results.csv"),
+      (referee, "/officials/*"),
+    ],
+  }
+}
+
+// This finds each route by itself, including any that's added later.
+test "no route lets an official act above their role" {
+  set_time_limit(5m)
+  access_test.run(
+    with_server,
+    set_up_crew,
+    [
+      :shared("/*"),
+      // These would sign out the people who are being tried, so they have scenes of their own.
+      :untested("POST /password"),
+      :untested("POST /session/end-others"),
+      :untested("POST /review/end-others"),
+    ],
+    read_rows: test_db.rows,
+  )
 }
