@@ -2,7 +2,7 @@
 import json
 import keys { FakeKeys }
 import server/access_test { Customer }
-import server/scenarios { as_user, start }
+import server/scenarios { anonymous, as_user, start }
 import server/test_db
 import ./scenes { add_official, is_signed_in, sign_in, try_add_official, try_sign_in, with_server }
 
@@ -99,6 +99,7 @@ fn set_up_crew(name: Str) -> Customer {
   ids = [1, 2, 3].map(number => pool.record(relay, number, scenes.no_touch).int_at("id"))
   _ = scenes.try_doubt(judge, ids[0], name)
   _ = scenes.try_review(referee, ids[0], "legal", name)
+  _ = anonymous().post("/review/sign-in", "name=hana&password=hana+at+the+pool", :form)
   _ = referee.post("/review/exchanges/{ids[1]}", "verdict=early&reason={name}", :form)
   for lane, pad_failed in [false, true] {
     readings = json.object().put("touch", 2500).put("departure", 2400).put("pad_failed", pad_failed)

@@ -1,0 +1,97 @@
+#!/usr/bin/env python3
+"""Runs the built server on the largest meet that it allows, with a full heat recording at once."""
+import csv, http.client, io, json, os, subprocess, time
+from concurrent.futures import ThreadPoolExecutor
+
+RELAYS, LEGS, LANES = 10_000, 20, 10
+PASSWORD = "hana at the pool"
+
+
+def call(cookie, method, path, body=None, expected=200):
+    connection = http.client.HTTPConnection("127.0.0.1", int(os.environ["PORT"]), timeout=60)
+    headers = {"content-type": "application/json", **({"cookie": cookie} if cookie else {})}
+    connection.request(method, path, None if body is None else json.dumps(body), headers)
+    reply = connection.getresponse()
+    text = reply.read().decode()
+    connection.close()
+    assert reply.status == expected, (method, path, reply.status, text)
+    return reply, text
+
+
+def timed_get(cookie, path):
+    began = time.monotonic()
+    _, text = call(cookie, "GET", path)
+    print(f"GET {path}: {len(text)} characters in {time.monotonic() - began:.2f} s")
+    return text
+
+
+def sign_in():
+    reply, _ = call(None, "POST", "/session", {"name": "hana", "password": PASSWORD}, 204)
+    return reply.getheader("set-cookie").split(";")[0]
+
+
+def sql(statements):
+    command = ["psql", "-q", "-v", "ON_ERROR_STOP=1", os.environ["DATABASE_URL"], "-c", statements]
+    subprocess.run(command, check=True)
+
+
+def swim_first_heat(head, tablets):
+    """Each lane leaves as many hundredths early as its number."""
+    def swim(lane):
+        entry = {"event": 0, "heat": 0, "lane": lane, "team": "Otters", "legs": LEGS}
+        relay = json.loads(call(head, "POST", "/meets/1/relays", entry, 201)[1])["id"]
+        for number in range(1, LEGS):
+            readings = {"touch": 2500 * number, "departure": 2500 * number - lane}
+            call(tablets[lane], "PUT", f"/relays/{relay}/exchanges/{number}", readings)
+
+    with ThreadPoolExecutor(LANES) as pool:
+        list(pool.map(swim, range(LANES)))
+
+
+def fill_meet():
+    """Every pad of the other relays failed, and all but the last relay's have been reviewed."""
+    sql(f"""
+        insert into relay (meet_id, event, heat, lane, team, legs)
+          select 1, event, 1, 1, repeat('水', 100), {LEGS}
+          from generate_series(1, {RELAYS - LANES}) event;
+        analyze relay;
+        insert into exchange (relay_id, number, pad_failed, ruling, recorded_by)
+          select id, number, true, 'referred', 'hana'
+          from relay, generate_series(1, {LEGS - 1}) number where event > 0;
+        insert into review (exchange_id, number, verdict, reason, referee)
+          select exchange.id, 1, 'legal', 'Seen on video', 'hana'
+          from exchange join relay on relay.id = relay_id
+          where event between 1 and {RELAYS - LANES - 1};
+        analyze exchange, review""")
+
+
+def check():
+    head, tablets = sign_in(), [sign_in() for _ in range(LANES)]
+    call(head, "POST", "/meets", {"name": "Winter Open", "tolerance": 3}, 201)
+    swim_first_heat(head, tablets)
+    fill_meet()
+
+    extra = {"event": 0, "heat": 1, "lane": 0, "team": "One too many"}
+    assert json.loads(call(head, "POST", "/meets/1/relays", extra, 409)[1])["code"] == "meet_full"
+
+    rows = csv.DictReader(io.StringIO(timed_get(head, "/meets/1/results.csv")))
+    first_heat = ["legal"] * 4 + ["disqualified"] * 6
+    assert [row["result"] for row in rows] == first_heat + ["legal"] * (RELAYS - LANES - 1) + ["pending"]
+    assert timed_get(head, "/review").count("<article>") == LEGS - 1
+    assert len(json.loads(timed_get(head, "/waiting"))["items"]) == LEGS - 1
+    assert len(json.loads(timed_get(head, "/meets/1/relays"))["items"]) == 200
+
+    call(head, "POST", "/session/end-others", {"password": PASSWORD}, 204)
+    call(head, "GET", "/session")
+    for tablet in tablets:
+        call(tablet, "GET", "/session", expected=401)
+
+
+settings = {**os.environ, "HEAD_REFEREE": "hana", "HEAD_REFEREE_PASSWORD": PASSWORD}
+with subprocess.Popen([os.environ["PROGRAM"]], env=settings, stdout=subprocess.PIPE) as server:
+    try:
+        assert server.stdout.readline().startswith(b"ready")
+        check()
+    finally:
+        server.terminate()
+assert server.returncode == 0
