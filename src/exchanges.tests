@@ -1,7 +1,9 @@
 import keys { FakeKeys }
 import tasks
 import server/scenarios
-import ./scenes { early_times, is_rejected, legal_times, no_touch, open_meet, try_enter, with_pool }
+import ./scenes {
+  breaks, early_times, is_saved, legal_times, no_touch, open_meet, try_enter, with_pool,
+}
 
 with scenarios, Keys, KeyChecks = FakeKeys.with_keys([("DATABASE_URL", "".bytes)])
 
@@ -89,11 +91,11 @@ fn insertion(number: Int, pad_failed: Bool) -> sql.Statement {
 test "the database refuses to rule on a failed pad, or to alter or lose a ruling" {
   with_pool(pool => {
     _ = pool.enter(1)
-    expect is_rejected(insertion(1, pad_failed: true))
-    expect is_rejected(insertion(4, pad_failed: false))
-    expect not is_rejected(insertion(1, pad_failed: false))
-    expect is_rejected("update exchange set ruling = 'legal'")
-    expect is_rejected("update exchange set departure = 2500")
-    expect is_rejected("delete from exchange")
+    expect breaks("bad_readings_are_referred", insertion(1, pad_failed: true))
+    expect breaks("exchange_is_between_legs", insertion(4, pad_failed: false))
+    expect is_saved(insertion(1, pad_failed: false))
+    expect breaks("ruling_is_fixed", "update exchange set ruling = 'legal'")
+    expect breaks("ruling_is_fixed", "update exchange set departure = 2500")
+    expect breaks("exchange_is_kept", "delete from exchange")
   })
 }

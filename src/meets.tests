@@ -1,7 +1,7 @@
 import keys { FakeKeys }
 import tasks
 import server/scenarios
-import ./scenes { open_meet, is_rejected, try_enter, with_pool }
+import ./scenes { breaks, is_saved, open_meet, try_enter, with_pool }
 
 with scenarios, Keys, KeyChecks = FakeKeys.with_keys([("DATABASE_URL", "".bytes)])
 
@@ -18,8 +18,8 @@ test "the head referee states a meet's tolerance, in whole hundredths" {
       expect pool.head.post("/meets", body).status() == 400
     }
 
-    expect is_rejected("update meet set tolerance = 4")
-    expect not is_rejected("update meet set name = 'Gala'")
+    expect breaks("tolerance_is_fixed", "update meet set tolerance = 4")
+    expect is_saved("update meet set name = 'Gala'")
   })
 }
 

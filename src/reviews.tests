@@ -1,9 +1,7 @@
 import keys { FakeKeys }
 import tasks
 import server/scenarios { kill, start }
-import ./scenes {
-  early_times, is_rejected, legal_times, no_touch, try_doubt, try_review, with_pool,
-}
+import ./scenes { breaks, early_times, legal_times, no_touch, try_doubt, try_review, with_pool }
 
 with scenarios, Keys, KeyChecks = FakeKeys.with_keys([("DATABASE_URL", "".bytes)])
 
@@ -83,9 +81,9 @@ test "the database refuses to alter or lose a review" {
   with_pool(pool => {
     id = pool.record(pool.enter(1), 1, early_times).int_at("id")
     expect try_review(pool.referee, id, "legal").status() == 201
-    expect is_rejected("update review set referee = 'hana'")
-    expect is_rejected("delete from review")
-    expect is_rejected("delete from official where name = 'ray'")
+    expect breaks("review_is_fixed", "update review set referee = 'hana'")
+    expect breaks("review_is_kept", "delete from review")
+    expect breaks("review_referee_fkey", "delete from official where name = 'ray'")
   })
 }
 

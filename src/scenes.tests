@@ -90,11 +90,18 @@ pub fn try_review(
   by.post("/exchanges/{exchange}/reviews", body.finish())
 }
 
-// Whether the database rejects a statement that no route would send.
-pub fn is_rejected(statement: sql.Statement) -> Bool {
+// Sends a statement that no route would, and returns why the database refused it, if it did.
+fn refusal_of(statement: sql.Statement) -> Text? {
   with db.Pool = db.new_pool(), db.Db = test_db.of_scene() {
-    db.transaction(tx => tx.must_change(statement)) catch e { return e.status != 404 }
+    db.transaction(tx => tx.must_change(statement)) catch e { return "{e.detail()}" }
   }
 
-  false
+  none
+}
+
+pub fn is_saved(statement: sql.Statement) -> Bool { refusal_of(statement) is none }
+
+// The rule or constraint is named, so that neither another one nor a typing mistake passes for it.
+pub fn breaks(rule: Str, statement: sql.Statement) -> Bool {
+  refusal_of(statement) is some(why) and why.contains(rule)
 }
