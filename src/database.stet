@@ -112,5 +112,23 @@ pub Migrations is db.Schema {
           where ruling = 'referred' or doubt is not null
         """,
     ),
+    db_rules.on_update("relay_is_fixed", "relay", "false"),
+    db_rules.on_delete("relay_is_kept", "relay", "false"),
+    db_rules.on_update(
+      "doubt_is_kept",
+      "exchange",
+      """
+        old.doubt is null
+        or (new.doubt, new.doubted_by) is not distinct from (old.doubt, old.doubted_by)
+        """,
+    ),
+    db_rules.on_update(
+      "doubt_comes_before_reviews",
+      "exchange",
+      """
+        new.doubt is not distinct from old.doubt
+        or not exists (select 1 from review where exchange_id = new.id)
+        """,
+    ),
   ]
 }

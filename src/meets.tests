@@ -43,3 +43,16 @@ test "when two relays are entered in one lane at once, only one gets it" {
     expect statuses.sorted() == [201, 409]
   })
 }
+
+test "the database refuses to alter or lose a relay's entry" {
+  with_pool(pool => {
+    _ = pool.record(pool.enter(1), 1, scenes.legal_times)
+    _ = (pool.enter(2), open_meet(pool.head, 0))
+
+    // With two legs, its one exchange would clear the team.
+    expect breaks("relay_is_fixed", "update relay set legs = 2 where lane = 1")
+    expect breaks("relay_is_fixed", "update relay set meet_id = 2 where lane = 1")
+    expect breaks("relay_is_fixed", "update relay set team = 'Eels' where lane = 1")
+    expect breaks("relay_is_kept", "delete from relay where lane = 2")
+  })
+}

@@ -1,7 +1,9 @@
 import keys { FakeKeys }
 import tasks
 import server/scenarios { kill, start }
-import ./scenes { breaks, early_times, legal_times, no_touch, try_doubt, try_review, with_pool }
+import ./scenes {
+  breaks, early_times, is_saved, legal_times, no_touch, try_doubt, try_review, with_pool,
+}
 
 with scenarios, Keys, KeyChecks = FakeKeys.with_keys([("DATABASE_URL", "".bytes)])
 
@@ -98,6 +100,45 @@ test "a doubted ruling waits, and can't be reopened once a referee has reviewed 
     expect upheld.text_at("standing") == "early" and upheld.text_at("doubted_by") == "jo"
     expect upheld.text_at("doubt") == "Splash on the pad"
     expect try_doubt(pool.judge, id).text_at("code") == "already_reviewed"
+  })
+}
+
+test "the database refuses to alter or clear a doubt, or to add one after a review" {
+  with_pool(pool => {
+    relay = pool.enter(1)
+    ids = [1, 2, 3].map(number => pool.record(relay, number, early_times).int_at("id"))
+    expect try_doubt(pool.judge, ids[0]).status() == 200
+    expect try_review(pool.referee, ids[1], "early").status() == 201
+
+    // Clearing it would disqualify the team with no review.
+    expect breaks("doubt_is_kept", "update exchange set doubt = null, doubted_by = null")
+    expect breaks("doubt_is_kept", "update exchange set doubt = 'Nothing' where number = 1")
+    expect breaks("doubt_is_kept", "update exchange set doubted_by = 'ray' where number = 1")
+    expect breaks("doubt_comes_before_reviews", doubting(ids[1]))
+    expect is_saved(doubting(ids[2]))
+  })
+}
+
+fn doubting(exchange: Int) -> sql.Statement {
+  "update exchange set doubt = 'Splash', doubted_by = 'jo' where id = {exchange}"
+}
+
+test "a doubt that races a review comes first, or is refused" {
+  with_pool(pool => {
+    id = pool.record(pool.enter(1), 1, early_times).int_at("id")
+    replies = simulate(only: [], () => tasks.map_index(2, i => {
+      if i == 0 { try_doubt(pool.judge, id) } else { try_review(pool.referee, id, "legal") }
+    }))
+
+    (doubted, reviewed) = (replies[0], replies[1])
+    expect reviewed.status() == 201 and reviewed.text_at("standing") == "legal"
+    if reviewed.contains("Splash on the pad") {
+      expect doubted.status() == 200 and doubted.text_at("standing") == "waiting"
+    } else {
+      expect doubted.status() == 409 and doubted.text_at("code") == "already_reviewed"
+    }
+
+    expect pool.judge.get("/exchanges/{id}").body == reviewed.body
   })
 }
 
