@@ -130,5 +130,26 @@ pub Migrations is db.Schema {
         or not exists (select 1 from review where exchange_id = new.id)
         """,
     ),
+    // This states the spec's rule apart from `rulings.rule`, so that one slip can't change both.
+    // With db_rules, its join would make all recordings take turns, at a third of the speed. It
+    // needs no lock, since an exchange's readings, its relay and the tolerance never change.
+    db.step(
+      "ruling_follows_readings",
+      """
+        create function check_ruling() returns trigger language plpgsql as $$
+        begin
+          if ((new.ruling = 'early') = (new.touch - new.departure > (
+            select meet.tolerance from relay join meet on meet.id = relay.meet_id
+            where relay.id = new.relay_id))) is not true
+          then
+            raise using errcode = '23R01', constraint = 'ruling_follows_readings',
+              message = 'the ruling is not the one that the readings and the tolerance give';
+          end if;
+          return null;
+        end $$;
+        create trigger ruling_follows_readings after insert on exchange
+          for each row when (new.ruling <> 'referred') execute function check_ruling()
+        """,
+    ),
   ]
 }

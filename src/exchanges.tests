@@ -99,3 +99,34 @@ test "the database refuses to rule on a failed pad, or to alter or lose a ruling
     expect breaks("exchange_is_kept", "delete from exchange")
   })
 }
+
+fn ruled(relay: Int, touch: Int, departure: Int, ruling: Str) -> sql.Statement {
+  """
+    insert into exchange (relay_id, number, touch, departure, pad_failed, ruling, recorded_by)
+    values ({relay}, 1, {touch}, {departure}, false, {ruling}, 'jo')
+    """
+}
+
+test "the database takes the ruling that the readings and their meet give, and no other" {
+  latest = 999_999_999_999_999
+  with_pool(pool => {
+    for (touch, departure, tolerance, right, wrong) in [
+      (2500, 2497, 3, "legal", "early"),
+      (2500, 2496, 3, "early", "legal"),
+      (2500, 2496, 4, "legal", "early"),
+      (2500, 2500, 0, "legal", "early"),
+      (2500, 2499, 0, "early", "legal"),
+      (2500, 2600, 3, "legal", "early"),
+      (0, latest, 0, "legal", "early"),
+      (latest, 0, latest, "legal", "early"),
+      (latest, 0, latest - 1, "early", "legal"),
+    ] {
+      relay = try_enter(pool.referee, open_meet(pool.head, tolerance), 1).int_at("id")
+      expect breaks("ruling_follows_readings", ruled(relay, touch, departure, wrong))
+      expect breaks("bad_readings_are_referred", ruled(relay, touch, departure, "referred"))
+
+      readings = json.object().put("touch", touch).put("departure", departure).finish()
+      expect pool.record(relay, 1, readings).text_at("ruling") == right
+    }
+  })
+}
