@@ -151,5 +151,21 @@ pub Migrations is db.Schema {
           for each row when (new.ruling <> 'referred') execute function check_ruling()
         """,
     ),
+    // An honest request can break this one, if its referee is removed while it runs.
+    db_rules.on_insert(
+      "review_is_by_referee",
+      "review",
+      """
+        exists (select 1 from official where name = new.referee
+          and role in ('referee', 'head_referee') and password_hash is not null)
+        """,
+      message: "only a current referee can review an exchange",
+    ),
+    // After a gap, a later review would get a lower number, and so wouldn't be the one that counts.
+    db_rules.on_insert(
+      "reviews_have_no_gaps",
+      "review",
+      "new.number <= (select count(*) from review where exchange_id = new.exchange_id)",
+    ),
   ]
 }

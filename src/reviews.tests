@@ -89,6 +89,51 @@ test "the database refuses to alter or lose a review" {
   })
 }
 
+fn reviewing(exchange: Int, number: Int, referee: Str) -> sql.Statement {
+  """
+    insert into review (exchange_id, number, verdict, reason, referee)
+    values ({exchange}, {number}, 'legal', 'Seen on video', {referee})
+    """
+}
+
+test "the database only takes a review from a current referee, and as the next in line" {
+  with_pool(pool => {
+    id = pool.record(pool.enter(1), 1, early_times).int_at("id")
+    not_a_referee = "only a current referee"
+    expect breaks(not_a_referee, reviewing(id, 1, "jo"))
+    expect breaks("reviews_have_no_gaps", reviewing(id, 2, "ray"))
+    expect is_saved(reviewing(id, 1, "ray"))
+
+    // Their review stays when they're removed, and when they come back as a judge.
+    expect pool.head.delete("/officials/ray").status() == 204
+    expect breaks(not_a_referee, reviewing(id, 2, "ray"))
+    _ = scenes.add_official(pool.head, "ray", "judge")
+    expect breaks(not_a_referee, reviewing(id, 2, "ray"))
+    expect is_saved(reviewing(id, 2, "hana"))
+    expect pool.judge.get("/exchanges/{id}").text_at("reviews.0.referee") == "ray"
+  })
+}
+
+test "a review that's on its way when its referee is made a judge isn't saved" {
+  // If the body is several seconds late, the library turns it away itself, as never started.
+  (delay, refusal) = each((2s, 401), (10s, 503))
+  with_pool(pool => {
+    id = pool.record(pool.enter(1), 1, early_times).int_at("id")
+    statuses = tasks.map_index(2, i => {
+      if i == 0 {
+        return try_review(pool.referee.with_slow_body(delay), id, "legal").status()
+      }
+
+      scenarios.wait(1s)
+      expect pool.head.delete("/officials/ray").status() == 204
+      scenes.try_add_official(pool.head, "ray", "judge").status()
+    })
+
+    expect statuses == [refusal, 201]
+    expect pool.judge.get("/exchanges/{id}").int_at("reviews.size") == 0
+  })
+}
+
 test "a doubted ruling waits, and can't be reopened once a referee has reviewed it" {
   with_pool(pool => {
     id = pool.record(pool.enter(1), 1, early_times).int_at("id")
