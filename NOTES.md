@@ -28,7 +28,7 @@
 - One exchange that counts as early disqualifies a relay, even while its others are unrecorded or waiting.
 - An export shows things as they stand, so a later doubt or review changes the next one.
 - The CSV is for a program, and has teams' names unaltered. A spreadsheet would run one that starts with `=`.
-- A meet has up to 10,000 relays, each of 2 to 20 legs. Events, heats and lanes are numbers from 0 to 99,999. A name has up to 100 characters, and a reason up to 1,000.
+- A meet has up to 10,000 relays, each of 2 to 20 legs. Events, heats and lanes are numbers from 0 to 99,999. A name has up to 100 characters, and a reason up to 1,000. A reason, or the name of a meet or a team, needs at least one visible character.
 
 **Officials**
 - They're one crew. Each can see and record at every meet, and the head referee's sign-out covers all of their tablets.

@@ -2,7 +2,6 @@
 import error
 import json { Json }
 import sql { Row }
-import unicode
 import server/db { Page, Tx }
 import server/http { Created }
 import server/owned
@@ -10,6 +9,7 @@ import server/row
 import server/row_ids { Id }
 import server/verbs { Verbs }
 import ./access { HeadReferee, Meets, Official, Referee, Relays }
+import ./readable { has_visible_char }
 import ./rulings { Hundredths }
 
 pub fn add_routes(edit router: http.Router<Text>) {
@@ -25,7 +25,8 @@ const max_relays = 10_000
 type Paging = owned.Wanted<200>
 
 type Name = Text
-  where it.char_count() <= 100 and not unicode.trim(it).is_empty(), "must have 1 to 100 characters"
+  where it.char_count() <= 100 and has_visible_char(it),
+    "must have 1 to 100 characters, and not be blank"
 
 // The number of an event, a heat or a lane. A pool with ten lanes has a lane 0.
 type Number = Int where 0 <= it <= 99_999

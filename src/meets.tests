@@ -14,6 +14,7 @@ test "the head referee states a meet's tolerance, in whole hundredths" {
       `{"name":"Gala","tolerance":-1}`,
       `{"name":"Gala","tolerance":0.03}`,
       `{"name":" ","tolerance":3}`,
+      `{"name":"\u200b","tolerance":3}`,
     ] {
       expect pool.head.post("/meets", body).status() == 400
     }
@@ -29,6 +30,7 @@ test "referees enter relays, which are listed by meet in the order of the progra
     expect try_enter(pool.referee, open_meet(pool.head, 0), 2).status() == 201
     expect try_enter(pool.judge, pool.meet, 3).status() == 403
     expect try_enter(pool.referee, 99, 3).status() == 404
+    expect try_enter(pool.referee, pool.meet, 3, "\u{200b}").status() == 400
 
     listed = pool.judge.get("/meets/{pool.meet}/relays")
     expect listed.int_at("items.size") == 2 and listed.int_at("items.0.legs") == 4

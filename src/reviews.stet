@@ -3,7 +3,6 @@
 import error
 import json { Json }
 import sql { Row }
-import unicode
 import server/db { Page, Tx }
 import server/http { Created }
 import server/owned
@@ -11,6 +10,7 @@ import server/row_ids { Id }
 import server/verbs { Verbs }
 import ./access { Exchanges, Official, Referee }
 import ./exchanges { Exchange, Report }
+import ./readable { has_visible_char }
 import ./rulings { Hundredths, Verdict }
 
 pub fn add_routes(edit router: http.Router<Text>) {
@@ -20,8 +20,8 @@ pub fn add_routes(edit router: http.Router<Text>) {
 }
 
 pub type Reason = Text
-  where it.char_count() <= 1000 and not unicode.trim(it).is_empty(),
-    "must have 1 to 1000 characters"
+  where it.char_count() <= 1000 and has_visible_char(it),
+    "must have 1 to 1000 characters, and not be blank"
 
 data Doubt is Json { reason: Reason }
 

@@ -55,6 +55,27 @@ test "only a referee overrules, and only with a reason" {
   })
 }
 
+test "a reason that nobody can see is refused, for a doubt or a review" {
+  with_pool(pool => {
+    id = pool.record(pool.enter(1), 1, early_times).int_at("id")
+    for reason in ["\u{200b}", " \u{feff} ", "\u{3164}", "\u{2800}", "\u{0}"] {
+      expect try_doubt(pool.judge, id, reason).status() == 400
+      expect try_review(pool.referee, id, "legal", reason).status() == 400
+      form = "verdict=legal&reason={reason.percent_encode()}"
+      expect pool.referee.post("/review/exchanges/{id}", form, :form).status() == 400
+    }
+
+    // Postgres can't keep this one as it was written.
+    expect try_review(pool.referee, id, "legal", "Soft\u{0}touch").status() == 400
+    expect pool.judge.get("/exchanges/{id}").text_at("standing") == "early"
+
+    for seen, reason in ["タッチ\u{200b}が弱い", "水".repeat(1000)] {
+      reviewed = try_review(pool.referee, id, "legal", reason, reviews_seen: seen)
+      expect reviewed.text_at("reviews.{seen}.reason") == reason
+    }
+  })
+}
+
 test "when two referees review an exchange at once, the second is told" {
   with_pool(pool => {
     id = pool.record(pool.enter(1), 1, no_touch).int_at("id")
