@@ -33,7 +33,8 @@
 **Officials**
 - They're one crew. Each can see and record at every meet, and the head referee's sign-out covers all of their tablets.
 - There's one head referee, whose name and password are set from the settings at each start, and can't be changed by a route. Naming someone else makes the former one a referee.
-- Signing out the other tablets takes the head referee's password. If it fails, some may still be signed in, so ask again. Officials can sign back in afterward.
+- Signing out the other tablets takes the head referee's password. If it fails, some may still be signed in, so ask again. Officials can sign back in afterward, and one who signs in while it runs may stay in.
+- Changing a password signs out that official's other tablets. The one that they used keeps its session.
 - The head referee chooses an official's first password, and could act in their name until they change it. A forgotten password or a wrong role is mended by removing the official and adding them again.
 - A removed official's name stays on what they recorded and reviewed, so don't give it to another person.
 - Names ignore case and the spaces around them. A password has at least 8 characters, and isn't a common one.

@@ -79,7 +79,7 @@ test "an official changes the password that they were given" {
     expect jo.post("/password", wrong).status() == 403
 
     changed = jo.post("/password", wrong.replace("a wrong guess", "jo at the pool"))
-    expect is_signed_in(as_user("jo").with_login(changed)) and not is_signed_in(other)
+    expect changed.status() == 204 and is_signed_in(jo) and not is_signed_in(other)
     expect try_sign_in("jo", "jo at the pool").status() == 401
     expect try_sign_in("jo", "known to jo alone").status() == 204
 

@@ -40,6 +40,10 @@ pub fn is_signed_in(tablet: TestClient) -> Bool {
   status == 200
 }
 
+pub fn try_end_others(by: TestClient, password: Str = "hana at the pool") -> Reply {
+  by.post("/session/end-others", json.object().put("password", password).finish())
+}
+
 pub fn open_meet(head: TestClient, tolerance: Int) -> Int {
   body = json.object().put("name", "Winter Open").put("tolerance", tolerance)
   head.post("/meets", body.finish()).int_at("id")

@@ -80,12 +80,15 @@ pub fn sign_out_other_tablets(head: HeadReferee, request: Request, confirmation:
 
 data PasswordChange is Json { old_password: Password, new_password: Password }
 
-// That ends all of the official's sessions, so this tablet is given a new one.
-fn change_password(official: Official, request: Request, change: PasswordChange) -> Response {
+// Signs out the official's other tablets. This one keeps its session, since a new one could begin
+// just after the head referee had ended the old, and so outlast their sign-out.
+fn change_password(official: Official, request: Request, change: PasswordChange) {
   if official.role == Int(Role.head_referee) {
     fail error.conflict("the head referee's password is one of the server's settings")
   }
 
+  // The new hash is saved below, because keeping the session in that transaction takes `verified`.
+  var hashes: (Text, Text) = ("", "")
   verified = account.change_password_with_rules(
     request,
     official.owner(),
@@ -93,11 +96,15 @@ fn change_password(official: Official, request: Request, change: PasswordChange)
     change.new_password,
     account.PasswordRules {},
     find_hash,
-    (_, old_hash, new_hash) => db.transaction(tx => tx.must_change("""
-      update {access.own_account(official)} set password_hash = {new_hash}
-      where password_hash = {old_hash}
-      """)),
+    (_, old_hash, new_hash) => hashes = (old_hash, new_hash),
   )
 
-  session.begin(request, verified, session_rules, http.empty(204))
+  (old_hash, new_hash) = hashes
+  db.transaction(tx => {
+    tx.must_change("""
+      update {access.own_account(official)} set password_hash = {new_hash}
+      where password_hash = {old_hash}
+      """)
+    session_sql.end_others(edit tx, request, verified, session_rules)
+  })
 }

@@ -1,19 +1,15 @@
 import keys { FakeKeys }
 import tasks
 import server/scenarios { Reply, TestClient, kill, start }
-import ./scenes { is_signed_in, legal_times, with_pool }
+import ./scenes { is_signed_in, legal_times, try_end_others, with_pool }
 
 with scenarios, Keys, KeyChecks = FakeKeys.with_keys([("DATABASE_URL", "".bytes)])
-
-fn end_others(by: TestClient, password: Str = "hana at the pool") -> Reply {
-  by.post("/session/end-others", json.object().put("password", password).finish())
-}
 
 test "the head referee signs out every tablet but the one in their hand" {
   with_pool(pool => {
     others = [pool.judge, pool.referee, scenes.sign_in("jo"), scenes.sign_in("hana")]
     relay = pool.enter(1)
-    expect end_others(pool.head).status() == 204
+    expect try_end_others(pool.head).status() == 204
     expect is_signed_in(pool.head) and not others.any(is_signed_in)
     expect pool.record(relay, 1, legal_times).status() == 401
 
@@ -24,16 +20,16 @@ test "the head referee signs out every tablet but the one in their hand" {
     // Officials can sign in for the next session, which ends in the same way.
     next_session = scenes.sign_in("jo")
     expect is_signed_in(next_session) and not is_signed_in(pool.judge)
-    expect end_others(pool.head).status() == 204
+    expect try_end_others(pool.head).status() == 204
     expect is_signed_in(pool.head) and not is_signed_in(next_session)
   })
 }
 
 test "signing out the tablets takes the head referee and their password" {
   with_pool(pool => {
-    expect end_others(pool.referee, "ray at the pool").status() == 403
-    expect end_others(pool.referee).status() == 403
-    expect end_others(pool.head, "a wrong guess").status() == 403
+    expect try_end_others(pool.referee, "ray at the pool").status() == 403
+    expect try_end_others(pool.referee).status() == 403
+    expect try_end_others(pool.head, "a wrong guess").status() == 403
     expect [pool.head, pool.referee, pool.judge].all(is_signed_in)
   })
 }
@@ -41,7 +37,7 @@ test "signing out the tablets takes the head referee and their password" {
 test "when two of the head referee's tablets ask at once, one stays signed in" {
   with_pool(pool => {
     tablets = [pool.head, scenes.sign_in("hana")]
-    statuses = tasks.map_index(2, i => end_others(tablets[i]).status())
+    statuses = tasks.map_index(2, i => try_end_others(tablets[i]).status())
     expect statuses.sorted() == [204, 401]
     for i, tablet in tablets { expect is_signed_in(tablet) == (statuses[i] == 204) }
     expect not is_signed_in(pool.judge)
@@ -52,8 +48,21 @@ test "whatever fails, the head referee stays in, and is never wrongly told that 
   set_time_limit(120s)
   with_pool(pool => {
     others = [pool.judge, pool.referee, scenes.sign_in("hana")]
-    reply = simulate(() => end_others(pool.head))
-    if reply.end is not :status(204) { expect end_others(pool.head).status() == 204 }
+    reply = simulate(() => try_end_others(pool.head))
+    if reply.end is not :status(204) { expect try_end_others(pool.head).status() == 204 }
     expect is_signed_in(pool.head) and not others.any(is_signed_in)
+  })
+}
+
+test "whatever fails, a password is changed whole or not at all, and its tablet stays in" {
+  set_time_limit(120s)
+  with_pool(pool => {
+    other = scenes.sign_in("jo")
+    change = `{"old_password":"jo at the pool","new_password":"known to jo alone"}`
+    reply = simulate(() => pool.judge.post("/password", change))
+    is_changed = scenes.try_sign_in("jo", "known to jo alone").status() == 204
+    if reply.end is :status(204) { expect is_changed }
+    expect scenes.try_sign_in("jo", "jo at the pool").status() == if is_changed { 401 } else { 204 }
+    expect is_signed_in(pool.judge) and is_signed_in(other) == not is_changed
   })
 }
