@@ -121,4 +121,7 @@ pub Reviews is row_ids.Table {
 
 pub fn reviews(_: Official) -> sql.Rows<Reviews> { Reviews.rows().read_only() }
 
-pub fn reviews_to_add(_: Referee) -> sql.Writable<Reviews, sql.Everyone> { Reviews.rows() }
+// A row in anyone else's name fails its transaction.
+pub fn reviews_to_add(referee: Referee) -> sql.Writable<Reviews, sql.Everyone> {
+  Reviews.rows().restrict_to("referee = {referee.caller.id}")
+}

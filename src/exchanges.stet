@@ -64,27 +64,55 @@ fn record_exchange(
   number: Int,
   readings: Readings,
 ) -> Report {
+  // The readings that were sent are saved, with the ruling that their relay's own meet gives them.
+  claim before save_once(by, _, saved_relay, saved_number, saved_readings, ruling) {
+    by.id == official.id
+      and saved_relay == relay_id
+      and saved_number == number
+      and saved_readings == readings
+      and any meets.find_relay(_, _, asked) returned relay {
+        asked == relay_id and any meets.find_meet(_, _, meet_id) returned meet {
+          meet_id == relay.meet_id and ruling == rulings.rule(readings, meet.tolerance)
+        }
+      }
+  }
+
+  // A tablet is never given a ruling on other readings than its own.
+  claim if succeeds { result.exchange.value.readings == readings }
+
   relay = meets.find_relay(official, edit tx, relay_id)
   if not (1 <= number < relay.legs) { fail error.not_found("the relay has no such exchange") }
 
   meet = meets.find_meet(official, edit tx, relay.meet_id)
   ruling = rulings.rule(readings, meet.tolerance)
-  exchanges = access.exchanges(official)
-  tx.execute("""
-    insert into {exchanges} (relay_id, number, touch, departure, pad_failed, ruling, recorded_by)
-    values ({relay.id}, {number}, {readings.touch}, {readings.departure}, {readings.pad_failed},
-      {ruling}, {official.id})
-    on conflict (relay_id, number) do nothing
-    """)
-
-  saved = row.required(tx.one<Exchange>("""
-    select * from {exchanges} where relay_id = {relay.id} and number = {number}
-    """))
+  saved = save_once(official, edit tx, relay_id, number, readings, ruling)
   if saved.readings != readings {
     fail error.conflict("that exchange has other readings", code: "already_recorded")
   }
 
   report_on(official, edit tx, saved)
+}
+
+// Returns the exchange as it's now stored, which is an earlier one if there was one.
+fn save_once(
+  official: Official,
+  edit tx: Tx,
+  relay_id: Id<Relays>,
+  number: Int,
+  readings: Readings,
+  ruling: Ruling,
+) -> Exchange {
+  exchanges = access.exchanges(official)
+  tx.execute("""
+    insert into {exchanges} (relay_id, number, touch, departure, pad_failed, ruling, recorded_by)
+    values ({relay_id}, {number}, {readings.touch}, {readings.departure}, {readings.pad_failed},
+      {ruling}, {official.id})
+    on conflict (relay_id, number) do nothing
+    """)
+
+  row.required(tx.one<Exchange>("""
+    select * from {exchanges} where relay_id = {relay_id} and number = {number}
+    """))
 }
 
 data Reports is Json { items: List<Report> }

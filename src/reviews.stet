@@ -8,7 +8,7 @@ import server/http { Created }
 import server/owned
 import server/row_ids { Id }
 import server/verbs { Verbs }
-import ./access { Exchanges, Official, Referee }
+import ./access { Exchanges, Official, Referee, Reviews }
 import ./exchanges { Exchange, Report }
 import ./readable { has_visible_char }
 import ./rulings { Hundredths, Verdict }
@@ -73,12 +73,31 @@ pub fn list_waiting(referee: Referee, edit tx: Tx, paging: Paging) -> Page<Waiti
 // overrules a colleague without knowing.
 pub data NewReview is Json { verdict: Verdict, reason: Reason, reviews_seen: Size = 0 }
 
+data ReviewRow is Row {
+  exchange_id: Id<Exchanges>,
+  number: Int,
+  verdict: Verdict,
+  reason: Reason,
+  referee: Text,
+}
+
 pub fn review_exchange(
   referee: Referee,
   edit tx: Tx,
   id: Id<Exchanges>,
   new: NewReview,
 ) -> Created<Report> {
+  // What's saved names the referee who asked, with their own verdict and reason.
+  claim before Tx.insert<Reviews, sql.Everyone, ReviewRow>(_, _, saved) {
+    saved.referee == referee.caller.id
+      and saved.exchange_id == id
+      and saved.verdict == new.verdict
+      and saved.reason == new.reason
+      and saved.number == new.reviews_seen + 1
+  }
+
+  claim if succeeds { Tx.insert.calls.size == 1 }
+
   earlier = exchanges.find_report(referee.caller, edit tx, id).reviews.size
   if new.reviews_seen != earlier {
     fail error.conflict(
@@ -87,9 +106,13 @@ pub fn review_exchange(
     )
   }
 
-  tx.execute("""
-    insert into {access.reviews_to_add(referee)} (exchange_id, number, verdict, reason, referee)
-    values ({id}, {earlier + 1}, {new.verdict}, {new.reason}, {referee.caller.id})
-    """)
+  tx.insert(access.reviews_to_add(referee), ReviewRow {
+    exchange_id: id,
+    number: earlier + 1,
+    verdict: new.verdict,
+    reason: new.reason,
+    referee: referee.caller.id,
+  })
+
   Created(exchanges.find_report(referee.caller, edit tx, id))
 }
