@@ -21,6 +21,9 @@ import ./review_page
 import ./reviews
 import ./sessions
 
+// Only signing in begins a session. Another route that did could undo the head referee's sign-out.
+claim never uses session.begin except [sessions.begin]
+
 fn add_routes(edit router: http.Router<Text>) {
   sessions.add_routes(edit router)
   officials.add_routes(edit router)

@@ -3,6 +3,7 @@ import error
 import json { Json }
 import unicode
 import server/account { Password }
+import server/auth
 import server/db
 import server/http { Anyone, NoLimit, Request, Response }
 import server/session
@@ -62,6 +63,17 @@ pub data Confirmation is Json { password: Password }
 // Signs out every tablet but the one that asks, including the head referee's own spares. If it
 // fails part of the way through, that tablet is still signed in and can ask again.
 pub fn sign_out_other_tablets(head: HeadReferee, request: Request, confirmation: Confirmation) {
+  // Nobody is signed out until the head referee's own password has been checked.
+  claim before session_sql.end_others(_, _, _, _) { is_confirmed(head, confirmation) }
+  claim before session.end_all(_) { is_confirmed(head, confirmation) }
+
+  // It only reports success once it has ended the sessions of everyone that it found.
+  claim if succeeds {
+    any end_own_spares(_, _, _) returned others {
+      every name in others { session.end_all(name) returned _ }
+    }
+  }
+
   // A 401 would tell the tablet that it had been signed out itself.
   verified = account.authenticate(
     request, head.caller.id, confirmation.password, find_hash,
@@ -69,13 +81,28 @@ pub fn sign_out_other_tablets(head: HeadReferee, request: Request, confirmation:
     fail error.forbidden("wrong password", code: "wrong_password")
   }
 
-  // `end_others` only covers the head referee's sessions, so the other officials' are ended after.
-  others = db.transaction(tx => {
+  others = end_own_spares(head, request, verified)
+  for i, name in others {
+    invariant every done in others[..i] { session.end_all(done) returned _ }
+
+    session.end_all(name)
+  }
+}
+
+spec fn is_confirmed(head: HeadReferee, confirmation: Confirmation) -> Bool {
+  any account.authenticate(_, name, password, _) returned _ {
+    name == head.caller.id and identical(password, confirmation.password)
+  }
+}
+
+// `end_others` only covers the head referee's sessions, so this returns the other officials' names.
+fn end_own_spares(head: HeadReferee, request: Request, verified: auth.VerifiedUser) -> List<Text> {
+  claim if succeeds { session_sql.end_others returned _ }
+
+  db.transaction(tx => {
     session_sql.end_others(edit tx, request, verified, session_rules)
     tx.all<Text>("select name from {access.officials(head)} where name <> {head.caller.id}")
   })
-
-  for name in others { session.end_all(name) }
 }
 
 data PasswordChange is Json { old_password: Password, new_password: Password }
