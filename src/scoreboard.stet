@@ -14,9 +14,11 @@ pub data Recorded is Row {
   latest_verdict: Verdict?,
 }
 
-// Every relay has a row, so one that isn't final shows as pending and doesn't just go missing.
 pub fn rows(relays: [Relay], recorded: [Recorded]) -> List<List<Text>> {
+  // Every relay has a row, so one that isn't final shows as pending and doesn't just go missing.
   claim result.size == relays.size
+
+  // Its result and its early exchanges follow from its own exchanges, in whatever order they come.
   claim if has_no_repeats(recorded) {
     every i, relay in relays { is_row_of(result[i], relay, recorded) }
   }
@@ -43,14 +45,13 @@ fn index(recorded: [Recorded]) -> Standings {
   standings
 }
 
+// `recorded` is what `by_exchange` was made from.
 fn row(relay: Relay, by_exchange: Standings, recorded: ProofOnly<List<Recorded>>) -> List<Text> {
   claim if is_index_of(by_exchange, recorded) { is_row_of(result, relay, recorded) }
 
   relay_id = relay.id.value
   var standings = List<Standing?>(), early = List<Int>()
   for number in 1..relay.legs {
-    invariant standings.size == number - 1
-    invariant every i in 0..number - 1 { standings[i] == by_exchange.get((relay_id, i + 1)) }
     invariant (early.size > 0) == standings.has(some(:early))
     invariant if is_index_of(by_exchange, recorded) {
       early == early_before(number, recorded, relay_id)
