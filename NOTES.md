@@ -19,12 +19,12 @@
 - Exchange 1 is from leg 1 to leg 2. Its two times come from one clock, which may start anywhere. Times and tolerances are from 0 to fifteen digits.
 - 0 is a time like any other. If a timing system shows 0.00 for no reading, the tablet has to leave that time out.
 - An exchange is recorded once. The same readings may be sent again, and different ones get 409. The cure for a mistyped time is to doubt the ruling, so that a referee decides it.
-- An exchange can be doubted once, and not after a review. A referee may review any exchange at any time, and the latest review counts. Upholding a ruling needs a reason too.
-- A review gets 409 if the exchange has gained one since the referee looked at it.
+- An exchange can be doubted once, and not after a review. A doubt can't be withdrawn. A referee may review any exchange at any time, and the latest review counts. Upholding a ruling needs a reason too.
+- A review gets 409 if the exchange has gained one since the referee looked at it. It may also get 409 if its referee is removed at that moment.
 - The page shows only what's waiting, 50 at a time, and links to the results of the ten newest meets. Other rulings are overruled through the JSON route.
 
 **Meets and results**
-- A meet's tolerance and a relay's entry can't be edited. A relay that never swims stays `pending`.
+- A meet's tolerance and a relay's entry can't be edited, and an entry can't be deleted. A relay that never swims stays `pending`.
 - One exchange that counts as early disqualifies a relay, even while its others are unrecorded or waiting.
 - An export shows things as they stand, so a later doubt or review changes the next one.
 - The CSV is for a program, and has teams' names unaltered. A spreadsheet would run one that starts with `=`.
@@ -34,7 +34,7 @@
 - They're one crew. Each can see and record at every meet, and the head referee's sign-out covers all of their tablets.
 - There's one head referee, whose name and password are set from the settings at each start, and can't be changed by a route. Naming someone else makes the former one a referee.
 - Signing out the other tablets takes the head referee's password. If it fails, some may still be signed in, so ask again. Officials can sign back in afterward, and one who signs in while it runs may stay in.
-- Changing a password signs out that official's other tablets. The one that they used keeps its session.
+- The tablet on which a password is changed keeps its session, and gets no new cookie.
 - The head referee chooses an official's first password, and could act in their name until they change it. A forgotten password or a wrong role is mended by removing the official and adding them again.
 - A removed official's name stays on what they recorded and reviewed, so don't give it to another person.
 - Names ignore case and the spaces around them. A password has at least 8 characters, and isn't a common one.

@@ -33,7 +33,7 @@ The roles are `judge`, `referee` and `head_referee`, and each includes those bef
 |-|-|-|
 | `POST /session` | anyone | `name`, `password` |
 | `GET /session`, `DELETE /session` | judge | Who is signed in; signs this tablet out |
-| `POST /password` | judge | `old_password`, `new_password` |
+| `POST /password` | judge | `old_password`, `new_password`. Signs out their other tablets |
 | `POST /session/end-others` | head referee | `password`. Signs out every other tablet |
 | `GET /officials`, `POST /officials`, `DELETE /officials/:name` | head referee | `name`, `role`, `password` |
 | `POST /meets` | head referee | `name`, `tolerance` |
@@ -50,12 +50,46 @@ The roles are `judge`, `referee` and `head_referee`, and each includes those bef
 A list has `items`, and a `next` to pass as `?after=` if there are more. A POST of a meet, a relay, a doubt or a review can be retried safely under an `Idempotency-Key` header.
 
 ## What's proved, and what isn't
-**Proved** for all inputs, about the functions in src/rulings.stet:
+A proof can't see what a SQL statement does. So each proof stops at the database, and the database's own checks and the tests take over there.
+
+### Proved, for all inputs
+**The rules** (src/rulings.stet)
 - With two good readings, an exchange is ruled early exactly when touch minus departure exceeds the tolerance, and is otherwise legal. A swimmer who waits for the touch is never ruled early, and leaving later never makes an exchange early.
 - A missing time or a failed pad is always referred, and nothing else is.
 - A referee's verdict decides an exchange. Without one, a referred or doubted exchange counts as neither legal nor early, and any other counts as it was ruled.
 - A relay is disqualified exactly when one of its exchanges counts as early, and cleared exactly when all of them count as legal.
 
-**Checked by the database on every write:** a meet's tolerance, an exchange's readings and ruling, and each review with its referee and reason can't be changed. No exchange or review can be deleted. A missing or failed reading can only be stored as referred.
+**Recording** (src/exchanges.stet)
+- The route only asks to save the readings that were sent, under the caller's name, with the ruling that the tolerance of their relay's meet gives. Looking up the relay and the meet, and the insert itself, are only tested.
 
-**Only tested:** that the routes give those functions the right tolerance, readings, latest review and exchanges, and store and show their answers. So are the roles, signing in and out, the list of what's waiting, the page and the CSV. The tests include officials acting at the same moment, lost replies, crashes, and a meet of the largest size, which exports in about a second.
+**Reviewing** (src/reviews.stet)
+- A review that's accepted has asked to save exactly one row, for that exchange, with the caller's name and the verdict and reason that they sent. That a valid review is accepted is only tested.
+
+**The export** (src/scoreboard.stet)
+- Given a meet's relays and exchanges, with no exchange listed twice, each relay gets one row with its event, heat, lane and team. The row says `disqualified` exactly when one of that relay's exchanges counts as early, `legal` exactly when all of them are recorded and count as legal, and otherwise `pending`. `early_exchanges` has the numbers of just the early ones, in order.
+- Fetching those rows and each one's latest verdict, joining the numbers with spaces, and writing the CSV are only tested.
+
+**Signing out the tablets** (src/sessions.stet)
+- The route ends no session until the head referee's password has been checked. It only reports success once the session library has reported ending the head referee's other sessions, and those of every official that the route found. That it finds them all, that those sessions then stop working, and that the head referee's own doesn't, are only tested.
+
+### Checked by the compiler
+- A statement can only add a review if its code was given a referee, and a meet or an official if it was given the head referee. The exceptions are an official's own account, and appointing the head referee at startup.
+- Only signing in begins a session.
+
+### Checked at run time
+**By the database, on each write from any program** (src/database.stet). A rule that was added later doesn't go back over the rows that were already there.
+- An exchange's ruling is the one that its readings and its meet's tolerance give, so a missing or failed reading can only be stored as referred. Its number is one that its relay has, and isn't used twice.
+- A meet's tolerance, a relay's entry, an exchange's readings and ruling, a doubt, and a review with its referee and reason can't be changed. No relay, exchange, doubt or review can be deleted.
+- A review is in the name of someone who is a referee at that time, and is next in line for its exchange. A doubt can't come after a review.
+
+**By the server, on each request**
+- A reason has a visible character. The database only checks that a review's isn't empty.
+- A review is saved in the caller's own name, whichever route saves it.
+- A tablet is only given a ruling on the readings that it sent.
+
+### Only tested
+- **What's shown.** After each of a generated series of recordings, doubts and reviews, every exchange's report, the waiting list, the page and the CSV are compared with a plain model (src/model.tests).
+- **Roles.** Every route is tried as each role, but for the three that sign tablets out, which have scenes of their own. That only a referee exports results rests on these tests.
+- **Signing in and out.** At each point of the head referee's sign-out, an official records, signs in, changes a password, or is removed and added again (src/sign_out_races.tests). The sign-out and a change of password are also run under crashes and lost replies.
+- **Secrets.** No reply tells anyone else which password an official chose, or tells a stranger whether a name is an official's (src/secrets.tests). How long a reply takes isn't compared.
+- **Load.** Officials act at the same moment, and a meet of the largest size exports in about a second.
