@@ -70,7 +70,7 @@ A proof can't see what a SQL statement does. So each proof stops at the database
 - Fetching those rows and each one's latest verdict, joining the numbers with spaces, and writing the CSV are only tested.
 
 **Signing out the tablets** (src/sessions.stet)
-- The route ends no session until the head referee's password has been checked. It only reports success once the session library has reported ending the head referee's other sessions, and those of every official that the route found. That it finds them all, that those sessions then stop working, and that the head referee's own doesn't, are only tested.
+- The route ends no session until the head referee's password has been checked. It only reports success after it has asked the session library to end the head referee's other sessions, and has been told that those of every official it found have ended. That it finds them all, that those sessions then stop working, and that the head referee's own doesn't, are only tested.
 
 ### Checked by the compiler
 - A statement can only add a review if its code was given a referee, and a meet or an official if it was given the head referee. The exceptions are an official's own account, and appointing the head referee at startup.
