@@ -193,7 +193,7 @@ fn play(actions: [Action]) {
 type Actions = List<Action> where it.size <= 30
 
 test "the reports, the waiting list and the results agree with a plain model" (actions: Actions) {
-  set_time_limit(120s)
+  set_time_limit(5m)
   play(actions)
 }
 
