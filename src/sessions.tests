@@ -1,6 +1,6 @@
 import keys { FakeKeys }
 import tasks
-import server/scenarios { Reply, TestClient, kill, start }
+import server/scenarios { Reply, TestClient, kill, start, wait }
 import ./scenes { is_signed_in, legal_times, try_end_others, with_pool }
 
 with scenarios, Keys, KeyChecks = FakeKeys.with_keys([("DATABASE_URL", "".bytes)])
@@ -64,5 +64,37 @@ test "whatever fails, a password is changed whole or not at all, and its tablet 
     if reply.end is :status(204) { expect is_changed }
     expect scenes.try_sign_in("jo", "jo at the pool").status() == if is_changed { 401 } else { 204 }
     expect is_signed_in(pool.judge) and is_signed_in(other) == not is_changed
+  })
+}
+
+// The tablets and the spectators' phones may share one address, as every client does here.
+fn while_guessing(guess: concurrent fn() -> Reply, act: concurrent fn()) {
+  _ = tasks.all(
+    () => tasks.map_index(3, _ => {
+      until = Clock.now() + 6s
+      while Clock.now() < until {
+        _ = guess()
+        wait(300ms)
+      }
+    }),
+    () => {
+      wait(4s)
+      act()
+    },
+  )
+}
+
+test "a stranger who guesses at the head referee's password doesn't hold up the sign-out" {
+  with_pool(pool => {
+    while_guessing(
+      () => scenes.try_sign_in("hana", "a wrong guess"),
+      () => {
+        began = Clock.now()
+        expect try_end_others(pool.head).status() == 204
+        expect Clock.now() - began < 1s
+      },
+    )
+
+    expect is_signed_in(pool.head) and not is_signed_in(pool.judge)
   })
 }
