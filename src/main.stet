@@ -24,6 +24,9 @@ import ./sessions
 // Only signing in begins a session. Another route that did could undo the head referee's sign-out.
 claim never uses session.begin except [sessions.begin]
 
+// Strangers can use up a name's attempts to sign in, so nothing else may depend on those.
+claim never uses account.authenticate except [sessions.begin]
+
 fn add_routes(edit router: http.Router<Text>) {
   sessions.add_routes(edit router)
   officials.add_routes(edit router)
