@@ -34,6 +34,7 @@
 - They're one crew. Each can see and record at every meet, and the head referee's sign-out covers all of their tablets.
 - There's one head referee, whose name and password are set from the settings at each start, and can't be changed by a route. Naming someone else makes the former one a referee.
 - Signing out the other tablets takes the head referee's password. If it fails, some may still be signed in, so ask again. Officials can sign back in afterward, and one who signs in while it runs may stay in.
+- After ten wrong passwords there, it allows one try every 30 seconds. Wrong sign-ins don't count toward those.
 - The tablet on which a password is changed keeps its session, and gets no new cookie.
 - The head referee chooses an official's first password, and could act in their name until they change it. A forgotten password or a wrong role is mended by removing the official and adding them again.
 - A removed official's name stays on what they recorded and reviewed, so don't give it to another person.

@@ -9,3 +9,6 @@ limits src/main.stet
   only src/access may use server/tables
   only src/head_referee may use src/access.officials_at_startup
   nobody may use db.unchecked
+
+  // It vouches for a name, so it may only follow a check of that official's password.
+  only src/sessions may use auth.any_sign_in_as

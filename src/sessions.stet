@@ -74,13 +74,7 @@ pub fn sign_out_other_tablets(head: HeadReferee, request: Request, confirmation:
     }
   }
 
-  // A 401 would tell the tablet that it had been signed out itself.
-  verified = account.authenticate(
-    request, head.caller.id, confirmation.password, find_hash,
-  ) catch error.Error { status: 401, .. } {
-    fail error.forbidden("wrong password", code: "wrong_password")
-  }
-
+  verified = confirm(head, request, confirmation)
   others = end_own_spares(head, request, verified)
   for i, name in others {
     invariant every done in others[..i] { session.end_all(done) returned _ }
@@ -90,9 +84,30 @@ pub fn sign_out_other_tablets(head: HeadReferee, request: Request, confirmation:
 }
 
 spec fn is_confirmed(head: HeadReferee, confirmation: Confirmation) -> Bool {
-  any account.authenticate(_, name, password, _) returned _ {
-    name == head.caller.id and identical(password, confirmation.password)
+  any account.confirm_password(_, owner, password, _) returned _ {
+    identical(password, confirmation.password)
+      and any http.SignedIn<Text>.owner(caller) returned own {
+        caller.id == head.caller.id and identical(own, owner)
+      }
   }
+}
+
+// Wrong passwords here are counted apart from wrong sign-ins, so strangers can't use up the tries.
+fn confirm(head: HeadReferee, request: Request, confirmation: Confirmation) -> auth.VerifiedUser {
+  claim if succeeds { is_confirmed(head, confirmation) }
+
+  var matched_hash = ""
+  account.confirm_password(request, head.caller.owner(), confirmation.password, name => {
+    found = try find_hash(name)
+    matched_hash = found.1
+    found
+  }) catch error.Error { status: 403, .. } {
+    fail error.forbidden("wrong password", code: "wrong_password")
+  }
+
+  // `confirm_password` returns no proof, and `end_others` needs one to keep this tablet's session.
+  checked = auth.any_sign_in_as(head.caller.id) else panic("a signed-in caller's name is valid")
+  checked.with_stamp(matched_hash)
 }
 
 // `end_others` only covers the head referee's sessions, so this returns the other officials' names.

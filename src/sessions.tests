@@ -84,10 +84,16 @@ fn while_guessing(guess: concurrent fn() -> Reply, act: concurrent fn()) {
   )
 }
 
-test "a stranger who guesses at the head referee's password doesn't hold up the sign-out" {
+test "nobody else's wrong passwords hold up the head referee's sign-out" {
+  is_stranger = each(true, false)
   with_pool(pool => {
+    guess = `{"old_password":"a wrong guess","new_password":"known to jo alone"}`
     while_guessing(
-      () => scenes.try_sign_in("hana", "a wrong guess"),
+      () => if is_stranger {
+        scenes.try_sign_in("hana", "a wrong guess")
+      } else {
+        pool.judge.post("/password", guess)
+      },
       () => {
         began = Clock.now()
         expect try_end_others(pool.head).status() == 204
@@ -96,5 +102,17 @@ test "a stranger who guesses at the head referee's password doesn't hold up the 
     )
 
     expect is_signed_in(pool.head) and not is_signed_in(pool.judge)
+  })
+}
+
+test "a tablet that the head referee left signed in only gets ten guesses at a time" {
+  with_pool(pool => {
+    for _ in 0..10 {
+      expect try_end_others(pool.head, "a wrong guess").status() == 403
+    }
+
+    expect try_end_others(pool.head).status() == 429 and is_signed_in(pool.judge)
+    wait(30s)
+    expect try_end_others(pool.head).status() == 204
   })
 }
