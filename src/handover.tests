@@ -1,7 +1,7 @@
 // Another copy of the server can start, and name a new head referee, while this one is serving.
 import keys { FakeKeys }
 import tasks
-import server/scenarios { Reply, TestClient, wait }
+import server/scenarios { BodyType, Reply, TestClient, wait }
 import server/test_db
 import ./scenes { Pool, is_saved, is_signed_in, with_pool }
 
@@ -21,10 +21,31 @@ fn during_handover(pool: Pool, send: concurrent fn(TestClient) -> Reply) -> Repl
   reply
 }
 
-test "a former head referee's late request can't remove the new one" {
+fn saved_rows() -> List<List<Text?>> {
+  test_db.rows("""
+    select name || coalesce(password_hash, '') from official
+    union all select name from meet order by 1
+    """)
+}
+
+test "a former head referee's late request does nothing that takes the post" {
+  (method, path, body, body_type) = each(
+    ("DELETE", "/officials/ray", `{}`, BodyType.json),
+    ("POST", "/officials", `{"name":"al","role":"referee","password":"al at the pool"}`, :json),
+    ("POST", "/meets", `{"name":"Gala","tolerance":3}`, :json),
+    ("POST", "/session/end-others", `{"password":"hana at the pool"}`, :json),
+    ("POST", "/review/end-others", "password=hana+at+the+pool", :form),
+  )
+
   with_pool(pool => {
-    expect during_handover(pool, hana => hana.call("DELETE", "/officials/ray", `{}`)).status()
-      == 403
-    expect is_signed_in(pool.referee)
+    (spare, before) = (scenes.sign_in("hana"), saved_rows())
+    expect during_handover(pool, hana => hana.call(method, path, body, body_type)).status() == 403
+    expect saved_rows() == before and [spare, pool.referee, pool.judge].all(is_signed_in)
+  })
+}
+
+test "her late request still does what any referee may" {
+  with_pool(pool => {
+    expect during_handover(pool, hana => scenes.try_enter(hana, pool.meet, 1)).status() == 201
   })
 }
