@@ -32,7 +32,7 @@
 
 **Officials**
 - They're one crew. Each can see and record at every meet, and the head referee's sign-out covers all of their tablets.
-- There's one head referee, whose name and password are set from the settings at each start, and can't be changed by a route. Naming someone else makes the former one a referee.
+- There's one head referee, whose name and password are set from the settings at each start, and can't be changed by a route. Naming someone else makes the former one a referee, even for a request of theirs that's on its way.
 - Signing out the other tablets takes the head referee's password. If it fails, some may still be signed in, so ask again. Officials can sign back in afterward, and one who signs in while it runs may stay in.
 - After ten wrong passwords there, it allows one try every 30 seconds. Wrong sign-ins don't count toward those.
 - The tablet on which a password is changed keeps its session, and gets no new cookie.

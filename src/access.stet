@@ -1,9 +1,10 @@
 // Who is calling, and which rows they may reach. A statement takes each table from one of these
 // functions, whose parameter says which role it needs.
+import error
 import json { Json }
 import sql { Row }
 import server/auth
-import server/db
+import server/db { Tx }
 import server/http
 import server/row_ids
 import server/session
@@ -58,7 +59,17 @@ pub fn sign_in(request: http.SignInRequest) -> auth.SignIn<Text> {
 // Every official, with no caller. package.stet says which modules may call this.
 pub fn officials_at_startup() -> sql.Writable<Officials, sql.Everyone> { Officials.rows() }
 
-pub fn officials(_: HeadReferee) -> sql.Writable<Officials, sql.Everyone> { Officials.rows() }
+// A caller's role is read before their transaction, and another copy of the server can hand over
+// the post in between. Any other loss of a role ends the session, which the library checks.
+fn check_holds_post(head: HeadReferee, edit tx: Tx) {
+  holder = tx.one<Text>("select name from {Officials.rows()} where role = 'head_referee'")
+  if holder != head.caller.id { fail error.forbidden("someone else is now the head referee") }
+}
+
+pub fn officials(head: HeadReferee, edit tx: Tx) -> sql.Writable<Officials, sql.Everyone> {
+  check_holds_post(head, edit tx)
+  Officials.rows()
+}
 
 pub fn own_account(official: Official) -> sql.Writable<Officials, sql.Everyone> {
   Officials.rows().where("name = {official.id}")
@@ -81,7 +92,10 @@ pub Meets is row_ids.Table {
 
 pub fn meets(_: Official) -> sql.Rows<Meets> { Meets.rows().read_only() }
 
-pub fn meets_to_add(_: HeadReferee) -> sql.Writable<Meets, sql.Everyone> { Meets.rows() }
+pub fn meets_to_add(head: HeadReferee, edit tx: Tx) -> sql.Writable<Meets, sql.Everyone> {
+  check_holds_post(head, edit tx)
+  Meets.rows()
+}
 
 pub type Relays {}
 

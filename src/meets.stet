@@ -50,9 +50,9 @@ fn list_meets(official: Official, edit tx: Tx, paging: Paging) -> Page<Meet> {
 data NewMeet is Json { name: Name, tolerance: Hundredths }
 
 fn add_meet(head: HeadReferee, edit tx: Tx, new: NewMeet) -> Created<Meet> {
+  meets = access.meets_to_add(head, edit tx)
   Created(row.required(tx.execute_one<Meet>("""
-    insert into {access.meets_to_add(head)} (name, tolerance) values ({new.name}, {new.tolerance})
-    returning *
+    insert into {meets} (name, tolerance) values ({new.name}, {new.tolerance}) returning *
     """)))
 }
 

@@ -20,7 +20,8 @@ pub fn add_routes(edit router: http.Router<Text>) {
 data Listed is Json, Row { name: Text, role: Role }
 
 fn list_officials(head: HeadReferee, edit tx: Tx, paging: owned.Wanted<200>) -> Page<Listed> {
-  tx.page<Listed>(access.officials(head).where("password_hash is not null"), "name", paging.page())
+  current = access.officials(head, edit tx).where("password_hash is not null")
+  tx.page<Listed>(current, "name", paging.page())
 }
 
 data NewOfficial is Json { name: Text, role: Role, password: Password }
@@ -38,8 +39,9 @@ fn add_official(head: HeadReferee, request: Request, new: NewOfficial) -> Create
     account.PasswordRules {},
     (_, hash) => {
       db.transaction(tx => {
+        officials = access.officials(head, edit tx)
         added = tx.execute_and_count("""
-          insert into {access.officials(head)} (name, role, password_hash)
+          insert into {officials} (name, role, password_hash)
           values ({name}, {new.role}, {hash})
           on conflict (name) do update set role = {new.role}, password_hash = {hash}
           where official.password_hash is null
@@ -58,9 +60,13 @@ fn remove_official(head: HeadReferee, name: http.WithSlashes) {
   removed = sessions.normalize(name.text)
   if removed == head.caller.id { fail error.conflict("the head referee can't be removed") }
 
-  db.transaction(tx => tx.must_change("""
-    update {access.officials(head)} set password_hash = null
-    where name = {removed} and password_hash is not null
-    """))
+  db.transaction(tx => {
+    officials = access.officials(head, edit tx)
+    tx.must_change("""
+      update {officials} set password_hash = null
+      where name = {removed} and password_hash is not null
+      """)
+  })
+
   session.end_all(removed)
 }

@@ -115,8 +115,9 @@ fn end_own_spares(head: HeadReferee, request: Request, verified: auth.VerifiedUs
   claim if succeeds { session_sql.end_others returned _ }
 
   db.transaction(tx => {
+    officials = access.officials(head, edit tx)
     session_sql.end_others(edit tx, request, verified, session_rules)
-    tx.all<Text>("select name from {access.officials(head)} where name <> {head.caller.id}")
+    tx.all<Text>("select name from {officials} where name <> {head.caller.id}")
   })
 }
 
