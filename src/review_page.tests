@@ -88,3 +88,13 @@ test "the head referee signs out the other tablets from the page" {
     expect ray.post("/review/sign-in", "name=ray&password=ray+at+the+pool").status() == 200
   })
 }
+
+test "a later page that a colleague has emptied doesn't say that nothing is waiting" {
+  with_pool(pool => {
+    relay = pool.enter(1)
+    ids = [1, 2].map(number => pool.record(relay, number, no_touch).int_at("id"))
+    later = "/review?after={pool.referee.get("/waiting?limit=1").text_at("next")}"
+    expect try_review(pool.head, ids[1], "legal").status() == 201
+    expect not pool.referee.get(later).contains("No exchanges are waiting")
+  })
+}
