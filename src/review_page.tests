@@ -1,5 +1,5 @@
 import keys { FakeKeys }
-import server/scenarios { BrowserClient, anonymous }
+import server/scenarios { BrowserClient, TestClient, anonymous }
 import ./scenes {
   early_times, is_signed_in, legal_times, no_touch, try_doubt, try_review, with_pool,
 }
@@ -89,12 +89,39 @@ test "the head referee signs out the other tablets from the page" {
   })
 }
 
-test "a later page that a colleague has emptied doesn't say that nothing is waiting" {
+// What a referee sees on that page, and on those that its links lead to.
+fn pages_from(referee: TestClient, first: Str) -> Text {
+  var paths: List<Text> = [first], seen = "", at = 0
+  while at < paths.size {
+    body = referee.get(paths[at]).body
+    for rest in body.split_text("<a href='/review").list()[1..] {
+      paths.push_unique("/review{rest.cut('\'').0}")
+    }
+
+    seen.add(body)
+    at += 1
+  }
+
+  seen
+}
+
+test "whichever page a referee has open, and whatever is decided, it leads to all that's waiting" {
+  is_decided = [each(false, true), each(false, true), each(false, true)]
   with_pool(pool => {
     relay = pool.enter(1)
-    ids = [1, 2].map(number => pool.record(relay, number, no_touch).int_at("id"))
-    later = "/review?after={pool.referee.get("/waiting?limit=1").text_at("next")}"
-    expect try_review(pool.head, ids[1], "legal").status() == 201
-    expect not pool.referee.get(later).contains("No exchanges are waiting")
+    ids = [1, 2, 3].map(number => pool.record(relay, number, no_touch).int_at("id"))
+    later =
+      [1, 2].map(n => "/review?after={pool.referee.get("/waiting?limit={n}").text_at("next")}")
+    for i, id in ids {
+      if is_decided[i] { expect try_review(pool.head, id, "legal").status() == 201 }
+    }
+
+    for path in ["/review", "/review?limit=1", later[0], later[1]] {
+      seen = pages_from(pool.referee, path)
+      expect seen.contains("No exchanges are waiting") == not is_decided.has(false)
+      for i, id in ids {
+        expect seen.contains("/review/exchanges/{id}\"") == not is_decided[i]
+      }
+    }
   })
 }
