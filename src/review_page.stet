@@ -30,7 +30,8 @@ pub fn has_path(path: Str) -> Bool { path == "/review" or path.starts_with("/rev
 // ## Handlers
 
 fn show_waiting(referee: Referee, edit tx: Tx, paging: reviews.Paging) -> Response {
-  waiting = queue(reviews.list_waiting(referee, edit tx, paging))
+  is_first_page = paging.page().after is none
+  waiting = queue(reviews.list_waiting(referee, edit tx, paging), is_first_page)
   results = result_links(meets.latest_meets(referee.caller, edit tx))
   respond(200, "Waiting for review", "{waiting}{results}{session_forms(referee.caller)}")
 }
@@ -92,15 +93,20 @@ fn respond(status: u16, title: Str, content: Html) -> Response {
     """)
 }
 
-fn queue(waiting: Page<Waiting>) -> Html {
-  if waiting.items.is_empty() { return "<p>No exchanges are waiting.</p>" }
+fn queue(waiting: Page<Waiting>, is_first_page: Bool) -> Html {
+  earlier: Html = if is_first_page { "" } else { "<p><a href='/review'>Earlier exchanges</a></p>" }
+  if waiting.items.is_empty() {
+    if is_first_page { return "<p>No exchanges are waiting.</p>" }
+    return "<p>Earlier exchanges may still be waiting.</p>{earlier}"
+  }
+
   more: Html = if waiting.next is some(next) {
     "<p><a href='/review?after={next}'>Later exchanges</a></p>"
   } else {
     ""
   }
 
-  "{waiting.items.map(card)}{more}"
+  "{earlier}{waiting.items.map(card)}{more}"
 }
 
 // The verdict is a choice, and not two buttons, since the Enter key would press the first of those.
