@@ -1,6 +1,6 @@
 import keys { FakeKeys }
-import server/scenarios
-import ./scenes { sign_in, try_add_official, with_server }
+import server/scenarios { TestClient, as_user }
+import ./scenes { is_signed_in, password_of, sign_in, try_add_official, try_sign_in, with_server }
 
 with scenarios, Keys, KeyChecks = FakeKeys.with_keys([("DATABASE_URL", "".bytes)])
 
@@ -10,6 +10,38 @@ test "a name that a path can't hold is refused, since its official couldn't be r
     for name in [".", "..", "a/../b"] {
       expect hana.delete("/officials/{name.percent_encode()}").status() == 400
       expect try_add_official(hana, name, "referee").status() == 400
+    }
+  })
+}
+
+// Returns whether the name was accepted.
+fn add_and_remove(head: TestClient, name: Str) -> Bool {
+  added = try_add_official(head, name, "referee")
+  if added.status() == 400 { return false }
+
+  tablet = as_user("new").with_login(try_sign_in(name, password_of(name)))
+  expect head.delete("/officials/{added.text_at("name").percent_encode()}").status() == 204
+  expect not is_signed_in(tablet)
+  true
+}
+
+test "any official who can be added can sign in, and be removed by their listed name" {
+  set_time_limit(120s)
+  pieces: List<Text> = ["", ".", "/", "\\", ";", "%2e", " ", "İ"]
+  first = each(pieces)
+  with_server(() => {
+    hana = sign_in("hana")
+    for second in pieces {
+      for third in pieces { _ = add_and_remove(hana, "{first}{second}{third}") }
+    }
+  })
+}
+
+test "names with dots and other punctuation are accepted" {
+  with_server(() => {
+    hana = sign_in("hana")
+    for name in ["J. R. O'Neil Jr.", "Ann/Bo", "lane 4; turn", "...", "#1?", "Straße"] {
+      expect add_and_remove(hana, name)
     }
   })
 }
