@@ -38,5 +38,5 @@
 - The tablet on which a password is changed keeps its session, and gets no new cookie.
 - The head referee chooses an official's first password, and could act in their name until they change it. A forgotten password or a wrong role is mended by removing the official and adding them again.
 - A removed official's name stays on what they recorded and reviewed, so don't give it to another person.
-- Names ignore case and the spaces around them. A password has at least 8 characters, and isn't a common one.
+- Names ignore case and the spaces around them. One can't be `.` or `..`, or have either as a part between slashes or semicolons. A password has at least 8 characters, and isn't a common one.
 - A session ends after 12 idle hours or 30 days. An official's 21st tablet signs out their least recently used one.

@@ -29,7 +29,11 @@ data NewOfficial is Json { name: Text, role: Role, password: Password }
 // Someone who was removed can be added again, which is the cure for a forgotten password.
 fn add_official(head: HeadReferee, request: Request, new: NewOfficial) -> Created<Listed> {
   valid_name = OfficialName.of(sessions.normalize(new.name))
-  name = error.check_field("name", valid_name, "must have 1 to 100 visible characters")
+  name = error.check_field(
+    "name",
+    valid_name,
+    "must have 1 to 100 visible characters, and no part that's just . or ..",
+  )
   error.check(new.role != :head_referee, "the server's settings name the head referee")
 
   _ = account.sign_up_with_rules(

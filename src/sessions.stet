@@ -25,7 +25,17 @@ pub fn add_routes(edit router: http.Router<Text>) {
 }
 
 pub type OfficialName = Text
-  where it.char_count() <= 100 and account.is_valid_name(it) and account.is_visible_name(it)
+  where it.char_count() <= 100
+    and account.is_valid_name(it)
+    and account.is_visible_name(it)
+    and fits_in_path(it)
+
+const path_separators = ascii_set("/\\;")
+
+// An official is removed by a path that has their name, and no part of a path may be `.` or `..`.
+fn fits_in_path(name: Str) -> Bool {
+  not name.split_in(path_separators).any(part => part == "." or part == "..")
+}
 
 // A tablet's keyboard adds capitals and spaces by itself, so names ignore those.
 pub fn normalize(name: Str) -> Text { unicode.name_key(name) }
