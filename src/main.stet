@@ -23,6 +23,7 @@ import ./sessions
 
 // Only signing in begins a session. Another route that did could undo the head referee's sign-out.
 claim never uses session.begin except [sessions.begin]
+claim never uses sessions.begin except [sessions.sign_in, review_page.sign_in]
 
 // Strangers can use up a name's attempts to sign in, so nothing else may depend on those.
 claim never uses account.authenticate except [sessions.begin]
