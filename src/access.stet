@@ -71,8 +71,13 @@ pub fn officials(head: HeadReferee, edit tx: Tx) -> sql.Writable<Officials, sql.
   Officials.rows()
 }
 
-pub fn own_account(official: Official) -> sql.Writable<Officials, sql.Everyone> {
-  Officials.rows().where("name = {official.id}")
+// This gives out no rows, since those would also let an official add others or raise their own
+// role.
+pub fn replace_own_password(official: Official, edit tx: Tx, old_hash: Str, new_hash: Str) {
+  tx.must_change("""
+    update {Officials.rows()} set password_hash = {new_hash}
+    where name = {official.id} and password_hash = {old_hash}
+    """)
 }
 
 // ## Meets

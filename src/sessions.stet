@@ -154,10 +154,7 @@ fn change_password(official: Official, request: Request, change: PasswordChange)
 
   (old_hash, new_hash) = hashes
   db.transaction(tx => {
-    tx.must_change("""
-      update {access.own_account(official)} set password_hash = {new_hash}
-      where password_hash = {old_hash}
-      """)
+    access.replace_own_password(official, edit tx, old_hash, new_hash)
     session_sql.end_others(edit tx, request, verified, session_rules)
   })
 }
