@@ -5,6 +5,9 @@
 - **Which rulings are doubtful?** We take those with a missing or failed reading, and any that an official doubts. A close margin isn't doubtful by itself.
 - **What are "final results"?** The spec records no finish times, so a result is `legal` or `disqualified`, with no time or place. A relay that isn't settled is listed as `pending`, so that it can't go missing unnoticed.
 - **What if the starting block gives no reading?** The spec only speaks of the pad. We send that to a referee too.
+- **Is a time of 0 a failed reading?** We take it as a real time. If a timing system shows 0.00 for no reading and the tablet passes it on, a dead pad is ruled legal, and a dead block disqualifies the team, with no referee asked.
+- **What if a pad is reported failed after its time was recorded?** That gets 409, like any different readings. The first ruling counts until someone doubts or reviews it.
+- **Should the sign-out take a password?** We ask for one, so that whoever finds the head referee's spare tablet can't use it. But they can hold the sign-out up by guessing. Starting the server with a new HEAD_REFEREE_PASSWORD signs that tablet out.
 
 ## Rules that must always hold
 1. An exchange is ruled early exactly when touch minus departure is more than the meet's tolerance. A difference equal to the tolerance is legal.
@@ -17,10 +20,9 @@
 ## Other rules
 **Exchanges**
 - Exchange 1 is from leg 1 to leg 2. Its two times come from one clock, which may start anywhere. Times and tolerances are from 0 to fifteen digits.
-- 0 is a time like any other. If a timing system shows 0.00 for no reading, the tablet has to leave that time out.
 - An exchange is recorded once. The same readings may be sent again, and different ones get 409. The cure for a mistyped time is to doubt the ruling, so that a referee decides it.
 - An exchange can be doubted once, and not after a review. A doubt can't be withdrawn. A referee may review any exchange at any time, and the latest review counts. Upholding a ruling needs a reason too.
-- A review gets 409 if the exchange has gained one since the referee looked at it. It may also get 409 if its referee is removed at that moment.
+- A review gets 409 if the exchange has gained one since the referee looked at it, but not if it has only gained a doubt. It may also get 409 if its referee is removed at that moment.
 - The page shows only what's waiting, 50 at a time, and links to the results of the ten newest meets. Other rulings are overruled through the JSON route.
 
 **Meets and results**
@@ -34,9 +36,10 @@
 - They're one crew. Each can see and record at every meet, and the head referee's sign-out covers all of their tablets.
 - There's one head referee, whose name and password are set from the settings at each start, and can't be changed by a route. Naming someone else makes the former one a referee, even for a request of theirs that's on its way.
 - Signing out the other tablets takes the head referee's password. If it fails, some may still be signed in, so ask again. Officials can sign back in afterward, and one who signs in while it runs may stay in.
-- After ten wrong passwords there, it allows one try every 30 seconds. Wrong sign-ins don't count toward those.
-- The tablet on which a password is changed keeps its session, and gets no new cookie.
+- After ten wrong passwords, the sign-out allows one try every 30 seconds. Wrong sign-ins don't count toward those.
+- The tablet on which a password is changed keeps its session, and gets no new cookie. So a copy of that cookie works until the tablet is signed out.
 - The head referee chooses an official's first password, and could act in their name until they change it. A forgotten password or a wrong role is mended by removing the official and adding them again.
 - A removed official's name stays on what they recorded and reviewed, so don't give it to another person.
 - Names ignore case and the spaces around them. One can't be `.` or `..`, or have either as a part between slashes or semicolons. A password has at least 8 characters, and isn't a common one.
+- Wrong sign-ins for a name slow down its real official's too, if they share an address, as on a pool's network.
 - A session ends after 12 idle hours or 30 days. An official's 21st tablet signs out their least recently used one.

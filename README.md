@@ -63,7 +63,7 @@ A proof can't see what a SQL statement does. So each proof stops at the database
 - The route only asks to save the readings that were sent, under the caller's name, with the ruling that the tolerance of their relay's meet gives. Looking up the relay and the meet, and the insert itself, are only tested.
 
 **Reviewing** (src/reviews.stet)
-- A review that's accepted has asked to save exactly one row, for that exchange, with the caller's name and the verdict and reason that they sent. That a valid review is accepted is only tested.
+- A review that's accepted has asked to save exactly one row, for that exchange, with the caller's name and the verdict and reason that they sent. That a valid review is accepted, and that the page passes on what its form says, are only tested.
 
 **The export** (src/scoreboard.stet)
 - Given a meet's relays and exchanges, with no exchange listed twice, each relay gets one row with its event, heat, lane and team. The row says `disqualified` exactly when one of that relay's exchanges counts as early, `legal` exactly when all of them are recorded and count as legal, and otherwise `pending`. `early_exchanges` has the numbers of just the early ones, in order.
@@ -73,8 +73,8 @@ A proof can't see what a SQL statement does. So each proof stops at the database
 - The route ends no session until the head referee's password has been checked. It only reports success after it has asked the session library to end the head referee's other sessions, and has been told that those of every official it found have ended. That it finds them all, that those sessions then stop working, and that the head referee's own doesn't, are only tested.
 
 ### Checked by the compiler
-- A statement can only add a review if its code was given a referee, and a meet or an official if it was given the head referee. The exceptions are an official's own account, and appointing the head referee at startup.
-- Only signing in begins a session.
+- A statement can only add a review if its code was given a referee, and a meet or an official if it was given the head referee. The exceptions are changing one's own password, and appointing the head referee at startup.
+- Only the two sign-in routes begin a session, and only they use a name's limited attempts to sign in.
 
 ### Checked at run time
 **By the database, on each write from any program** (src/database.stet). A rule that was added later doesn't go back over the rows that were already there.
@@ -85,11 +85,12 @@ A proof can't see what a SQL statement does. So each proof stops at the database
 **By the server, on each request**
 - A reason has a visible character. The database only checks that a review's isn't empty.
 - A review is saved in the caller's own name, whichever route saves it.
+- Whoever adds a meet, adds or removes an official, or signs out the tablets still holds the head referee's post in that transaction.
 - A tablet is only given a ruling on the readings that it sent.
 
 ### Only tested
-- **What's shown.** After each of a generated series of recordings, doubts and reviews, every exchange's report, the waiting list, the page and the CSV are compared with a plain model (src/model.tests).
+- **What's shown.** After each of a generated series of recordings, doubts and reviews, every exchange's report, the waiting list, the page and the CSV are compared with a plain model (src/model.tests). Every page of the waiting list leads to all that's waiting.
 - **Roles.** Every route is tried as each role, but for the three that sign tablets out, which have scenes of their own. That only a referee exports results rests on these tests.
-- **Signing in and out.** At each point of the head referee's sign-out, an official records, signs in, changes a password, or is removed and added again (src/sign_out_races.tests). The sign-out and a change of password are also run under crashes and lost replies.
+- **Signing in and out.** At each point of the head referee's sign-out, an official records, signs in, changes a password, or is removed and added again (src/sign_out_races.tests). The sign-out and a change of password are also run under crashes and lost replies. Other people's wrong passwords don't hold up the sign-out, and any official who can be added can be removed.
 - **Secrets.** No reply tells anyone else which password an official chose, or tells a stranger whether a name is an official's (src/secrets.tests). How long a reply takes isn't compared.
 - **Load.** Officials act at the same moment, and a meet of the largest size exports in about a second.
