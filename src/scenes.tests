@@ -94,6 +94,19 @@ pub fn try_review(
   by.post("/exchanges/{exchange}/reviews", body.finish())
 }
 
+// Sends the form that `page` has for that exchange, with its hidden fields, as a browser would.
+pub fn try_form(by: TestClient, page: Str, exchange: Int, verdict: Str) -> Reply {
+  path = "/review/exchanges/{exchange}"
+  form = (page.cut_text("action=\"{path}\"").1 else panic("no such form")).cut_text("</form>").0
+  var body = "verdict={verdict}&reason=Seen+on+video"
+  for field in form.split_text(`<input type="hidden" `).list()[1..] {
+    ["name=", name, " value=", value, ..] = field.split('"').list() else panic("an odd field")
+    body.add("&{name}={value}")
+  }
+
+  by.post(path, body, :form)
+}
+
 // Sends a statement that no route would, and returns why the database refused it, if it did.
 fn refusal_of(statement: sql.Statement) -> Text? {
   with db.Pool = db.new_pool(), db.Db = test_db.of_scene() {
