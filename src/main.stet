@@ -28,6 +28,9 @@ claim never uses sessions.begin except [sessions.sign_in, review_page.sign_in]
 // Strangers can use up a name's attempts to sign in, so nothing else may depend on those.
 claim never uses account.authenticate except [sessions.begin]
 
+// Any other way to add a review could settle a doubt or overrule a colleague unseen.
+claim never uses access.reviews_to_add except [reviews.review_exchange]
+
 fn add_routes(edit router: http.Router<Text>) {
   sessions.add_routes(edit router)
   officials.add_routes(edit router)

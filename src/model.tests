@@ -4,7 +4,7 @@
 import json
 import keys { FakeKeys }
 import server/scenarios { TestClient }
-import ./scenes { Pool, open_meet, try_doubt, try_review, with_pool }
+import ./scenes { Pool, open_meet, try_doubt, try_form, try_review, with_pool }
 
 with scenarios, Keys, KeyChecks = FakeKeys.with_keys([("DATABASE_URL", "".bytes)])
 
@@ -28,14 +28,20 @@ type Number = Int where 1 <= it <= 3
 type Margin = Int where -1 <= it <= 6
 type Times = left_early_by(Margin) | failed_pad(Margin) | no_touch | no_departure
 
-// A doubt or a review is of the recorded exchange at that position, counting around.
+// The others are of the recorded exchange at that position, counting around. A `review` says that
+// any doubt was seen, and an `unaware_review` doesn't. To `decide` is to send the exchange's form
+// from the page on which the referee last had a `look` at it.
 type Action =
   | record(Team, Number, Times, Person)
   | doubt(u8, Person)
   | review(u8, Finding, Person)
   | stale_review(u8, Finding)
+  | unaware_review(u8, Finding)
+  | look(u8)
+  | decide(u8, Finding)
 
 data ModelReview { verdict: Text, referee: Text, reason: Text }
+data OpenPage { html: Text, was_doubted: Bool }
 
 data ModelExchange {
   id: Int,
@@ -45,6 +51,7 @@ data ModelExchange {
   recorded_by: Person,
   doubted_by: Person? = none,
   reviews: List<ModelReview> = [],
+  open_page: OpenPage? = none,
 }
 
 fn ModelExchange.ruling(self) -> Text {
@@ -56,6 +63,8 @@ fn ModelExchange.standing(self) -> Text {
   if @reviews.last() is some(review) { return review.verdict }
   if @doubted_by is not none or @ruling() == "referred" { "waiting" } else { @ruling() }
 }
+
+fn ModelExchange.has_open_doubt(self) -> Bool { @doubted_by is not none and @reviews.is_empty() }
 
 fn result_line(model: [ModelExchange], team: Team) -> Text {
   own = model.filter(exchange => exchange.team == team).sorted_by(exchange => exchange.number)
@@ -117,7 +126,7 @@ fn act(pool: Pool, edit model: List<ModelExchange>, action: Action) {
       edit exchange = model[at % model.size]
       seen = exchange.reviews.size
       reason = "Look {seen + 1} at {exchange.id}"
-      reply = try_review(tablet_of(pool, by), exchange.id, finding.name, reason, seen)
+      reply = try_review(tablet_of(pool, by), exchange.id, finding.name, reason, seen, true)
       expect reply.status() == if by == :jo { 403 } else { 201 }
       if by != :jo {
         exchange.reviews.push(ModelReview { verdict: finding.name, referee: by.name, reason })
@@ -126,8 +135,44 @@ fn act(pool: Pool, edit model: List<ModelExchange>, action: Action) {
     :stale_review(at, finding) => {
       exchange = model[at % model.size]
       wrong = if exchange.reviews.is_empty() { 1 } else { exchange.reviews.size - 1 }
-      expect try_review(pool.referee, exchange.id, finding.name, reviews_seen: wrong).status()
-        == 409
+      reply = try_review(pool.referee, exchange.id, finding.name, reviews_seen: wrong)
+      expect reply.status() == 409 and reply.text_at("code") == "already_reviewed"
+    }
+    :unaware_review(at, finding) => {
+      edit exchange = model[at % model.size]
+      reply = try_review(pool.head, exchange.id, finding.name, "Unaware", exchange.reviews.size)
+      if exchange.has_open_doubt() {
+        expect reply.status() == 409 and reply.text_at("code") == "doubt_not_seen"
+      } else {
+        expect reply.status() == 201
+        exchange.reviews.push(ModelReview {
+          verdict: finding.name,
+          referee: "hana",
+          reason: "Unaware",
+        })
+      }
+    }
+    :look(at) => {
+      edit exchange = model[at % model.size]
+      if exchange.standing() != "waiting" { return }
+      html = pool.referee.get("/review").body
+      exchange.open_page = OpenPage { html, was_doubted: exchange.doubted_by is not none }
+    }
+    :decide(at, finding) => {
+      edit exchange = model[at % model.size]
+      page = exchange.open_page else return
+      has_missed_doubt = exchange.has_open_doubt() and not page.was_doubted
+      is_current = exchange.reviews.is_empty() and not has_missed_doubt
+      reply = try_form(pool.referee, page.html, exchange.id, finding.name)
+      expect reply.status() == if is_current { 303 } else { 409 }
+      expect reply.contains("a doubt has come in since") == has_missed_doubt
+      if is_current {
+        exchange.reviews.push(ModelReview {
+          verdict: finding.name,
+          referee: "ray",
+          reason: "Seen on video",
+        })
+      }
     }
   }
 }
@@ -217,4 +262,13 @@ test "they agree through each history of the exchange that decides a relay" {
       :review(3, second, :ray),
     ]
   )
+}
+
+// Another exchange on the page has a doubt all along, and seeing that one doesn't count.
+test "they agree wherever a report comes between a referee's looks and decisions" {
+  times = each(Times.no_touch, Times.left_early_by(4))
+  decision: Action = each(:decide(1, :legal), :unaware_review(1, :legal))
+  var steps: List<Action> = [:look(1), decision, :stale_review(1, :early), :look(1), decision]
+  steps.insert(each(0..=steps.size), :doubt(1, :jo))
+  play([:record(:rays, 1, :no_touch, :jo), :doubt(0, :jo), :record(:eels, 1, times, :jo)] + steps)
 }

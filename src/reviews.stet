@@ -69,9 +69,15 @@ pub fn list_waiting(referee: Referee, edit tx: Tx, paging: Paging) -> Page<Waiti
   tx.page<Waiting>(waiting, "id", paging.page())
 }
 
-// `reviews_seen` is how many reviews the exchange had when the referee looked at it, so that nobody
-// overrules a colleague without knowing.
-pub data NewReview is Json { verdict: Verdict, reason: Reason, reviews_seen: Size = 0 }
+// `reviews_seen` and `doubt_seen` say what the exchange had when the referee looked at it, so that
+// nobody overrules a colleague or settles a doubt without knowing. A Bool is enough for the doubt,
+// since an exchange has at most one, and it never changes.
+pub data NewReview is Json {
+  verdict: Verdict,
+  reason: Reason,
+  reviews_seen: Size = 0,
+  doubt_seen: Bool = false,
+}
 
 data ReviewRow is Row {
   exchange_id: Id<Exchanges>,
@@ -94,6 +100,14 @@ pub fn review_exchange(
       and saved.verdict == new.verdict
       and saved.reason == new.reason
       and saved.number == new.reviews_seen + 1
+  }
+
+  // A doubt that's waiting is only settled by a referee who has seen it.
+  claim before Tx.insert(_, _, _) {
+    any exchanges.find_report(_, _, asked) returned found {
+      asked == id
+        and (new.doubt_seen or found.exchange.value.doubt is none or not found.reviews.is_empty())
+    }
   }
 
   claim if succeeds { Tx.insert.calls.size == 1 }

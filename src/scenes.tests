@@ -88,9 +88,11 @@ pub fn try_review(
   verdict: Str,
   reason: Str = "Seen on video",
   reviews_seen: Int = 0,
+  doubt_seen: Bool = false,
 ) -> Reply {
-  body =
+  var body =
     json.object().put("verdict", verdict).put("reason", reason).put("reviews_seen", reviews_seen)
+  if doubt_seen { body = body.put("doubt_seen", true) }
   by.post("/exchanges/{exchange}/reviews", body.finish())
 }
 
