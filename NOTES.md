@@ -16,13 +16,16 @@
 4. Only a referee overrules a ruling or exports results.
 5. The scoreboard never disqualifies or clears a team on an exchange that's unrecorded or still waiting for a referee.
 6. Once the head referee has signed out the tablets, only the one that they used still works.
+7. A doubt that was accepted is never settled by a review whose referee hadn't seen it, however the two are timed.
 
 ## Other rules
 **Exchanges**
 - Exchange 1 is from leg 1 to leg 2. Its two times come from one clock, which may start anywhere. Times and tolerances are from 0 to fifteen digits.
 - An exchange is recorded once. The same readings may be sent again, and different ones get 409. The cure for a mistyped time is to doubt the ruling, so that a referee decides it.
 - An exchange can be doubted once, and not after a review. A doubt can't be withdrawn. A referee may review any exchange at any time, and the latest review counts. Upholding a ruling needs a reason too.
-- A review gets 409 if the exchange has gained one since the referee looked at it, but not if it has only gained a doubt. It may also get 409 if its referee is removed at that moment.
+- A review gets 409 `already_reviewed` if its `reviews_seen` is wrong, as when the exchange has gained one since the referee looked at it. It may also get 409 if its referee is removed at that moment.
+- If `reviews_seen` is right, the first review of a doubted exchange gets 409 `doubt_not_seen` unless it has `doubt_seen` true, and the exchange goes on waiting. Left out, `doubt_seen` is false, and for any other review it makes no difference.
+- A decision on the page has seen the doubt if that page showed it. If not, the refusal says that a doubt has come in since, and links to the list's first page.
 - The page shows only what's waiting, 50 at a time, and links to the results of the ten newest meets. Other rulings are overruled through the JSON route.
 
 **Meets and results**

@@ -43,7 +43,7 @@ The roles are `judge`, `referee` and `head_referee`, and each includes those bef
 | `GET /relays/:id/exchanges`, `GET /exchanges/:id` | judge | The readings, the original `ruling`, the `reviews`, and the `standing` that counts now |
 | `POST /exchanges/:id/doubt` | judge | `reason`. Holds the ruling for a referee |
 | `GET /waiting`, `GET /review` | referee | What waits for a referee, as JSON or as a page |
-| `POST /exchanges/:id/reviews` | referee | `verdict` (`legal` or `early`), `reason`, and `reviews_seen` if it has reviews already |
+| `POST /exchanges/:id/reviews` | referee | `verdict` (`legal` or `early`), `reason`, `reviews_seen` if it has reviews already, and `doubt_seen` if the referee was shown its doubt |
 | `GET /meets/:id/results.csv` | referee | `event,heat,lane,team,result,early_exchanges` |
 | `GET /healthz` | anyone | Whether it's up |
 

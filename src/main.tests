@@ -98,7 +98,7 @@ fn set_up_crew(name: Str) -> Customer {
   relay = pool.enter(1, name)
   ids = [1, 2, 3].map(number => pool.record(relay, number, scenes.no_touch).int_at("id"))
   _ = scenes.try_doubt(judge, ids[0], name)
-  _ = scenes.try_review(referee, ids[0], "legal", name)
+  _ = scenes.try_review(referee, ids[0], "legal", name, doubt_seen: true)
   _ = anonymous().post("/review/sign-in", "name=hana&password=hana+at+the+pool", :form)
   _ = referee.post("/review/exchanges/{ids[1]}", "verdict=early&reason={name}", :form)
   for lane, pad_failed in [false, true] {

@@ -49,7 +49,7 @@ test "a result waits for the referees, and follows their latest word" {
     expect exported(pool) == ["1,1,1,Otters,disqualified,3"]
     _ = try_doubt(pool.judge, ids[2])
     expect exported(pool) == ["1,1,1,Otters,pending,"]
-    _ = try_review(pool.referee, ids[2], "legal")
+    _ = try_review(pool.referee, ids[2], "legal", doubt_seen: true)
     expect exported(pool) == ["1,1,1,Otters,pending,"]
     _ = try_review(pool.referee, ids[1], "legal")
     expect exported(pool) == ["1,1,1,Otters,legal,"]

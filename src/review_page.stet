@@ -36,11 +36,18 @@ fn show_waiting(referee: Referee, edit tx: Tx, paging: reviews.Paging) -> Respon
   respond(200, "Waiting for review", "{waiting}{results}{session_forms(referee.caller)}")
 }
 
-data Decision is http.Form { verdict: Verdict, reason: Reason }
+data Decision is http.Form { verdict: Verdict, reason: Reason, doubt_seen: Bool }
 
 // The page only shows exchanges that have no review, so this is refused if one has come since.
+// A form has `doubt_seen` only if its card showed the doubt.
 fn decide(referee: Referee, edit tx: Tx, id: Id<Exchanges>, decision: Decision) -> Response {
-  review = NewReview { verdict: decision.verdict, reason: decision.reason, reviews_seen: 0 }
+  review = NewReview {
+    verdict: decision.verdict,
+    reason: decision.reason,
+    reviews_seen: 0,
+    doubt_seen: decision.doubt_seen,
+  }
+
   _ = reviews.review_exchange(referee, edit tx, id, review)
   http.redirect("/review")
 }
@@ -120,6 +127,12 @@ fn card(waiting: Waiting) -> Html {
     ""
   }
 
+  doubt_seen: Html = if exchange.doubt is none {
+    ""
+  } else {
+    "<input type='hidden' name='doubt_seen' value='true'>"
+  }
+
   """
     <article>
       <h2>Event {waiting.event}, heat {waiting.heat}, lane {waiting.lane}: {waiting.team}</h2>
@@ -133,6 +146,7 @@ fn card(waiting: Waiting) -> Html {
       </dl>
       {doubt}
       <form method="post" action="/review/exchanges/{exchange.id.value}">
+        {doubt_seen}
         <label><input type="radio" name="verdict" value="legal" required> Legal</label>
         <label><input type="radio" name="verdict" value="early" required> Early</label>
         <label>Reason <input name="reason" maxlength="1000" required></label>

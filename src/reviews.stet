@@ -112,12 +112,17 @@ pub fn review_exchange(
 
   claim if succeeds { Tx.insert.calls.size == 1 }
 
-  earlier = exchanges.find_report(referee.caller, edit tx, id).reviews.size
+  report = exchanges.find_report(referee.caller, edit tx, id)
+  earlier = report.reviews.size
   if new.reviews_seen != earlier {
     fail error.conflict(
       "that exchange has been reviewed since you saw it",
       code: "already_reviewed",
     )
+  }
+
+  if earlier == 0 and report.exchange.value.doubt is not none and not new.doubt_seen {
+    fail error.conflict("a doubt has come in since you saw that exchange", code: "doubt_not_seen")
   }
 
   tx.insert(access.reviews_to_add(referee), ReviewRow {

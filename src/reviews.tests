@@ -162,7 +162,7 @@ test "a doubted ruling waits, and can't be reopened once a referee has reviewed 
     expect doubted.text_at("ruling") == "early" and doubted.text_at("standing") == "waiting"
     expect try_doubt(pool.head, id, "Me too").text_at("code") == "already_doubted"
 
-    upheld = try_review(pool.referee, id, "early")
+    upheld = try_review(pool.referee, id, "early", doubt_seen: true)
     expect upheld.text_at("standing") == "early" and upheld.text_at("doubted_by") == "jo"
     expect upheld.text_at("doubt") == "Splash on the pad"
     expect try_doubt(pool.judge, id).text_at("code") == "already_reviewed"
@@ -189,22 +189,23 @@ fn doubting(exchange: Int) -> sql.Statement {
   "update exchange set doubt = 'Splash', doubted_by = 'jo' where id = {exchange}"
 }
 
-test "a doubt that races a review comes first, or is refused" {
+test "of a doubt and a review that race, exactly one is accepted" {
+  readings = each(early_times, `{"departure":2500}`)
   with_pool(pool => {
-    id = pool.record(pool.enter(1), 1, early_times).int_at("id")
+    id = pool.record(pool.enter(1), 1, readings).int_at("id")
     replies = simulate(only: [], () => tasks.map_index(2, i => {
       if i == 0 { try_doubt(pool.judge, id) } else { try_review(pool.referee, id, "legal") }
     }))
 
-    (doubted, reviewed) = (replies[0], replies[1])
-    expect reviewed.status() == 201 and reviewed.text_at("standing") == "legal"
-    if reviewed.contains("Splash on the pad") {
-      expect doubted.status() == 200 and doubted.text_at("standing") == "waiting"
+    (doubted, reviewed, stored) = (replies[0], replies[1], pool.judge.get("/exchanges/{id}"))
+    if doubted.status() == 200 {
+      expect reviewed.status() == 409 and reviewed.text_at("code") == "doubt_not_seen"
+      expect stored.body == doubted.body and stored.text_at("standing") == "waiting"
     } else {
       expect doubted.status() == 409 and doubted.text_at("code") == "already_reviewed"
+      expect reviewed.status() == 201 and reviewed.text_at("standing") == "legal"
+      expect stored.body == reviewed.body and not stored.contains("doubted_by")
     }
-
-    expect pool.judge.get("/exchanges/{id}").body == reviewed.body
   })
 }
 
@@ -217,7 +218,10 @@ test "referees are listed every exchange that's waiting, and no other" {
           lane += 1
           id = pool.record(pool.enter(lane), 1, readings).int_at("id")
           if is_doubted { expect try_doubt(pool.judge, id).status() == 200 }
-          if is_reviewed { expect try_review(pool.referee, id, "legal").status() == 201 }
+          if is_reviewed {
+            expect try_review(pool.referee, id, "legal", doubt_seen: is_doubted).status() == 201
+          }
+
           if pool.judge.get("/exchanges/{id}").text_at("standing") == "waiting" { waiting.push(id) }
         }
       }

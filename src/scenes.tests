@@ -101,8 +101,8 @@ pub fn try_form(by: TestClient, page: Str, exchange: Int, verdict: Str) -> Reply
   path = "/review/exchanges/{exchange}"
   form = (page.cut_text("action=\"{path}\"").1 else panic("no such form")).cut_text("</form>").0
   var body = "verdict={verdict}&reason=Seen+on+video"
-  for field in form.split_text(`<input type="hidden" `).list()[1..] {
-    ["name=", name, " value=", value, ..] = field.split('"').list() else panic("an odd field")
+  for field in form.split_text("<input type='hidden' ").list()[1..] {
+    ["name=", name, " value=", value, ..] = field.split('\'').list() else panic("an odd field")
     body.add("&{name}={value}")
   }
 
