@@ -26,13 +26,43 @@ type Person = jo | ray | hana
 type Finding = legal | early
 type Number = Int where 1 <= it <= 3
 type Margin = Int where -1 <= it <= 6
-type Times = left_early_by(Margin) | failed_pad(Margin) | no_touch | no_departure
+
+type Times =
+  | left_early_by(Margin)
+  | failed_pad(Margin)
+  | no_touch
+  | no_departure
+  | exactly(u8?, u8?, Bool)
+
+data Sent is json.Json { touch: Int?, departure: Int?, pad_failed: Bool = false }
+
+fn Times.sent(self) -> Sent {
+  match self {
+    :left_early_by(margin) => Sent { touch: 2500, departure: 2500 - margin }
+    :failed_pad(margin) => Sent { touch: 2500, departure: 2500 - margin, pad_failed: true }
+    :no_touch => Sent { touch: none, departure: 2400 }
+    :no_departure => Sent { touch: 2500, departure: none }
+    :exactly(touch, departure, pad_failed) => Sent {
+      touch: touch.map(time => Int(time)),
+      departure: departure.map(time => Int(time)),
+      pad_failed,
+    }
+  }
+}
+
+// What an official sends who finds out later that the pad failed.
+fn Sent.as_failed(self, keeps_touch: Bool) -> Sent {
+  Sent { touch: if keeps_touch { @touch } else { none }, departure: @departure, pad_failed: true }
+}
+
+const pad_reason: Str = "The pad was reported failed."
 
 // The others are of the recorded exchange at that position, counting around. A `review` says that
 // any doubt was seen, and an `unaware_review` doesn't. To `decide` is to send the exchange's form
 // from the page on which the referee last had a `look` at it.
 type Action =
   | record(Team, Number, Times, Person)
+  | report_pad(u8, Bool, Person)
   | doubt(u8, Person)
   | review(u8, Finding, Person)
   | stale_review(u8, Finding)
@@ -40,6 +70,7 @@ type Action =
   | look(u8)
   | decide(u8, Finding)
 
+data ModelDoubt { by: Person, reason: Text }
 data ModelReview { verdict: Text, referee: Text, reason: Text }
 data OpenPage { html: Text, was_doubted: Bool }
 
@@ -47,24 +78,25 @@ data ModelExchange {
   id: Int,
   team: Team,
   number: Int,
-  times: Times,
+  readings: Sent,
   recorded_by: Person,
-  doubted_by: Person? = none,
+  doubt: ModelDoubt? = none,
   reviews: List<ModelReview> = [],
   open_page: OpenPage? = none,
 }
 
 fn ModelExchange.ruling(self) -> Text {
-  :left_early_by(margin) = @times else return "referred"
+  if @readings.pad_failed { return "referred" }
+  margin = (@readings.touch else return "referred") - (@readings.departure else return "referred")
   if margin > tolerance_of(@team.meet) { "early" } else { "legal" }
 }
 
 fn ModelExchange.standing(self) -> Text {
   if @reviews.last() is some(review) { return review.verdict }
-  if @doubted_by is not none or @ruling() == "referred" { "waiting" } else { @ruling() }
+  if @doubt is not none or @ruling() == "referred" { "waiting" } else { @ruling() }
 }
 
-fn ModelExchange.has_open_doubt(self) -> Bool { @doubted_by is not none and @reviews.is_empty() }
+fn ModelExchange.has_open_doubt(self) -> Bool { @doubt is not none and @reviews.is_empty() }
 
 fn result_line(model: [ModelExchange], team: Team) -> Text {
   own = model.filter(exchange => exchange.team == team).sorted_by(exchange => exchange.number)
@@ -92,13 +124,35 @@ fn tablet_of(pool: Pool, person: Person) -> TestClient {
   }
 }
 
-fn Times.body(self) -> Text {
-  touched = json.object().put("touch", 2500)
-  match self {
-    :left_early_by(margin) => touched.put("departure", 2500 - margin).finish()
-    :failed_pad(margin) => touched.put("departure", 2500 - margin).put("pad_failed", true).finish()
-    :no_touch => `{"departure":2400}`
-    :no_departure => touched.finish()
+fn Sent.body(self) -> Text {
+  var body = json.object()
+  if @touch is some(touch) { body = body.put("touch", touch) }
+  if @departure is some(departure) { body = body.put("departure", departure) }
+  if @pad_failed { body = body.put("pad_failed", true) }
+  body.finish()
+}
+
+fn record_again(pool: Pool, edit exchange: ModelExchange, sent: Sent, by: Person) {
+  path = "/relays/{Int(exchange.team) + 1}/exchanges/{exchange.number}"
+  reply = tablet_of(pool, by).put(path, sent.body())
+  first = exchange.readings
+  if sent == first {
+    expect reply.status() == 200
+  } else if first.pad_failed or not [first.as_failed(true), first.as_failed(false)].has(sent) {
+    expect reply.status() == 409 and reply.text_at("code") == "already_recorded"
+  } else if exchange.doubt?.reason == pad_reason {
+    expect reply.status() == 202
+  } else if not exchange.reviews.is_empty() {
+    expect reply.status() == 409 and reply.text_at("code") == "already_reviewed"
+  } else if exchange.doubt is not none {
+    expect reply.status() == 409 and reply.text_at("code") == "already_doubted"
+  } else {
+    expect reply.status() == 202
+    exchange.doubt = ModelDoubt { by, reason: pad_reason }
+  }
+
+  if reply.status() != 409 {
+    expect reply.body == pool.judge.get("/exchanges/{exchange.id}").body
   }
 }
 
@@ -106,21 +160,35 @@ fn act(pool: Pool, edit model: List<ModelExchange>, action: Action) {
   if model.is_empty() and action is not :record(_, _, _, _) { return }
   match action {
     :record(team, number, times, by) => {
-      reply = tablet_of(pool, by).put("/relays/{Int(team) + 1}/exchanges/{number}", times.body())
-      if number >= team.legs {
-        expect reply.status() == 404
-      } else if model.first_where(old_one => old_one.team == team and old_one.number == number)
-          is some(first) {
-        expect reply.status() == if first.times == times { 200 } else { 409 }
-      } else {
-        model.push(ModelExchange { id: reply.int_at("id"), team, number, times, recorded_by: by })
+      readings = times.sent()
+      if model.find_where(old_one => old_one.team == team and old_one.number == number)
+          is some(at) {
+        return record_again(pool, edit model[at], readings, by)
       }
+
+      reply = tablet_of(pool, by).put("/relays/{Int(team) + 1}/exchanges/{number}", readings.body())
+      expect reply.status() == if number < team.legs { 200 } else { 404 }
+      if number < team.legs {
+        model.push(ModelExchange {
+          id: reply.int_at("id"),
+          team,
+          number,
+          readings,
+          recorded_by: by,
+        })
+      }
+    }
+    :report_pad(at, keeps_touch, by) => {
+      edit exchange = model[at % model.size]
+      sent = exchange.readings.as_failed(keeps_touch)
+      record_again(pool, edit exchange, sent, by)
     }
     :doubt(at, by) => {
       edit exchange = model[at % model.size]
-      is_open = exchange.doubted_by is none and exchange.reviews.is_empty()
-      expect try_doubt(tablet_of(pool, by), exchange.id).status() == if is_open { 200 } else { 409 }
-      if is_open { exchange.doubted_by = by }
+      is_open = exchange.doubt is none and exchange.reviews.is_empty()
+      reply = try_doubt(tablet_of(pool, by), exchange.id, "Splash")
+      expect reply.status() == if is_open { 200 } else { 409 }
+      if is_open { exchange.doubt = ModelDoubt { by, reason: "Splash" } }
     }
     :review(at, finding, by) => {
       edit exchange = model[at % model.size]
@@ -156,7 +224,7 @@ fn act(pool: Pool, edit model: List<ModelExchange>, action: Action) {
       edit exchange = model[at % model.size]
       if exchange.standing() != "waiting" { return }
       html = pool.referee.get("/review").body
-      exchange.open_page = OpenPage { html, was_doubted: exchange.doubted_by is not none }
+      exchange.open_page = OpenPage { html, was_doubted: exchange.doubt is not none }
     }
     :decide(at, finding) => {
       edit exchange = model[at % model.size]
@@ -184,8 +252,12 @@ fn compare_report(pool: Pool, exchange: ModelExchange) {
   expect report.text_at("ruling") == exchange.ruling()
   expect report.text_at("standing") == exchange.standing()
   expect report.text_at("recorded_by") == exchange.recorded_by.name
-  expect report.contains("doubted_by") == (exchange.doubted_by is not none)
-  if exchange.doubted_by is some(person) { expect report.text_at("doubted_by") == person.name }
+  expect json.decode<Sent>(report.json_at("readings")) == exchange.readings
+  expect report.contains("doubted_by") == (exchange.doubt is not none)
+  if exchange.doubt is some(doubt) {
+    expect report.text_at("doubted_by") == doubt.by.name and report.text_at("doubt") == doubt.reason
+  }
+
   reviews = List.filled_by(report.int_at("reviews.size"), i => ModelReview {
     verdict: report.text_at("reviews.{i}.verdict"),
     referee: report.text_at("reviews.{i}.referee"),
@@ -269,6 +341,23 @@ test "they agree wherever a report comes between a referee's looks and decisions
   times = each(Times.no_touch, Times.left_early_by(4))
   decision: Action = each(:decide(1, :legal), :unaware_review(1, :legal))
   var steps: List<Action> = [:look(1), decision, :stale_review(1, :early), :look(1), decision]
-  steps.insert(each(0..=steps.size), :doubt(1, :jo))
+  report: Action = each(:doubt(1, :jo), :report_pad(1, true, :jo), :report_pad(1, false, :jo))
+  steps.insert(each(0..=steps.size), report)
+  steps.push(:report_pad(1, false, :hana))
   play([:record(:rays, 1, :no_touch, :jo), :doubt(0, :jo), :record(:eels, 1, times, :jo)] + steps)
+}
+
+test "they agree on each kind of readings that's sent after each other kind" {
+  times: List<u8?> = [none, 0, 4]
+  first = Times.exactly(each(times), each(times), each(false, true))
+  var actions: List<Action> = [:record(:eels, 1, first, :jo)]
+  for pad_failed in [false, true] {
+    for touch in times {
+      for departure in times {
+        actions.push(:record(:eels, 1, :exactly(touch, departure, pad_failed), :ray))
+      }
+    }
+  }
+
+  play(actions)
 }
