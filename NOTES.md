@@ -6,7 +6,6 @@
 - **What are "final results"?** The spec records no finish times, so a result is `legal` or `disqualified`, with no time or place. A relay that isn't settled is listed as `pending`, so that it can't go missing unnoticed.
 - **What if the starting block gives no reading?** The spec only speaks of the pad. We send that to a referee too.
 - **Is a time of 0 a failed reading?** We take it as a real time. If a timing system shows 0.00 for no reading and the tablet passes it on, a dead pad is ruled legal, and a dead block disqualifies the team, with no referee asked.
-- **What if a pad is reported failed after its time was recorded?** That gets 409, like any different readings. The first ruling counts until someone doubts or reviews it.
 - **Should the sign-out take a password?** We ask for one, so that whoever finds the head referee's spare tablet can't use it. But they can hold the sign-out up by guessing. Starting the server with a new HEAD_REFEREE_PASSWORD signs that tablet out.
 
 ## Rules that must always hold
@@ -17,11 +16,15 @@
 5. The scoreboard never disqualifies or clears a team on an exchange that's unrecorded or still waiting for a referee.
 6. Once the head referee has signed out the tablets, only the one that they used still works.
 7. A doubt that was accepted is never settled by a review whose referee hadn't seen it, however the two are timed.
+8. Once a late pad report is accepted, that exchange neither disqualifies nor clears its team until a referee has decided it.
+9. The first readings and their ruling never change.
 
 ## Other rules
 **Exchanges**
 - Exchange 1 is from leg 1 to leg 2. Its two times come from one clock, which may start anywhere. Times and tolerances are from 0 to fifteen digits.
-- An exchange is recorded once. The same readings may be sent again, and different ones get 409. The cure for a mistyped time is to doubt the ruling, so that a referee decides it.
+- An exchange is recorded once. The same readings may be sent again, and different ones get 409 `already_recorded`, unless they're a late pad report. A reply of 200 only ever carries the readings that were sent. The cure for a mistyped time is to doubt the ruling, so that a referee decides it.
+- A recording is a *late pad report* when the exchange was recorded without `pad_failed`, and the new one has `pad_failed` true, the same departure, and the same touch or none. It doubts the exchange in the sender's name, with the reason "The pad was reported failed.", and gets 202 with the exchange as it's now stored.
+- If the exchange already has a doubt in those words, a late pad report gets 202 and changes nothing, even after a review. Otherwise it's refused as a doubt would be: 409 `already_reviewed` after a review, or else 409 `already_doubted` after another doubt.
 - An exchange can be doubted once, and not after a review. A doubt can't be withdrawn. A referee may review any exchange at any time, and the latest review counts. Upholding a ruling needs a reason too.
 - A review gets 409 `already_reviewed` if its `reviews_seen` is wrong, as when the exchange has gained one since the referee looked at it. It may also get 409 if its referee is removed at that moment.
 - If `reviews_seen` is right, the first review of a doubted exchange gets 409 `doubt_not_seen` unless it has `doubt_seen` true, and the exchange goes on waiting. Left out, `doubt_seen` is false, and for any other review it makes no difference.

@@ -39,7 +39,7 @@ The roles are `judge`, `referee` and `head_referee`, and each includes those bef
 | `POST /meets` | head referee | `name`, `tolerance` |
 | `POST /meets/:id/relays` | referee | `event`, `heat`, `lane`, `team`, and `legs` if not 4 |
 | `GET /meets`, `GET /meets/:id/relays` | judge | Lists them |
-| `PUT /relays/:id/exchanges/:number` | judge | `touch` and `departure`, each left out if missing, and `pad_failed` if it did |
+| `PUT /relays/:id/exchanges/:number` | judge | `touch` and `departure`, each left out if missing, and `pad_failed` if it did. Sending them again with `pad_failed` holds the ruling for a referee, and gets 202 |
 | `GET /relays/:id/exchanges`, `GET /exchanges/:id` | judge | The readings, the original `ruling`, the `reviews`, and the `standing` that counts now |
 | `POST /exchanges/:id/doubt` | judge | `reason`. Holds the ruling for a referee |
 | `GET /waiting`, `GET /review` | referee | What waits for a referee, as JSON or as a page |
@@ -86,7 +86,7 @@ A proof can't see what a SQL statement does. So each proof stops at the database
 - A reason has a visible character. The database only checks that a review's isn't empty.
 - A review is saved in the caller's own name, whichever route saves it.
 - Whoever adds a meet, adds or removes an official, or signs out the tablets still holds the head referee's post in that transaction.
-- A tablet is only given a ruling on the readings that it sent.
+- A recording only gets 200 with the readings that it sent.
 
 ### Only tested
 - **What's shown.** After each of a generated series of recordings, doubts and reviews, every exchange's report, the waiting list, the page and the CSV are compared with a plain model (src/model.tests). Every page of the waiting list leads to all that's waiting.

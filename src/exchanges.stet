@@ -4,7 +4,7 @@ import format { Flat }
 import json { Json }
 import sql { Row }
 import server/db { Tx }
-import server/http
+import server/http { Accepted, Reply, Response }
 import server/row
 import server/row_ids { Id }
 import server/verbs { Verbs }
@@ -55,15 +55,47 @@ pub fn find_report(official: Official, edit tx: Tx, id: Id<Exchanges>) -> Report
   report_on(official, edit tx, exchange)
 }
 
+// Any official may hold a ruling for review, but can't reopen what a referee has decided.
+pub fn add_doubt(official: Official, edit tx: Tx, id: Id<Exchanges>, reason: Str) -> Report {
+  if not find_report(official, edit tx, id).reviews.is_empty() {
+    fail error.conflict("a referee has reviewed that exchange", code: "already_reviewed")
+  }
+
+  changed = tx.execute_and_count("""
+    update {access.exchanges(official)} set doubt = {reason}, doubted_by = {official.id}
+    where id = {id} and doubt is null
+    """)
+  if changed == 0 {
+    fail error.conflict("that ruling is already doubted", code: "already_doubted")
+  }
+
+  find_report(official, edit tx, id)
+}
+
+// A repeated report is known by these words, so they have to match those that are stored.
+const pad_doubt: Str = "The pad was reported failed."
+
+// A late pad report's reply has the first readings, so it's told apart by its status.
+type Recording = ruled(Report) | pad_doubted(Report)
+
+Recording is Reply {
+  fn respond(take self) -> Response {
+    match take self {
+      :ruled(report) => Reply.respond(report)
+      :pad_doubted(report) => Accepted(report).respond()
+    }
+  }
+}
+
 // An exchange is recorded once. A tablet may send the same readings again, as when it loses a
-// reply.
+// reply, or report that the pad failed, which doubts the exchange.
 fn record_exchange(
   official: Official,
   edit tx: Tx,
   relay_id: Id<Relays>,
   number: Int,
   readings: Readings,
-) -> Report {
+) -> Recording {
   // The readings that were sent are saved, with the ruling that their relay's own meet gives them.
   claim before save_once(by, _, saved_relay, saved_number, saved_readings, ruling) {
     by.id == official.id
@@ -77,8 +109,8 @@ fn record_exchange(
       }
   }
 
-  // A tablet is never given a ruling on other readings than its own.
-  claim if succeeds { result.exchange.value.readings == readings }
+  // A tablet is never given a ruling on other readings than its own, as if it were on those.
+  claim if succeeds and result is :ruled(report) { report.exchange.value.readings == readings }
 
   relay = meets.find_relay(official, edit tx, relay_id)
   if not (1 <= number < relay.legs) { fail error.not_found("the relay has no such exchange") }
@@ -86,11 +118,16 @@ fn record_exchange(
   meet = meets.find_meet(official, edit tx, relay.meet_id)
   ruling = rulings.rule(readings, meet.tolerance)
   saved = save_once(official, edit tx, relay_id, number, readings, ruling)
+  if readings.is_late_pad_report(saved.readings) {
+    if saved.doubt == pad_doubt { return :pad_doubted(report_on(official, edit tx, saved)) }
+    return :pad_doubted(add_doubt(official, edit tx, saved.id, pad_doubt))
+  }
+
   if saved.readings != readings {
     fail error.conflict("that exchange has other readings", code: "already_recorded")
   }
 
-  report_on(official, edit tx, saved)
+  :ruled(report_on(official, edit tx, saved))
 }
 
 // Returns the exchange as it's now stored, which is an earlier one if there was one.

@@ -25,21 +25,8 @@ pub type Reason = Text
 
 data Doubt is Json { reason: Reason }
 
-// Any official may hold a ruling for review, but can't reopen what a referee has decided.
 fn doubt_ruling(official: Official, edit tx: Tx, id: Id<Exchanges>, doubt: Doubt) -> Report {
-  if not exchanges.find_report(official, edit tx, id).reviews.is_empty() {
-    fail error.conflict("a referee has reviewed that exchange", code: "already_reviewed")
-  }
-
-  changed = tx.execute_and_count("""
-    update {access.exchanges(official)} set doubt = {doubt.reason}, doubted_by = {official.id}
-    where id = {id} and doubt is null
-    """)
-  if changed == 0 {
-    fail error.conflict("that ruling is already doubted", code: "already_doubted")
-  }
-
-  exchanges.find_report(official, edit tx, id)
+  exchanges.add_doubt(official, edit tx, id, doubt.reason)
 }
 
 // An exchange that's waiting for a referee, with what they need to find it and decide.

@@ -53,6 +53,14 @@ claim every readings: Readings, later: Hundredths, tolerance: Hundredths {
   }
 }
 
+// Whether these only say that the pad failed, of an exchange that was first recorded without that.
+pub fn Readings.is_late_pad_report(self, first: Readings) -> Bool {
+  @pad_failed
+    and not first.pad_failed
+    and @departure == first.departure
+    and (@touch is none or @touch == first.touch)
+}
+
 // What a referee finds.
 pub type Verdict = legal | early
 pub Verdict is Json
