@@ -56,14 +56,17 @@ A proof can't see what a SQL statement does. So each proof stops at the database
 **The rules** (src/rulings.stet)
 - With two good readings, an exchange is ruled early exactly when touch minus departure exceeds the tolerance, and is otherwise legal. A swimmer who waits for the touch is never ruled early, and leaving later never makes an exchange early.
 - A missing time or a failed pad is always referred, and nothing else is.
+- A second recording counts as a late pad report exactly when the first had no `pad_failed`, and it's the first with `pad_failed` true, with or without its touch.
 - A referee's verdict decides an exchange. Without one, a referred or doubted exchange counts as neither legal nor early, and any other counts as it was ruled.
 - A relay is disqualified exactly when one of its exchanges counts as early, and cleared exactly when all of them count as legal.
 
 **Recording** (src/exchanges.stet)
 - The route only asks to save the readings that were sent, under the caller's name, with the ruling that the tolerance of their relay's meet gives. Looking up the relay and the meet, and the insert itself, are only tested.
+- Readings with `pad_failed` are only accepted if the stored exchange has `pad_failed` or the failed pad's doubt, or the route has had it doubted. It only asks for that doubt on a late pad report, in the sender's name. That such a report is accepted, its status, and saving the doubt are only tested.
 
 **Reviewing** (src/reviews.stet)
 - A review that's accepted has asked to save exactly one row, for that exchange, with the caller's name and the verdict and reason that they sent. That a valid review is accepted, and that the page passes on what its form says, are only tested.
+- If the exchange that it looked up has a doubt and no review, it saves nothing without `doubt_seen`. That no doubt can come between that lookup and the save, and that the page only sends `doubt_seen` where it showed the doubt, are only tested. A tablet's app is taken at its word, so it must do the same.
 
 **The export** (src/scoreboard.stet)
 - Given a meet's relays and exchanges, with no exchange listed twice, each relay gets one row with its event, heat, lane and team. The row says `disqualified` exactly when one of that relay's exchanges counts as early, `legal` exactly when all of them are recorded and count as legal, and otherwise `pending`. `early_exchanges` has the numbers of just the early ones, in order.
@@ -74,6 +77,7 @@ A proof can't see what a SQL statement does. So each proof stops at the database
 
 ### Checked by the compiler
 - A statement can only add a review if its code was given a referee, and a meet or an official if it was given the head referee. The exceptions are changing one's own password, and appointing the head referee at startup.
+- Only the one function that checks `reviews_seen` and `doubt_seen` can add a review.
 - Only the two sign-in routes begin a session, and only they use a name's limited attempts to sign in.
 
 ### Checked at run time
@@ -89,7 +93,8 @@ A proof can't see what a SQL statement does. So each proof stops at the database
 - A recording only gets 200 with the readings that it sent.
 
 ### Only tested
-- **What's shown.** After each of a generated series of recordings, doubts and reviews, every exchange's report, the waiting list, the page and the CSV are compared with a plain model (src/model.tests). Every page of the waiting list leads to all that's waiting.
+- **What's shown.** After each of a generated series of recordings, late pad reports, doubts and reviews, some from pages that were left open, every exchange's report, the waiting list, the page and the CSV are compared with a plain model (src/model.tests). Every page of the waiting list leads to all that's waiting.
+- **Late reports.** When a doubt or a late pad report races a review that hasn't seen it, only one side is accepted. A late pad report can be sent again after a lost reply (src/late_reports.tests, src/reviews.tests).
 - **Roles.** Every route is tried as each role, but for the three that sign tablets out, which have scenes of their own. That only a referee exports results rests on these tests.
 - **Signing in and out.** At each point of the head referee's sign-out, an official records, signs in, changes a password, or is removed and added again (src/sign_out_races.tests). The sign-out and a change of password are also run under crashes and lost replies. Other people's wrong passwords don't hold up the sign-out, and any official who can be added can be removed.
 - **Secrets.** No reply tells anyone else which password an official chose, or tells a stranger whether a name is an official's (src/secrets.tests). How long a reply takes isn't compared.

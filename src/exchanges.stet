@@ -112,6 +112,24 @@ fn record_exchange(
   // A tablet is never given a ruling on other readings than its own, as if it were on those.
   claim if succeeds and result is :ruled(report) { report.exchange.value.readings == readings }
 
+  // Word of a failed pad is never accepted and then dropped.
+  claim if succeeds and readings.pad_failed {
+    any save_once(_, _, _, _, _, _) returned stored {
+      stored.readings.pad_failed
+        or stored.doubt == pad_doubt
+        or any add_doubt(_, _, id, _) returned _ { id == stored.id }
+    }
+  }
+
+  // Only a late pad report doubts the exchange, and it does so in the sender's name.
+  claim before add_doubt(by, _, id, reason) {
+    by.id == official.id
+      and reason == pad_doubt
+      and any save_once(_, _, _, _, _, _) returned stored {
+        id == stored.id and readings.is_late_pad_report(stored.readings)
+      }
+  }
+
   relay = meets.find_relay(official, edit tx, relay_id)
   if not (1 <= number < relay.legs) { fail error.not_found("the relay has no such exchange") }
 

@@ -1,6 +1,7 @@
 // What an official reports after an exchange was recorded has to reach a referee.
 import json
 import keys { FakeKeys }
+import tasks
 import server/scenarios
 import ./scenes { Pool, try_doubt, try_form, try_review, with_pool }
 
@@ -126,5 +127,40 @@ test "a late pad report is refused as a doubt would be" {
     too_late = jim.put(path, pad_report)
     expect too_late.status() == 409 and too_late.text_at("code") == "already_reviewed"
     expect exported(pool) == "disqualified,1"
+  })
+}
+
+test "when two officials report a pad as a referee decides, both are accepted or the referee is" {
+  with_pool(pool => {
+    path = "/relays/{enter_pair(pool)}/exchanges/1"
+    id = pool.judge.put(path, first_times).int_at("id")
+    replies = simulate(only: [], () => tasks.map_index(3, i => match i {
+      0 => pool.judge.put(path, pad_report)
+      1 => pool.head.put(path, `{"departure":2500,"pad_failed":true}`)
+      else => try_review(pool.referee, id, "early")
+    }))
+
+    (statuses, stored) = (replies.map(reply => reply.status()), pool.judge.get("/exchanges/{id}"))
+    if statuses[2] == 201 {
+      expect statuses == [409, 409, 201] and stored.body == replies[2].body
+      expect replies[..2].all(reply => reply.text_at("code") == "already_reviewed")
+      expect not stored.contains("doubted_by") and exported(pool) == "disqualified,1"
+    } else {
+      expect statuses == [202, 202, 409] and replies[2].text_at("code") == "doubt_not_seen"
+      expect replies[..2].all(reply => reply.body == stored.body) and exported(pool) == "pending,"
+    }
+  })
+}
+
+test "a tablet that loses the reply to a late pad report can send it again" {
+  has_key = each(false, true)
+  with_pool(pool => {
+    path = "/relays/{enter_pair(pool)}/exchanges/1"
+    _ = pool.judge.put(path, first_times)
+    tablet = if has_key { pool.head.with_header("idempotency-key", "k") } else { pool.head }
+    _ = simulate(only: [:lost_reply], () => tablet.put(path, pad_report))
+    again = tablet.put(path, pad_report)
+    expect again.status() == 202 and again.text_at("doubted_by") == "hana"
+    expect exported(pool) == "pending,"
   })
 }

@@ -61,6 +61,14 @@ pub fn Readings.is_late_pad_report(self, first: Readings) -> Bool {
     and (@touch is none or @touch == first.touch)
 }
 
+// Any recording with a good pad can be reported failed, with its touch or without, and nothing else
+// is such a report.
+claim every first: Readings, later: Readings {
+  with_touch = Readings { ..first, pad_failed: true }
+  later.is_late_pad_report(first)
+    == (not first.pad_failed and (later == with_touch or later == Readings { ..with_touch, touch: none }))
+}
+
 // What a referee finds.
 pub type Verdict = legal | early
 pub Verdict is Json
