@@ -1,12 +1,7 @@
 # Notes
 
 ## Open questions about the spec
-- **May a referee find an exchange early when its pad failed?** We assume so, on what they saw and with a reason. The times alone never do it, and the exchange's own ruling stays `referred`.
-- **Which rulings are doubtful?** We take those with a missing or failed reading, and any that an official doubts. A close margin isn't doubtful by itself.
 - **What are "final results"?** The spec records no finish times, so a result is `legal` or `disqualified`, with no time or place. A relay that isn't settled is listed as `pending`, so that it can't go missing unnoticed.
-- **What if the starting block gives no reading?** The spec only speaks of the pad. We send that to a referee too.
-- **Is a time of 0 a failed reading?** We take it as a real time. If a timing system shows 0.00 for no reading and the tablet passes it on, a dead pad is ruled legal, and a dead block disqualifies the team, with no referee asked.
-- **Should the sign-out take a password?** We ask for one, so that whoever finds the head referee's spare tablet can't use it. But they can hold the sign-out up by guessing. Starting the server with a new HEAD_REFEREE_PASSWORD signs that tablet out.
 
 ## Rules that must always hold
 1. An exchange is ruled early exactly when touch minus departure is more than the meet's tolerance. A difference equal to the tolerance is legal.
@@ -22,6 +17,10 @@
 ## Other rules
 **Exchanges**
 - Exchange 1 is from leg 1 to leg 2. Its two times come from one clock, which may start anywhere. Times and tolerances are from 0 to fifteen digits.
+- A time of 0 is a real time, and not a missing or failed reading.
+- A missing block reading goes to a referee, as a missing pad reading does.
+- Doubtful means referred, or doubted by an official. A close margin isn't doubtful by itself.
+- A referee may find an exchange early after a failed pad, with a reason. Its own ruling stays `referred`, or stays as it first was if the failure came in a late pad report.
 - An exchange is recorded once. The same readings may be sent again, and different ones get 409 `already_recorded`, unless they're a late pad report. A reply of 200 only ever carries the readings that were sent. The cure for a mistyped time is to doubt the ruling, so that a referee decides it.
 - A recording is a *late pad report* when the exchange was recorded without `pad_failed`, and the new one has `pad_failed` true, the same departure, and the same touch or none. It doubts the exchange in the sender's name, with the reason "The pad was reported failed.", and gets 202 with the exchange as it's now stored.
 - If the exchange already has a doubt in those words, a late pad report gets 202 and changes nothing, even after a review. Otherwise it's refused as a doubt would be: 409 `already_reviewed` after a review, or else 409 `already_doubted` after another doubt.
@@ -41,8 +40,8 @@
 **Officials**
 - They're one crew. Each can see and record at every meet, and the head referee's sign-out covers all of their tablets.
 - There's one head referee, whose name and password are set from the settings at each start, and can't be changed by a route. Naming someone else makes the former one a referee, even for a request of theirs that's on its way.
-- Signing out the other tablets takes the head referee's password. If it fails, some may still be signed in, so ask again. Officials can sign back in afterward, and one who signs in while it runs may stay in.
-- After ten wrong passwords, the sign-out allows one try every 30 seconds. Wrong sign-ins don't count toward those.
+- Signing out the other tablets takes the head referee's password, so that whoever finds their spare tablet can't use it. If it fails, some may still be signed in, so ask again. Officials can sign back in afterward, and one who signs in while it runs may stay in.
+- After ten wrong passwords, the sign-out allows one try every 30 seconds. Wrong sign-ins don't count toward those. Whoever has the head referee's spare tablet can hold it up by guessing, until the server is started with a new HEAD_REFEREE_PASSWORD, which signs that tablet out.
 - The tablet on which a password is changed keeps its session, and gets no new cookie. So a copy of that cookie works until the tablet is signed out.
 - The head referee chooses an official's first password, and could act in their name until they change it. A forgotten password or a wrong role is mended by removing the official and adding them again.
 - A removed official's name stays on what they recorded and reviewed, so don't give it to another person.

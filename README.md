@@ -1,6 +1,6 @@
 # Relay Exchange Judge
 
-An HTTP service, on Postgres, that rules on the exchanges of swimming relays. Officials record each touch and departure in integer hundredths of a second. Referees review the doubtful ones, and export the results for the scoreboard. SPEC.md is the brief, and NOTES.md has the open questions and the smaller rules.
+An HTTP service, on Postgres, that rules on the exchanges of swimming relays. Officials record each touch and departure in integer hundredths of a second. Referees review the doubtful ones, and export the results for the scoreboard. SPEC.md is the brief, and NOTES.md has the open question and the smaller rules.
 
 ## Running it
 Postgres 14 or later has to be installed. This builds the server, and runs it on a development database:
@@ -23,6 +23,8 @@ Referees open http://127.0.0.1:8080/review. A tablet's app uses JSON, with a ses
     call /exchanges/3/reviews --json '{"verdict": "legal", "reason": "Seen by the lane judge"}'
     call /meets/1/results.csv                                                       # 1,1,4,Otters,legal,
     call /session/end-others --json '{"password": "choose a long one"}'
+
+A time of 0 is a real time. So when its timing system shows 0.00 for no reading, a tablet must leave that time out. Otherwise a dead pad is ruled legal, and a dead block can disqualify the team.
 
 At a pool, set `DATABASE_URL`, `HOST`, `PORT` and `HOSTS` (the server's names). Sessions are cookies, so put it behind a proxy that has TLS, and set `STET_BEHIND_PROXY=https`.
 

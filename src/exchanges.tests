@@ -39,6 +39,13 @@ test "a missing or failed reading is referred" {
   })
 }
 
+test "a time of 0 is a real time" {
+  with_pool(pool => {
+    expect pool.record(pool.enter(1), 1, `{"touch":3,"departure":0}`).text_at("ruling") == "legal"
+    expect pool.record(pool.enter(2), 1, `{"touch":4,"departure":0}`).text_at("ruling") == "early"
+  })
+}
+
 test "times that aren't whole hundredths, and exchanges that a relay lacks, are refused" {
   with_pool(pool => {
     relay = pool.enter(1)
