@@ -14,7 +14,7 @@ def call(cookie, method, path, body=None, expected=200):
     reply = connection.getresponse()
     text = reply.read().decode()
     connection.close()
-    assert reply.status == expected, (method, path, reply.status, text)
+    assert expected in (None, reply.status), (method, path, reply.status, text)
     return reply, text
 
 
@@ -36,16 +36,17 @@ def sql(statements):
 
 
 def swim_first_heat(head, tablets):
-    """Each lane leaves as many hundredths early as its number."""
+    """Each lane leaves as many hundredths early as its number. Returns the relays' ids."""
     def swim(lane):
         entry = {"event": 0, "heat": 0, "lane": lane, "team": "Otters", "legs": LEGS}
         relay = json.loads(call(head, "POST", "/meets/1/relays", entry, 201)[1])["id"]
         for number in range(1, LEGS):
             readings = {"touch": 2500 * number, "departure": 2500 * number - lane}
             call(tablets[lane], "PUT", f"/relays/{relay}/exchanges/{number}", readings)
+        return relay
 
     with ThreadPoolExecutor(LANES) as pool:
-        list(pool.map(swim, range(LANES)))
+        return list(pool.map(swim, range(LANES)))
 
 
 def fill_meet():
@@ -65,10 +66,35 @@ def fill_meet():
         analyze exchange, review""")
 
 
+def race_late_reports(head, tablets, relays):
+    """Each of the first heat's pads is reported failed, just as a referee finds its exchange early."""
+    def race(tablet, exchange):
+        report = {"departure": exchange["readings"]["departure"], "pad_failed": True}
+        requests = [
+            (tablet, "PUT", f"/relays/{exchange['relay_id']}/exchanges/{exchange['number']}", report),
+            (head, "POST", f"/exchanges/{exchange['id']}/reviews", {"verdict": "early", "reason": "Seen"}),
+        ]
+        with ThreadPoolExecutor(2) as pool:
+            statuses = list(pool.map(lambda request: call(*request, None)[0].status, requests))
+
+        stored = json.loads(call(head, "GET", f"/exchanges/{exchange['id']}")[1])
+        outcome = (statuses, "doubt" in stored, stored["standing"])
+        assert outcome in (([202, 409], True, "waiting"), ([409, 201], False, "early")), outcome
+        return stored["standing"]
+
+    standings = [
+        race(tablet, exchange)
+        for relay, tablet in zip(relays, tablets)
+        for exchange in json.loads(call(head, "GET", f"/relays/{relay}/exchanges")[1])["items"]
+    ]
+    assert len(standings) == LANES * (LEGS - 1)
+    print(f"{standings.count('waiting')} of {len(standings)} late pad reports came before the review")
+
+
 def check():
     head, tablets = sign_in(), [sign_in() for _ in range(LANES)]
     call(head, "POST", "/meets", {"name": "Winter Open", "tolerance": 3}, 201)
-    swim_first_heat(head, tablets)
+    relays = swim_first_heat(head, tablets)
     fill_meet()
 
     extra = {"event": 0, "heat": 1, "lane": 0, "team": "One too many"}
@@ -80,6 +106,7 @@ def check():
     assert timed_get(head, "/review").count("<article>") == LEGS - 1
     assert len(json.loads(timed_get(head, "/waiting"))["items"]) == LEGS - 1
     assert len(json.loads(timed_get(head, "/meets/1/relays"))["items"]) == 200
+    race_late_reports(head, tablets, relays)
 
     call(head, "POST", "/session/end-others", {"password": PASSWORD}, 204)
     call(head, "GET", "/session")
