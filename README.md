@@ -41,7 +41,7 @@ The roles are `judge`, `referee` and `head_referee`, and each includes those bef
 | `POST /meets` | head referee | `name`, `tolerance` |
 | `POST /meets/:id/relays` | referee | `event`, `heat`, `lane`, `team`, and `legs` if not 4 |
 | `GET /meets`, `GET /meets/:id/relays` | judge | Lists them |
-| `PUT /relays/:id/exchanges/:number` | judge | `touch` and `departure`, each left out if missing, and `pad_failed` if it did. Sending them again with `pad_failed` holds the ruling for a referee, and gets 202 |
+| `PUT /relays/:id/exchanges/:number` | judge | `touch` and `departure`, each left out if missing, and `pad_failed` if it did. Adding `pad_failed` to readings that are already recorded doubts the ruling, and gets 202 |
 | `GET /relays/:id/exchanges`, `GET /exchanges/:id` | judge | The readings, the original `ruling`, the `reviews`, and the `standing` that counts now |
 | `POST /exchanges/:id/doubt` | judge | `reason`. Holds the ruling for a referee |
 | `GET /waiting`, `GET /review` | referee | What waits for a referee, as JSON or as a page |
@@ -57,7 +57,7 @@ A proof can't see what a SQL statement does. So each proof stops at the database
 ### Proved, for all inputs
 **The rules** (src/rulings.stet)
 - With two good readings, an exchange is ruled early exactly when touch minus departure exceeds the tolerance, and is otherwise legal. A swimmer who waits for the touch is never ruled early, and leaving later never makes an exchange early.
-- A missing time or a failed pad is always referred, and nothing else is.
+- First readings with a missing time or a failed pad are always referred, and nothing else is.
 - A second recording counts as a late pad report exactly when the first had no `pad_failed`, and it's the first with `pad_failed` true, with or without its touch.
 - A referee's verdict decides an exchange. Without one, a referred or doubted exchange counts as neither legal nor early, and any other counts as it was ruled.
 - A relay is disqualified exactly when one of its exchanges counts as early, and cleared exactly when all of them count as legal.

@@ -109,7 +109,7 @@ fn record_exchange(
       }
   }
 
-  // A tablet is never given a ruling on other readings than its own, as if it were on those.
+  // A reply of 200 only ever carries the readings that were sent.
   claim if succeeds and result is :ruled(report) { report.exchange.value.readings == readings }
 
   // Word of a failed pad is never accepted and then dropped.

@@ -66,7 +66,8 @@ pub fn Readings.is_late_pad_report(self, first: Readings) -> Bool {
 claim every first: Readings, later: Readings {
   with_touch = Readings { ..first, pad_failed: true }
   later.is_late_pad_report(first)
-    == (not first.pad_failed and (later == with_touch or later == Readings { ..with_touch, touch: none }))
+    == (not first.pad_failed
+      and (later == with_touch or later == Readings { ..with_touch, touch: none }))
 }
 
 // What a referee finds.
