@@ -1,18 +1,22 @@
 # Notes
 
 ## Open questions about the spec
-- **What are "final results"?** The spec records no finish times, so a result is `legal` or `disqualified`, with no time or place. A relay that isn't settled is listed as `pending`, so that it can't go missing unnoticed.
+- **Should making an event final say what the referee had seen?** A review and a correction do. Making final has no body, so it takes the results as they stand, even if a colleague changed them after the referee looked. The page then shows what was made final, and the head referee can reopen it.
 
 ## Rules that must always hold
 1. An exchange is ruled early exactly when touch minus departure is more than the meet's tolerance. A difference equal to the tolerance is legal.
 2. A missing or failed pad reading never produces an early ruling. It goes to a referee.
 3. An overruled ruling keeps the original ruling, the official who changed it and the reason.
-4. Only a referee overrules a ruling or exports results.
+4. Only a referee overrules a ruling, corrects a finish, exports results or makes an event final. Only the head referee reopens one.
 5. The scoreboard never disqualifies or clears a team on an exchange that's unrecorded or still waiting for a referee.
 6. Once the head referee has signed out the tablets, only the one that they used still works.
 7. A doubt that was accepted is never settled by a review whose referee hadn't seen it, however the two are timed.
 8. Once a late pad report is accepted, that exchange neither disqualifies nor clears its team until a referee has decided it.
 9. The first readings and their ruling never change.
+10. While an event is final, its export never changes, however requests are timed.
+11. Only a legal relay has a place, and never behind a slower one.
+12. A corrected finish keeps the original, who changed it and why.
+13. An event isn't made final while a relay is pending, an exchange is waiting, or an exchange that was ruled early has no review.
 
 ## Other rules
 **Exchanges**
@@ -24,16 +28,31 @@
 - An exchange is recorded once. The same readings may be sent again, and different ones get 409 `already_recorded`, unless they're a late pad report. A reply of 200 only ever carries the readings that were sent. The cure for a mistyped time is to doubt the ruling, so that a referee decides it.
 - A recording is a *late pad report* when the exchange was recorded without `pad_failed`, and the new one has `pad_failed` true, the same departure, and the same touch or none. It doubts the exchange in the sender's name, with the reason "The pad was reported failed.", and gets 202 with the exchange as it's now stored.
 - If the exchange already has a doubt in those words, a late pad report gets 202 and changes nothing, even after a review. Otherwise it's refused as a doubt would be: 409 `already_reviewed` after a review, or else 409 `already_doubted` after another doubt.
-- An exchange can be doubted once, and not after a review. A doubt can't be withdrawn. A referee may review any exchange at any time, and the latest review counts. Upholding a ruling needs a reason too.
+- An exchange can be doubted once, and not after a review. A doubt can't be withdrawn. A referee may review any exchange until its event is final, and the latest review counts. Upholding a ruling needs a reason too.
 - A review gets 409 `already_reviewed` if its `reviews_seen` is wrong, as when the exchange has gained one since the referee looked at it. It may also get 409 if its referee is removed at that moment.
 - If `reviews_seen` is right, the first review of a doubted exchange gets 409 `doubt_not_seen` unless it has `doubt_seen` true, and the exchange goes on waiting. Left out, `doubt_seen` is false, and for any other review it makes no difference.
-- A decision on the page has seen the doubt if that page showed it. If not, the refusal says that a doubt has come in since, and links to the list's first page.
-- The page shows only what's waiting, 50 at a time, and links to the results of the ten newest meets. Other rulings are overruled through the JSON route.
+- A decision on the page has seen the doubt if that page showed it. If not, the refusal says that a doubt has come in since, and links to the list's first page, or to the event's page if it was made there.
+- The referees' page shows only what's waiting, 50 at a time, and links to the results and the events of the ten newest meets. An early ruling that has no review is decided on its event's page. Other rulings are overruled through the JSON route.
+
+**Finishes**
+- A finish has exactly one of `time`, in hundredths since the start, and `no_time`. Unlike an exchange's times, its time can't be 0. A field that's null counts as left out.
+- A finish is recorded once. The first may be sent again, even after a correction. Any other gets 409 `already_recorded`, even if it's what a correction says.
+- A correction gets 409 `already_corrected` if its `corrections_seen` is wrong, and the latest counts. It may repeat the current finish. With no finish it gets 404, even in a final event.
+
+**Events**
+- Final results are those of an event that a referee has made final. An event is the relays of one meet that have its number, and with none it gets 404.
+- A relay's result is the first that fits: `disqualified` if an exchange counts as early, `pending` if one is waiting, `scratched` or `did_not_finish` if its finish says so, `legal` if it has a time and all its exchanges are recorded and count as legal, and otherwise `pending`.
+- Only legal relays show a time. They come first, by time, heat and lane, and the rest follow by heat and lane. Places run across all heats, and equal times share one: 1, 1, 3. No relay has a place while any in its event is pending.
+- An early ruling that has no review disqualifies its relay, and isn't on the waiting list, but making the event final gets 409 `not_settled`. A relay that's disqualified needs no finish, and one that's disqualified or has `no_time` needn't have all its exchanges recorded.
+- While an event is final, each entry, recording, late pad report, doubt, review, finish or correction in it gets 409 `event_final`, ahead of any other 409, but after a 400, a 403 or a 404. A repeat that would succeed and change nothing still succeeds.
+- Making a final event final changes nothing, and adds nothing to its history. Reopening one that isn't final gets 409 `not_final`.
+- An event's page names all that keeps it from being final, and only offers to make it final once nothing does. It has forms for 500 exchanges at a time, and links to the rest. A time always has its minutes, as in 0:59.20 or 61:40.00.
 
 **Meets and results**
-- A meet's tolerance and a relay's entry can't be edited, and an entry can't be deleted. A relay that never swims stays `pending`.
+- A meet's tolerance and a relay's entry can't be edited, and an entry can't be deleted. A relay that never swims is `pending` until it's recorded as scratched.
 - One exchange that counts as early disqualifies a relay, even while its others are unrecorded or waiting.
-- An export shows things as they stand, so a later doubt or review changes the next one.
+- The meet's export says `scratched` or `did_not_finish` where the event's does. Otherwise it goes by the exchanges alone, so it can say `legal` of a relay that has no finish.
+- An export shows things as they stand, so until an event is final, a later doubt, review or correction changes the next one.
 - The CSV is for a program, and has teams' names unaltered. A spreadsheet would run one that starts with `=`.
 - A meet has up to 10,000 relays, each of 2 to 20 legs. Events, heats and lanes are numbers from 0 to 99,999. A name has up to 100 characters, and a reason up to 1,000. A reason, or the name of a meet or a team, needs at least one visible character.
 
