@@ -144,3 +144,19 @@ pub fn reviews(_: Official) -> sql.Rows<Reviews> { Reviews.rows().read_only() }
 pub fn reviews_to_add(referee: Referee) -> sql.Writable<Reviews, sql.Everyone> {
   Reviews.rows().restrict_to("referee = {referee.caller.id}")
 }
+
+// ## Finishes
+
+pub type Finishes {}
+Finishes is tables.Shared { name = "finish" }
+
+pub Finishes is row_ids.Table {
+  Key = Int
+  fn column() -> row_ids.Column { Finishes.whole().ids_in("id") }
+}
+
+pub fn finishes(_: Official) -> sql.Rows<Finishes> { Finishes.rows().read_only() }
+
+pub fn finishes_to_add(official: Official) -> sql.Writable<Finishes, sql.Everyone> {
+  Finishes.rows().restrict_to("recorded_by = {official.id}")
+}

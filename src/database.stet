@@ -167,5 +167,20 @@ pub Migrations is db.Schema {
       "review",
       "new.number <= (select count(*) from review where exchange_id = new.exchange_id)",
     ),
+    db.step(
+      "create_finish",
+      """
+        create table finish (
+          id bigserial primary key,
+          relay_id bigint not null unique references relay,
+          time bigint check (time > 0),
+          no_time text check (no_time in ('scratched', 'did_not_finish')),
+          recorded_by text not null references official,
+          recorded_at timestamptz not null default now(),
+          constraint finish_has_one_answer check ((time is null) <> (no_time is null)))
+        """,
+    ),
+    db_rules.on_update("finish_is_fixed", "finish", "false"),
+    db_rules.on_delete("finish_is_kept", "finish", "false"),
   ]
 }

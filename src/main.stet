@@ -13,6 +13,7 @@ import server/session_sql
 import ./access
 import ./database
 import ./exchanges
+import ./finishes
 import ./head_referee
 import ./meets
 import ./officials
@@ -37,6 +38,7 @@ fn add_routes(edit router: http.Router<Text>) {
   meets.add_routes(edit router)
   exchanges.add_routes(edit router)
   reviews.add_routes(edit router)
+  finishes.add_routes(edit router)
   results.add_routes(edit router)
   review_page.add_routes(edit router)
   router.health("/healthz", () => true)

@@ -101,6 +101,7 @@ fn set_up_crew(name: Str) -> Customer {
   _ = scenes.try_review(referee, ids[0], "legal", name, doubt_seen: true)
   _ = anonymous().post("/review/sign-in", "name=hana&password=hana+at+the+pool", :form)
   _ = referee.post("/review/exchanges/{ids[1]}", "verdict=early&reason={name}", :form)
+  _ = pool.finish(relay, scenes.timed(10320))
   for lane, pad_failed in [false, true] {
     readings = json.object().put("touch", 2500).put("departure", 2400).put("pad_failed", pad_failed)
     _ = pool.record(pool.enter(lane + 2, name), 1, readings.finish())

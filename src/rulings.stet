@@ -106,6 +106,17 @@ claim every readings: Readings, tolerance: Hundredths, is_doubted: Bool {
   }
 }
 
+// Hundredths since the start.
+pub type FinishTime = Int where 1 <= it <= 999_999_999_999_999
+
+pub type NoTime = scratched | did_not_finish
+pub NoTime is Json
+pub NoTime is Row
+
+// How a relay's swim ended.
+pub data Finish is Json, Row { time: FinishTime? = none, no_time: NoTime? = none }
+  where (time is none) != (no_time is none), "must have exactly one of time and no_time"
+
 // What the scoreboard is told of a relay.
 pub type Outcome = legal | disqualified | pending
 

@@ -78,6 +78,19 @@ pub fn Pool.record(self, relay: Int, number: Int, readings: Str) -> Reply {
   @judge.put("/relays/{relay}/exchanges/{number}", readings)
 }
 
+pub fn timed(time: Int) -> Text { json.object().put("time", time).finish() }
+
+pub const scratched: Str = `{"no_time":"scratched"}`
+pub const did_not_finish: Str = `{"no_time":"did_not_finish"}`
+
+pub fn Pool.finish(self, relay: Int, finish: Str) -> Reply {
+  @judge.put("/relays/{relay}/finish", finish)
+}
+
+pub fn is_conflict(reply: Reply, code: Str) -> Bool {
+  reply.status() == 409 and reply.text_at("code") == code
+}
+
 pub fn try_doubt(by: TestClient, exchange: Int, reason: Str = "Splash on the pad") -> Reply {
   by.post("/exchanges/{exchange}/doubt", json.object().put("reason", reason).finish())
 }
