@@ -160,3 +160,17 @@ pub fn finishes(_: Official) -> sql.Rows<Finishes> { Finishes.rows().read_only()
 pub fn finishes_to_add(official: Official) -> sql.Writable<Finishes, sql.Everyone> {
   Finishes.rows().restrict_to("recorded_by = {official.id}")
 }
+
+pub type Corrections {}
+Corrections is tables.Shared { name = "correction" }
+
+pub Corrections is row_ids.Table {
+  Key = Int
+  fn column() -> row_ids.Column { Corrections.whole().ids_in("id") }
+}
+
+pub fn corrections(_: Official) -> sql.Rows<Corrections> { Corrections.rows().read_only() }
+
+pub fn corrections_to_add(referee: Referee) -> sql.Writable<Corrections, sql.Everyone> {
+  Corrections.rows().restrict_to("referee = {referee.caller.id}")
+}

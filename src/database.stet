@@ -182,5 +182,28 @@ pub Migrations is db.Schema {
     ),
     db_rules.on_update("finish_is_fixed", "finish", "false"),
     db_rules.on_delete("finish_is_kept", "finish", "false"),
+    db.step(
+      "create_correction",
+      """
+        create table correction (
+          id bigserial primary key,
+          relay_id bigint not null references finish (relay_id),
+          number int not null check (number >= 1),
+          time bigint check (time > 0),
+          no_time text check (no_time in ('scratched', 'did_not_finish')),
+          reason text not null check (reason <> ''),
+          referee text not null references official,
+          corrected_at timestamptz not null default now(),
+          unique (relay_id, number),
+          constraint correction_has_one_answer check ((time is null) <> (no_time is null)))
+        """,
+    ),
+    db_rules.on_update("correction_is_fixed", "correction", "false"),
+    db_rules.on_delete("correction_is_kept", "correction", "false"),
+    db_rules.on_insert(
+      "corrections_have_no_gaps",
+      "correction",
+      "new.number <= (select count(*) from correction where relay_id = new.relay_id)",
+    ),
   ]
 }

@@ -1,19 +1,22 @@
-// Officials record how each relay finished.
+// Officials record how each relay finished, and referees correct that. A correction is added beside
+// the first finish, and never replaces anything.
 import error
 import format { Flat }
 import json { Json }
 import sql { Row }
 import server/db { Tx }
-import server/http
+import server/http { Created }
 import server/row_ids { Id }
 import server/verbs { Verbs }
-import ./access { Finishes, Official, Relays }
+import ./access { Corrections, Finishes, Official, Referee, Relays }
 import ./meets
+import ./reviews { Reason }
 import ./rulings { Finish }
 
 pub fn add_routes(edit router: http.Router<Text>) {
   router.change("PUT /relays/:relay_id/finish", record_finish)
   router.query("GET /relays/:relay_id/finish", find_report)
+  router.change("POST /relays/:relay_id/finish/corrections", correct_finish)
 }
 
 data First is Json, Row {
@@ -23,7 +26,16 @@ data First is Json, Row {
   recorded_at: Moment,
 }
 
-data Report is Json { first: First, current: Finish }
+data Correction is Json, Row {
+  id: Id<Corrections>,
+  finish: Flat<Finish>,
+  reason: Text,
+  referee: Text,
+  corrected_at: Moment,
+}
+
+// The corrections are oldest first.
+data Report is Json { first: First, corrections: List<Correction>, current: Finish }
 
 fn find_first(official: Official, edit tx: Tx, relay_id: Id<Relays>) -> First? {
   tx.one<First>("select * from {access.finishes(official)} where relay_id = {relay_id}")
@@ -31,7 +43,11 @@ fn find_first(official: Official, edit tx: Tx, relay_id: Id<Relays>) -> First? {
 
 fn find_report(official: Official, edit tx: Tx, relay_id: Id<Relays>) -> Report {
   first = error.found(find_first(official, edit tx, relay_id))
-  Report { first, current: first.finish.value }
+  corrections = tx.all<Correction>("""
+    select * from {access.corrections(official)} where relay_id = {relay_id} order by number
+    """)
+  current = (corrections.last()?.finish else first.finish).value
+  Report { first, corrections, current }
 }
 
 // A finish is recorded once. A tablet may send it again, as when it loses a reply.
@@ -52,4 +68,52 @@ fn record_finish(official: Official, edit tx: Tx, relay_id: Id<Relays>, finish: 
   }
 
   report
+}
+
+// `corrections_seen` says how many there were when the referee looked, so that nobody overrules a
+// colleague without knowing.
+data NewCorrection is Json { finish: Flat<Finish>, reason: Reason, corrections_seen: Size = 0 }
+
+data CorrectionRow is Row {
+  relay_id: Id<Relays>,
+  number: Int,
+  finish: Finish,
+  reason: Reason,
+  referee: Text,
+}
+
+fn correct_finish(
+  referee: Referee,
+  edit tx: Tx,
+  relay_id: Id<Relays>,
+  new: NewCorrection,
+) -> Created<Report> {
+  // What's saved names the referee who asked, with their own finish and reason.
+  claim before Tx.insert<Corrections, sql.Everyone, CorrectionRow>(_, _, saved) {
+    saved.referee == referee.caller.id
+      and saved.relay_id == relay_id
+      and saved.finish == new.finish.value
+      and saved.reason == new.reason
+      and saved.number == new.corrections_seen + 1
+  }
+
+  claim if succeeds { Tx.insert.calls.size == 1 }
+
+  earlier = find_report(referee.caller, edit tx, relay_id).corrections.size
+  if new.corrections_seen != earlier {
+    fail error.conflict(
+      "that finish has been corrected since you saw it",
+      code: "already_corrected",
+    )
+  }
+
+  tx.insert(access.corrections_to_add(referee), CorrectionRow {
+    relay_id,
+    number: earlier + 1,
+    finish: new.finish.value,
+    reason: new.reason,
+    referee: referee.caller.id,
+  })
+
+  Created(find_report(referee.caller, edit tx, relay_id))
 }

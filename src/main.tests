@@ -102,6 +102,11 @@ fn set_up_crew(name: Str) -> Customer {
   _ = anonymous().post("/review/sign-in", "name=hana&password=hana+at+the+pool", :form)
   _ = referee.post("/review/exchanges/{ids[1]}", "verdict=early&reason={name}", :form)
   _ = pool.finish(relay, scenes.timed(10320))
+  _ = scenes.try_correct(referee, relay, scenes.timed(10255), name)
+  absent = pool.enter(4, name)
+  _ = pool.finish(absent, scenes.scratched)
+  _ = pool.finish(pool.enter(5, name), scenes.did_not_finish)
+  _ = scenes.try_correct(referee, absent, scenes.did_not_finish, name)
   for lane, pad_failed in [false, true] {
     readings = json.object().put("touch", 2500).put("departure", 2400).put("pad_failed", pad_failed)
     _ = pool.record(pool.enter(lane + 2, name), 1, readings.finish())
@@ -111,6 +116,7 @@ fn set_up_crew(name: Str) -> Customer {
     people: [head, referee, judge],
     never_changes: [
       ([judge], "select * from review order by id"),
+      ([judge], "select * from correction order by id"),
       ([judge], "select * from relay order by id"),
       ([judge, referee], "select * from meet order by id"),
       ([judge, referee], "select name, role from official order by name"),

@@ -87,6 +87,19 @@ pub fn Pool.finish(self, relay: Int, finish: Str) -> Reply {
   @judge.put("/relays/{relay}/finish", finish)
 }
 
+pub fn try_correct(
+  by: TestClient,
+  relay: Int,
+  finish: Str,
+  reason: Str = "Backup watch",
+  corrections_seen: Int = 0,
+) -> Reply {
+  var rest = json.object().put("reason", reason)
+  if corrections_seen != 0 { rest = rest.put("corrections_seen", corrections_seen) }
+  body = "{finish.trim_suffix("}")},{rest.finish().trim_prefix("\{")}"
+  by.post("/relays/{relay}/finish/corrections", body)
+}
+
 pub fn is_conflict(reply: Reply, code: Str) -> Bool {
   reply.status() == 409 and reply.text_at("code") == code
 }
