@@ -1,13 +1,14 @@
 // Referees export a meet's results for the scoreboard.
 import csv
+import sql
 import server/db { Tx }
 import server/http { Response }
 import server/row_ids { Id }
 import server/sheets
 import server/verbs { Verbs }
-import ./access { Meets, Official, Referee }
-import ./meets { Relay }
-import ./scoreboard { Recorded }
+import ./access { Meets, Official, Referee, Relays }
+import ./meets
+import ./scoreboard { Entry, Recorded }
 
 pub fn add_routes(edit router: http.Router<Text>) {
   router.query("GET /meets/:meet_id/results.csv", export_results)
@@ -15,26 +16,36 @@ pub fn add_routes(edit router: http.Router<Text>) {
 
 fn export_results(referee: Referee, edit tx: Tx, meet_id: Id<Meets>) -> Response {
   meet = meets.find_meet(referee.caller, edit tx, meet_id)
-  relays = tx.all<Relay>("""
-    select * from {access.relays(referee.caller)} where meet_id = {meet.id}
-    order by event, heat, lane
-    """)
-  recorded = find_recorded(referee.caller, edit tx, meet.id)
+  relays = access.relays(referee.caller).where("meet_id = {meet.id}")
+  entries = find_entries(referee.caller, edit tx, relays)
+  recorded = find_recorded(referee.caller, edit tx, relays)
 
   // A scoreboard is a program, which would show the marks that a spreadsheet needs.
   var sheet = csv.Writer.for_programs(',')
   sheet.write_row(scoreboard.columns)
-  for row in scoreboard.rows(relays, recorded) { sheet.write_row(row) }
+  for row in scoreboard.rows(entries, recorded) { sheet.write_row(row) }
   sheets.download("meet-{meet.id.value}-results.csv", sheet)
 }
 
-fn find_recorded(official: Official, edit tx: Tx, meet_id: Id<Meets>) -> List<Recorded> {
+// In the order of the program. A correction replaces both of a finish's columns, even with a null.
+fn find_entries(official: Official, edit tx: Tx, relays: sql.Rows<Relays>) -> List<Entry> {
+  tx.all<Entry>("""
+    select relay.*, latest.time, latest.no_time from {relays}
+    left join lateral (
+      select 0 as number, time, no_time from {access.finishes(official)} where relay_id = relay.id
+      union all
+      select number, time, no_time from {access.corrections(official)} where relay_id = relay.id
+      order by number desc limit 1) latest on true
+    order by event, heat, lane
+    """)
+}
+
+fn find_recorded(official: Official, edit tx: Tx, relays: sql.Rows<Relays>) -> List<Recorded> {
   tx.all<Recorded>("""
     select relay_id, number, ruling, doubt is not null as is_doubted,
       (select verdict from {access.reviews(official)} where exchange_id = exchange.id
         order by review.number desc limit 1) as latest_verdict
     from {access.exchanges(official)}
-    join {access.relays(official)} on relay.id = exchange.relay_id
-    where meet_id = {meet_id}
+    join {relays} on relay.id = exchange.relay_id
     """)
 }

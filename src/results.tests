@@ -1,7 +1,8 @@
 import keys { FakeKeys }
 import server/scenarios
 import ./scenes {
-  Pool, early_times, legal_times, no_touch, open_meet, try_doubt, try_enter, try_review, with_pool,
+  Pool, did_not_finish, scratched, timed, try_correct, early_times, legal_times, no_touch,
+  open_meet, try_doubt, try_enter, try_review, with_pool,
 }
 
 with scenarios, Keys, KeyChecks = FakeKeys.with_keys([("DATABASE_URL", "".bytes)])
@@ -55,6 +56,25 @@ test "a result waits for the referees, and follows their latest word" {
     expect exported(pool) == ["1,1,1,Otters,legal,"]
     _ = try_review(pool.head, ids[1], "early", reviews_seen: 1)
     expect exported(pool) == ["1,1,1,Otters,disqualified,2"]
+  })
+}
+
+test "a relay's latest finish says if it has no time, once its exchanges are decided" {
+  with_pool(pool => {
+    relay = pool.enter(1)
+    _ = pool.finish(pool.enter(2), timed(10320))
+    _ = pool.finish(relay, scratched)
+    expect exported(pool) == ["1,1,1,Otters,scratched,", "1,1,2,Otters,pending,"]
+    ids = swim(pool, relay, [legal_times, no_touch, legal_times])
+    expect exported(pool)[0] == "1,1,1,Otters,pending,"
+    _ = try_review(pool.referee, ids[1], "legal")
+    expect exported(pool)[0] == "1,1,1,Otters,scratched,"
+    _ = try_correct(pool.referee, relay, timed(10320))
+    expect exported(pool)[0] == "1,1,1,Otters,legal,"
+    _ = try_correct(pool.referee, relay, did_not_finish, corrections_seen: 1)
+    expect exported(pool)[0] == "1,1,1,Otters,did_not_finish,"
+    _ = try_review(pool.referee, ids[0], "early")
+    expect exported(pool) == ["1,1,1,Otters,disqualified,1", "1,1,2,Otters,pending,"]
   })
 }
 

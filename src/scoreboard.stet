@@ -1,7 +1,7 @@
 // What the scoreboard is told of a meet, as pure functions of its rows.
 import sql { Row }
 import ./meets { Relay }
-import ./rulings { Ruling, Standing, Verdict }
+import ./rulings { FinishTime, NoTime, Outcome, Ruling, Standing, Verdict }
 
 pub const columns: List<Text> = ["event", "heat", "lane", "team", "result", "early_exchanges"]
 
@@ -14,64 +14,77 @@ pub data Recorded is Row {
   latest_verdict: Verdict?,
 }
 
-pub fn rows(relays: [Relay], recorded: [Recorded]) -> List<List<Text>> {
-  // Every relay has a row, so one that isn't final shows as pending and doesn't just go missing.
-  claim result.size == relays.size
+fn Recorded.standing(self) -> Standing { rulings.standing(@ruling, @is_doubted, @latest_verdict) }
 
-  // Its result and its early exchanges follow from its own exchanges, in whatever order they come.
-  claim if has_no_repeats(recorded) {
-    every i, relay in relays { is_row_of(result[i], relay, recorded) }
-  }
+// A relay, with the finish that counts now. Without a finish, it has neither field.
+pub data Entry is Row { relay: Relay, time: FinishTime?, no_time: NoTime? }
 
-  standings = index(recorded)
-  indexed: ProofOnly<List<Recorded>> = proof_only(recorded)
-  relays.map(relay => row(relay, standings, indexed))
+// All that a relay's result depends on. Exchange n is at n - 1, and is none until it's recorded.
+pub data Swim { relay: Relay, time: FinishTime?, no_time: NoTime?, exchanges: List<Recorded?> }
+
+pub fn swims(entries: [Entry], recorded: [Recorded]) -> List<Swim> {
+  // Each relay gets its own finish and its own exchanges, in whatever order they come.
+  claim result.size == entries.size
+  claim every i, entry in entries { is_swim_of(result[i], entry, recorded) }
+
+  by_key = index(recorded)
+  entries.map(entry => Swim {
+    relay: entry.relay,
+    time: entry.time,
+    no_time: entry.no_time,
+    exchanges: List.filled_by(entry.relay.legs - 1, i => by_key.get((entry.relay.id.value, i + 1))),
+  })
 }
 
 // Keyed by the relay's id and the exchange's number.
-type Standings = Map<(Int, Int), Standing>
+type Index = Map<(Int, Int), Recorded>
 
-fn index(recorded: [Recorded]) -> Standings {
-  claim if has_no_repeats(recorded) { is_index_of(result, recorded) }
+fn index(recorded: [Recorded]) -> Index {
+  claim is_index_of(result, recorded)
 
-  var standings = Standings()
+  var by_key = Index()
   for i, exchange in recorded {
-    invariant if has_no_repeats(recorded) { is_index_of(standings, recorded[..i]) }
+    invariant is_index_of(by_key, recorded[..i])
 
-    standings[(exchange.relay_id, exchange.number)] =
-      rulings.standing(exchange.ruling, exchange.is_doubted, exchange.latest_verdict)
+    by_key[(exchange.relay_id, exchange.number)] = exchange
   }
 
-  standings
+  by_key
 }
 
-// `recorded` is what `by_exchange` was made from.
-fn row(relay: Relay, by_exchange: Standings, recorded: ProofOnly<List<Recorded>>) -> List<Text> {
-  claim if is_index_of(by_exchange, recorded) { is_row_of(result, relay, recorded) }
+// What the meet's export says, which needs no time to clear a team.
+pub fn Swim.outcome(self) -> Outcome {
+  rulings.outcome(@exchanges.map(exchange => exchange?.standing()), @no_time)
+}
 
-  relay_id = relay.id.value
-  var standings = List<Standing?>(), early = List<Int>()
-  for number in 1..relay.legs {
-    invariant (early.size > 0) == standings.has(some(:early))
-    invariant if is_index_of(by_exchange, recorded) {
-      early == early_before(number, recorded, relay_id)
-    }
+// The numbers of the exchanges that pass the test, in order.
+pub fn Swim.numbers_where(self, test: pure fn(Recorded?) -> Bool) -> List<Int> {
+  List.filled_by(@exchanges.size, i => i + 1).filter(number => test(@exchanges[number - 1]))
+}
 
-    invariant if is_index_of(by_exchange, recorded) {
-      standings.all(s => s == some(:legal))
-        == every n in 1..number { has_exchange(recorded, relay_id, n, :legal) }
-    }
+pub fn Swim.early_numbers(self) -> List<Int> {
+  @numbers_where(exchange => exchange?.standing() == some(:early))
+}
 
-    standing = by_exchange.get((relay_id, number))
-    standings.push(standing)
-    if standing == some(:early) { early.push(number) }
+pub fn rows(entries: [Entry], recorded: [Recorded]) -> List<List<Text>> {
+  // Every relay has a row, so one that isn't final shows as pending and doesn't just go missing.
+  claim result.size == entries.size
+
+  // Its result and its early exchanges follow from its own finish and exchanges, in whatever order
+  // they come.
+  claim if has_no_repeats(recorded) {
+    every i, entry in entries { is_row_of(result[i], entry, recorded) }
   }
 
-  outcome = rulings.outcome(standings)
-  ["{relay.event}", "{relay.heat}", "{relay.lane}", relay.team, outcome.name, spaced(early)]
+  swims(entries, recorded).map(row)
 }
 
-fn spaced(numbers: [Int]) -> Text { numbers.map(number => "{number}").join(" ") }
+fn row(swim: Swim) -> List<Text> {
+  (relay, early) = (swim.relay, spaced(swim.early_numbers()))
+  ["{relay.event}", "{relay.heat}", "{relay.lane}", relay.team, swim.outcome().name, early]
+}
+
+pub fn spaced(numbers: [Int]) -> Text { numbers.map(number => "{number}").join(" ") }
 
 // The claims share this function with the code, so it has examples of its own.
 expect spaced([]) == "" and spaced([2]) == "2" and spaced([1, 3, 19]) == "1 3 19"
@@ -102,13 +115,38 @@ spec fn has_exchange(recorded: [Recorded], relay_id: Int, number: Int, found: Ve
   }
 }
 
-spec fn is_index_of(standings: Standings, recorded: [Recorded]) -> Bool {
-  every relay_id: Int, number: Int {
-    (standings.get((relay_id, number)) == some(:early))
-        == has_exchange(recorded, relay_id, number, :early)
-      and (standings.get((relay_id, number)) == some(:legal))
-        == has_exchange(recorded, relay_id, number, :legal)
+spec fn has_waiting(recorded: [Recorded], relay: Relay) -> Bool {
+  any exchange in recorded {
+    exchange.relay_id == relay.id.value
+      and 1 <= exchange.number < relay.legs
+      and not is_settled_as(exchange, :legal)
+      and not is_settled_as(exchange, :early)
   }
+}
+
+// Whether `found` is that exchange, or is none because it isn't recorded.
+spec fn is_found(found: Recorded?, relay_id: Int, number: Int, recorded: [Recorded]) -> Bool {
+  match found {
+    some(exchange) =>
+      recorded.has(exchange) and exchange.relay_id == relay_id and exchange.number == number
+    none => every exchange in recorded {
+      exchange.relay_id != relay_id or exchange.number != number
+    }
+  }
+}
+
+spec fn is_index_of(by_key: Index, recorded: [Recorded]) -> Bool {
+  every relay_id: Int, number: Int {
+    is_found(by_key.get((relay_id, number)), relay_id, number, recorded)
+  }
+}
+
+spec fn is_swim_of(swim: Swim, entry: Entry, recorded: [Recorded]) -> Bool {
+  swim.relay == entry.relay
+    and swim.time == entry.time
+    and swim.no_time == entry.no_time
+    and swim.exchanges.size == entry.relay.legs - 1
+    and every i, found in swim.exchanges { is_found(found, entry.relay.id.value, i + 1, recorded) }
 }
 
 // The numbers of the early exchanges before that leg, in order.
@@ -116,10 +154,22 @@ spec fn early_before(leg: Int, recorded: [Recorded], relay_id: Int) -> [Int] {
   range_list(1, leg).filter(number => has_exchange(recorded, relay_id, number, :early))
 }
 
-spec fn is_row_of(cells: [Text], relay: Relay, recorded: [Recorded]) -> Bool {
+spec fn is_row_of(cells: [Text], entry: Entry, recorded: [Recorded]) -> Bool {
+  relay = entry.relay
   early = early_before(relay.legs, recorded, relay.id.value)
   is_cleared = every n in 1..relay.legs { has_exchange(recorded, relay.id.value, n, :legal) }
-  outcome = if early.size > 0 { "disqualified" } else if is_cleared { "legal" } else { "pending" }
+  outcome = if early.size > 0 {
+    "disqualified"
+  } else if has_waiting(recorded, relay) {
+    "pending"
+  } else if entry.no_time is some(why) {
+    if why == :scratched { "scratched" } else { "did_not_finish" }
+  } else if is_cleared {
+    "legal"
+  } else {
+    "pending"
+  }
+
   cells.size == 6
     and cells[0] == "{relay.event}"
     and cells[1] == "{relay.heat}"
