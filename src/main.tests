@@ -107,6 +107,7 @@ fn set_up_crew(name: Str) -> Customer {
   _ = pool.finish(absent, scenes.scratched)
   _ = pool.finish(pool.enter(5, name), scenes.did_not_finish)
   _ = scenes.try_correct(referee, absent, scenes.did_not_finish, name)
+  _ = referee.get("/meets/{pool.meet}/events/1/results.csv")
   for lane, pad_failed in [false, true] {
     readings = json.object().put("touch", 2500).put("departure", 2400).put("pad_failed", pad_failed)
     _ = pool.record(pool.enter(lane + 2, name), 1, readings.finish())
@@ -126,6 +127,7 @@ fn set_up_crew(name: Str) -> Customer {
       (judge, "GET /waiting"),
       (judge, "GET /review"),
       (judge, "GET /meets/:meet_id/results.csv"),
+      (judge, "GET /meets/:meet_id/events/:number/results.csv"),
       (referee, "/officials/*"),
     ],
   }

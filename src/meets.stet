@@ -29,7 +29,7 @@ type Name = Text
     "must have 1 to 100 characters, and not be blank"
 
 // The number of an event, a heat or a lane. A pool with ten lanes has a lane 0.
-type Number = Int where 0 <= it <= 99_999
+pub type Number = Int where 0 <= it <= 99_999
 
 pub type Legs = Int where 2 <= it <= 20
 
@@ -69,6 +69,19 @@ pub data Relay is Json, Row {
 
 pub fn find_relay(official: Official, edit tx: Tx, id: Id<Relays>) -> Relay {
   error.found(tx.find<Relay>(access.relays(official), id))
+}
+
+// The relays of one meet that have the same event number.
+pub data Event { meet_id: Id<Meets>, number: Int }
+
+pub fn relays_in(official: Official, event: Event) -> sql.Rows<Relays> {
+  access.relays(official).where("meet_id = {event.meet_id} and event = {event.number}")
+}
+
+pub fn find_event(official: Official, edit tx: Tx, meet_id: Id<Meets>, number: Number) -> Event {
+  event = Event { meet_id, number }
+  _ = error.found(tx.one<Int>("select id from {relays_in(official, event)} limit 1"))
+  event
 }
 
 fn list_relays(official: Official, edit tx: Tx, meet_id: Id<Meets>, paging: Paging) -> Page<Relay> {

@@ -1,4 +1,4 @@
-// Referees export a meet's results for the scoreboard.
+// Referees export a meet's or an event's results for the scoreboard.
 import csv
 import sql
 import server/db { Tx }
@@ -7,11 +7,13 @@ import server/row_ids { Id }
 import server/sheets
 import server/verbs { Verbs }
 import ./access { Meets, Official, Referee, Relays }
-import ./meets
-import ./scoreboard { Entry, Recorded }
+import ./meets { Event, Number }
+import ./placings
+import ./scoreboard { Entry, Recorded, Swim }
 
 pub fn add_routes(edit router: http.Router<Text>) {
   router.query("GET /meets/:meet_id/results.csv", export_results)
+  router.query("GET /meets/:meet_id/events/:number/results.csv", export_event)
 }
 
 fn export_results(referee: Referee, edit tx: Tx, meet_id: Id<Meets>) -> Response {
@@ -25,6 +27,22 @@ fn export_results(referee: Referee, edit tx: Tx, meet_id: Id<Meets>) -> Response
   sheet.write_row(scoreboard.columns)
   for row in scoreboard.rows(entries, recorded) { sheet.write_row(row) }
   sheets.download("meet-{meet.id.value}-results.csv", sheet)
+}
+
+fn export_event(referee: Referee, edit tx: Tx, meet_id: Id<Meets>, number: Number) -> Response {
+  event = meets.find_event(referee.caller, edit tx, meet_id, number)
+  lines = placings.lines(find_swims(referee.caller, edit tx, event))
+
+  var sheet = csv.Writer.for_programs(',')
+  sheet.write_row(placings.columns)
+  for line in lines { sheet.write_row(placings.row(line, "provisional")) }
+  sheets.download("meet-{meet_id.value}-event-{number}-results.csv", sheet)
+}
+
+pub fn find_swims(official: Official, edit tx: Tx, event: Event) -> List<Swim> {
+  relays = meets.relays_in(official, event)
+  entries = find_entries(official, edit tx, relays)
+  scoreboard.swims(entries, find_recorded(official, edit tx, relays))
 }
 
 // In the order of the program. A correction replaces both of a finish's columns, even with a null.

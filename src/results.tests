@@ -1,8 +1,8 @@
 import keys { FakeKeys }
 import server/scenarios
 import ./scenes {
-  Pool, did_not_finish, scratched, timed, try_correct, early_times, legal_times, no_touch,
-  open_meet, try_doubt, try_enter, try_review, with_pool,
+  Pool, clean, is_conflict, did_not_finish, scratched, timed, try_correct, early_times, legal_times,
+  no_touch, open_meet, try_doubt, try_enter, try_review, with_pool,
 }
 
 with scenarios, Keys, KeyChecks = FakeKeys.with_keys([("DATABASE_URL", "".bytes)])
@@ -84,5 +84,75 @@ test "only a referee downloads the results" {
     expect pool.judge.get(path).status() == 403
     expect pool.head.get(path).header("content-type") == "text/csv; charset=utf-8"
     expect pool.head.get("/meets/99/results.csv").status() == 404
+  })
+}
+
+// ## An event's results
+
+test "places run across the heats, wait for every relay, and follow a correction" {
+  with_pool(pool => {
+    _ = pool.swim(1, 2, 3, "Orcas", 10320)
+    _ = pool.swim(1, 1, 4, "Otters", 10320)
+    _ = pool.swim(1, 1, 5, "Seals", 10290)
+    rays = pool.swim(1, 2, 4, "Rays", 10455).relay
+    placed: List<Text> = [
+      "1,1,5,Seals,10290,legal,,provisional",
+      "2,1,4,Otters,10320,legal,,provisional",
+      "2,2,3,Orcas,10320,legal,,provisional",
+      "4,2,4,Rays,10455,legal,,provisional",
+    ]
+    expect pool.event_rows(1) == placed
+
+    eels = pool.try_enter_in(1, 1, 3, "Eels").int_at("id")
+    expect pool.event_rows(1)
+      == placed.map(row => "{row[1..]}") + [",1,3,Eels,,pending,,provisional"]
+    expect pool.finish(eels, scratched).status() == 200
+    expect pool.event_rows(1) == placed + [",1,3,Eels,,scratched,,provisional"]
+    expect exported(pool)[0] == "1,1,3,Eels,scratched,"
+
+    expect is_conflict(pool.finish(rays, timed(10255)), "already_recorded")
+    expect try_correct(pool.referee, rays, timed(10255)).status() == 201
+    expect is_conflict(try_correct(pool.referee, rays, timed(10200)), "already_corrected")
+    expect pool.finish(rays, timed(10455)).int_at("current.time") == 10255
+    expect pool.event_rows(1) == [
+      "1,2,4,Rays,10255,legal,,provisional",
+      "2,1,5,Seals,10290,legal,,provisional",
+      "3,1,4,Otters,10320,legal,,provisional",
+      "3,2,3,Orcas,10320,legal,,provisional",
+      ",1,3,Eels,,scratched,,provisional",
+    ]
+  })
+}
+
+test "a disqualified relay has neither a place nor a time, and nor does another event's count" {
+  with_pool(pool => {
+    _ = pool.swim(3, 1, 4, "Pike", 9900, `{"touch":2540,"departure":2500}`)
+    _ = pool.swim(3, 1, 5, "Carp", 10100)
+    _ = pool.swim(4, 1, 1, "Another event", 9000)
+    _ = Pool { ..pool, meet: open_meet(pool.head, 3) }.swim(3, 1, 1, "Another meet", 9000)
+    expect pool.event_rows(3)
+      == ["1,1,5,Carp,10100,legal,,provisional", ",1,4,Pike,,disqualified,1,provisional"]
+  })
+}
+
+test "an event's export needs both a relay's time and its exchanges to clear it" {
+  with_pool(pool => {
+    _ = pool.record(pool.try_enter_in(6, 1, 1, "Bass").int_at("id"), 1, clean)
+    _ = pool.finish(pool.try_enter_in(6, 1, 2, "Cod").int_at("id"), timed(10000))
+    expect pool.event_rows(6)
+      == [",1,1,Bass,,pending,,provisional", ",1,2,Cod,,pending,,provisional"]
+    expect exported(pool) == ["6,1,1,Bass,legal,", "6,1,2,Cod,pending,"]
+  })
+}
+
+test "only a referee downloads an event's results, and only if it has a relay" {
+  with_pool(pool => {
+    _ = pool.enter(1)
+    path = "/meets/{pool.meet}/events/1/results.csv"
+    expect pool.judge.get(path).status() == 403
+    expect pool.head.get(path).header("content-type") == "text/csv; charset=utf-8"
+    for other in ["1/events/7", "1/events/-1", "1/events/4294967297", "99/events/1"] {
+      expect pool.head.get("/meets/{other}/results.csv").status() == 404
+    }
   })
 }

@@ -122,6 +122,45 @@ pub fn try_review(
   by.post("/exchanges/{exchange}/reviews", body.finish())
 }
 
+pub const clean: Str = `{"touch":2500,"departure":2510}`
+
+pub fn Pool.try_enter_in(
+  self,
+  event: Int,
+  heat: Int,
+  lane: Int,
+  team: Str,
+  legs: Int = 2,
+) -> Reply {
+  body = json.object().put("event", event).put("heat", heat).put("lane", lane).put("team", team)
+  @referee.post("/meets/{@meet}/relays", body.put("legs", legs).finish())
+}
+
+pub data Swum { relay: Int, exchange: Int }
+
+// Enters a relay of two legs, and records its exchange and its time.
+pub fn Pool.swim(
+  self,
+  event: Int,
+  heat: Int,
+  lane: Int,
+  team: Str,
+  time: Int,
+  readings: Str = clean,
+) -> Swum {
+  relay = @try_enter_in(event, heat, lane, team).int_at("id")
+  expect @finish(relay, timed(time)).status() == 200
+  Swum { relay, exchange: @record(relay, 1, readings).int_at("id") }
+}
+
+// The lines of the event's export, after its heading.
+pub fn Pool.event_rows(self, event: Int) -> List<Text> {
+  reply = @referee.get("/meets/{@meet}/events/{event}/results.csv")
+  lines = reply.body.lines().map(line => "{line}")
+  expect lines[0] == "place,heat,lane,team,time,result,early_exchanges,status"
+  copy lines[1..]
+}
+
 // Sends the form that `page` has for that exchange, with its hidden fields, as a browser would.
 pub fn try_form(by: TestClient, page: Str, exchange: Int, verdict: Str) -> Reply {
   path = "/review/exchanges/{exchange}"
