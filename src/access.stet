@@ -174,3 +174,27 @@ pub fn corrections(_: Official) -> sql.Rows<Corrections> { Corrections.rows().re
 pub fn corrections_to_add(referee: Referee) -> sql.Writable<Corrections, sql.Everyone> {
   Corrections.rows().restrict_to("referee = {referee.caller.id}")
 }
+
+// ## Events
+
+pub type StatusChanges {}
+StatusChanges is tables.Shared { name = "status_change" }
+
+pub StatusChanges is row_ids.Table {
+  Key = Int
+  fn column() -> row_ids.Column { StatusChanges.whole().ids_in("id") }
+}
+
+pub fn status_changes(_: Official) -> sql.Rows<StatusChanges> { StatusChanges.rows().read_only() }
+
+pub fn finals_to_add(referee: Referee) -> sql.Writable<StatusChanges, sql.Everyone> {
+  StatusChanges.rows().restrict_to("action = 'made_final' and referee = {referee.caller.id}")
+}
+
+pub fn reopenings_to_add(
+  head: HeadReferee,
+  edit tx: Tx,
+) -> sql.Writable<StatusChanges, sql.Everyone> {
+  check_holds_post(head, edit tx)
+  StatusChanges.rows().restrict_to("action = 'reopened' and referee = {head.caller.id}")
+}

@@ -205,5 +205,33 @@ pub Migrations is db.Schema {
       "correction",
       "new.number <= (select count(*) from correction where relay_id = new.relay_id)",
     ),
+    // An event has no row of its own. It's final if the last of these says so.
+    db.step(
+      "create_status_change",
+      """
+        create table status_change (
+          id bigserial primary key,
+          meet_id bigint not null references meet,
+          event int not null,
+          number int not null check (number >= 1),
+          action text not null check (action in ('made_final', 'reopened')),
+          reason text check (reason <> ''),
+          referee text not null references official,
+          changed_at timestamptz not null default now(),
+          unique (meet_id, event, number),
+          constraint actions_take_turns check ((action = 'made_final') = (number % 2 = 1)),
+          constraint reopening_has_reason check ((action = 'reopened') = (reason is not null)))
+        """,
+    ),
+    db_rules.on_update("status_change_is_fixed", "status_change", "false"),
+    db_rules.on_delete("status_change_is_kept", "status_change", "false"),
+    db_rules.on_insert(
+      "status_changes_have_no_gaps",
+      "status_change",
+      """
+        new.number <= (select count(*) from status_change
+          where meet_id = new.meet_id and event = new.event)
+        """,
+    ),
   ]
 }

@@ -33,6 +33,7 @@ test "a former head referee's late request does nothing that takes the post" {
     ("DELETE", "/officials/ray", `{}`, BodyType.json),
     ("POST", "/officials", `{"name":"al","role":"referee","password":"al at the pool"}`, :json),
     ("POST", "/meets", `{"name":"Gala","tolerance":3}`, :json),
+    ("POST", "/meets/1/events/1/reopen", `{"reason":"Protest upheld"}`, :json),
     ("POST", "/session/end-others", `{"password":"hana at the pool"}`, :json),
     ("POST", "/review/end-others", "password=hana+at+the+pool", :form),
   )

@@ -12,6 +12,7 @@ import server/session
 import server/session_sql
 import ./access
 import ./database
+import ./events
 import ./exchanges
 import ./finishes
 import ./head_referee
@@ -32,6 +33,9 @@ claim never uses account.authenticate except [sessions.begin]
 // Any other way to add a review could settle a doubt or overrule a colleague unseen.
 claim never uses access.reviews_to_add except [reviews.review_exchange]
 
+// Any other way to make an event final could leave it unsettled.
+claim never uses access.finals_to_add except [events.make_final]
+
 fn add_routes(edit router: http.Router<Text>) {
   sessions.add_routes(edit router)
   officials.add_routes(edit router)
@@ -40,6 +44,7 @@ fn add_routes(edit router: http.Router<Text>) {
   reviews.add_routes(edit router)
   finishes.add_routes(edit router)
   results.add_routes(edit router)
+  events.add_routes(edit router)
   review_page.add_routes(edit router)
   router.health("/healthz", () => true)
 }

@@ -107,7 +107,11 @@ fn set_up_crew(name: Str) -> Customer {
   _ = pool.finish(absent, scenes.scratched)
   _ = pool.finish(pool.enter(5, name), scenes.did_not_finish)
   _ = scenes.try_correct(referee, absent, scenes.did_not_finish, name)
-  _ = referee.get("/meets/{pool.meet}/events/1/results.csv")
+  _ = pool.swim(2, 1, 1, name, 10290)
+  _ = scenes.try_final(referee, pool.meet, 2)
+  _ = scenes.try_reopen(head, pool.meet, 2, name)
+  _ = scenes.try_final(referee, pool.meet, 2)
+  _ = referee.get("/meets/{pool.meet}/events/2/results.csv")
   for lane, pad_failed in [false, true] {
     readings = json.object().put("touch", 2500).put("departure", 2400).put("pad_failed", pad_failed)
     _ = pool.record(pool.enter(lane + 2, name), 1, readings.finish())
@@ -118,6 +122,8 @@ fn set_up_crew(name: Str) -> Customer {
     never_changes: [
       ([judge], "select * from review order by id"),
       ([judge], "select * from correction order by id"),
+      ([judge], "select * from status_change order by id"),
+      ([referee], "select * from status_change where action = 'reopened' order by id"),
       ([judge], "select * from relay order by id"),
       ([judge, referee], "select * from meet order by id"),
       ([judge, referee], "select name, role from official order by name"),

@@ -1,4 +1,5 @@
 // An event's results, as pure functions of its swims.
+import ./finality { Status }
 import ./rulings { FinishTime, Outcome }
 import ./scoreboard { Swim }
 
@@ -38,7 +39,7 @@ pub fn lines(swims: [Swim]) -> List<Line> {
   sorted
 }
 
-pub fn row(line: Line, status: Str) -> List<Text> {
+pub fn row(line: Line, status: Status) -> List<Text> {
   relay = line.swim.relay
   [
     or_blank(line.place),
@@ -48,8 +49,29 @@ pub fn row(line: Line, status: Str) -> List<Text> {
     or_blank(line.time),
     line.outcome.name,
     scoreboard.spaced(line.swim.early_numbers()),
-    status,
+    status.name,
   ]
 }
 
 pub fn or_blank(number: Int?) -> Text { "{number else return ""}" }
+
+// ## Making it final
+
+// What one relay still needs before its event can be final. The numbers are those of its exchanges.
+pub data Needs { decisions: List<Int>, readings: List<Int>, finish: Bool }
+
+pub fn Needs.is_empty(self) -> Bool {
+  @decisions.is_empty() and @readings.is_empty() and not @finish
+}
+
+pub fn needs_of(swim: Swim) -> Needs {
+  // A relay that's disqualified, or that has no time, has a result whatever else is missing.
+  wants_time = outcome_of(swim) == :pending and swim.no_time is none
+  Needs {
+    decisions: swim.numbers_where(found => found is some(exchange) and exchange.needs_decision()),
+    readings: if wants_time { swim.numbers_where(found => found is none) } else { [] },
+    finish: wants_time and swim.time is none,
+  }
+}
+
+pub fn is_settled(swims: [Swim]) -> Bool { swims.all(swim => needs_of(swim).is_empty()) }

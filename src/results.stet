@@ -7,6 +7,7 @@ import server/row_ids { Id }
 import server/sheets
 import server/verbs { Verbs }
 import ./access { Meets, Official, Referee, Relays }
+import ./finality
 import ./meets { Event, Number }
 import ./placings
 import ./scoreboard { Entry, Recorded, Swim }
@@ -32,10 +33,11 @@ fn export_results(referee: Referee, edit tx: Tx, meet_id: Id<Meets>) -> Response
 fn export_event(referee: Referee, edit tx: Tx, meet_id: Id<Meets>, number: Number) -> Response {
   event = meets.find_event(referee.caller, edit tx, meet_id, number)
   lines = placings.lines(find_swims(referee.caller, edit tx, event))
+  status = finality.find_status(referee.caller, edit tx, event)
 
   var sheet = csv.Writer.for_programs(',')
   sheet.write_row(placings.columns)
-  for line in lines { sheet.write_row(placings.row(line, "provisional")) }
+  for line in lines { sheet.write_row(placings.row(line, status)) }
   sheets.download("meet-{meet_id.value}-event-{number}-results.csv", sheet)
 }
 

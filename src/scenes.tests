@@ -153,6 +153,14 @@ pub fn Pool.swim(
   Swum { relay, exchange: @record(relay, 1, readings).int_at("id") }
 }
 
+pub fn try_final(by: TestClient, meet: Int, event: Int) -> Reply {
+  by.post("/meets/{meet}/events/{event}/final", "")
+}
+
+pub fn try_reopen(by: TestClient, meet: Int, event: Int, reason: Str = "Protest upheld") -> Reply {
+  by.post("/meets/{meet}/events/{event}/reopen", json.object().put("reason", reason).finish())
+}
+
 // The lines of the event's export, after its heading.
 pub fn Pool.event_rows(self, event: Int) -> List<Text> {
   reply = @referee.get("/meets/{@meet}/events/{event}/results.csv")

@@ -16,6 +16,9 @@ pub data Recorded is Row {
 
 fn Recorded.standing(self) -> Standing { rulings.standing(@ruling, @is_doubted, @latest_verdict) }
 
+// Whether it's waiting, or was ruled early and no referee has reviewed that.
+pub fn Recorded.needs_decision(self) -> Bool { @latest_verdict is none and @standing() != :legal }
+
 // A relay, with the finish that counts now. Without a finish, it has neither field.
 pub data Entry is Row { relay: Relay, time: FinishTime?, no_time: NoTime? }
 

@@ -1,0 +1,38 @@
+// Whether an event's results are final, and how they came to be.
+import json { Json }
+import sql { Row }
+import server/db { Tx }
+import server/row_ids { Id }
+import ./access { Official, StatusChanges }
+import ./meets { Event }
+
+pub type Status = provisional | final
+pub Status is Json
+
+pub type Action = made_final | reopened
+pub Action is Json
+pub Action is Row
+
+pub data StatusChange is Json, Row {
+  id: Id<StatusChanges>,
+  action: Action,
+  reason: Text?,
+  referee: Text,
+  changed_at: Moment,
+}
+
+// Oldest first.
+pub fn find_history(official: Official, edit tx: Tx, event: Event) -> List<StatusChange> {
+  tx.all<StatusChange>("""
+    select * from {access.status_changes(official)}
+    where meet_id = {event.meet_id} and event = {event.number} order by number
+    """)
+}
+
+pub fn status_after(history: [StatusChange]) -> Status {
+  if history.last()?.action == some(:made_final) { :final } else { :provisional }
+}
+
+pub fn find_status(official: Official, edit tx: Tx, event: Event) -> Status {
+  status_after(find_history(official, edit tx, event))
+}
