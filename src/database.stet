@@ -233,5 +233,42 @@ pub Migrations is db.Schema {
           where meet_id = new.meet_id and event = new.event)
         """,
     ),
+    // The routes check this first, to give their own refusal. This covers any other writer, such as
+    // a copy of an older build. It's a trigger for the same reason as `ruling_follows_readings`. It
+    // takes no lock, so in a race it only stops a writer that's serializable, as the server is.
+    db.step(
+      "final_event_is_fixed",
+      """
+        create function check_event_is_open() returns trigger language plpgsql as $$
+        declare changed relay;
+        begin
+          if tg_table_name = 'relay' then
+            changed := new;
+          elsif tg_table_name = 'review' then
+            select * into changed from relay
+            where id = (select relay_id from exchange where id = new.exchange_id);
+          else
+            select * into changed from relay where id = new.relay_id;
+          end if;
+          if 'made_final' = (select action from status_change
+            where meet_id = changed.meet_id and event = changed.event order by number desc limit 1)
+          then
+            raise using errcode = '23R01', constraint = 'final_event_is_fixed',
+              message = 'the event is final';
+          end if;
+          return null;
+        end $$;
+        create trigger final_event_is_fixed after insert on relay
+          for each row execute function check_event_is_open();
+        create trigger final_event_is_fixed after insert or update on exchange
+          for each row execute function check_event_is_open();
+        create trigger final_event_is_fixed after insert on review
+          for each row execute function check_event_is_open();
+        create trigger final_event_is_fixed after insert on finish
+          for each row execute function check_event_is_open();
+        create trigger final_event_is_fixed after insert on correction
+          for each row execute function check_event_is_open()
+        """,
+    ),
   ]
 }

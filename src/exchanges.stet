@@ -9,7 +9,8 @@ import server/row
 import server/row_ids { Id }
 import server/verbs { Verbs }
 import ./access { Exchanges, Official, Relays, Reviews }
-import ./meets
+import ./finality
+import ./meets { Event }
 import ./rulings { Readings, Ruling, Standing, Verdict }
 
 pub fn add_routes(edit router: http.Router<Text>) {
@@ -57,7 +58,9 @@ pub fn find_report(official: Official, edit tx: Tx, id: Id<Exchanges>) -> Report
 
 // Any official may hold a ruling for review, but can't reopen what a referee has decided.
 pub fn add_doubt(official: Official, edit tx: Tx, id: Id<Exchanges>, reason: Str) -> Report {
-  if not find_report(official, edit tx, id).reviews.is_empty() {
+  report = find_report(official, edit tx, id)
+  finality.check_relay_open(official, edit tx, report.exchange.value.relay_id)
+  if not report.reviews.is_empty() {
     fail error.conflict("a referee has reviewed that exchange", code: "already_reviewed")
   }
 
@@ -74,6 +77,11 @@ pub fn add_doubt(official: Official, edit tx: Tx, id: Id<Exchanges>, reason: Str
 
 // A repeated report is known by these words, so they have to match those that are stored.
 const pad_doubt: Str = "The pad was reported failed."
+
+// Whether recording these would only repeat the first readings, or the late pad report.
+fn Exchange.already_has(self, readings: Readings) -> Bool {
+  readings == @readings or (readings.is_late_pad_report(@readings) and @doubt == pad_doubt)
+}
 
 // A late pad report's reply has the first readings, so it's told apart by its status.
 type Recording = ruled(Report) | pad_doubted(Report)
@@ -133,6 +141,11 @@ fn record_exchange(
   relay = meets.find_relay(official, edit tx, relay_id)
   if not (1 <= number < relay.legs) { fail error.not_found("the relay has no such exchange") }
 
+  if finality.find_status(official, edit tx, Event.of(relay)) == :final {
+    stored = find_stored(official, edit tx, relay_id, number) else fail finality.refusal()
+    if not stored.already_has(readings) { fail finality.refusal() }
+  }
+
   meet = meets.find_meet(official, edit tx, relay.meet_id)
   ruling = rulings.rule(readings, meet.tolerance)
   saved = save_once(official, edit tx, relay_id, number, readings, ruling)
@@ -165,9 +178,13 @@ fn save_once(
     on conflict (relay_id, number) do nothing
     """)
 
-  row.required(tx.one<Exchange>("""
-    select * from {exchanges} where relay_id = {relay_id} and number = {number}
-    """))
+  row.required(find_stored(official, edit tx, relay_id, number))
+}
+
+fn find_stored(official: Official, edit tx: Tx, relay_id: Id<Relays>, number: Int) -> Exchange? {
+  tx.one<Exchange>("""
+    select * from {access.exchanges(official)} where relay_id = {relay_id} and number = {number}
+    """)
 }
 
 data Reports is Json { items: List<Report> }

@@ -1,9 +1,10 @@
 // Whether an event's results are final, and how they came to be.
+import error
 import json { Json }
 import sql { Row }
 import server/db { Tx }
 import server/row_ids { Id }
-import ./access { Official, StatusChanges }
+import ./access { Official, Relays, StatusChanges }
 import ./meets { Event }
 
 pub type Status = provisional | final
@@ -35,4 +36,15 @@ pub fn status_after(history: [StatusChange]) -> Status {
 
 pub fn find_status(official: Official, edit tx: Tx, event: Event) -> Status {
   status_after(find_history(official, edit tx, event))
+}
+
+pub fn refusal() -> error.Error { error.conflict("that event is final", code: "event_final") }
+
+// Each change to an event's relays begins with this, or makes the same test if it may be a repeat.
+pub fn check_open(official: Official, edit tx: Tx, event: Event) {
+  if find_status(official, edit tx, event) == :final { fail refusal() }
+}
+
+pub fn check_relay_open(official: Official, edit tx: Tx, relay_id: Id<Relays>) {
+  check_open(official, edit tx, Event.of(meets.find_relay(official, edit tx, relay_id)))
 }

@@ -9,7 +9,8 @@ import server/http { Created }
 import server/row_ids { Id }
 import server/verbs { Verbs }
 import ./access { Corrections, Finishes, Official, Referee, Relays }
-import ./meets
+import ./finality
+import ./meets { Event }
 import ./reviews { Reason }
 import ./rulings { Finish }
 
@@ -56,6 +57,11 @@ fn record_finish(official: Official, edit tx: Tx, relay_id: Id<Relays>, finish: 
   claim if succeeds { result.first.finish.value == finish }
 
   relay = meets.find_relay(official, edit tx, relay_id)
+  if finality.find_status(official, edit tx, Event.of(relay)) == :final
+      and find_first(official, edit tx, relay_id)?.finish.value != some(finish) {
+    fail finality.refusal()
+  }
+
   tx.execute("""
     insert into {access.finishes_to_add(official)} (relay_id, time, no_time, recorded_by)
     values ({relay.id}, {finish.time}, {finish.no_time}, {official.id})
@@ -100,6 +106,7 @@ fn correct_finish(
   claim if succeeds { Tx.insert.calls.size == 1 }
 
   earlier = find_report(referee.caller, edit tx, relay_id).corrections.size
+  finality.check_relay_open(referee.caller, edit tx, relay_id)
   if new.corrections_seen != earlier {
     fail error.conflict(
       "that finish has been corrected since you saw it",

@@ -9,6 +9,7 @@ import server/row
 import server/row_ids { Id }
 import server/verbs { Verbs }
 import ./access { HeadReferee, Meets, Official, Referee, Relays }
+import ./finality
 import ./readable { has_visible_char }
 import ./rulings { Hundredths }
 
@@ -74,6 +75,8 @@ pub fn find_relay(official: Official, edit tx: Tx, id: Id<Relays>) -> Relay {
 // The relays of one meet that have the same event number.
 pub data Event { meet_id: Id<Meets>, number: Int }
 
+pub fn Event.of(relay: Relay) -> Event { Event { meet_id: relay.meet_id, number: relay.event } }
+
 pub fn relays_in(official: Official, event: Event) -> sql.Rows<Relays> {
   access.relays(official).where("meet_id = {event.meet_id} and event = {event.number}")
 }
@@ -94,6 +97,7 @@ data NewRelay is Json { event: Number, heat: Number, lane: Number, team: Name, l
 
 fn enter_relay(referee: Referee, edit tx: Tx, meet_id: Id<Meets>, new: NewRelay) -> Created<Relay> {
   meet = find_meet(referee.caller, edit tx, meet_id)
+  finality.check_open(referee.caller, edit tx, Event { meet_id, number: new.event })
   relays = access.relays_to_enter(referee)
   entered = row.required(tx.one<Int>("select count(*) from {relays} where meet_id = {meet.id}"))
   if entered >= max_relays {

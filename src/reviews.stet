@@ -10,6 +10,7 @@ import server/row_ids { Id }
 import server/verbs { Verbs }
 import ./access { Exchanges, Official, Referee, Reviews }
 import ./exchanges { Exchange, Report }
+import ./finality
 import ./readable { has_visible_char }
 import ./rulings { Hundredths, Verdict }
 
@@ -100,6 +101,7 @@ pub fn review_exchange(
   claim if succeeds { Tx.insert.calls.size == 1 }
 
   report = exchanges.find_report(referee.caller, edit tx, id)
+  finality.check_relay_open(referee.caller, edit tx, report.exchange.value.relay_id)
   earlier = report.reviews.size
   if new.reviews_seen != earlier {
     fail error.conflict(
