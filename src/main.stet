@@ -12,6 +12,7 @@ import server/session
 import server/session_sql
 import ./access
 import ./database
+import ./event_page
 import ./events
 import ./exchanges
 import ./finishes
@@ -46,13 +47,14 @@ fn add_routes(edit router: http.Router<Text>) {
   results.add_routes(edit router)
   events.add_routes(edit router)
   review_page.add_routes(edit router)
+  event_page.add_routes(edit router)
   router.health("/healthz", () => true)
 }
 
 // The review page's errors are read by people, and the rest by programs.
 fn explain_error(request: http.Request, e: error.Error) -> http.Response {
-  if review_page.has_path(request.path) { return review_page.explain_error(e) }
-  http.json_errors(request, e)
+  if not review_page.has_path(request.path) { return http.json_errors(request, e) }
+  review_page.explain_error(e, event_page.link_back_from(request.path) else review_page.back_link)
 }
 
 // HOSTS lists the names that the server answers to, and DATABASE_URL names the database.

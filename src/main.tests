@@ -110,7 +110,14 @@ fn set_up_crew(name: Str) -> Customer {
   _ = pool.swim(2, 1, 1, name, 10290)
   _ = scenes.try_final(referee, pool.meet, 2)
   _ = scenes.try_reopen(head, pool.meet, 2, name)
-  _ = scenes.try_final(referee, pool.meet, 2)
+  _ = referee.post("/review/meets/{pool.meet}/events/2/final", "", :form)
+  _ = referee.get("/review/meets/{pool.meet}/events/2")
+  undecided = pool.record(absent, 1, scenes.no_touch).int_at("id")
+  _ = referee.post(
+    "/review/meets/{pool.meet}/events/1/exchanges/{undecided}",
+    "verdict=early&reason={name}",
+    :form,
+  )
   _ = referee.get("/meets/{pool.meet}/events/2/results.csv")
   for lane, pad_failed in [false, true] {
     readings = json.object().put("touch", 2500).put("departure", 2400).put("pad_failed", pad_failed)
@@ -132,6 +139,7 @@ fn set_up_crew(name: Str) -> Customer {
     refused: [
       (judge, "GET /waiting"),
       (judge, "GET /review"),
+      (judge, "/review/meets/*"),
       (judge, "GET /meets/:meet_id/results.csv"),
       (judge, "GET /meets/:meet_id/events/:number/results.csv"),
       (referee, "/officials/*"),

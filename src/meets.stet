@@ -87,6 +87,13 @@ pub fn find_event(official: Official, edit tx: Tx, meet_id: Id<Meets>, number: N
   event
 }
 
+pub fn list_events(official: Official, edit tx: Tx, meet_id: Id<Meets>) -> List<Event> {
+  numbers = tx.all<Int>("""
+    select distinct event from {access.relays(official)} where meet_id = {meet_id} order by event
+    """)
+  numbers.map(number => Event { meet_id, number })
+}
+
 fn list_relays(official: Official, edit tx: Tx, meet_id: Id<Meets>, paging: Paging) -> Page<Relay> {
   meet = find_meet(official, edit tx, meet_id)
   relays = access.relays(official).where("meet_id = {meet.id}")

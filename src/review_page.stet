@@ -10,6 +10,7 @@ import server/row_ids { Id }
 import server/session
 import server/verbs { Verbs }
 import ./access { Exchanges, HeadReferee, Official, Referee, Role }
+import ./exchanges { Exchange }
 import ./meets { Meet }
 import ./reviews { NewReview, Reason, Waiting }
 import ./rulings { Hundredths, Verdict }
@@ -36,19 +37,16 @@ fn show_waiting(referee: Referee, edit tx: Tx, paging: reviews.Paging) -> Respon
   respond(200, "Waiting for review", "{waiting}{results}{session_forms(referee.caller)}")
 }
 
-data Decision is http.Form { verdict: Verdict, reason: Reason, doubt_seen: Bool }
+pub data Decision is http.Form { verdict: Verdict, reason: Reason, doubt_seen: Bool }
 
-// The page only shows exchanges that have no review, so this is refused if one has come since.
+// A page only shows exchanges that have no review, so this is refused if one has come since.
 // A form has `doubt_seen` only if its card showed the doubt.
-fn decide(referee: Referee, edit tx: Tx, id: Id<Exchanges>, decision: Decision) -> Response {
-  review = NewReview {
-    verdict: decision.verdict,
-    reason: decision.reason,
-    reviews_seen: 0,
-    doubt_seen: decision.doubt_seen,
-  }
+pub fn Decision.review(self) -> NewReview {
+  NewReview { verdict: @verdict, reason: @reason, reviews_seen: 0, doubt_seen: @doubt_seen }
+}
 
-  _ = reviews.review_exchange(referee, edit tx, id, review)
+fn decide(referee: Referee, edit tx: Tx, id: Id<Exchanges>, decision: Decision) -> Response {
+  _ = reviews.review_exchange(referee, edit tx, id, decision.review())
   http.redirect("/review")
 }
 
@@ -70,19 +68,19 @@ fn sign_out_other_tablets(head: HeadReferee, request: Request, form: Confirmatio
 }
 
 // Someone who isn't signed in, or hasn't the role, gets the form that would mend that.
-pub fn explain_error(e: error.Error) -> Response {
+pub fn explain_error(e: error.Error, back: Html) -> Response {
   message: Html = "<p role='alert'>{e.public_message()}</p>"
   match e.status {
     401 => respond(401, "Sign in", "{message}{sign_in_form}")
-    403 => respond(403, "Not allowed", "{message}{back_link}{sign_in_form}")
-    else => respond(e.status, "That didn't work", "{message}{back_link}")
+    403 => respond(403, "Not allowed", "{message}{back}{sign_in_form}")
+    else => respond(e.status, "That didn't work", "{message}{back}")
   }
 }
 
 // ## Markup
 
 const style: Html = embed "review_style.html"
-const back_link: Html = "<p><a href='/review'>Back to the exchanges</a></p>"
+pub const back_link: Html = "<p><a href='/review'>Back to the exchanges</a></p>"
 
 const sign_in_form: Html = """
   <form method="post" action="/review/sign-in">
@@ -92,7 +90,7 @@ const sign_in_form: Html = """
   </form>
   """
 
-fn respond(status: u16, title: Str, content: Html) -> Response {
+pub fn respond(status: u16, title: Str, content: Html) -> Response {
   page.html(status, """
     <!doctype html><html lang="en"><meta charset="utf-8">
     <meta name="viewport" content="width=device-width, initial-scale=1">
@@ -116,8 +114,18 @@ fn queue(waiting: Page<Waiting>, is_first_page: Bool) -> Html {
   "{earlier}{waiting.items.map(card)}{more}"
 }
 
-// The verdict is a choice, and not two buttons, since the Enter key would press the first of those.
 fn card(waiting: Waiting) -> Html {
+  """
+    <article>
+      {describe_exchange(waiting)}
+      <form method="post" action="/review/exchanges/{waiting.exchange.id.value}">
+        {decision_fields(waiting.exchange)}
+      </form>
+    </article>
+    """
+}
+
+pub fn describe_exchange(waiting: Waiting) -> Html {
   exchange = waiting.exchange
   readings = exchange.readings
   failed = if readings.pad_failed { " (pad failed)" } else { "" }
@@ -127,6 +135,23 @@ fn card(waiting: Waiting) -> Html {
     ""
   }
 
+  """
+    <h2>Event {waiting.event}, heat {waiting.heat}, lane {waiting.lane}: {waiting.team}</h2>
+    <p>{waiting.meet}, leg {exchange.number} to {exchange.number + 1}, recorded by {exchange.recorded_by}</p>
+    <dl>
+      <div><dt>Touch</dt><dd>{describe_time(readings.touch)}{failed}</dd></div>
+      <div><dt>Departure</dt><dd>{describe_time(readings.departure)}</dd></div>
+      <div><dt>Left</dt><dd>{describe_margin(readings.early_by())}</dd></div>
+      <div><dt>Tolerance</dt><dd>{seconds(waiting.tolerance)}</dd></div>
+      <div><dt>Ruling</dt><dd>{exchange.ruling.name}</dd></div>
+    </dl>
+    {doubt}
+    """
+}
+
+// These say that any doubt was seen, so they always go with `describe_exchange`. The verdict is a
+// choice, and not two buttons, since the Enter key would press the first of those.
+pub fn decision_fields(exchange: Exchange) -> Html {
   doubt_seen: Html = if exchange.doubt is none {
     ""
   } else {
@@ -134,25 +159,11 @@ fn card(waiting: Waiting) -> Html {
   }
 
   """
-    <article>
-      <h2>Event {waiting.event}, heat {waiting.heat}, lane {waiting.lane}: {waiting.team}</h2>
-      <p>{waiting.meet}, leg {exchange.number} to {exchange.number + 1}, recorded by {exchange.recorded_by}</p>
-      <dl>
-        <div><dt>Touch</dt><dd>{describe_time(readings.touch)}{failed}</dd></div>
-        <div><dt>Departure</dt><dd>{describe_time(readings.departure)}</dd></div>
-        <div><dt>Left</dt><dd>{describe_margin(readings.early_by())}</dd></div>
-        <div><dt>Tolerance</dt><dd>{seconds(waiting.tolerance)}</dd></div>
-        <div><dt>Ruling</dt><dd>{exchange.ruling.name}</dd></div>
-      </dl>
-      {doubt}
-      <form method="post" action="/review/exchanges/{exchange.id.value}">
-        {doubt_seen}
-        <label><input type="radio" name="verdict" value="legal" required> Legal</label>
-        <label><input type="radio" name="verdict" value="early" required> Early</label>
-        <label>Reason <input name="reason" maxlength="1000" required></label>
-        <button>Decide</button>
-      </form>
-    </article>
+    {doubt_seen}
+    <label><input type="radio" name="verdict" value="legal" required> Legal</label>
+    <label><input type="radio" name="verdict" value="early" required> Early</label>
+    <label>Reason <input name="reason" maxlength="1000" required></label>
+    <button>Decide</button>
     """
 }
 
@@ -174,7 +185,10 @@ fn result_links(latest: [Meet]) -> Html {
 }
 
 fn result_link(meet: Meet) -> Html {
-  "<li><a href='/meets/{meet.id.value}/results.csv'>{meet.name}</a></li>"
+  id = meet.id.value
+  """
+    <li><a href='/meets/{id}/results.csv'>{meet.name}</a> · <a href='/review/meets/{id}'>Events</a></li>
+    """
 }
 
 fn session_forms(official: Official) -> Html {

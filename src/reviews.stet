@@ -8,9 +8,10 @@ import server/http { Created }
 import server/owned
 import server/row_ids { Id }
 import server/verbs { Verbs }
-import ./access { Exchanges, Official, Referee, Reviews }
+import ./access { Exchanges, Official, Referee, Relays, Reviews }
 import ./exchanges { Exchange, Report }
 import ./finality
+import ./meets { Event }
 import ./readable { has_visible_char }
 import ./rulings { Hundredths, Verdict }
 
@@ -30,7 +31,7 @@ fn doubt_ruling(official: Official, edit tx: Tx, id: Id<Exchanges>, doubt: Doubt
   exchanges.add_doubt(official, edit tx, id, doubt.reason)
 }
 
-// An exchange that's waiting for a referee, with what they need to find it and decide.
+// An exchange that a referee has yet to decide, with what they need to find it and decide.
 pub data Waiting is Json, Row {
   meet: Text,
   tolerance: Hundredths,
@@ -43,18 +44,35 @@ pub data Waiting is Json, Row {
 
 pub type Paging = owned.Wanted<50>
 
-// Oldest first. The condition has to pick just those that `rulings.standing` calls waiting.
-pub fn list_waiting(referee: Referee, edit tx: Tx, paging: Paging) -> Page<Waiting> {
-  official = referee.caller
-  waiting: sql.Rows<Waiting> = """
+fn unreviewed(official: Official, relays: sql.Rows<Relays>) -> sql.Rows<Waiting> {
+  """
     select meet.name as meet, tolerance, event, heat, lane, team, exchange.*
     from {access.exchanges(official)}
-    join {access.relays(official)} on relay.id = exchange.relay_id
+    join {relays} on relay.id = exchange.relay_id
     join {access.meets(official)} on meet.id = relay.meet_id
-    where (ruling = 'referred' or doubt is not null)
-      and not exists (select 1 from {access.reviews(official)} where exchange_id = exchange.id)
+    where not exists (select 1 from {access.reviews(official)} where exchange_id = exchange.id)
     """
-  tx.page<Waiting>(waiting, "id", paging.page())
+}
+
+// Oldest first. The condition has to pick just those that `rulings.standing` calls waiting.
+pub fn list_waiting(referee: Referee, edit tx: Tx, paging: Paging) -> Page<Waiting> {
+  rows = unreviewed(referee.caller, access.relays(referee.caller))
+  tx.page<Waiting>(rows.where("ruling = 'referred' or doubt is not null"), "id", paging.page())
+}
+
+// The condition has to pick just those that `Recorded.needs_decision` does.
+pub fn list_undecided(
+  referee: Referee,
+  edit tx: Tx,
+  event: Event,
+  wanted: db.PageRequest,
+) -> Page<Waiting> {
+  rows = unreviewed(referee.caller, meets.relays_in(referee.caller, event))
+  tx.page<Waiting>(
+    rows.where("ruling <> 'legal' or doubt is not null"),
+    "heat, lane, number",
+    wanted,
+  )
 }
 
 // `reviews_seen` and `doubt_seen` say what the exchange had when the referee looked at it, so that

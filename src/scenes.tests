@@ -171,7 +171,10 @@ pub fn Pool.event_rows(self, event: Int) -> List<Text> {
 
 // Sends the form that `page` has for that exchange, with its hidden fields, as a browser would.
 pub fn try_form(by: TestClient, page: Str, exchange: Int, verdict: Str) -> Reply {
-  path = "/review/exchanges/{exchange}"
+  try_form_at(by, page, "/review/exchanges/{exchange}", verdict)
+}
+
+pub fn try_form_at(by: TestClient, page: Str, path: Str, verdict: Str) -> Reply {
   form = (page.cut_text("action=\"{path}\"").1 else panic("no such form")).cut_text("</form>").0
   var body = "verdict={verdict}&reason=Seen+on+video"
   for field in form.split_text("<input type='hidden' ").list()[1..] {
