@@ -1,10 +1,13 @@
 // Compares the server with a plain model after each action. The model is written from SPEC.md and
-// NOTES.md, and calls none of the server's code. The report, the export and the waiting list each
-// have a statement of their own, and this is what keeps the three in step.
+// NOTES.md, and calls none of the server's code. The report, the exports, the waiting list and an
+// event's page each have a statement of their own, and this is what keeps them in step.
 import json
 import keys { FakeKeys }
-import server/scenarios { TestClient }
-import ./scenes { Pool, open_meet, try_doubt, try_form, try_review, with_pool }
+import server/scenarios { Reply, TestClient }
+import ./scenes {
+  Pool, is_conflict, open_meet, try_correct, try_doubt, try_final, try_form, try_reopen, try_review,
+  with_pool,
+}
 
 with scenarios, Keys, KeyChecks = FakeKeys.with_keys([("DATABASE_URL", "".bytes)])
 
@@ -57,9 +60,25 @@ fn Sent.as_failed(self, keeps_touch: Bool) -> Sent {
 
 const pad_reason: Str = "The pad was reported failed."
 
-// The others are of the recorded exchange at that position, counting around. A `review` says that
-// any doubt was seen, and an `unaware_review` doesn't. To `decide` is to send the exchange's form
-// from the page on which the referee last had a `look` at it.
+// The times are few, so that ties are common.
+table Ending     | time: Int? {
+  fast           | 10290
+  slow           | 10320
+  scratched      | none
+  did_not_finish | none
+}
+
+fn Ending.body(self) -> Text {
+  if @time is some(time) { return scenes.timed(time) }
+  json.object().put("no_time", @name).finish()
+}
+
+// Each meet has one event, so a team stands for its event.
+type EventAction = finish(Team, Ending) | correct(Team, Ending) | make_final(Team) | reopen(Team)
+
+// A u8 is the recorded exchange at that position, counting around. A `review` says that any doubt
+// was seen, and an `unaware_review` doesn't. To `decide` is to send the exchange's form from the
+// page on which the referee last had a `look` at it.
 type Action =
   | record(Team, Number, Times, Person)
   | report_pad(u8, Bool, Person)
@@ -69,6 +88,7 @@ type Action =
   | unaware_review(u8, Finding)
   | look(u8)
   | decide(u8, Finding)
+  | on_event(EventAction)
 
 data ModelDoubt { by: Person, reason: Text }
 data ModelReview { verdict: Text, referee: Text, reason: Text }
@@ -98,20 +118,82 @@ fn ModelExchange.standing(self) -> Text {
 
 fn ModelExchange.has_open_doubt(self) -> Bool { @doubt is not none and @reviews.is_empty() }
 
-fn result_line(model: [ModelExchange], team: Team) -> Text {
-  own = model.filter(exchange => exchange.team == team).sorted_by(exchange => exchange.number)
-  early =
-    own.filter(exchange => exchange.standing() == "early").map(exchange => "{exchange.number}")
-  is_cleared = own.count(exchange => exchange.standing() == "legal") == team.legs - 1
-  outcome = if not early.is_empty() {
+fn ModelExchange.needs_decision(self) -> Bool {
+  @standing() == "waiting" or (@ruling() == "early" and @reviews.is_empty())
+}
+
+// Each team's first finish and its corrections, and the meets whose event is final.
+data ModelEvents { endings: Map<Team, List<Ending>> = Map(), finals: Set<Int> = Set() }
+
+fn ModelEvents.is_final(self, team: Team) -> Bool { @finals.has(team.meet) }
+
+fn ModelEvents.ending(self, team: Team) -> Ending? { (try @endings.get(team)).last() }
+
+fn count_standing(model: [ModelExchange], team: Team, standing: Str) -> Int {
+  model.count(exchange => exchange.team == team and exchange.standing() == standing)
+}
+
+fn early_exchanges(model: [ModelExchange], team: Team) -> Text {
+  early = model.filter(exchange => exchange.team == team and exchange.standing() == "early")
+  early.map(exchange => exchange.number).sorted().map(number => "{number}").join(" ")
+}
+
+fn event_result(model: [ModelExchange], events: ModelEvents, team: Team) -> Text {
+  if count_standing(model, team, "early") > 0 { return "disqualified" }
+  if count_standing(model, team, "waiting") > 0 { return "pending" }
+  ending = events.ending(team) else return "pending"
+  if ending.time is none { return ending.name }
+  if count_standing(model, team, "legal") == team.legs - 1 { "legal" } else { "pending" }
+}
+
+fn result_line(model: [ModelExchange], events: ModelEvents, team: Team) -> Text {
+  early = early_exchanges(model, team)
+  in_event = event_result(model, events, team)
+  outcome = if in_event is "scratched" | "did_not_finish" {
+    in_event
+  } else if not early.is_empty() {
     "disqualified"
-  } else if is_cleared {
+  } else if count_standing(model, team, "legal") == team.legs - 1 {
     "legal"
   } else {
     "pending"
   }
 
-  "1,1,{team.lane},{team.name},{outcome},{early.join(" ")}"
+  "1,1,{team.lane},{team.name},{outcome},{early}"
+}
+
+fn teams_of(meet: Int) -> List<Team> {
+  Team.all.filter(team => team.meet == meet).sorted_by(team => team.lane)
+}
+
+fn has_pending(model: [ModelExchange], events: ModelEvents, meet: Int) -> Bool {
+  teams_of(meet).any(team => event_result(model, events, team) == "pending")
+}
+
+fn can_be_final(model: [ModelExchange], events: ModelEvents, meet: Int) -> Bool {
+  not has_pending(model, events, meet)
+    and not model.any(exchange => exchange.team.meet == meet and exchange.needs_decision())
+}
+
+fn event_lines(model: [ModelExchange], events: ModelEvents, meet: Int) -> List<Text> {
+  status = if events.finals.has(meet) { "final" } else { "provisional" }
+  var legal = List<(Int, Team)>(), rest = List<Text>()
+  for team in teams_of(meet) {
+    (outcome, early) = (event_result(model, events, team), early_exchanges(model, team))
+    if outcome == "legal" {
+      legal.push((events.ending(team)?.time else panic("it's legal"), team))
+    } else {
+      rest.push(",1,{team.lane},{team.name},,{outcome},{early},{status}")
+    }
+  }
+
+  first = legal.sorted_by(pair => pair.0).map(((time, team)) => {
+    faster = legal.count(other => other.0 < time)
+    place = if has_pending(model, events, meet) { "" } else { "{faster + 1}" }
+    "{place},1,{team.lane},{team.name},{time},legal,,{status}"
+  })
+
+  first + rest
 }
 
 // ## Acting on both
@@ -132,16 +214,34 @@ fn Sent.body(self) -> Text {
   body.finish()
 }
 
-fn record_again(pool: Pool, edit exchange: ModelExchange, sent: Sent, by: Person) {
+// Whether the team's event is final, in which case that has to be the reply.
+fn is_refused_as_final(reply: Reply, events: ModelEvents, team: Team) -> Bool {
+  if events.is_final(team) {
+    expect reply.status() == 409 and reply.contains("that event is final")
+  }
+
+  events.is_final(team)
+}
+
+fn record_again(
+  pool: Pool,
+  events: ModelEvents,
+  edit exchange: ModelExchange,
+  sent: Sent,
+  by: Person,
+) {
   path = "/relays/{Int(exchange.team) + 1}/exchanges/{exchange.number}"
   reply = tablet_of(pool, by).put(path, sent.body())
   first = exchange.readings
+  is_report = not first.pad_failed and [first.as_failed(true), first.as_failed(false)].has(sent)
   if sent == first {
     expect reply.status() == 200
-  } else if first.pad_failed or not [first.as_failed(true), first.as_failed(false)].has(sent) {
-    expect reply.status() == 409 and reply.text_at("code") == "already_recorded"
-  } else if exchange.doubt?.reason == pad_reason {
+  } else if is_report and exchange.doubt?.reason == pad_reason {
     expect reply.status() == 202
+  } else if events.is_final(exchange.team) {
+    expect is_conflict(reply, "event_final")
+  } else if not is_report {
+    expect reply.status() == 409 and reply.text_at("code") == "already_recorded"
   } else if not exchange.reviews.is_empty() {
     expect reply.status() == 409 and reply.text_at("code") == "already_reviewed"
   } else if exchange.doubt is not none {
@@ -156,17 +256,67 @@ fn record_again(pool: Pool, edit exchange: ModelExchange, sent: Sent, by: Person
   }
 }
 
-fn act(pool: Pool, edit model: List<ModelExchange>, action: Action) {
-  if model.is_empty() and action is not :record(_, _, _, _) { return }
+fn act_on_event(pool: Pool, model: [ModelExchange], edit events: ModelEvents, action: EventAction) {
   match action {
+    :finish(team, ending) => {
+      reply = pool.finish(Int(team) + 1, ending.body())
+      first = events.endings.get(team)?.first()
+      if first == some(ending) {
+        expect reply.status() == 200
+      } else if events.is_final(team) {
+        expect is_conflict(reply, "event_final")
+      } else if first is not none {
+        expect is_conflict(reply, "already_recorded")
+      } else {
+        expect reply.status() == 200
+        events.endings[team] = [ending]
+      }
+    }
+    :correct(team, ending) => {
+      seen = (events.endings.get(team)?.size else 1) - 1
+      reply = try_correct(pool.referee, Int(team) + 1, ending.body(), corrections_seen: seen)
+      if not events.endings.has(team) {
+        expect reply.status() == 404
+      } else if not is_refused_as_final(reply, events, team) {
+        expect reply.status() == 201 and reply.json_at("current") == ending.body()
+        events.endings.get_or_insert(team, []).push(ending)
+      }
+    }
+    :make_final(team) => {
+      reply = try_final(pool.referee, team.meet, 1)
+      if can_be_final(model, events, team.meet) {
+        expect reply.status() == 200
+        events.finals.add(team.meet)
+      } else {
+        expect is_conflict(reply, "not_settled")
+      }
+    }
+    :reopen(team) => {
+      reply = try_reopen(pool.head, team.meet, 1)
+      expect if events.is_final(team) {
+        reply.status() == 200
+      } else {
+        is_conflict(reply, "not_final")
+      }
+
+      events.finals.retain(meet => meet != team.meet)
+    }
+  }
+}
+
+fn act(pool: Pool, edit model: List<ModelExchange>, edit events: ModelEvents, action: Action) {
+  if model.is_empty() and action is not (:record(_, _, _, _) | :on_event(_)) { return }
+  match action {
+    :on_event(event_action) => act_on_event(pool, model, edit events, event_action)
     :record(team, number, times, by) => {
       readings = times.sent()
       if model.find_where(old_one => old_one.team == team and old_one.number == number)
           is some(at) {
-        return record_again(pool, edit model[at], readings, by)
+        return record_again(pool, events, edit model[at], readings, by)
       }
 
       reply = tablet_of(pool, by).put("/relays/{Int(team) + 1}/exchanges/{number}", readings.body())
+      if number < team.legs and is_refused_as_final(reply, events, team) { return }
       expect reply.status() == if number < team.legs { 200 } else { 404 }
       if number < team.legs {
         model.push(ModelExchange {
@@ -181,12 +331,13 @@ fn act(pool: Pool, edit model: List<ModelExchange>, action: Action) {
     :report_pad(at, keeps_touch, by) => {
       edit exchange = model[at % model.size]
       sent = exchange.readings.as_failed(keeps_touch)
-      record_again(pool, edit exchange, sent, by)
+      record_again(pool, events, edit exchange, sent, by)
     }
     :doubt(at, by) => {
       edit exchange = model[at % model.size]
       is_open = exchange.doubt is none and exchange.reviews.is_empty()
       reply = try_doubt(tablet_of(pool, by), exchange.id, "Splash")
+      if is_refused_as_final(reply, events, exchange.team) { return }
       expect reply.status() == if is_open { 200 } else { 409 }
       if is_open { exchange.doubt = ModelDoubt { by, reason: "Splash" } }
     }
@@ -195,6 +346,7 @@ fn act(pool: Pool, edit model: List<ModelExchange>, action: Action) {
       seen = exchange.reviews.size
       reason = "Look {seen + 1} at {exchange.id}"
       reply = try_review(tablet_of(pool, by), exchange.id, finding.name, reason, seen, true)
+      if by != :jo and is_refused_as_final(reply, events, exchange.team) { return }
       expect reply.status() == if by == :jo { 403 } else { 201 }
       if by != :jo {
         exchange.reviews.push(ModelReview { verdict: finding.name, referee: by.name, reason })
@@ -204,11 +356,13 @@ fn act(pool: Pool, edit model: List<ModelExchange>, action: Action) {
       exchange = model[at % model.size]
       wrong = if exchange.reviews.is_empty() { 1 } else { exchange.reviews.size - 1 }
       reply = try_review(pool.referee, exchange.id, finding.name, reviews_seen: wrong)
+      if is_refused_as_final(reply, events, exchange.team) { return }
       expect reply.status() == 409 and reply.text_at("code") == "already_reviewed"
     }
     :unaware_review(at, finding) => {
       edit exchange = model[at % model.size]
       reply = try_review(pool.head, exchange.id, finding.name, "Unaware", exchange.reviews.size)
+      if is_refused_as_final(reply, events, exchange.team) { return }
       if exchange.has_open_doubt() {
         expect reply.status() == 409 and reply.text_at("code") == "doubt_not_seen"
       } else {
@@ -232,6 +386,7 @@ fn act(pool: Pool, edit model: List<ModelExchange>, action: Action) {
       has_missed_doubt = exchange.has_open_doubt() and not page.was_doubted
       is_current = exchange.reviews.is_empty() and not has_missed_doubt
       reply = try_form(pool.referee, page.html, exchange.id, finding.name)
+      if is_refused_as_final(reply, events, exchange.team) { return }
       expect reply.status() == if is_current { 303 } else { 409 }
       expect reply.contains("a doubt has come in since") == has_missed_doubt
       if is_current {
@@ -278,13 +433,28 @@ fn compare_waiting(pool: Pool, waiting: [ModelExchange]) {
   }
 }
 
-fn compare_results(pool: Pool, model: [ModelExchange], meet: Int) {
-  teams = Team.all.filter(team => team.meet == meet).sorted_by(team => team.lane)
+fn compare_results(pool: Pool, model: [ModelExchange], events: ModelEvents, meet: Int) {
   lines = pool.referee.get("/meets/{meet}/results.csv").body.lines().map(line => "{line}")
-  expect lines[1..] == teams.map(team => result_line(model, team))
+  expect lines[1..] == teams_of(meet).map(team => result_line(model, events, team))
+  expect Pool { ..pool, meet }.event_rows(1) == event_lines(model, events, meet)
 }
 
-fn play(actions: [Action]) {
+fn compare_event_page(pool: Pool, model: [ModelExchange], events: ModelEvents, meet: Int) {
+  shown = pool.referee.get("/review/meets/{meet}/events/1").body
+  undecided = model.filter(exchange => exchange.team.meet == meet and exchange.needs_decision())
+  expect shown.count("<article>") == undecided.size
+  expect undecided.all(exchange => shown.contains("/exchanges/{exchange.id}\""))
+  expect shown.contains("/final\"")
+    == (can_be_final(model, events, meet) and not events.finals.has(meet))
+  for team in teams_of(meet) {
+    is_holding_up = event_result(model, events, team) == "pending"
+      or undecided.any(exchange => exchange.team == team)
+    expect shown.contains("<li>{team.name} ") == is_holding_up
+  }
+}
+
+// The comparing begins after those in `start`.
+fn play(actions: [Action], start: [Action] = []) {
   with_pool(pool => {
     expect pool.meet == 1 and open_meet(pool.head, tolerance_of(2)) == 2
     for team in Team.all {
@@ -297,12 +467,16 @@ fn play(actions: [Action]) {
       expect pool.referee.post("/meets/{team.meet}/relays", entry.finish()).status() == 201
     }
 
-    var model = List<ModelExchange>()
+    var model = List<ModelExchange>(), events = ModelEvents {}
+    for action in start { act(pool, edit model, edit events, action) }
     for action in actions {
-      act(pool, edit model, action)
+      act(pool, edit model, edit events, action)
       for exchange in model { compare_report(pool, exchange) }
       compare_waiting(pool, model.filter(exchange => exchange.standing() == "waiting"))
-      for meet in [1, 2] { compare_results(pool, model, meet) }
+      for meet in [1, 2] {
+        compare_results(pool, model, events, meet)
+        compare_event_page(pool, model, events, meet)
+      }
     }
   })
 }
@@ -312,6 +486,21 @@ type Actions = List<Action> where it.size <= 30
 test "the reports, the waiting list and the results agree with a plain model" (actions: Actions) {
   set_time_limit(5m)
   play(actions)
+}
+
+// Generated actions seldom reach a final event, so these begin with two. Otters are legal, Rays are
+// disqualified with an exchange unrecorded, and Eels were cleared after a late pad report.
+test "they agree on what follows final results" (actions: Actions) {
+  set_time_limit(5m)
+  var start: List<Action> = [:record(:rays, 1, :left_early_by(4), :jo), :review(0, :early, :ray)]
+  start.extend([:record(:eels, 1, :left_early_by(0), :jo), :report_pad(1, true, :jo)])
+  start.push(:review(1, :legal, :ray))
+  for number in 1..=3 { start.push(:record(:otters, number, :left_early_by(0), :jo)) }
+  for team in [Team.otters, Team.eels] {
+    start.extend([:on_event(:finish(team, :slow)), :on_event(:make_final(team))])
+  }
+
+  play(actions, start)
 }
 
 // Generated actions seldom settle a whole relay, so here the others are legal, and one decides it.
@@ -360,4 +549,25 @@ test "they agree on each kind of readings that's sent after each other kind" {
   }
 
   play(actions)
+}
+
+test "they agree on a relay's result and place through each of its finishes" {
+  times = each(Times.left_early_by(3), Times.left_early_by(4), Times.no_touch)
+  var start: List<Action> = [:record(:rays, 1, times, :jo), :on_event(:finish(:otters, :slow))]
+  for number in 1..=3 { start.push(:record(:otters, number, :left_early_by(0), :jo)) }
+  if each(false, true) { start.push(:record(:rays, 2, :left_early_by(0), :jo)) }
+  if each(false, true) { start.push(:review(0, :legal, :ray)) }
+
+  var actions = List<Action>()
+  for ending in Ending.all {
+    change: EventAction = if actions.is_empty() {
+      :finish(:rays, ending)
+    } else {
+      :correct(:rays, ending)
+    }
+
+    actions.extend([:on_event(change), :on_event(:make_final(:rays)), :on_event(:reopen(:rays))])
+  }
+
+  play(actions, start)
 }

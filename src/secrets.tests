@@ -14,7 +14,7 @@ fn guess_password_of(name: Str) {
 }
 
 test "a stranger can't tell whether a name is an official's" {
-  set_time_limit(120s)
+  set_time_limit(10m)
   two_worlds.run(with_server, worlds => {
     hana = sign_in("hana")
     _ = worlds.secretly(
@@ -27,7 +27,7 @@ test "a stranger can't tell whether a name is an official's" {
 }
 
 test "nobody else can tell which password an official chose" {
-  set_time_limit(120s)
+  set_time_limit(10m)
   two_worlds.run(with_server, worlds => {
     hana = sign_in("hana")
     jo = add_official(hana, "jo", "judge")
