@@ -29,6 +29,13 @@ fn find_report(official: Official, edit tx: Tx, meet_id: Id<Meets>, number: Numb
 // This has to read all that the event's export depends on, in this transaction. That's how Postgres
 // knows that a change which races it can't be saved too.
 pub fn make_final(referee: Referee, edit tx: Tx, meet_id: Id<Meets>, number: Number) -> Report {
+  // Nothing is saved unless this event's relays were looked up, and found to be settled.
+  claim before Tx.execute(_, _) {
+    any results.find_swims(_, _, event) returned swims {
+      event.meet_id == meet_id and event.number == number and placings.is_settled(swims)
+    }
+  }
+
   report = find_report(referee.caller, edit tx, meet_id, number)
   if report.status == :final { return report }
 

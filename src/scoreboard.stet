@@ -57,6 +57,8 @@ fn index(recorded: [Recorded]) -> Index {
 
 // What the meet's export says, which needs no time to clear a team.
 pub fn Swim.outcome(self) -> Outcome {
+  claim result == outcome_by_exchanges(self)
+
   rulings.outcome(@exchanges.map(exchange => exchange?.standing()), @no_time)
 }
 
@@ -66,6 +68,8 @@ pub fn Swim.numbers_where(self, test: pure fn(Recorded?) -> Bool) -> List<Int> {
 }
 
 pub fn Swim.early_numbers(self) -> List<Int> {
+  claim result == early_in(self)
+
   @numbers_where(exchange => exchange?.standing() == some(:early))
 }
 
@@ -79,7 +83,15 @@ pub fn rows(entries: [Entry], recorded: [Recorded]) -> List<List<Text>> {
     every i, entry in entries { is_row_of(result[i], entry, recorded) }
   }
 
-  swims(entries, recorded).map(row)
+  all = swims(entries, recorded)
+  cells = all.map(row)
+  prove every i, entry in entries {
+    if has_no_repeats(recorded) { is_row_of(cells[i], entry, recorded) }
+  } by {
+    reads_as_recorded(all[i], entry, recorded)
+  }
+
+  cells
 }
 
 fn row(swim: Swim) -> List<Text> {
@@ -104,7 +116,7 @@ spec fn has_no_repeats(recorded: [Recorded]) -> Bool {
 }
 
 // A referee has found so, or else the readings say so and nobody has doubted them.
-spec fn is_settled_as(exchange: Recorded, found: Verdict) -> Bool {
+pub spec fn is_settled_as(exchange: Recorded, found: Verdict) -> Bool {
   match exchange.latest_verdict {
     some(verdict) => verdict == found
     none => not exchange.is_doubted
@@ -157,27 +169,79 @@ spec fn early_before(leg: Int, recorded: [Recorded], relay_id: Int) -> [Int] {
   range_list(1, leg).filter(number => has_exchange(recorded, relay_id, number, :early))
 }
 
+spec fn result_in(entry: Entry, recorded: [Recorded]) -> Str {
+  relay = entry.relay
+  if early_before(relay.legs, recorded, relay.id.value).size > 0 { return "disqualified" }
+  if has_waiting(recorded, relay) { return "pending" }
+  if entry.no_time == some(:scratched) { return "scratched" }
+  if entry.no_time == some(:did_not_finish) { return "did_not_finish" }
+  is_cleared = every n in 1..relay.legs { has_exchange(recorded, relay.id.value, n, :legal) }
+  if is_cleared { "legal" } else { "pending" }
+}
+
 spec fn is_row_of(cells: [Text], entry: Entry, recorded: [Recorded]) -> Bool {
   relay = entry.relay
   early = early_before(relay.legs, recorded, relay.id.value)
-  is_cleared = every n in 1..relay.legs { has_exchange(recorded, relay.id.value, n, :legal) }
-  outcome = if early.size > 0 {
-    "disqualified"
-  } else if has_waiting(recorded, relay) {
-    "pending"
-  } else if entry.no_time is some(why) {
-    if why == :scratched { "scratched" } else { "did_not_finish" }
-  } else if is_cleared {
-    "legal"
-  } else {
-    "pending"
-  }
-
   cells.size == 6
     and cells[0] == "{relay.event}"
     and cells[1] == "{relay.heat}"
     and cells[2] == "{relay.lane}"
     and cells[3] == relay.team
-    and cells[4] == outcome
+    and cells[4] == result_in(entry, recorded)
     and cells[5] == spaced(early)
+}
+
+// ## The same, in terms of a Swim
+
+pub spec fn counts_as(found: Recorded?, verdict: Verdict) -> Bool {
+  found is some(exchange) and is_settled_as(exchange, verdict)
+}
+
+pub spec fn is_waiting(found: Recorded?) -> Bool {
+  found is not none and not counts_as(found, :legal) and not counts_as(found, :early)
+}
+
+pub spec fn early_in(swim: Swim) -> [Int] {
+  range_list(1, swim.exchanges.size + 1).filter(n => counts_as(swim.exchanges[n - 1], :early))
+}
+
+spec fn outcome_by_exchanges(swim: Swim) -> Outcome {
+  if any found in swim.exchanges { counts_as(found, :early) } { return :disqualified }
+  if any found in swim.exchanges { is_waiting(found) } { return :pending }
+  if swim.no_time == some(:scratched) { return :scratched }
+  if swim.no_time == some(:did_not_finish) { return :did_not_finish }
+  if every found in swim.exchanges { counts_as(found, :legal) } { :legal } else { :pending }
+}
+
+proof fn reads_as_recorded(swim: Swim, entry: Entry, recorded: [Recorded]) {
+  require is_swim_of(swim, entry, recorded)
+  claim if has_no_repeats(recorded) {
+    early_in(swim) == early_before(entry.relay.legs, recorded, entry.relay.id.value)
+  }
+
+  claim if has_no_repeats(recorded) {
+    outcome_by_exchanges(swim).name == result_in(entry, recorded)
+  }
+
+  if not has_no_repeats(recorded) { return }
+  (id, legs) = (entry.relay.id.value, entry.relay.legs)
+  prove every n in 1..legs {
+    counts_as(swim.exchanges[n - 1], :early) == has_exchange(recorded, id, n, :early)
+      and counts_as(swim.exchanges[n - 1], :legal) == has_exchange(recorded, id, n, :legal)
+  }
+
+  prove (any found in swim.exchanges { counts_as(found, :early) }) == (early_in(swim).size > 0)
+  prove every exchange in recorded {
+    if exchange.relay_id == id and 1 <= exchange.number < legs {
+      swim.exchanges[exchange.number - 1] == some(exchange)
+    }
+  }
+
+  prove (any found in swim.exchanges { is_waiting(found) }) == has_waiting(recorded, entry.relay)
+  prove every i, found in swim.exchanges {
+    counts_as(found, :legal) == has_exchange(recorded, id, i + 1, :legal)
+  }
+
+  prove (every found in swim.exchanges { counts_as(found, :legal) })
+    == every n in 1..legs { has_exchange(recorded, id, n, :legal) }
 }
