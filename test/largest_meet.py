@@ -1,38 +1,8 @@
 #!/usr/bin/env python3
 """Runs the built server on the largest meet that it allows, with a full heat recording at once."""
-import csv, http.client, io, json, os, subprocess, time
+import csv, io, json
 from concurrent.futures import ThreadPoolExecutor
-
-RELAYS, LEGS, LANES = 10_000, 20, 10
-PASSWORD = "hana at the pool"
-
-
-def call(cookie, method, path, body=None, expected=200):
-    connection = http.client.HTTPConnection("127.0.0.1", int(os.environ["PORT"]), timeout=60)
-    headers = {"content-type": "application/json", **({"cookie": cookie} if cookie else {})}
-    connection.request(method, path, None if body is None else json.dumps(body), headers)
-    reply = connection.getresponse()
-    text = reply.read().decode()
-    connection.close()
-    assert expected in (None, reply.status), (method, path, reply.status, text)
-    return reply, text
-
-
-def timed_get(cookie, path):
-    began = time.monotonic()
-    _, text = call(cookie, "GET", path)
-    print(f"GET {path}: {len(text)} characters in {time.monotonic() - began:.2f} s")
-    return text
-
-
-def sign_in():
-    reply, _ = call(None, "POST", "/session", {"name": "hana", "password": PASSWORD}, 204)
-    return reply.getheader("set-cookie").split(";")[0]
-
-
-def sql(statements):
-    command = ["psql", "-q", "-v", "ON_ERROR_STOP=1", os.environ["DATABASE_URL"], "-c", statements]
-    subprocess.run(command, check=True)
+from built_server import LANES, LEGS, PASSWORD, RELAYS, call, run, sign_in, sql, timed_get
 
 
 def swim_first_heat(head, tablets):
@@ -106,6 +76,8 @@ def check():
     assert timed_get(head, "/review").count("<article>") == LEGS - 1
     assert len(json.loads(timed_get(head, "/waiting"))["items"]) == LEGS - 1
     assert len(json.loads(timed_get(head, "/meets/1/relays"))["items"]) == 200
+    assert timed_get(head, "/review/meets/1").count("<li>") == RELAYS - LANES + 1
+    assert timed_get(head, "/review/meets/1/events/0").count("<article>") == 6 * (LEGS - 1)
     race_late_reports(head, tablets, relays)
 
     call(head, "POST", "/session/end-others", {"password": PASSWORD}, 204)
@@ -114,11 +86,4 @@ def check():
         call(tablet, "GET", "/session", expected=401)
 
 
-settings = {**os.environ, "HEAD_REFEREE": "hana", "HEAD_REFEREE_PASSWORD": PASSWORD}
-with subprocess.Popen([os.environ["PROGRAM"]], env=settings, stdout=subprocess.PIPE) as server:
-    try:
-        assert server.stdout.readline().startswith(b"ready")
-        check()
-    finally:
-        server.terminate()
-assert server.returncode == 0
+run(check)

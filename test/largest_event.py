@@ -1,0 +1,78 @@
+#!/usr/bin/env python3
+"""Runs the built server on the largest event that it allows, and races changes with final results."""
+import csv, io, json, time
+from concurrent.futures import ThreadPoolExecutor
+from built_server import LANES, LEGS, RELAYS, call, run, sign_in, sql, timed_get
+
+
+def settle_largest_event(head):
+    """All of a meet's relays are in one event, and every exchange was ruled early."""
+    call(head, "POST", "/meets", {"name": "Gala", "tolerance": 3}, 201)
+    sql(f"""
+        insert into relay (meet_id, event, heat, lane, team, legs)
+          select 1, 1, heat, 1, repeat('"', 100), {LEGS} from generate_series(1, {RELAYS}) heat;
+        analyze relay;
+        insert into exchange (relay_id, number, touch, departure, pad_failed, ruling, recorded_by)
+          select id, number, 2540, 2500, false, 'early', 'hana'
+          from relay, generate_series(1, {LEGS - 1}) number;
+        analyze exchange""")
+    page = timed_get(head, "/review/meets/1/events/1")
+    assert page.count("needs a decision") == RELAYS and page.count("<article>") == 500
+    assert json.loads(call(head, "POST", "/meets/1/events/1/final", None, 409)[1])["code"] == "not_settled"
+
+    # Later heats are faster, and each two share a time.
+    sql(f"""
+        insert into review (exchange_id, number, verdict, reason, referee)
+          select id, 1, 'legal', 'Seen on video', 'hana' from exchange;
+        insert into finish (relay_id, no_time, recorded_by)
+          select id, 'scratched', 'hana' from relay;
+        insert into correction (relay_id, number, time, reason, referee)
+          select id, 1, 999999999999999 - (heat - 1) / 2, 'It swam', 'hana' from relay;
+        analyze review, finish, correction""")
+    began = time.monotonic()
+    call(head, "POST", "/meets/1/events/1/final")
+    print(f"made the largest event final in {time.monotonic() - began:.2f} s")
+
+    rows = csv.DictReader(io.StringIO(timed_get(head, "/meets/1/events/1/results.csv")))
+    assert [(int(row["place"]), int(row["heat"]), row["status"]) for row in rows] == [
+        (place, RELAYS - place + tied, "final") for place in range(1, RELAYS, 2) for tied in (0, 1)
+    ]
+    assert timed_get(head, "/review/meets/1/events/1").count("<td>legal") == RELAYS
+    assert timed_get(head, "/meets/1/results.csv").count(",legal,") == RELAYS
+    call(head, "POST", "/meets/1/events/1/reopen", {"reason": "Protest upheld"})
+
+
+def race_final_results(head, tablets):
+    """Ten events at a time are each made final, just as an exchange is doubted or a relay entered."""
+    def race(event):
+        tablet, path = tablets[event % LANES], f"/meets/2/events/{event}"
+        entry = {"event": event, "heat": 1, "lane": 1, "team": "Seals", "legs": 2}
+        relay = json.loads(call(head, "POST", "/meets/2/relays", entry, 201)[1])["id"]
+        readings = {"touch": 2500, "departure": 2510}
+        exchange = json.loads(call(tablet, "PUT", f"/relays/{relay}/exchanges/1", readings)[1])["id"]
+        call(tablet, "PUT", f"/relays/{relay}/finish", {"time": 10290})
+
+        doubt = (tablet, "POST", f"/exchanges/{exchange}/doubt", {"reason": "Splash"})
+        change = doubt if event % 2 else (tablet, "POST", "/meets/2/relays", {**entry, "lane": 2})
+        with ThreadPoolExecutor(2) as pool:
+            replies = pool.map(lambda request: call(*request, None), [change, (head, "POST", f"{path}/final", None)])
+            codes = [json.loads(text)["code"] if reply.status >= 300 else None for reply, text in replies]
+
+        export = call(head, "GET", f"{path}/results.csv")[1]
+        outcome = (codes, "pending" in export, "final" in export)
+        assert outcome in ((["event_final", None], False, True), ([None, "not_settled"], True, False)), outcome
+        return "final" in export
+
+    call(head, "POST", "/meets", {"name": "Sprints", "tolerance": 3}, 201)
+    with ThreadPoolExecutor(LANES) as pool:
+        are_final = list(pool.map(race, range(200)))
+    print(f"{sum(are_final)} of {len(are_final)} events were made final before the change")
+
+
+def check():
+    head = sign_in()
+    settle_largest_event(head)
+    race_final_results(head, [sign_in() for _ in range(LANES)])
+
+
+run(check)
