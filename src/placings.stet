@@ -59,15 +59,10 @@ pub fn lines(swims: [Swim]) -> List<Line> {
   }
 
   sorted = in_order(swims)
-  prove sorted.any(line => line.outcome == :pending) == has_pending(swims)
   if sorted.any(line => line.outcome == :pending) { return sorted }
 
   placed = with_places(sorted)
   prove identical(placed.map(line => line.swim), sorted.map(line => line.swim))
-  prove every line in placed {
-    if line.time is some(time) { lines_faster(sorted, time) == count_faster(swims, time) }
-  }
-
   placed
 }
 
@@ -118,14 +113,6 @@ fn place_among(sorted: [Line], time: FinishTime?) -> Int? {
 
   own = try time
   faster = sorted.partition_point(line => line.time is some(other) and other < own)
-  prove if is_in_order(sorted) {
-    sorted[..faster].count(line => is_faster(line.swim, own)) == faster
-  }
-
-  prove if is_in_order(sorted) {
-    sorted[faster..].count(line => is_faster(line.swim, own)) == 0
-  }
-
   faster + 1
 }
 

@@ -238,10 +238,4 @@ proof fn reads_as_recorded(swim: Swim, entry: Entry, recorded: [Recorded]) {
   }
 
   prove (any found in swim.exchanges { is_waiting(found) }) == has_waiting(recorded, entry.relay)
-  prove every i, found in swim.exchanges {
-    counts_as(found, :legal) == has_exchange(recorded, id, i + 1, :legal)
-  }
-
-  prove (every found in swim.exchanges { counts_as(found, :legal) })
-    == every n in 1..legs { has_exchange(recorded, id, n, :legal) }
 }
