@@ -1,6 +1,6 @@
 # Relay Exchange Judge
 
-An HTTP service, on Postgres, that rules on the exchanges of swimming relays. Officials record each touch and departure in integer hundredths of a second. Referees review the doubtful ones, and export the results for the scoreboard. SPEC.md is the brief, and NOTES.md has the open question and the smaller rules.
+An HTTP service, on Postgres, that rules on the exchanges of swimming relays. Officials record each touch and departure, and each finish, in integer hundredths of a second. Referees review the doubtful ones, make each event final, and export its times and places for the scoreboard. SPEC.md is the brief, and NOTES.md has the open question and the smaller rules.
 
 ## Running it
 Postgres 14 or later has to be installed. This builds the server, and runs it on a development database:
@@ -9,7 +9,7 @@ Postgres 14 or later has to be installed. This builds the server, and runs it on
     export HEAD_REFEREE=hana HEAD_REFEREE_PASSWORD='choose a long one'
     kit/bin/with-database tmp/main
 
-Referees open http://127.0.0.1:8080/review. A tablet's app uses JSON, with a session cookie:
+Referees open http://127.0.0.1:8080/review, which leads to a page for each event. A tablet's app uses JSON, with a session cookie:
 
     call() { curl -s -b tmp/cookies -c tmp/cookies "127.0.0.1:8080$@"; echo; }
     call /session --json '{"name": "hana", "password": "choose a long one"}'
@@ -22,6 +22,9 @@ Referees open http://127.0.0.1:8080/review. A tablet's app uses JSON, with a ses
     call /exchanges/2/reviews --json '{"verdict": "legal", "reason": "Soft touch, seen on video"}'
     call /exchanges/3/reviews --json '{"verdict": "legal", "reason": "Seen by the lane judge"}'
     call /meets/1/results.csv                                                       # 1,1,4,Otters,legal,
+    call /relays/1/finish -X PUT --json '{"time": 10320}'
+    call /meets/1/events/1/final -X POST
+    call /meets/1/events/1/results.csv                                              # 1,1,4,Otters,10320,legal,,final
     call /session/end-others --json '{"password": "choose a long one"}'
 
 A time of 0 is a real time. So when its timing system shows 0.00 for no reading, a tablet must leave that time out. Otherwise a dead pad is ruled legal, and a dead block can disqualify the team.
@@ -47,9 +50,17 @@ The roles are `judge`, `referee` and `head_referee`, and each includes those bef
 | `GET /waiting`, `GET /review` | referee | What waits for a referee, as JSON or as a page |
 | `POST /exchanges/:id/reviews` | referee | `verdict` (`legal` or `early`), `reason`, `reviews_seen` if it has reviews already, and `doubt_seen` if the referee was shown its doubt |
 | `GET /meets/:id/results.csv` | referee | `event,heat,lane,team,result,early_exchanges` |
+| `PUT /relays/:id/finish` | judge | `time`, or `no_time` (`scratched` or `did_not_finish`) |
+| `POST /relays/:id/finish/corrections` | referee | `time` or `no_time`, `reason`, and `corrections_seen` if it has corrections already |
+| `GET /relays/:id/finish` | judge | The `first` finish, its `corrections`, and the `current` one that counts. Each has `time` or `no_time`. The two above reply with this too |
+| `GET /meets/:id/events/:event/results.csv` | referee | `place,heat,lane,team,time,result,early_exchanges,status` |
+| `POST /meets/:id/events/:event/final` | referee | No body. Nothing in the event can change until it's reopened |
+| `POST /meets/:id/events/:event/reopen` | head referee | `reason` |
+| `GET /meets/:id/events/:event` | judge | Its `status` (`provisional` or `final`), and a `history` whose `action`s are `made_final` and `reopened`. The two above reply with this too |
+| `GET /review/meets/:id`, `GET /review/meets/:id/events/:event` | referee | Pages: a meet's events, and an event's results with what keeps it from being final |
 | `GET /healthz` | anyone | Whether it's up |
 
-A list has `items`, and a `next` to pass as `?after=` if there are more. A POST of a meet, a relay, a doubt or a review can be retried safely under an `Idempotency-Key` header.
+A list has `items`, and a `next` to pass as `?after=` if there are more. A POST of a meet, a relay, a doubt, a review, a correction, a making final or a reopening can be retried safely under an `Idempotency-Key` header.
 
 ## What's proved, and what isn't
 A proof can't see what a SQL statement does. So each proof stops at the database, and the database's own checks and the tests take over there.
@@ -60,7 +71,7 @@ A proof can't see what a SQL statement does. So each proof stops at the database
 - First readings with a missing time or a failed pad are always referred, and nothing else is.
 - A second recording counts as a late pad report exactly when the first had no `pad_failed`, and it's the first with `pad_failed` true, with or without its touch.
 - A referee's verdict decides an exchange. Without one, a referred or doubted exchange counts as neither legal nor early, and any other counts as it was ruled.
-- A relay is disqualified exactly when one of its exchanges counts as early, and cleared exactly when all of them count as legal.
+- A relay is disqualified exactly when one of its exchanges counts as early, and cleared exactly when all of them count as legal and its finish has no `no_time`.
 
 **Recording** (src/exchanges.stet)
 - The route only asks to save the readings that were sent, under the caller's name, with the ruling that the tolerance of their relay's meet gives. Looking up the relay and the meet, and the insert itself, are only tested.
@@ -70,16 +81,27 @@ A proof can't see what a SQL statement does. So each proof stops at the database
 - A review that's accepted has asked to save exactly one row, for that exchange, with the caller's name and the verdict and reason that they sent. That a valid review is accepted, and that the page passes on what its form says, are only tested.
 - If the exchange that it looked up has a doubt and no review, it saves nothing without `doubt_seen`. That no doubt can come between that lookup and the save, and that the page only sends `doubt_seen` where it showed the doubt, are only tested. A tablet's app is taken at its word, so it must do the same.
 
-**The export** (src/scoreboard.stet)
-- Given a meet's relays and exchanges, with no exchange listed twice, each relay gets one row with its event, heat, lane and team. The row says `disqualified` exactly when one of that relay's exchanges counts as early, `legal` exactly when all of them are recorded and count as legal, and otherwise `pending`. `early_exchanges` has the numbers of just the early ones, in order.
-- Fetching those rows and each one's latest verdict, joining the numbers with spaces, and writing the CSV are only tested.
+**Correcting a finish** (src/finishes.stet)
+- A correction that's accepted has asked to save exactly one row, for that relay, with the caller's name and the finish and reason that they sent. That a valid one is accepted, and that the latest counts, are only tested.
+
+**The meet's export** (src/scoreboard.stet)
+- Given a meet's relays, their current finishes and their exchanges, with no exchange listed twice, each relay gets one row with its event, heat, lane and team. The row says `disqualified` exactly when one of that relay's exchanges counts as early. Otherwise it says the first that fits: `pending` if one is waiting, `scratched` or `did_not_finish` if its finish says so, `legal` if all of them are recorded and count as legal, and `pending`. `early_exchanges` has the numbers of just the early ones, in order.
+- Fetching those rows and each one's latest verdict or correction, joining the numbers with spaces, and writing the CSV are only tested.
+
+**An event's results** (src/placings.stet, src/events.stet)
+- Given an event's relays, their current finishes and their exchanges, each relay gets one line, with the first result that fits. Only a legal one has a time. Those come first, by time, heat and lane, and the rest follow by heat and lane.
+- No relay has a place while one is pending. Otherwise a legal relay's place is one more than the number of legal relays that were faster. Only a legal relay has a place, and never behind a slower one.
+- An event is settled exactly when no relay is pending, no exchange is waiting, and each that was ruled early has a review. In a settled event, every disqualified relay has an exchange that a referee found early.
+- Making an event final only asks to save that after looking up its relays and finding them settled.
+- The lookup, that a settled event is then made final, and turning the lines into the CSV or the page are only tested. So is that nothing can come between the lookup and the save.
 
 **Signing out the tablets** (src/sessions.stet)
 - The route ends no session until the head referee's password has been checked. It only reports success after it has asked the session library to end the head referee's other sessions, and has been told that those of every official it found have ended. That it finds them all, that those sessions then stop working, and that the head referee's own doesn't, are only tested.
 
 ### Checked by the compiler
-- A statement can only add a review if its code was given a referee, and a meet or an official if it was given the head referee. The exceptions are changing one's own password, and appointing the head referee at startup.
+- A statement can only add a review or a correction, or make an event final, if its code was given a referee. It can only add a meet or an official, or reopen an event, if it was given the head referee. The exceptions are changing one's own password, and appointing the head referee at startup.
 - Only the one function that checks `reviews_seen` and `doubt_seen` can add a review.
+- Only the one function that checks that an event is settled can make it final.
 - Only the two sign-in routes begin a session, and only they use a name's limited attempts to sign in.
 
 ### Checked at run time
@@ -87,17 +109,21 @@ A proof can't see what a SQL statement does. So each proof stops at the database
 - An exchange's ruling is the one that its readings and its meet's tolerance give, so a missing or failed reading can only be stored as referred. Its number is one that its relay has, and isn't used twice.
 - A meet's tolerance, a relay's entry, an exchange's readings and ruling, a doubt, and a review with its referee and reason can't be changed. No relay, exchange, doubt or review can be deleted.
 - A review is in the name of someone who is a referee at that time, and is next in line for its exchange. A doubt can't come after a review.
+- A relay has one first finish. It and each correction have exactly one of a time above 0 and `no_time`, and can't be changed or deleted. A correction has a reason, and is next in line.
+- An event's history takes turns between making final and reopening, each reopening has a reason, and none of it can be changed or deleted.
+- A final event takes no relay, exchange, doubt, review, finish or correction. A copy of an older build gets 500 for one. If the write races the making final, this only stops a program whose transactions are serializable, as the server's are and psql's aren't.
 
 **By the server, on each request**
-- A reason has a visible character. The database only checks that a review's isn't empty.
-- A review is saved in the caller's own name, whichever route saves it.
-- Whoever adds a meet, adds or removes an official, or signs out the tablets still holds the head referee's post in that transaction.
-- A recording only gets 200 with the readings that it sent.
+- A reason has a visible character. The database only checks that it isn't empty, and not for a doubt.
+- A review, a finish, a correction, a making final or a reopening is saved in the caller's own name, whichever route saves it.
+- Whoever adds a meet, adds or removes an official, reopens an event, or signs out the tablets still holds the head referee's post in that transaction.
+- A recording only gets 200 with the readings that it sent, and a finish only if it's the relay's first.
 
 ### Only tested
-- **What's shown.** After each of a generated series of recordings, late pad reports, doubts and reviews, some from pages that were left open, every exchange's report, the waiting list, the page and the CSV are compared with a plain model (src/model.tests). Every page of the waiting list leads to all that's waiting.
+- **What's shown.** After each of a generated series of recordings, late pad reports, doubts, reviews, finishes, corrections, makings final and reopenings, some from pages that were left open, every exchange's report, the waiting list, the pages and both exports are compared with a plain model (src/model.tests). Every page of the waiting list leads to all that's waiting.
 - **Late reports.** When a doubt or a late pad report races a review that hasn't seen it, only one side is accepted. A late pad report can be sent again after a lost reply (src/late_reports.tests, src/reviews.tests).
+- **Final results.** Each kind of change gets `event_final` in a final event, and a repeat still succeeds. When one races the making final, it's either refused, or is saved first and then counts, so a final export never changes (src/finality.tests, and on the built server in test/largest_event.py).
 - **Roles.** Every route is tried as each role, but for the three that sign tablets out, which have scenes of their own. That only a referee exports results rests on these tests.
 - **Signing in and out.** At each point of the head referee's sign-out, an official records, signs in, changes a password, or is removed and added again (src/sign_out_races.tests). The sign-out and a change of password are also run under crashes and lost replies. Other people's wrong passwords don't hold up the sign-out, and any official who can be added can be removed.
 - **Secrets.** No reply tells anyone else which password an official chose, or tells a stranger whether a name is an official's (src/secrets.tests). How long a reply takes isn't compared.
-- **Load.** Officials act at the same moment, and a meet of the largest size exports in about a second.
+- **Load.** Officials act at the same moment, and a meet or an event of the largest size exports in about a second. Showing that event's page, or making it final, takes about as long.
