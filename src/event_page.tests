@@ -114,15 +114,16 @@ test "an event's forms come a page at a time, and each page leads to the others"
 test "an event's page is for referees, and only takes decisions on its own exchanges" {
   with_pool(pool => {
     (_, other) = (pool.enter(1), pool.swim(2, 1, 4, "Pike", 9900, early_times))
-    meet = "/review/meets/{pool.meet}"
+    (meet, form) = ("/review/meets/{pool.meet}", "verdict=early&reason=Jumped")
     for (client, status) in [(anonymous(), 401), (pool.judge, 403)] {
       for path in [meet, "{meet}/events/1"] { expect client.get(path).status() == status }
       expect client.post("{meet}/events/1/final", "", :form).status() == status
+      expect client.post("{meet}/events/2/exchanges/{other.exchange}", form, :form).status()
+        == status
     }
 
     expect pool.referee.get("{meet}/events/7").status() == 404
     expect pool.referee.get("/review/meets/99").status() == 404
-    form = "verdict=early&reason=Jumped"
     expect pool.referee.post("{meet}/events/1/exchanges/{other.exchange}", form, :form).status()
       == 404
   })
