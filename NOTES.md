@@ -1,13 +1,13 @@
 # Notes
 
 ## Open questions about the spec
-- **Should making an event final say what the referee had seen?** A review and a correction do. Making final has no body, so it takes the results as they stand, even if a colleague changed them after the referee looked. The page then shows what was made final, and the head referee can reopen it.
+None.
 
 ## Rules that must always hold
 1. An exchange is ruled early exactly when touch minus departure is more than the meet's tolerance. A difference equal to the tolerance is legal.
 2. A missing or failed pad reading never produces an early ruling. It goes to a referee.
 3. An overruled ruling keeps the original ruling, the official who changed it and the reason.
-4. Only a referee overrules a ruling, corrects a finish, exports results or makes an event final. Only the head referee reopens one.
+4. Only a referee overrules a ruling, corrects a finish or an entry, exports results or makes an event final. Only the head referee reopens one.
 5. The scoreboard never disqualifies or clears a team on an exchange that's unrecorded or still waiting for a referee.
 6. Once the head referee has signed out the tablets, only the one that they used still works.
 7. A doubt that was accepted is never settled by a review whose referee hadn't seen it, however the two are timed.
@@ -17,8 +17,16 @@
 11. Only a legal relay has a place, and never behind a slower one.
 12. A corrected finish keeps the original, who changed it and why.
 13. An event isn't made final while a relay is pending, an exchange is waiting, or an exchange that was ruled early has no review.
+14. Correcting an entry never loses or alters that relay's readings, rulings, doubts, reviews or finish.
+15. A lane in a heat never has two relays, however requests are timed.
 
 ## Other rules
+**Entries**
+- A referee may correct a relay's event, heat, lane and team, even after it has swum, and the old values aren't kept. A field that's null counts as left out, and at least one is needed. Its meet and legs can't be changed, and it can't be deleted.
+- A correction gets 409 `lane_taken` if another of the meet's relays is there, even one that's scratched. So two relays swap lanes by way of a free one.
+- Because of rule 10, an entry in a final event can't be corrected, and no relay can be moved into one. Both get 409 `event_final` until the head referee reopens it. Sending the values that the relay already has still gets 200.
+- Corrections of one relay's different fields all count, and of the same field the latest does.
+
 **Exchanges**
 - Exchange 1 is from leg 1 to leg 2. Its two times come from one clock, which may start anywhere. Times and tolerances are from 0 to fifteen digits.
 - A time of 0 is a real time, and not a missing or failed reading.
@@ -40,16 +48,18 @@
 - A correction gets 409 `already_corrected` if its `corrections_seen` is wrong, and the latest counts. It may repeat the current finish. With no finish it gets 404, even in a final event.
 
 **Events**
-- Final results are those of an event that a referee has made final. An event is the relays of one meet that have its number, and with none it gets 404.
+- Final results are those of an event that a referee has made final. An event is the relays of one meet that have its number, and with none it gets 404. Its history stays with the number, so it doesn't follow a relay that's moved, and it shows again if an emptied event gets a relay.
 - A relay's result is the first that fits: `disqualified` if an exchange counts as early, `pending` if one is waiting, `scratched` or `did_not_finish` if its finish says so, `legal` if it has a time and all its exchanges are recorded and count as legal, and otherwise `pending`.
 - Only legal relays show a time. They come first, by time, heat and lane, and the rest follow by heat and lane. Places run across all heats, and equal times share one: 1, 1, 3. No relay has a place while any in its event is pending.
 - An early ruling that has no review disqualifies its relay, and isn't on the waiting list, but making the event final gets 409 `not_settled`. A relay that's disqualified needs no finish, and one that's disqualified or has `no_time` needn't have all its exchanges recorded.
-- While an event is final, each entry, recording, late pad report, doubt, review, finish or correction in it gets 409 `event_final`, ahead of any other 409, but after a 400, a 403 or a 404. A repeat that would succeed and change nothing still succeeds.
+- While an event is final, each entry, recording, late pad report, doubt, review, finish or correction of a finish or an entry in it gets 409 `event_final`, ahead of any other 409, but after a 400, a 403 or a 404. A repeat that would succeed and change nothing still succeeds.
+- Making an event final doesn't say what the referee had seen. It takes the results as they stand, even if a colleague changed them after the referee looked.
 - Making a final event final changes nothing, and adds nothing to its history. Reopening one that isn't final gets 409 `not_final`.
+- A decision from an event's page gets 404 if its relay has since been moved to another event, and the exchange stays undecided.
 - An event's page names all that keeps it from being final, and only offers to make it final once nothing does. It has forms for 500 exchanges at a time, and links to the rest. A time always has its minutes, as in 0:59.20 or 61:40.00.
 
 **Meets and results**
-- A meet's tolerance and a relay's entry can't be edited, and an entry can't be deleted. A relay that never swims is `pending` until it's recorded as scratched.
+- A meet's tolerance can't be edited. A relay that never swims is `pending` until it's recorded as scratched.
 - One exchange that counts as early disqualifies a relay, even while its others are unrecorded or waiting.
 - The meet's export says `scratched` or `did_not_finish` where the event's does. Otherwise it goes by the exchanges alone, so it can say `legal` of a relay that has no finish.
 - An export shows things as they stand, so until an event is final, a later doubt, review or correction changes the next one.
