@@ -132,7 +132,7 @@ pub Migrations is db.Schema {
     ),
     // This states the spec's rule apart from `rulings.rule`, so that one slip can't change both.
     // With db_rules, its join would make all recordings take turns, at a third of the speed. It
-    // needs no lock, since an exchange's readings, its relay and the tolerance never change.
+    // needs no lock, since an exchange's readings, its meet and the tolerance never change.
     db.step(
       "ruling_follows_readings",
       """
@@ -270,5 +270,22 @@ pub Migrations is db.Schema {
           for each row execute function check_event_is_open()
         """,
     ),
+    // These two take over from `relay_is_fixed`, so that an entry can be corrected.
+    db_rules.on_update(
+      "relay_keeps_meet_and_legs",
+      "relay",
+      "(new.id, new.meet_id, new.legs) = (old.id, old.meet_id, old.legs)",
+    ),
+    db_rules.on_update(
+      "final_entries_are_fixed",
+      "relay",
+      """
+        'made_final' is distinct from (select action from status_change
+          where meet_id = old.meet_id and event = old.event order by number desc limit 1)
+        and 'made_final' is distinct from (select action from status_change
+          where meet_id = new.meet_id and event = new.event order by number desc limit 1)
+        """,
+    ),
+    db_rules.drop("relay_is_fixed"),
   ]
 }

@@ -184,3 +184,22 @@ test "the database refuses any program's change to a final event" {
     for change in Change.all { expect is_saved(statement(change)) }
   })
 }
+
+test "the database refuses to correct an entry in a final event, or to move one in or out" {
+  with_pool(pool => {
+    _ = (pool.swim(8, 1, 5, "Seals", 10290), pool.swim(9, 1, 4, "Cod", 10320))
+    expect try_final(pool.referee, pool.meet, 8).status() == 200
+    corrections: List<sql.Statement> = [
+      "update relay set team = 'Sea Lions' where id = 1",
+      "update relay set heat = 2 where id = 1",
+      "update relay set lane = 6 where id = 1",
+      "update relay set event = 7 where id = 1",
+      "update relay set event = 8 where id = 2",
+    ]
+    for correction in corrections { expect breaks("final_entries_are_fixed", correction) }
+    expect is_saved("update relay set event = 10 where id = 2")
+
+    expect try_reopen(pool.head, pool.meet, 8).status() == 200
+    for correction in corrections { expect is_saved(correction) }
+  })
+}
