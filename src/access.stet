@@ -116,7 +116,7 @@ pub Relays is row_ids.Table {
 
 pub fn relays(_: Official) -> sql.Rows<Relays> { Relays.rows().read_only() }
 
-pub fn relays_to_enter(_: Referee) -> sql.Writable<Relays, sql.Everyone> { Relays.rows() }
+pub fn relays_to_change(_: Referee) -> sql.Writable<Relays, sql.Everyone> { Relays.rows() }
 
 // ## Exchanges
 

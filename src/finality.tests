@@ -5,7 +5,7 @@ import tasks
 import server/scenarios { Reply }
 import ./scenes {
   Pool, Swum, breaks, clean, is_conflict, is_saved, no_touch, open_meet, scratched, timed,
-  try_correct, try_doubt, try_final, try_reopen, try_review, with_pool,
+  try_correct, try_correct_entry, try_doubt, try_final, try_reopen, try_review, with_pool,
 }
 
 with scenarios, Keys, KeyChecks = FakeKeys.with_keys([("DATABASE_URL", "".bytes)])
@@ -71,6 +71,40 @@ test "a final event takes a late pad report again, but no first finish or second
     expect is_conflict(pool.finish(relay, timed(10320)), "event_final")
     expect try_correct(pool.referee, relay, timed(10320)).status() == 404
     expect pool.record(relay, 4, clean).status() == 404
+  })
+}
+
+test "no entry is corrected in a final event, or moved in or out, until it's reopened" {
+  with_pool(pool => {
+    (seals, _) = (pool.swim(1, 1, 5, "Seals", 10290).relay, pool.swim(1, 1, 4, "Otters", 10320))
+    cod = pool.swim(2, 1, 4, "Cod", 10100).relay
+    expect try_final(pool.referee, pool.meet, 1).status() == 200
+    rows = (pool.event_rows(1), pool.event_rows(2))
+
+    for (relay, fields) in [
+      (seals, `{"team":"Sea Lions"}`),
+      (seals, `{"heat":2}`),
+      (seals, `{"lane":6}`),
+      (seals, `{"event":3}`),
+      (cod, `{"event":1,"lane":6}`),
+      // Each of these would otherwise get `lane_taken`.
+      (seals, `{"lane":4}`),
+      (seals, `{"event":2,"lane":4}`),
+      (cod, `{"event":1}`),
+    ] {
+      expect is_conflict(try_correct_entry(pool.head, relay, fields), "event_final")
+    }
+
+    expect try_correct_entry(pool.referee, seals, `{"event":1,"team":"Seals"}`).status() == 200
+    expect try_correct_entry(pool.referee, seals, `{"lane":-1}`).status() == 400
+    expect try_correct_entry(pool.judge, seals, `{"lane":6}`).status() == 403
+    expect (pool.event_rows(1), pool.event_rows(2)) == rows
+
+    expect try_reopen(pool.head, pool.meet, 1).status() == 200
+    expect try_correct_entry(pool.referee, seals, `{"event":3}`).status() == 200
+    expect try_correct_entry(pool.referee, cod, `{"event":1,"lane":6}`).status() == 200
+    expect pool.event_rows(1)
+      == ["1,1,6,Cod,10100,legal,,provisional", "2,1,4,Otters,10320,legal,,provisional"]
   })
 }
 

@@ -18,6 +18,7 @@ pub fn add_routes(edit router: http.Router<Text>) {
   router.change("POST /meets", add_meet)
   router.query("GET /meets/:meet_id/relays", list_relays)
   router.change("POST /meets/:meet_id/relays", enter_relay)
+  router.change("PATCH /relays/:relay_id", correct_entry)
 }
 
 // Far more than any real meet has. With the limit on legs, it keeps a meet's results in memory.
@@ -105,7 +106,7 @@ data NewRelay is Json { event: Number, heat: Number, lane: Number, team: Name, l
 fn enter_relay(referee: Referee, edit tx: Tx, meet_id: Id<Meets>, new: NewRelay) -> Created<Relay> {
   meet = find_meet(referee.caller, edit tx, meet_id)
   finality.check_open(referee.caller, edit tx, Event { meet_id, number: new.event })
-  relays = access.relays_to_enter(referee)
+  relays = access.relays_to_change(referee)
   entered = row.required(tx.one<Int>("select count(*) from {relays} where meet_id = {meet.id}"))
   if entered >= max_relays {
     fail error.conflict("a meet can have {max_relays} relays", code: "meet_full")
@@ -116,5 +117,45 @@ fn enter_relay(referee: Referee, edit tx: Tx, meet_id: Id<Meets>, new: NewRelay)
     values ({meet.id}, {new.event}, {new.heat}, {new.lane}, {new.team}, {new.legs})
     on conflict (meet_id, event, heat, lane) do nothing returning *
     """)
-  Created(relay else fail error.conflict("that lane already has a relay", code: "lane_taken"))
+  Created(relay else fail lane_taken())
+}
+
+fn lane_taken() -> error.Error {
+  error.conflict("that lane already has a relay", code: "lane_taken")
+}
+
+// A field that's none stays as it was.
+data EntryCorrection is Json { event: Number?, heat: Number?, lane: Number?, team: Name? }
+  where event is not none or heat is not none or lane is not none or team is not none,
+    "must have at least one of event, heat, lane and team"
+
+// All that's recorded of a relay refers to its id, and so follows it to wherever it's moved.
+fn correct_entry(
+  referee: Referee,
+  edit tx: Tx,
+  relay_id: Id<Relays>,
+  new: EntryCorrection,
+) -> Relay {
+  relay = find_relay(referee.caller, edit tx, relay_id)
+  corrected = Relay {
+    ..relay,
+    event: new.event else relay.event,
+    heat: new.heat else relay.heat,
+    lane: new.lane else relay.lane,
+    team: new.team else relay.team,
+  }
+
+  if corrected == relay { return relay }
+
+  // A move changes the results of the event that it leaves, and of the one that it joins.
+  finality.check_open(referee.caller, edit tx, Event.of(relay))
+  finality.check_open(referee.caller, edit tx, Event.of(corrected))
+  other = tx.one<Int>("""
+    select id from {relays_in(referee.caller, Event.of(corrected))}
+    where heat = {corrected.heat} and lane = {corrected.lane} and id <> {relay.id}
+    """)
+  if other is not none { fail lane_taken() }
+
+  tx.save(access.relays_to_change(referee), relay, corrected)
+  corrected
 }

@@ -136,6 +136,10 @@ pub fn Pool.try_enter_in(
   @referee.post("/meets/{@meet}/relays", body.put("legs", legs).finish())
 }
 
+pub fn try_correct_entry(by: TestClient, relay: Int, fields: Str) -> Reply {
+  by.patch("/relays/{relay}", fields)
+}
+
 pub data Swum { relay: Int, exchange: Int }
 
 // Enters a relay of two legs, and records its exchange and its time.

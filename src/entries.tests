@@ -1,0 +1,178 @@
+// A referee corrects a relay's entry. What that does in a final event is in finality.tests.
+import json
+import keys { FakeKeys }
+import server/scenarios
+import ./scenes {
+  Pool, is_conflict, no_touch, open_meet, scratched, timed, try_correct, try_correct_entry,
+  try_doubt, try_enter, try_final, try_form_at, try_reopen, try_review, with_pool,
+}
+
+with scenarios, Keys, KeyChecks = FakeKeys.with_keys([("DATABASE_URL", "".bytes)])
+
+fn listed(pool: Pool, field: Str = "items") -> Text {
+  pool.judge.get("/meets/{pool.meet}/relays").json_at(field)
+}
+
+test "a referee corrects a misspelt team after it has swum" {
+  with_pool(pool => {
+    otters = pool.swim(1, 1, 4, "Oters", 10320).relay
+    expect try_correct_entry(pool.judge, otters, `{"team":"Otters"}`).status() == 403
+    for _ in 0..2 {
+      reply = try_correct_entry(pool.referee, otters, `{"team":"Otters"}`)
+      expect reply.status() == 200 and reply.body == listed(pool, "items.0")
+      expect reply.body
+        == `{"id":1,"meet_id":1,"event":1,"heat":1,"lane":4,"team":"Otters","legs":2}`
+    }
+
+    expect pool.event_rows(1) == ["1,1,4,Otters,10320,legal,,provisional"]
+    expect pool.referee.get("/meets/{pool.meet}/results.csv").body.lines()[1..]
+      == ["1,1,4,Otters,legal,"]
+  })
+}
+
+test "a relay that's moved is ordered and placed where it now is, and frees its lane" {
+  with_pool(pool => {
+    (_, seals) = (pool.swim(1, 1, 4, "Otters", 10320), pool.swim(1, 1, 5, "Seals", 10320).relay)
+    expect try_correct_entry(pool.referee, seals, `{"lane":3,"team":null}`).status() == 200
+    expect listed(pool, "items.0.team") == `"Seals"`
+    tied: List<Text> = [
+      "1,1,3,Seals,10320,legal,,provisional", "1,1,4,Otters,10320,legal,,provisional",
+    ]
+    expect pool.event_rows(1) == tied
+
+    refused = try_correct_entry(pool.referee, seals, `{"lane":4,"team":"Sea Lions"}`)
+    expect is_conflict(refused, "lane_taken") and pool.event_rows(1) == tied
+
+    rays = pool.swim(1, 1, 5, "Rays", 10290).relay
+    expect pool.event_rows(1) == [
+      "1,1,5,Rays,10290,legal,,provisional",
+      "2,1,3,Seals,10320,legal,,provisional",
+      "2,1,4,Otters,10320,legal,,provisional",
+    ]
+
+    _ = pool.swim(2, 1, 4, "Orcas", 10455)
+    expect try_correct_entry(pool.referee, rays, `{"event":2}`).status() == 200
+    expect pool.event_rows(1) == tied
+    expect pool.event_rows(2)
+      == ["1,1,5,Rays,10290,legal,,provisional", "2,1,4,Orcas,10455,legal,,provisional"]
+  })
+}
+
+test "a correction has one or more of the four fields, within the limits of a new entry" {
+  with_pool(pool => {
+    seals = pool.swim(1, 1, 3, "Seals", 10320).relay
+    before = listed(pool)
+    for fields in [
+      `{}`,
+      `{"team":null}`,
+      `{"event":null,"heat":null,"lane":null,"team":null}`,
+      `{"team":" "}`,
+      json.object().put("team", "水".repeat(101)).finish(),
+      `{"event":100000}`,
+      `{"heat":-1}`,
+      `{"lane":100000}`,
+      `{"lane":6,"legs":4}`,
+      `{"lane":6,"legs":null}`,
+      `{"lane":6,"meet_id":1}`,
+    ] {
+      expect try_correct_entry(pool.referee, seals, fields).status() == 400
+    }
+
+    expect try_correct_entry(pool.referee, 99, `{"lane":6}`).status() == 404
+    expect listed(pool) == before
+
+    (team, fields) = ("水".repeat(100), json.object().put("event", 0).put("heat", 99_999))
+    moved = try_correct_entry(pool.head, seals, fields.put("lane", 0).put("team", team).finish())
+    expect moved.status() == 200
+    expect pool.event_rows(0) == ["1,99999,0,{team},10320,legal,,provisional"]
+  })
+}
+
+test "a lane is taken by a scratched relay, but not by one of another heat, event or meet" {
+  with_pool(pool => {
+    (seals, eels) = (pool.enter(1), pool.enter(2))
+    expect pool.finish(eels, scratched).status() == 200
+    expect is_conflict(try_correct_entry(pool.referee, seals, `{"lane":2}`), "lane_taken")
+
+    _ = (pool.try_enter_in(1, 2, 3, "Cod"), pool.try_enter_in(2, 1, 3, "Bass"))
+    expect try_enter(pool.referee, open_meet(pool.head, 3), 3).status() == 201
+    expect try_correct_entry(pool.referee, seals, `{"lane":3}`).status() == 200
+    for fields in [`{"heat":2}`, `{"event":2}`] {
+      expect is_conflict(try_correct_entry(pool.referee, seals, fields), "lane_taken")
+    }
+  })
+}
+
+test "a waiting exchange follows its relay, and the event that it leaves empty is gone" {
+  with_pool(pool => {
+    pike = pool.try_enter_in(3, 1, 4, "Pike").int_at("id")
+    id = pool.record(pike, 1, `{"touch":2540,"departure":2500}`).int_at("id")
+    expect try_doubt(pool.judge, id).status() == 200
+    exchange = pool.referee.get("/waiting").json_at("items.0.exchange")
+    expect try_correct_entry(pool.referee, pike, `{"event":4,"heat":2,"lane":6}`).status() == 200
+
+    (meet, event) = ("/meets/{pool.meet}", "/meets/{pool.meet}/events/3")
+    for path in [event, "{event}/results.csv", "/review{event}"] {
+      expect pool.referee.get(path).status() == 404
+    }
+
+    links = pool.referee.get("/review{meet}").body
+    expect links.contains("{meet}/events/4'") and not links.contains("{meet}/events/3'")
+
+    waiting = pool.referee.get("/waiting")
+    expect ["event", "heat", "lane"].map(field => waiting.int_at("items.0.{field}")) == [4, 2, 6]
+    expect waiting.json_at("items.0.exchange") == exchange
+    for path in ["/review", "/review{meet}/events/4"] {
+      page = pool.referee.get(path).body
+      expect page.contains("Event 4, heat 2, lane 6: Pike") and page.contains("/exchanges/{id}\"")
+      expect page.contains("0.40 s before") and page.contains("Doubted by jo")
+    }
+
+    expect try_review(pool.referee, id, "early", doubt_seen: true).status() == 201
+    expect pool.event_rows(4) == [",2,6,Pike,,disqualified,1,provisional"]
+  })
+}
+
+test "a correction leaves a relay's exchanges, doubts, reviews and finish as they were" {
+  with_pool(pool => {
+    pike = pool.swim(3, 1, 4, "Pike", 9900, no_touch)
+    _ = try_doubt(pool.judge, pike.exchange)
+    expect try_review(pool.referee, pike.exchange, "legal", doubt_seen: true).status() == 201
+    expect try_correct(pool.referee, pike.relay, timed(9950)).status() == 201
+    paths = ["/relays/{pike.relay}/exchanges", "/relays/{pike.relay}/finish"]
+    before = paths.map(path => pool.judge.get(path).body)
+
+    fields = `{"event":4,"heat":2,"lane":6,"team":"Perch"}`
+    expect try_correct_entry(pool.referee, pike.relay, fields).status() == 200
+    expect paths.map(path => pool.judge.get(path).body) == before
+    expect pool.event_rows(4) == ["1,2,6,Perch,9950,legal,,provisional"]
+  })
+}
+
+test "an event's page that was left open can't decide for a relay that has moved away" {
+  with_pool(pool => {
+    pike = pool.swim(3, 1, 4, "Pike", 9900, no_touch)
+    path = "/review/meets/{pool.meet}/events/3"
+    stale = pool.referee.get(path).body
+    expect try_correct_entry(pool.head, pike.relay, `{"event":4}`).status() == 200
+
+    refused = try_form_at(pool.referee, stale, "{path}/exchanges/{pike.exchange}", "early")
+    expect refused.status() == 404
+    expect pool.event_rows(4) == [",1,4,Pike,,pending,,provisional"]
+  })
+}
+
+test "an event's history stays with its number" {
+  with_pool(pool => {
+    (pike, events) = (pool.swim(3, 1, 4, "Pike", 9900).relay, "/meets/{pool.meet}/events")
+    _ = try_final(pool.referee, pool.meet, 3)
+    reopened = try_reopen(pool.head, pool.meet, 3)
+    expect try_correct_entry(pool.referee, pike, `{"event":4}`).status() == 200
+    expect pool.judge.get("{events}/3").status() == 404
+    expect try_final(pool.referee, pool.meet, 3).status() == 404
+    expect pool.judge.get("{events}/4").int_at("history.size") == 0
+
+    expect try_correct_entry(pool.referee, pike, `{"event":3}`).status() == 200
+    expect pool.judge.get("{events}/3").body == reopened.body
+  })
+}
