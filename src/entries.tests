@@ -1,10 +1,12 @@
 // A referee corrects a relay's entry. What that does in a final event is in finality.tests.
 import json
 import keys { FakeKeys }
+import tasks
 import server/scenarios
 import ./scenes {
-  Pool, is_conflict, no_touch, open_meet, scratched, timed, try_correct, try_correct_entry,
-  try_doubt, try_enter, try_final, try_form_at, try_reopen, try_review, with_pool,
+  Pool, add_official, clean, is_conflict, no_touch, open_meet, scratched, timed, try_correct,
+  try_correct_entry, try_doubt, try_enter, try_final, try_form_at, try_reopen, try_review,
+  with_pool,
 }
 
 with scenarios, Keys, KeyChecks = FakeKeys.with_keys([("DATABASE_URL", "".bytes)])
@@ -174,5 +176,72 @@ test "an event's history stays with its number" {
 
     expect try_correct_entry(pool.referee, pike, `{"event":3}`).status() == 200
     expect pool.judge.get("{events}/3").body == reopened.body
+  })
+}
+
+// ## Races
+
+test "when two relays are moved to one lane at once, only one gets it" {
+  with_pool(pool => {
+    referees = [pool.referee, add_official(pool.head, "rob", "referee")]
+    relays = [pool.try_enter_in(5, 1, 1, "Bass"), pool.try_enter_in(5, 1, 2, "Cod")]
+    replies = simulate(only: [], () => tasks.map_index(2, i => {
+      try_correct_entry(referees[i], relays[i].int_at("id"), `{"lane":3}`)
+    }))
+
+    moved = replies.find_where(reply => reply.status() == 200) else panic("one was saved")
+    expect is_conflict(replies[1 - moved], "lane_taken")
+    expect listed(pool) == "[{relays[1 - moved].body},{replies[moved].body}]"
+  })
+}
+
+test "when a relay is moved to a lane as another is entered there, only one gets it" {
+  with_pool(pool => {
+    bass = pool.try_enter_in(5, 1, 1, "Bass")
+    (moved, entered) = simulate(
+      only: [],
+      () => tasks.all(
+        () => try_correct_entry(pool.head, bass.int_at("id"), `{"lane":3}`),
+        () => pool.try_enter_in(5, 1, 3, "Cod"),
+      ),
+    )
+
+    if moved.status() == 200 {
+      expect is_conflict(entered, "lane_taken") and listed(pool) == "[{moved.body}]"
+    } else {
+      expect is_conflict(moved, "lane_taken") and listed(pool) == "[{bass.body},{entered.body}]"
+    }
+  })
+}
+
+test "when two referees correct different fields at once, the relay has both changes" {
+  with_pool(pool => {
+    rob = add_official(pool.head, "rob", "referee")
+    bass = pool.try_enter_in(5, 1, 1, "Bass").int_at("id")
+    (first, second) = simulate(
+      only: [],
+      () => tasks.all(
+        () => try_correct_entry(pool.referee, bass, `{"heat":2}`),
+        () => try_correct_entry(rob, bass, `{"team":"Sea Bass"}`),
+      ),
+    )
+
+    expect first.status() == 200 and second.status() == 200
+    expect pool.event_rows(5) == [",2,1,Sea Bass,,pending,,provisional"]
+    expect [first.body, second.body].has(listed(pool, "items.0"))
+  })
+}
+
+test "what's recorded as a relay is moved stays with it" {
+  with_pool(pool => {
+    bass = pool.try_enter_in(5, 1, 1, "Bass").int_at("id")
+    replies = simulate(only: [], () => tasks.map_index(3, i => match i {
+      0 => try_correct_entry(pool.referee, bass, `{"event":6,"lane":2}`)
+      1 => pool.record(bass, 1, clean)
+      else => pool.finish(bass, timed(10320))
+    }))
+
+    expect replies.all(reply => reply.status() == 200)
+    expect pool.event_rows(6) == ["1,1,2,Bass,10320,legal,,provisional"]
   })
 }

@@ -182,6 +182,57 @@ test "an export that's read during such a race is never both pending and final" 
   })
 }
 
+test "a corrected entry that races the making final is either in the final results or refused" {
+  set_time_limit(5m)
+  (relay, fields) = each((1, `{"team":"Sea Lions"}`), (1, `{"event":7}`), (3, `{"event":8}`))
+  with_pool(pool => {
+    _ = (pool.swim(8, 1, 5, "Seals", 10290), pool.swim(8, 1, 4, "Otters", 10320))
+    _ = pool.swim(9, 1, 3, "Cod", 10100)
+    before = pool.event_rows(8).map(row => row.replace("provisional", "final"))
+
+    (changed, (made, seen)) = simulate(
+      only: [],
+      () => tasks.all(
+        () => try_correct_entry(pool.head, relay, fields),
+        () => (try_final(pool.referee, pool.meet, 8), pool.event_rows(8)),
+      ),
+    )
+
+    expect made.status() == 200 and pool.event_rows(8) == seen
+    expect if seen == before {
+      is_conflict(changed, "event_final")
+    } else {
+      changed.status() == 200
+    }
+  })
+}
+
+// The doubt may have checked the event that Cod are leaving, and not the one that's made final.
+test "a relay that's doubted as it's moved never leaves a final event pending" {
+  set_time_limit(5m)
+  with_pool(pool => {
+    (_, cod) = (pool.swim(8, 1, 5, "Seals", 10290), pool.swim(9, 1, 3, "Cod", 10100))
+    replies = simulate(only: [], () => tasks.map_index(3, i => match i {
+      0 => try_doubt(pool.judge, cod.exchange)
+      1 => try_correct_entry(pool.head, cod.relay, `{"event":8}`)
+      else => try_final(pool.referee, pool.meet, 8)
+    }))
+
+    // Whichever comes last is refused, and the other two are saved.
+    statuses = replies.map(reply => reply.status())
+    expect statuses.sorted() == [200, 200, 409]
+    (code, rows): (Str, List<Text>) = if statuses[0] == 409 {
+      ("event_final", ["1,1,3,Cod,10100,legal,,final", "2,1,5,Seals,10290,legal,,final"])
+    } else if statuses[1] == 409 {
+      ("event_final", ["1,1,5,Seals,10290,legal,,final"])
+    } else {
+      ("not_settled", [",1,5,Seals,10290,legal,,provisional", ",1,3,Cod,,pending,,provisional"])
+    }
+
+    expect replies.any(reply => is_conflict(reply, code)) and pool.event_rows(8) == rows
+  })
+}
+
 // ## The database's own check
 
 // Each would change Seals, who are relay 1, or Eels, who are relay 2.
