@@ -5,16 +5,16 @@ import json
 import keys { FakeKeys }
 import server/scenarios { Reply, TestClient }
 import ./scenes {
-  Pool, is_conflict, open_meet, try_correct, try_doubt, try_final, try_form, try_reopen, try_review,
-  with_pool,
+  Pool, is_conflict, open_meet, try_correct, try_correct_entry, try_doubt, try_final, try_form,
+  try_reopen, try_review, with_pool,
 }
 
 with scenarios, Keys, KeyChecks = FakeKeys.with_keys([("DATABASE_URL", "".bytes)])
 
 // ## The model
 
-// The relays are entered in this order. Their ids, their meets and their lanes are all different
-// from their places in the export, so that a mix-up shows.
+// The relays are entered in this order, in event 1 and heat 1. Their ids, their meets and their
+// lanes are all different from their places in the export, so that a mix-up shows.
 table Team | meet: Int | lane: Int | legs: Int {
   otters   | 1         | 5         | 4
   eels     | 2         | 5         | 2
@@ -73,8 +73,24 @@ fn Ending.body(self) -> Text {
   json.object().put("no_time", @name).finish()
 }
 
-// Each meet has one event, so a team stands for its event.
-type EventAction = finish(Team, Ending) | correct(Team, Ending) | make_final(Team) | reopen(Team)
+// The events, heats and lanes are few, so that relays often want the same one.
+type OneOrTwo = Int where 1 <= it <= 2
+type Lane = Int where 3 <= it <= 5
+
+data Fields {
+  event: OneOrTwo? = none,
+  heat: OneOrTwo? = none,
+  lane: Lane? = none,
+  is_in_capitals: Bool? = none,
+}
+
+// To `make_final` or `reopen`, a team stands for the event that it's now in.
+type EventAction =
+  | finish(Team, Ending)
+  | correct(Team, Ending)
+  | correct_entry(Team, Fields)
+  | make_final(Team)
+  | reopen(Team)
 
 // A u8 is the recorded exchange at that position, counting around. A `review` says that any doubt
 // was seen, and an `unaware_review` doesn't. To `decide` is to send the exchange's form from the
@@ -122,10 +138,39 @@ fn ModelExchange.needs_decision(self) -> Bool {
   @standing() == "waiting" or (@ruling() == "early" and @reviews.is_empty())
 }
 
-// Each team's first finish and its corrections, and the meets whose event is final.
-data ModelEvents { endings: Map<Team, List<Ending>> = Map(), finals: Set<Int> = Set() }
+data ModelEvent { meet: Int, number: Int }
+data ModelEntry { event: Int, heat: Int, lane: Int, name: Text }
 
-fn ModelEvents.is_final(self, team: Team) -> Bool { @finals.has(team.meet) }
+// Each team's first finish and its corrections, the entries that were corrected, and the events
+// that are final.
+data ModelEvents {
+  endings: Map<Team, List<Ending>> = Map(),
+  entries: Map<Team, ModelEntry> = Map(),
+  finals: Set<ModelEvent> = Set(),
+}
+
+fn ModelEvents.entry(self, team: Team) -> ModelEntry {
+  @entries.get(team) else ModelEntry { event: 1, heat: 1, lane: team.lane, name: team.name }
+}
+
+fn ModelEvents.spot(self, team: Team) -> (Int, Int, Int) {
+  entry = @entry(team)
+  (entry.event, entry.heat, entry.lane)
+}
+
+fn ModelEvents.event_of(self, team: Team) -> ModelEvent {
+  ModelEvent { meet: team.meet, number: @entry(team).event }
+}
+
+fn ModelEvents.teams_of(self, meet: Int) -> List<Team> {
+  Team.all.filter(team => team.meet == meet).sorted_by(team => @spot(team))
+}
+
+fn ModelEvents.teams_in(self, event: ModelEvent) -> List<Team> {
+  @teams_of(event.meet).filter(team => @event_of(team) == event)
+}
+
+fn ModelEvents.is_final(self, team: Team) -> Bool { @finals.has(@event_of(team)) }
 
 fn ModelEvents.ending(self, team: Team) -> Ending? { (try @endings.get(team)).last() }
 
@@ -159,38 +204,39 @@ fn result_line(model: [ModelExchange], events: ModelEvents, team: Team) -> Text 
     "pending"
   }
 
-  "1,1,{team.lane},{team.name},{outcome},{early}"
+  entry = events.entry(team)
+  "{entry.event},{entry.heat},{entry.lane},{entry.name},{outcome},{early}"
 }
 
-fn teams_of(meet: Int) -> List<Team> {
-  Team.all.filter(team => team.meet == meet).sorted_by(team => team.lane)
+fn has_pending(model: [ModelExchange], events: ModelEvents, event: ModelEvent) -> Bool {
+  events.teams_in(event).any(team => event_result(model, events, team) == "pending")
 }
 
-fn has_pending(model: [ModelExchange], events: ModelEvents, meet: Int) -> Bool {
-  teams_of(meet).any(team => event_result(model, events, team) == "pending")
+fn can_be_final(model: [ModelExchange], events: ModelEvents, event: ModelEvent) -> Bool {
+  not has_pending(model, events, event)
+    and not model.any(
+      exchange => events.event_of(exchange.team) == event and exchange.needs_decision()
+    )
 }
 
-fn can_be_final(model: [ModelExchange], events: ModelEvents, meet: Int) -> Bool {
-  not has_pending(model, events, meet)
-    and not model.any(exchange => exchange.team.meet == meet and exchange.needs_decision())
-}
-
-fn event_lines(model: [ModelExchange], events: ModelEvents, meet: Int) -> List<Text> {
-  status = if events.finals.has(meet) { "final" } else { "provisional" }
-  var legal = List<(Int, Team)>(), rest = List<Text>()
-  for team in teams_of(meet) {
+fn event_lines(model: [ModelExchange], events: ModelEvents, event: ModelEvent) -> List<Text> {
+  status = if events.finals.has(event) { "final" } else { "provisional" }
+  var legal = List<(Int, Text)>(), rest = List<Text>()
+  for team in events.teams_in(event) {
     (outcome, early) = (event_result(model, events, team), early_exchanges(model, team))
+    entry = events.entry(team)
+    who = "{entry.heat},{entry.lane},{entry.name}"
     if outcome == "legal" {
-      legal.push((events.ending(team)?.time else panic("it's legal"), team))
+      legal.push((events.ending(team)?.time else panic("it's legal"), who))
     } else {
-      rest.push(",1,{team.lane},{team.name},,{outcome},{early},{status}")
+      rest.push(",{who},,{outcome},{early},{status}")
     }
   }
 
-  first = legal.sorted_by(pair => pair.0).map(((time, team)) => {
+  first = legal.sorted_by(pair => pair.0).map(((time, who)) => {
     faster = legal.count(other => other.0 < time)
-    place = if has_pending(model, events, meet) { "" } else { "{faster + 1}" }
-    "{place},1,{team.lane},{team.name},{time},legal,,{status}"
+    place = if has_pending(model, events, event) { "" } else { "{faster + 1}" }
+    "{place},{who},{time},legal,,{status}"
   })
 
   first + rest
@@ -256,6 +302,46 @@ fn record_again(
   }
 }
 
+fn correct_entry(pool: Pool, edit events: ModelEvents, team: Team, fields: Fields) {
+  var body = json.object(), entry = events.entry(team)
+  if fields.event is some(event) {
+    body = body.put("event", event)
+    entry.event = event
+  }
+
+  if fields.heat is some(heat) {
+    body = body.put("heat", heat)
+    entry.heat = heat
+  }
+
+  if fields.lane is some(lane) {
+    body = body.put("lane", lane)
+    entry.lane = lane
+  }
+
+  if fields.is_in_capitals is some(is_in_capitals) {
+    entry.name = if is_in_capitals { team.name.upper_ascii() } else { "{team.name}" }
+    body = body.put("team", entry.name)
+  }
+
+  var after = events
+  after.entries[team] = entry
+  others = events.teams_of(team.meet).filter(other => other != team)
+  reply = try_correct_entry(pool.referee, Int(team) + 1, body.finish())
+  if fields == Fields {} {
+    expect reply.status() == 400
+  } else if entry != events.entry(team) and (events.is_final(team) or after.is_final(team)) {
+    expect is_conflict(reply, "event_final")
+  } else if others.any(other => events.spot(other) == after.spot(team)) {
+    expect is_conflict(reply, "lane_taken")
+  } else {
+    at = after.teams_of(team.meet).find(team) else panic("it's in its own meet")
+    expect reply.status() == 200 and reply.int_at("id") == Int(team) + 1
+    expect reply.body == pool.judge.get("/meets/{team.meet}/relays").json_at("items.{at}")
+    events = after
+  }
+}
+
 fn act_on_event(pool: Pool, model: [ModelExchange], edit events: ModelEvents, action: EventAction) {
   match action {
     :finish(team, ending) => {
@@ -282,24 +368,27 @@ fn act_on_event(pool: Pool, model: [ModelExchange], edit events: ModelEvents, ac
         events.endings.get_or_insert(team, []).push(ending)
       }
     }
+    :correct_entry(team, fields) => correct_entry(pool, edit events, team, fields)
     :make_final(team) => {
-      reply = try_final(pool.referee, team.meet, 1)
-      if can_be_final(model, events, team.meet) {
+      event = events.event_of(team)
+      reply = try_final(pool.referee, event.meet, event.number)
+      if can_be_final(model, events, event) {
         expect reply.status() == 200
-        events.finals.add(team.meet)
+        events.finals.add(event)
       } else {
         expect is_conflict(reply, "not_settled")
       }
     }
     :reopen(team) => {
-      reply = try_reopen(pool.head, team.meet, 1)
+      event = events.event_of(team)
+      reply = try_reopen(pool.head, event.meet, event.number)
       expect if events.is_final(team) {
         reply.status() == 200
       } else {
         is_conflict(reply, "not_final")
       }
 
-      events.finals.retain(meet => meet != team.meet)
+      events.finals.retain(other => other != event)
     }
   }
 }
@@ -422,12 +511,18 @@ fn compare_report(pool: Pool, exchange: ModelExchange) {
   expect reviews == exchange.reviews
 }
 
-fn compare_waiting(pool: Pool, waiting: [ModelExchange]) {
+fn compare_waiting(pool: Pool, events: ModelEvents, waiting: [ModelExchange]) {
   (listed, shown) = (pool.referee.get("/waiting"), pool.referee.get("/review").body)
   expect listed.int_at("items.size") == waiting.size and shown.count("<article>") == waiting.size
   for i, exchange in waiting {
     expect listed.int_at("items.{i}.exchange.id") == exchange.id
-    expect listed.text_at("items.{i}.team") == exchange.team.name
+    expect events.entry(exchange.team) == ModelEntry {
+      event: listed.int_at("items.{i}.event"),
+      heat: listed.int_at("items.{i}.heat"),
+      lane: listed.int_at("items.{i}.lane"),
+      name: listed.text_at("items.{i}.team"),
+    }
+
     expect listed.int_at("items.{i}.tolerance") == tolerance_of(exchange.team.meet)
     expect shown.contains("/review/exchanges/{exchange.id}\"")
   }
@@ -435,21 +530,30 @@ fn compare_waiting(pool: Pool, waiting: [ModelExchange]) {
 
 fn compare_results(pool: Pool, model: [ModelExchange], events: ModelEvents, meet: Int) {
   lines = pool.referee.get("/meets/{meet}/results.csv").body.lines().map(line => "{line}")
-  expect lines[1..] == teams_of(meet).map(team => result_line(model, events, team))
-  expect Pool { ..pool, meet }.event_rows(1) == event_lines(model, events, meet)
+  expect lines[1..] == events.teams_of(meet).map(team => result_line(model, events, team))
+  for number in [1, 2] {
+    event = ModelEvent { meet, number }
+    if events.teams_in(event).is_empty() {
+      expect pool.referee.get("/meets/{meet}/events/{number}/results.csv").status() == 404
+    } else {
+      expect Pool { ..pool, meet }.event_rows(number) == event_lines(model, events, event)
+      compare_event_page(pool, model, events, event)
+    }
+  }
 }
 
-fn compare_event_page(pool: Pool, model: [ModelExchange], events: ModelEvents, meet: Int) {
-  shown = pool.referee.get("/review/meets/{meet}/events/1").body
-  undecided = model.filter(exchange => exchange.team.meet == meet and exchange.needs_decision())
+fn compare_event_page(pool: Pool, model: [ModelExchange], events: ModelEvents, event: ModelEvent) {
+  shown = pool.referee.get("/review/meets/{event.meet}/events/{event.number}").body
+  teams = events.teams_in(event)
+  undecided = model.filter(exchange => teams.has(exchange.team) and exchange.needs_decision())
   expect shown.count("<article>") == undecided.size
   expect undecided.all(exchange => shown.contains("/exchanges/{exchange.id}\""))
   expect shown.contains("/final\"")
-    == (can_be_final(model, events, meet) and not events.finals.has(meet))
-  for team in teams_of(meet) {
+    == (can_be_final(model, events, event) and not events.finals.has(event))
+  for team in teams {
     is_holding_up = event_result(model, events, team) == "pending"
       or undecided.any(exchange => exchange.team == team)
-    expect shown.contains("<li>{team.name} ") == is_holding_up
+    expect shown.contains("<li>{events.entry(team).name} ") == is_holding_up
   }
 }
 
@@ -472,11 +576,8 @@ fn play(actions: [Action], start: [Action] = []) {
     for action in actions {
       act(pool, edit model, edit events, action)
       for exchange in model { compare_report(pool, exchange) }
-      compare_waiting(pool, model.filter(exchange => exchange.standing() == "waiting"))
-      for meet in [1, 2] {
-        compare_results(pool, model, events, meet)
-        compare_event_page(pool, model, events, meet)
-      }
+      compare_waiting(pool, events, model.filter(exchange => exchange.standing() == "waiting"))
+      for meet in [1, 2] { compare_results(pool, model, events, meet) }
     }
   })
 }
@@ -570,4 +671,28 @@ test "they agree on a relay's result and place through each of its finishes" {
   }
 
   play(actions, start)
+}
+
+// Otters and Rays are tied, in events of their own, and either event may be final.
+test "they agree on each kind of correction to an entry" {
+  set_time_limit(5m)
+  var start: List<Action> = [:on_event(:correct_entry(:rays, Fields { event: 2 }))]
+  for team in [Team.otters, Team.rays] {
+    for number in 1..team.legs { start.push(:record(team, number, :left_early_by(0), :jo)) }
+    start.push(:on_event(:finish(team, :slow)))
+    if each(false, true) { start.push(:on_event(:make_final(team))) }
+  }
+
+  corrections: List<Fields> = [
+    Fields {},
+    Fields { event: 2, heat: 1, lane: 3, is_in_capitals: false },
+    Fields { event: 1, lane: 5 },
+    Fields { is_in_capitals: true },
+    Fields { event: 1 },
+    Fields { heat: 2 },
+    Fields { lane: 5 },
+    Fields { heat: 1 },
+    Fields { event: 2, heat: 1 },
+  ]
+  play(corrections.map(fields => Action.on_event(:correct_entry(:rays, fields))), start)
 }
