@@ -42,6 +42,21 @@ def settle_largest_event(head):
     call(head, "POST", "/meets/1/events/1/reopen", {"reason": "Protest upheld"})
 
 
+def correct_largest_event(head):
+    """The slowest relay gets the longest name, and leaves for the last event, heat and lane."""
+    exchanges = call(head, "GET", "/relays/1/exchanges")[1]
+    assert json.loads(call(head, "PATCH", "/relays/1", {"heat": RELAYS}, 409)[1])["code"] == "lane_taken"
+
+    began = time.monotonic()
+    call(head, "PATCH", "/relays/1", {"event": 99_999, "heat": 99_999, "lane": 99_999, "team": "水" * 100})
+    print(f"corrected an entry of the largest event in {time.monotonic() - began:.3f} s")
+
+    rows = call(head, "GET", "/meets/1/events/99999/results.csv")[1].splitlines()[1:]
+    assert rows == [f"1,99999,99999,{'水' * 100},999999999999999,legal,,provisional"]
+    assert timed_get(head, "/meets/1/events/1/results.csv").count(",legal,") == RELAYS - 1
+    assert call(head, "GET", "/relays/1/exchanges")[1] == exchanges
+
+
 def race_final_results(head, tablets):
     """Ten events at a time are each made final, just as an exchange is doubted or a relay entered."""
     def race(event):
@@ -72,6 +87,7 @@ def race_final_results(head, tablets):
 def check():
     head = sign_in()
     settle_largest_event(head)
+    correct_largest_event(head)
     race_final_results(head, [sign_in() for _ in range(LANES)])
 
 
