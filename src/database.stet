@@ -276,14 +276,23 @@ pub Migrations is db.Schema {
       "relay",
       "(new.id, new.meet_id, new.legs) = (old.id, old.meet_id, old.legs)",
     ),
-    db_rules.on_update(
+    // This is a trigger like `final_event_is_fixed`, since db_rules would slow down making final.
+    db.step(
       "final_entries_are_fixed",
-      "relay",
       """
-        'made_final' is distinct from (select action from status_change
-          where meet_id = old.meet_id and event = old.event order by number desc limit 1)
-        and 'made_final' is distinct from (select action from status_change
-          where meet_id = new.meet_id and event = new.event order by number desc limit 1)
+        create function check_events_are_open() returns trigger language plpgsql as $$
+        begin
+          if 'made_final' in (select distinct on (event) action from status_change
+            where meet_id = old.meet_id and event in (old.event, new.event)
+            order by event, number desc)
+          then
+            raise using errcode = '23R01', constraint = 'final_entries_are_fixed',
+              message = 'the event is final';
+          end if;
+          return null;
+        end $$;
+        create trigger final_entries_are_fixed after update on relay
+          for each row execute function check_events_are_open()
         """,
     ),
     db_rules.drop("relay_is_fixed"),
