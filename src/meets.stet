@@ -2,7 +2,7 @@
 import error
 import json { Json }
 import sql { Row }
-import server/db { Page, Tx }
+import server/db { Db, Page, Tx }
 import server/http { Created }
 import server/owned
 import server/row
@@ -136,6 +136,37 @@ fn correct_entry(
   relay_id: Id<Relays>,
   new: EntryCorrection,
 ) -> Relay {
+  // The reply is that relay, with the fields that were sent and the rest as they were.
+  claim if succeeds {
+    any find_relay(_, _, asked) returned found {
+      asked == relay_id
+        and (result.id, result.meet_id, result.legs) == (found.id, found.meet_id, found.legs)
+        and result.event == (new.event else found.event)
+        and result.heat == (new.heat else found.heat)
+        and result.lane == (new.lane else found.lane)
+        and result.team == (new.team else found.team)
+    }
+  }
+
+  // If that differs it's saved, and nothing else is, so the relay's records are left alone.
+  claim never uses Db.write except [Tx.save]
+  claim if succeeds {
+    any find_relay(_, _, _) returned found {
+      if result == found {
+        Tx.save never called
+      } else {
+        Tx.save.calls.size == 1
+          and Tx.save<Relays, sql.Everyone, Relay>(_, _, found, result) returned _
+      }
+    }
+  }
+
+  // Nothing is saved unless the relay's event, and the one that it joins, were found to be open.
+  claim before Tx.save<Relays, sql.Everyone, Relay>(_, _, was, now) {
+    finality.check_open(_, _, Event { meet_id: was.meet_id, number: was.event }) returned _
+      and finality.check_open(_, _, Event { meet_id: now.meet_id, number: now.event }) returned _
+  }
+
   relay = find_relay(referee.caller, edit tx, relay_id)
   corrected = Relay {
     ..relay,
