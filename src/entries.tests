@@ -179,6 +179,17 @@ test "an event's history stays with its number" {
   })
 }
 
+test "a correction that's repeated under its idempotency key doesn't undo a later one" {
+  with_pool(pool => {
+    (relay, tablet) = (pool.enter(1), pool.referee.with_header("idempotency-key", "k"))
+    first = try_correct_entry(tablet, relay, `{"lane":2}`)
+    expect try_correct_entry(pool.head, relay, `{"lane":3}`).status() == 200
+    again = try_correct_entry(tablet, relay, `{"lane":2}`)
+    expect again.status() == 200 and again.body == first.body
+    expect listed(pool, "items.0.lane") == "3"
+  })
+}
+
 // ## Races
 
 test "when two relays are moved to one lane at once, only one gets it" {
