@@ -1,6 +1,6 @@
 # Relay Exchange Judge
 
-An HTTP service, on Postgres, that rules on the exchanges of swimming relays. Officials record each touch and departure, and each finish, in integer hundredths of a second. Referees review the doubtful ones, make each event final, and export its times and places for the scoreboard. SPEC.md is the brief, and NOTES.md has the open question and the smaller rules.
+An HTTP service, on Postgres, that rules on the exchanges of swimming relays. Officials record each touch and departure, and each finish, in integer hundredths of a second. Referees review the doubtful ones, make each event final, and export its times and places for the scoreboard. SPEC.md is the brief, and NOTES.md has the smaller rules.
 
 ## Running it
 Postgres 14 or later has to be installed. This builds the server, and runs it on a development database:
@@ -43,6 +43,7 @@ The roles are `judge`, `referee` and `head_referee`, and each includes those bef
 | `GET /officials`, `POST /officials`, `DELETE /officials/:name` | head referee | `name`, `role`, `password` |
 | `POST /meets` | head referee | `name`, `tolerance` |
 | `POST /meets/:id/relays` | referee | `event`, `heat`, `lane`, `team`, and `legs` if not 4 |
+| `PATCH /relays/:id` | referee | One or more of `event`, `heat`, `lane` and `team`. Corrects the entry, unless that would change a final event |
 | `GET /meets`, `GET /meets/:id/relays` | judge | Lists them |
 | `PUT /relays/:id/exchanges/:number` | judge | `touch` and `departure`, each left out if missing, and `pad_failed` if it did. Adding `pad_failed` to readings that are already recorded doubts the ruling, and gets 202 |
 | `GET /relays/:id/exchanges`, `GET /exchanges/:id` | judge | The readings, the original `ruling`, the `reviews`, and the `standing` that counts now |
@@ -60,7 +61,7 @@ The roles are `judge`, `referee` and `head_referee`, and each includes those bef
 | `GET /review/meets/:id`, `GET /review/meets/:id/events/:event` | referee | Pages: a meet's events, and an event's results with what keeps it from being final |
 | `GET /healthz` | anyone | Whether it's up |
 
-A list has `items`, and a `next` to pass as `?after=` if there are more. A POST of a meet, a relay, a doubt, a review, a correction, a making final or a reopening can be retried safely under an `Idempotency-Key` header.
+A list has `items`, and a `next` to pass as `?after=` if there are more. A POST of a meet, a relay, a doubt, a review, a correction, a making final or a reopening can be retried safely under an `Idempotency-Key` header, and so can a PATCH of a relay.
 
 ## What's proved, and what isn't
 A proof can't see what a SQL statement does. So each proof stops at the database, and the database's own checks and the tests take over there.
@@ -72,6 +73,10 @@ A proof can't see what a SQL statement does. So each proof stops at the database
 - A second recording counts as a late pad report exactly when the first had no `pad_failed`, and it's the first with `pad_failed` true, with or without its touch.
 - A referee's verdict decides an exchange. Without one, a referred or doubted exchange counts as neither legal nor early, and any other counts as it was ruled.
 - A relay is disqualified exactly when one of its exchanges counts as early, and cleared exactly when all of them count as legal and its finish has no `no_time`.
+
+**Correcting an entry** (src/meets.stet)
+- A correction that's accepted replies with the relay that it looked up, with the fields that were sent and the rest as they were. If that differs, it has asked to save just that relay's row, and it asks for no other write.
+- It only asks to save after checking that the relay's event, and the one that it joins, aren't final. That check itself, that a valid correction is accepted, and that a taken lane gets `lane_taken` are only tested.
 
 **Recording** (src/exchanges.stet)
 - The route only asks to save the readings that were sent, under the caller's name, with the ruling that the tolerance of their relay's meet gives. Looking up the relay and the meet, and the insert itself, are only tested.
@@ -99,7 +104,7 @@ A proof can't see what a SQL statement does. So each proof stops at the database
 - The route ends no session until the head referee's password has been checked. It only reports success after it has asked the session library to end the head referee's other sessions, and has been told that those of every official it found have ended. That it finds them all, that those sessions then stop working, and that the head referee's own doesn't, are only tested.
 
 ### Checked by the compiler
-- A statement can only add a review or a correction, or make an event final, if its code was given a referee. It can only add a meet or an official, or reopen an event, if it was given the head referee. The exceptions are changing one's own password, and appointing the head referee at startup.
+- A statement can only add or change an entry, add a review or a correction, or make an event final, if its code was given a referee. It can only add a meet or an official, or reopen an event, if it was given the head referee. The exceptions are changing one's own password, and appointing the head referee at startup.
 - Only the one function that checks `reviews_seen` and `doubt_seen` can add a review.
 - Only the one function that checks that an event is settled can make it final.
 - Only the two sign-in routes begin a session, and only they use a name's limited attempts to sign in.
@@ -107,11 +112,12 @@ A proof can't see what a SQL statement does. So each proof stops at the database
 ### Checked at run time
 **By the database, on each write from any program** (src/database.stet). A rule that was added later doesn't go back over the rows that were already there.
 - An exchange's ruling is the one that its readings and its meet's tolerance give, so a missing or failed reading can only be stored as referred. Its number is one that its relay has, and isn't used twice.
-- A meet's tolerance, a relay's entry, an exchange's readings and ruling, a doubt, and a review with its referee and reason can't be changed. No relay, exchange, doubt or review can be deleted.
+- A meet's tolerance, a relay's id, meet and legs, an exchange's readings and ruling, a doubt, and a review with its referee and reason can't be changed. No relay, exchange, doubt or review can be deleted.
+- No two of a meet's relays have the same event, heat and lane.
 - A review is in the name of someone who is a referee at that time, and is next in line for its exchange. A doubt can't come after a review.
 - A relay has one first finish. It and each correction have exactly one of a time above 0 and `no_time`, and can't be changed or deleted. A correction has a reason, and is next in line.
 - An event's history takes turns between making final and reopening, each reopening has a reason, and none of it can be changed or deleted.
-- A final event takes no relay, exchange, doubt, review, finish or correction. A copy of an older build gets 500 for one. If the write races the making final, this only stops a program whose transactions are serializable, as the server's are and psql's aren't.
+- A final event takes no relay, exchange, doubt, review, finish or correction. A copy of an older build gets 500 for one. Its entries can't be changed, and no relay can be moved in or out. If the write races the making final, this only stops a program whose transactions are serializable, as the server's are and psql's aren't.
 
 **By the server, on each request**
 - A reason has a visible character. The database only checks that it isn't empty, and not for a doubt.
@@ -120,9 +126,10 @@ A proof can't see what a SQL statement does. So each proof stops at the database
 - A recording only gets 200 with the readings that it sent, and a finish only if it's the relay's first.
 
 ### Only tested
-- **What's shown.** After each of a generated series of recordings, late pad reports, doubts, reviews, finishes, corrections, makings final and reopenings, some from pages that were left open, every exchange's report, the waiting list, the pages and both exports are compared with a plain model (src/model.tests). Every page of the waiting list leads to all that's waiting.
+- **What's shown.** After each of a generated series of recordings, late pad reports, doubts, reviews, finishes, corrections of finishes and entries, makings final and reopenings, some from pages that were left open, every exchange's report, the waiting list, the pages and both exports are compared with a plain model (src/model.tests). Every page of the waiting list leads to all that's waiting.
 - **Late reports.** When a doubt or a late pad report races a review that hasn't seen it, only one side is accepted. A late pad report can be sent again after a lost reply (src/late_reports.tests, src/reviews.tests).
-- **Final results.** Each kind of change gets `event_final` in a final event, and a repeat still succeeds. When one races the making final, it's either refused, or is saved first and then counts, so a final export never changes (src/finality.tests, and on the built server in test/largest_event.py).
+- **Corrected entries.** A relay's exchanges, doubts, reviews and finish read the same afterward. When relays race for a lane, one gets it and the others get `lane_taken`. Corrections of different fields, and recordings, that come at once are all saved (src/entries.tests, and on the built server in test/entry_races.py).
+- **Final results.** Each kind of change gets `event_final` in a final event, and a repeat still succeeds. When one races the making final, it's either refused, or is saved first and then counts, so a final export never changes (src/finality.tests, and on the built server in test/largest_event.py and test/entry_races.py).
 - **Roles.** Every route is tried as each role, but for the three that sign tablets out, which have scenes of their own. That only a referee exports results rests on these tests.
 - **Signing in and out.** At each point of the head referee's sign-out, an official records, signs in, changes a password, or is removed and added again (src/sign_out_races.tests). The sign-out and a change of password are also run under crashes and lost replies. Other people's wrong passwords don't hold up the sign-out, and any official who can be added can be removed.
 - **Secrets.** No reply tells anyone else which password an official chose, or tells a stranger whether a name is an official's (src/secrets.tests). How long a reply takes isn't compared.
