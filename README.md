@@ -64,44 +64,56 @@ The roles are `judge`, `referee` and `head_referee`, and each includes those bef
 A list has `items`, and a `next` to pass as `?after=` if there are more. A POST of a meet, a relay, a doubt, a review, a correction, a making final or a reopening can be retried safely under an `Idempotency-Key` header, and so can a PATCH of a relay.
 
 ## What's proved, and what isn't
-A proof can't see what a SQL statement does. So each proof stops at the database, and the database's own checks and the tests take over there.
+The proofs stop at the database. Where a rule below says that something is saved, what's proved is what the code hands over to be saved. These are only tested, or checked at run time, for all of the rules:
+- that a lookup finds the right rows, such as a meet's tolerance, the latest verdict or the current finish, and that a save stores what it was given
+- that no other request comes between a lookup and a save
+- that a valid request is accepted, and which status a reply has
+- that a page passes on what its form says, and that the pages and CSV files show the results that were worked out
 
 ### Proved, for all inputs
 **The rules** (src/rulings.stet)
 - With two good readings, an exchange is ruled early exactly when touch minus departure exceeds the tolerance, and is otherwise legal. A swimmer who waits for the touch is never ruled early, and leaving later never makes an exchange early.
 - First readings with a missing time or a failed pad are always referred, and nothing else is.
-- A second recording counts as a late pad report exactly when the first had no `pad_failed`, and it's the first with `pad_failed` true, with or without its touch.
-- A referee's verdict decides an exchange. Without one, a referred or doubted exchange counts as neither legal nor early, and any other counts as it was ruled.
-- A relay is disqualified exactly when one of its exchanges counts as early, and cleared exactly when all of them count as legal and its finish has no `no_time`.
+- A second recording is a *late pad report* exactly when it repeats the first and adds `pad_failed`. It may leave out the touch.
+- An exchange counts as its referee found. Until it has a review, a referred or doubted one is *waiting*, and counts as neither legal nor early. Any other counts as it was ruled.
+- A relay is disqualified exactly when one of its exchanges counts as early.
 
 **Correcting an entry** (src/meets.stet)
-- A correction that's accepted replies with the relay that it looked up, with the fields that were sent and the rest as they were. If that differs, it has asked to save just that relay's row, and it asks for no other write.
-- It only asks to save after checking that the relay's event, and the one that it joins, aren't final. That check itself, that a valid correction is accepted, and that a taken lane gets `lane_taken` are only tested.
+- An accepted correction changes the fields that were sent, keeps the rest, and replies with the corrected relay. It saves nothing but that relay's entry.
+- Nothing is saved until both the relay's event and the one that it joins have passed the check that they aren't final. That check itself, and the one for a taken lane, are only tested.
 
 **Recording** (src/exchanges.stet)
-- The route only asks to save the readings that were sent, under the caller's name, with the ruling that the tolerance of their relay's meet gives. Looking up the relay and the meet, and the insert itself, are only tested.
-- Readings with `pad_failed` are only accepted if the stored exchange has `pad_failed` or the failed pad's doubt, or the route has had it doubted. It only asks for that doubt on a late pad report, in the sender's name. That such a report is accepted, its status, and saving the doubt are only tested.
+- An exchange is saved with the readings that were sent, the sender's name, and the ruling that its meet's tolerance gives.
+- Word of a failed pad is never accepted and then dropped: the exchange either has `pad_failed`, or is doubted for it. Such a report can be refused, as NOTES.md says.
+- A recording only doubts an exchange if it's a late pad report, and does so in the sender's name.
 
-**Reviewing** (src/reviews.stet)
-- A review that's accepted has asked to save exactly one row, for that exchange, with the caller's name and the verdict and reason that they sent. That a valid review is accepted, and that the page passes on what its form says, are only tested.
-- If the exchange that it looked up has a doubt and no review, it saves nothing without `doubt_seen`. That no doubt can come between that lookup and the save, and that the page only sends `doubt_seen` where it showed the doubt, are only tested. A tablet's app is taken at its word, so it must do the same.
-
-**Correcting a finish** (src/finishes.stet)
-- A correction that's accepted has asked to save exactly one row, for that relay, with the caller's name and the finish and reason that they sent. That a valid one is accepted, and that the latest counts, are only tested.
+**Reviewing, and correcting a finish** (src/reviews.stet, src/finishes.stet)
+- An accepted review is saved for that exchange, with the referee's name and the verdict and reason that they sent.
+- An accepted correction is saved for that relay, with the referee's name and the finish and reason that they sent.
+- That these two save nothing else isn't proved.
+- The first review of a doubted exchange is never saved without `doubt_seen`. That the page only sends this where it showed the doubt is only tested. A tablet's app is taken at its word, so it must do the same.
 
 **The meet's export** (src/scoreboard.stet)
-- Given a meet's relays, their current finishes and their exchanges, with no exchange listed twice, each relay gets one row with its event, heat, lane and team. The row says `disqualified` exactly when one of that relay's exchanges counts as early. Otherwise it says the first that fits: `pending` if one is waiting, `scratched` or `did_not_finish` if its finish says so, `legal` if all of them are recorded and count as legal, and `pending`. `early_exchanges` has the numbers of just the early ones, in order.
-- Fetching those rows and each one's latest verdict or correction, joining the numbers with spaces, and writing the CSV are only tested.
+- Each relay gets one row, with its event, heat, lane and team. Its result is the first of these that fits:
+  1. `disqualified`, if one of its exchanges counts as early
+  2. `pending`, if one is waiting
+  3. `scratched` or `did_not_finish`, if its finish says so
+  4. `legal`, if all of its exchanges are recorded and count as legal
+  5. `pending` otherwise
+- `early_exchanges` has the numbers of just the early ones, in order.
+- This assumes that no exchange is stored twice, which the database checks.
 
 **An event's results** (src/placings.stet, src/events.stet)
-- Given an event's relays, their current finishes and their exchanges, each relay gets one line, with the first result that fits. Only a legal one has a time. Those come first, by time, heat and lane, and the rest follow by heat and lane.
+- Each relay gets one line. Its result is as in the meet's export, except that it stays `pending`, and not `legal`, until it has a time.
+- Only legal relays show a time. They come first, by time, heat and lane, and the rest follow by heat and lane.
 - No relay has a place while one is pending. Otherwise a legal relay's place is one more than the number of legal relays that were faster. Only a legal relay has a place, and never behind a slower one.
-- An event is settled exactly when no relay is pending, no exchange is waiting, and each that was ruled early has a review. In a settled event, every disqualified relay has an exchange that a referee found early.
-- Making an event final only asks to save that after looking up its relays and finding them settled.
-- The lookup, that a settled event is then made final, and turning the lines into the CSV or the page are only tested. So is that nothing can come between the lookup and the save.
+- An event is *settled* exactly when no relay is pending, no exchange is waiting, and each that was ruled early has a review. In a settled event, every disqualified relay has an exchange that a referee found early.
+- A request to make an event final saves nothing until that event is found to be settled. That what it then saves is for the same event is only tested.
 
 **Signing out the tablets** (src/sessions.stet)
-- The route ends no session until the head referee's password has been checked. It only reports success after it has asked the session library to end the head referee's other sessions, and has been told that those of every official it found have ended. That it finds them all, that those sessions then stop working, and that the head referee's own doesn't, are only tested.
+- No tablet is signed out until the password that was sent has passed its check. Finding the head referee's own password to check it against is only tested.
+- It only reports success once the session library has said that each of the other officials that it found is signed out.
+- That the head referee's spare tablets are signed out, that the one in their hand stays in, and that an ended session stops working are only tested.
 
 ### Checked by the compiler
 - A statement can only add or change an entry, add a review or a correction, or make an event final, if its code was given a referee. It can only add a meet or an official, or reopen an event, if it was given the head referee. The exceptions are changing one's own password, and appointing the head referee at startup.
