@@ -31,3 +31,25 @@ I read each statement against its claims, and planted slips in a scratch copy. `
 - The sign-out checks the password against another official's, and asks to end that official's other sessions in place of the head referee's.
 - A review, or a correction of a finish, saves a second one with another verdict or time. README.md said "exactly one row".
 - Making final checks one event, and saves the next one as final.
+
+## 2027-01-07, a second review, at 71b0277
+**No bug found.** The code is the same as above, so I looked where that review didn't.
+
+### What I tried
+All of it was on the built server and Postgres 15. There's no browser here, so neither review has seen the pages drawn.
+- **The rules together.** I wrote a model of my own from NOTES.md, and ran 12,000 random steps of entering, moving, recording, doubting, reviewing, finishing, correcting, making final and reopening. Every status, refusal and export that I compared agreed with it.
+- **A failing database.** I cut its connections about 1,200 times while 200 relays were taken from entry to final, and retried each failed request, under its `Idempotency-Key` if it was a POST or a PATCH. Nothing was lost or saved twice. No sign-out reported success with a tablet still in, and the server recovered from an outage by itself.
+- **Upgrades.** I started this build on the first release's data (20eb06d), beside that release. The data, sessions, saved replies and a list's `next` all carried over. I also went back and forward again, restored a dump, and started four copies at once on an empty database.
+- **Busy heats.** With up to 60 requests at once on different relays, across two copies, none failed or took a second. In 1,050 races of two for the same recording, doubt, review, finish, correction, making final or reopening, just one was saved each time.
+- **Sessions.** The 12-hour and 30-day limits, a shared tablet, and a request whose body was held back until after a sign-out or a removal, which got 401. When two of the head referee's tablets signed each other out, just one stayed in. I also tried the settings for a TLS proxy.
+- **Input.** 35 odd names for officials, of which each that was accepted could sign in and be removed. Malformed corrections of a finish, times with a decimal point, and forged `after` and `limit` values got 400.
+- **A long history.** With 200 past meets and 240,000 exchanges, loaded by SQL, no list, page or export that I timed took 0.1 s.
+
+### For the owner to decide
+I saw each of these too. The first four come from how the server is run, and not from anything that an official sends.
+
+12. **A start that fails still changes the head referee.** Ida held the post, and had removed Hana. I started a second copy on the same port, with the old settings that name Hana. It stopped with "the address is already in use", but on the running server Hana was head referee again, with her old password, and Ida was a referee. NOTES.md does say "at each start". Should one that never serves count?
+13. **An older build serves on today's database, by its own rules.** The first release logs that it lacks some migrations, and starts anyway. It exported `legal` for a relay that didn't finish, and let a review without `doubt_seen` disqualify a team on a doubted exchange, which rule 7 forbids in this build. It couldn't change a final event. Should builds that old refuse to start?
+14. **Restoring a backup undoes a sign-out.** I took a dump, signed out the tablets, removed a referee and restored the dump. The old cookies worked again, even that referee's. The only warning is a line in the log, and README.md says nothing about backups. `stet doc SQL-OPERATIONS.backups` has the step that ends those sessions.
+15. **`/healthz` says `ok` while the database is down,** when sign-ins, pages and exports all get 503. A monitor that watches it won't notice that nothing can be recorded.
+16. **"Least recently used" only holds to about a minute.** I signed one official in on 20 tablets, used the first again two seconds later, and signed in a 21st. The first was signed out, which isn't quite what NOTES.md says. With 65 seconds in place of two, the right one was. I don't count it as a bug, since it takes 20 tablets that were all just used.
