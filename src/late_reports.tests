@@ -3,7 +3,10 @@ import json
 import keys { FakeKeys }
 import tasks
 import server/scenarios
-import ./scenes { Pool, try_doubt, try_form, try_review, with_pool }
+import ./scenes {
+  Pool, add_official, is_conflict, try_doubt, try_final, try_form, try_form_at, try_reopen,
+  try_review, with_pool,
+}
 
 with scenarios, Keys, KeyChecks = FakeKeys.with_keys([("DATABASE_URL", "".bytes)])
 
@@ -23,7 +26,7 @@ fn exported(pool: Pool) -> Text {
 
 test "a page that was opened before a doubt can't settle it, and leads to one that can" {
   with_pool(pool => {
-    jim = scenes.add_official(pool.head, "jim", "judge")
+    jim = add_official(pool.head, "jim", "judge")
     id = pool.record(enter_pair(pool), 1, `{"departure":2500}`).int_at("id")
     stale = pool.referee.get("/review").body
     expect try_doubt(jim, id, "I saw her leave before the touch").status() == 200
@@ -45,10 +48,11 @@ test "a page that was opened before a doubt can't settle it, and leads to one th
 
 const first_times: Str = `{"touch":2540,"departure":2500}`
 const pad_report: Str = `{"touch":2540,"departure":2500,"pad_failed":true}`
+const bare_report: Str = `{"pad_failed":true}`
 
 test "a late pad report holds a disqualification until a referee has seen it" {
   with_pool(pool => {
-    jim = scenes.add_official(pool.head, "jim", "judge")
+    jim = add_official(pool.head, "jim", "judge")
     path = "/relays/{enter_pair(pool)}/exchanges/1"
     id = pool.judge.put(path, first_times).int_at("id")
     expect exported(pool) == "disqualified,1"
@@ -100,7 +104,8 @@ test "any other change of readings isn't a late pad report" {
     for sent in [
       `{"touch":2540,"departure":2501,"pad_failed":true}`,
       `{"touch":2541,"departure":2500,"pad_failed":true}`,
-      `{"pad_failed":true}`,
+      `{"departure":2501,"pad_failed":true}`,
+      `{"touch":2541,"pad_failed":true}`,
       `{"departure":2500}`,
     ] {
       refused = pool.record(relay, 1, sent)
@@ -112,21 +117,100 @@ test "any other change of readings isn't a late pad report" {
   })
 }
 
-test "a late pad report is refused as a doubt would be" {
+test "a late pad report needs no times, and as the first doubt it only has to be seen as one" {
   with_pool(pool => {
-    jim = scenes.add_official(pool.head, "jim", "judge")
-    path = "/relays/{enter_pair(pool)}/exchanges/1"
-    id = pool.judge.put(path, first_times).int_at("id")
-    doubted = try_doubt(pool.judge, id, "Wrong lane?")
+    jim = add_official(pool.head, "jim", "judge")
+    rays = pool.swim(3, 1, 4, "Rays", 10320, first_times)
+    reported = jim.put("/relays/{rays.relay}/exchanges/1", bare_report)
+    expect reported.status() == 202
+    expect ["pad_reported_by", "doubted_by", "doubt"].map(field => reported.text_at(field))
+      == ["jim", "jim", "The pad was reported failed."]
+    expect try_review(pool.referee, rays.exchange, "legal", doubt_seen: true).status() == 201
+  })
+}
 
-    second = jim.put(path, pad_report)
-    expect second.status() == 409 and second.text_at("code") == "already_doubted"
-    expect jim.get("/exchanges/{id}").body == doubted.body and doubted.text_at("doubted_by") == "jo"
+test "a late pad report after a review holds the exchange until a referee has seen it" {
+  with_pool(pool => {
+    (jim, rob) =
+      (add_official(pool.head, "jim", "judge"), add_official(pool.head, "rob", "referee"))
+    pike = pool.swim(1, 1, 4, "Pike", 10320, first_times)
+    (path, id) = ("/relays/{pike.relay}/exchanges/1", pike.exchange)
+    reviewed = try_review(pool.referee, id, "early")
 
-    expect try_review(pool.referee, id, "early", doubt_seen: true).status() == 201
-    too_late = jim.put(path, pad_report)
-    expect too_late.status() == 409 and too_late.text_at("code") == "already_reviewed"
-    expect exported(pool) == "disqualified,1"
+    report = `{"departure":2500,"pad_failed":true}`
+    reported = jim.put(path, report)
+    expect reported.status() == 202 and reported.text_at("pad_reported_by") == "jim"
+    expect reported.text_at("standing") == "waiting" and not reported.contains("doubt")
+    for field in ["readings", "ruling", "reviews"] {
+      expect reported.json_at(field) == reviewed.json_at(field)
+    }
+
+    expect pool.referee.get("/waiting").text_at("items.0.exchange.pad_reported_by") == "jim"
+    for page in ["/review", "/review/meets/{pool.meet}/events/1"] {
+      shown = pool.referee.get(page).body
+      expect shown.contains("Pad reported failed by jim")
+      expect shown.contains("Found early by ray: <q>Seen on video</q>")
+    }
+
+    expect pool.event_rows(1) == [",1,4,Pike,,pending,,provisional"]
+    expect pool.referee.get("/meets/{pool.meet}/results.csv").body.lines()[1..]
+      == ["1,1,4,Pike,pending,"]
+    expect is_conflict(try_final(pool.referee, pool.meet, 1), "not_settled")
+
+    expect is_conflict(try_review(rob, id, "legal"), "already_reviewed")
+    expect is_conflict(try_review(rob, id, "legal", reviews_seen: 1), "pad_report_not_seen")
+    cleared = try_review(rob, id, "legal", reviews_seen: 1, pad_report_seen: true)
+    expect cleared.status() == 201
+
+    repeated = pool.judge.put(path, report)
+    expect repeated.status() == 202 and repeated.body == cleared.body
+    expect repeated.text_at("pad_reported_by") == "jim"
+    expect pool.event_rows(1) == ["1,1,4,Pike,10320,legal,,provisional"]
+    expect try_review(rob, id, "early", reviews_seen: 2).status() == 201
+  })
+}
+
+test "a late pad report after any doubt can only be decided from a card that shows it" {
+  reason = each("Looked close", "The pad was reported failed.")
+  with_pool(pool => {
+    jim = add_official(pool.head, "jim", "judge")
+    bass = pool.swim(2, 1, 4, "Bass", 10320, first_times)
+    expect try_doubt(pool.judge, bass.exchange, reason).status() == 200
+    stale = pool.referee.get("/review").body
+
+    reported = jim.put("/relays/{bass.relay}/exchanges/1", bare_report)
+    expect reported.status() == 202
+    expect reported.text_at("doubted_by") == "jo" and reported.text_at("doubt") == reason
+
+    refused = try_form(pool.referee, stale, bass.exchange, "early")
+    expect refused.status() == 409 and refused.contains("pad has been reported failed since")
+    expect jim.get("/exchanges/{bass.exchange}").body == reported.body
+
+    fresh = pool.referee.get("/review").body
+    expect fresh.contains("Doubted by jo: <q>{reason}</q>")
+    expect fresh.contains("Pad reported failed by jim")
+    expect try_form(pool.referee, fresh, bass.exchange, "early").status() == 303
+    expect pool.event_rows(2) == [",1,4,Bass,,disqualified,1,provisional"]
+  })
+}
+
+test "a final event takes a late pad report once it's reopened, and its page can decide it" {
+  with_pool(pool => {
+    eels = pool.swim(4, 1, 4, "Eels", 10320, first_times)
+    expect try_review(pool.referee, eels.exchange, "early", "<b>Jumped").status() == 201
+    expect try_final(pool.referee, pool.meet, 4).status() == 200
+    expect is_conflict(pool.record(eels.relay, 1, bare_report), "event_final")
+
+    expect try_reopen(pool.head, pool.meet, 4).status() == 200
+    expect pool.record(eels.relay, 1, bare_report).status() == 202
+    expect pool.event_rows(4) == [",1,4,Eels,,pending,,provisional"]
+
+    path = "/review/meets/{pool.meet}/events/4"
+    page = pool.referee.get(path).body
+    expect page.contains("Found early by ray: <q>&lt;b&gt;Jumped</q>")
+    decided = try_form_at(pool.referee, page, "{path}/exchanges/{eels.exchange}", "early")
+    expect decided.status() == 303
+    expect pool.event_rows(4) == [",1,4,Eels,,disqualified,1,provisional"]
   })
 }
 

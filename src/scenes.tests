@@ -115,10 +115,12 @@ pub fn try_review(
   reason: Str = "Seen on video",
   reviews_seen: Int = 0,
   doubt_seen: Bool = false,
+  pad_report_seen: Bool = false,
 ) -> Reply {
   var body =
     json.object().put("verdict", verdict).put("reason", reason).put("reviews_seen", reviews_seen)
   if doubt_seen { body = body.put("doubt_seen", true) }
+  if pad_report_seen { body = body.put("pad_report_seen", true) }
   by.post("/exchanges/{exchange}/reviews", body.finish())
 }
 
