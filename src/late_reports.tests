@@ -214,24 +214,32 @@ test "a final event takes a late pad report once it's reopened, and its page can
   })
 }
 
-test "when two officials report a pad as a referee decides, both are accepted or the referee is" {
+// What the exchange has before the race.
+type Earlier = nothing | doubt | review
+
+test "when two officials report a pad as a referee decides, the report is left waiting" {
+  set_time_limit(5m)
+  earlier = each(Earlier.all)
   with_pool(pool => {
     path = "/relays/{enter_pair(pool)}/exchanges/1"
     id = pool.judge.put(path, first_times).int_at("id")
+    if earlier == :doubt { expect try_doubt(pool.judge, id).status() == 200 }
+    if earlier == :review { expect try_review(pool.referee, id, "legal").status() == 201 }
+    seen = if earlier == :review { 1 } else { 0 }
     replies = simulate(only: [], () => tasks.map_index(3, i => match i {
       0 => pool.judge.put(path, pad_report)
-      1 => pool.head.put(path, `{"departure":2500,"pad_failed":true}`)
-      else => try_review(pool.referee, id, "early")
+      1 => pool.head.put(path, bare_report)
+      else => try_review(pool.referee, id, "early", "Jumped", seen, doubt_seen: earlier == :doubt)
     }))
 
-    (statuses, stored) = (replies.map(reply => reply.status()), pool.judge.get("/exchanges/{id}"))
-    if statuses[2] == 201 {
-      expect statuses == [409, 409, 201] and stored.body == replies[2].body
-      expect replies[..2].all(reply => reply.text_at("code") == "already_reviewed")
-      expect not stored.contains("doubted_by") and exported(pool) == "disqualified,1"
+    (reviewed, stored) = (replies[2], pool.judge.get("/exchanges/{id}"))
+    expect replies[..2].all(reply => reply.status() == 202 and reply.body == stored.body)
+    expect stored.text_at("standing") == "waiting" and exported(pool) == "pending,"
+    if reviewed.status() == 201 {
+      expect not reviewed.contains("pad_reported_by") and stored.int_at("reviews.size") == seen + 1
     } else {
-      expect statuses == [202, 202, 409] and replies[2].text_at("code") == "doubt_not_seen"
-      expect replies[..2].all(reply => reply.body == stored.body) and exported(pool) == "pending,"
+      code = if earlier == :nothing { "doubt_not_seen" } else { "pad_report_not_seen" }
+      expect is_conflict(reviewed, code) and stored.int_at("reviews.size") == seen
     }
   })
 }

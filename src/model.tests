@@ -5,7 +5,7 @@ import json
 import keys { FakeKeys }
 import server/scenarios { Reply, TestClient }
 import ./scenes {
-  Pool, is_conflict, open_meet, try_correct, try_correct_entry, try_doubt, try_final, try_form,
+  Pool, is_conflict, open_meet, try_correct, try_correct_entry, try_doubt, try_final, try_form_at,
   try_reopen, try_review, with_pool,
 }
 
@@ -53,9 +53,15 @@ fn Times.sent(self) -> Sent {
   }
 }
 
-// What an official sends who finds out later that the pad failed.
-fn Sent.as_failed(self, keeps_touch: Bool) -> Sent {
-  Sent { touch: if keeps_touch { @touch } else { none }, departure: @departure, pad_failed: true }
+// Which of its times an official repeats, who finds out later that the pad failed.
+type Kept = both | touch | departure | neither
+
+fn Sent.as_failed(self, kept: Kept) -> Sent {
+  Sent {
+    touch: if kept is :both | :touch { @touch } else { none },
+    departure: if kept is :both | :departure { @departure } else { none },
+    pad_failed: true,
+  }
 }
 
 const pad_reason: Str = "The pad was reported failed."
@@ -92,23 +98,28 @@ type EventAction =
   | make_final(Team)
   | reopen(Team)
 
+data Seen { doubt: Bool = false, pad_report: Bool = false }
+type Page = of_referees | of_event
+
 // A u8 is the recorded exchange at that position, counting around. A `review` says that any doubt
-// was seen, and an `unaware_review` doesn't. To `decide` is to send the exchange's form from the
-// page on which the referee last had a `look` at it.
+// or pad report was seen, and an `unaware_review` may not. To `decide` is to send the exchange's
+// form from the page on which the referee last had a `look` at it.
 type Action =
   | record(Team, Number, Times, Person)
-  | report_pad(u8, Bool, Person)
+  | report_pad(u8, Kept, Person)
   | doubt(u8, Person)
   | review(u8, Finding, Person)
   | stale_review(u8, Finding)
-  | unaware_review(u8, Finding)
-  | look(u8)
+  | unaware_review(u8, Finding, Seen)
+  | look(u8, Page)
   | decide(u8, Finding)
   | on_event(EventAction)
 
 data ModelDoubt { by: Person, reason: Text }
 data ModelReview { verdict: Text, referee: Text, reason: Text }
-data OpenPage { html: Text, was_doubted: Bool }
+
+// `event` is none for the referees' page.
+data OpenPage { html: Text, action: Text, event: ModelEvent?, reviews: Int, seen: Seen }
 
 data ModelExchange {
   id: Int,
@@ -117,6 +128,8 @@ data ModelExchange {
   readings: Sent,
   recorded_by: Person,
   doubt: ModelDoubt? = none,
+  pad_reported_by: Person? = none,
+  has_open_pad_report: Bool = false,  // It came after a doubt or a review, and none has followed.
   reviews: List<ModelReview> = [],
   open_page: OpenPage? = none,
 }
@@ -128,11 +141,17 @@ fn ModelExchange.ruling(self) -> Text {
 }
 
 fn ModelExchange.standing(self) -> Text {
+  if @has_open_pad_report { return "waiting" }
   if @reviews.last() is some(review) { return review.verdict }
   if @doubt is not none or @ruling() == "referred" { "waiting" } else { @ruling() }
 }
 
 fn ModelExchange.has_open_doubt(self) -> Bool { @doubt is not none and @reviews.is_empty() }
+
+fn ModelExchange.add_review(edit self, finding: Finding, by: Person, reason: Str) {
+  @reviews.push(ModelReview { verdict: finding.name, referee: by.name, reason })
+  @has_open_pad_report = false
+}
 
 fn ModelExchange.needs_decision(self) -> Bool {
   @standing() == "waiting" or (@ruling() == "early" and @reviews.is_empty())
@@ -279,22 +298,23 @@ fn record_again(
   path = "/relays/{Int(exchange.team) + 1}/exchanges/{exchange.number}"
   reply = tablet_of(pool, by).put(path, sent.body())
   first = exchange.readings
-  is_report = not first.pad_failed and [first.as_failed(true), first.as_failed(false)].has(sent)
+  is_report = not first.pad_failed and Kept.all.any(kept => first.as_failed(kept) == sent)
   if sent == first {
     expect reply.status() == 200
-  } else if is_report and exchange.doubt?.reason == pad_reason {
+  } else if is_report and exchange.pad_reported_by is not none {
     expect reply.status() == 202
   } else if events.is_final(exchange.team) {
     expect is_conflict(reply, "event_final")
   } else if not is_report {
     expect reply.status() == 409 and reply.text_at("code") == "already_recorded"
-  } else if not exchange.reviews.is_empty() {
-    expect reply.status() == 409 and reply.text_at("code") == "already_reviewed"
-  } else if exchange.doubt is not none {
-    expect reply.status() == 409 and reply.text_at("code") == "already_doubted"
   } else {
     expect reply.status() == 202
-    exchange.doubt = ModelDoubt { by, reason: pad_reason }
+    exchange.pad_reported_by = by
+    if exchange.doubt is none and exchange.reviews.is_empty() {
+      exchange.doubt = ModelDoubt { by, reason: pad_reason }
+    } else {
+      exchange.has_open_pad_report = true
+    }
   }
 
   if reply.status() != 409 {
@@ -417,9 +437,9 @@ fn act(pool: Pool, edit model: List<ModelExchange>, edit events: ModelEvents, ac
         })
       }
     }
-    :report_pad(at, keeps_touch, by) => {
+    :report_pad(at, kept, by) => {
       edit exchange = model[at % model.size]
-      sent = exchange.readings.as_failed(keeps_touch)
+      sent = exchange.readings.as_failed(kept)
       record_again(pool, events, edit exchange, sent, by)
     }
     :doubt(at, by) => {
@@ -434,12 +454,10 @@ fn act(pool: Pool, edit model: List<ModelExchange>, edit events: ModelEvents, ac
       edit exchange = model[at % model.size]
       seen = exchange.reviews.size
       reason = "Look {seen + 1} at {exchange.id}"
-      reply = try_review(tablet_of(pool, by), exchange.id, finding.name, reason, seen, true)
+      reply = try_review(tablet_of(pool, by), exchange.id, finding.name, reason, seen, true, true)
       if by != :jo and is_refused_as_final(reply, events, exchange.team) { return }
       expect reply.status() == if by == :jo { 403 } else { 201 }
-      if by != :jo {
-        exchange.reviews.push(ModelReview { verdict: finding.name, referee: by.name, reason })
-      }
+      if by != :jo { exchange.add_review(finding, by, reason) }
     }
     :stale_review(at, finding) => {
       exchange = model[at % model.size]
@@ -448,44 +466,70 @@ fn act(pool: Pool, edit model: List<ModelExchange>, edit events: ModelEvents, ac
       if is_refused_as_final(reply, events, exchange.team) { return }
       expect reply.status() == 409 and reply.text_at("code") == "already_reviewed"
     }
-    :unaware_review(at, finding) => {
+    :unaware_review(at, finding, seen) => {
       edit exchange = model[at % model.size]
-      reply = try_review(pool.head, exchange.id, finding.name, "Unaware", exchange.reviews.size)
+      (id, reviews) = (exchange.id, exchange.reviews.size)
+      reply =
+        try_review(pool.head, id, finding.name, "Unaware", reviews, seen.doubt, seen.pad_report)
       if is_refused_as_final(reply, events, exchange.team) { return }
-      if exchange.has_open_doubt() {
-        expect reply.status() == 409 and reply.text_at("code") == "doubt_not_seen"
+      if exchange.has_open_doubt() and not seen.doubt {
+        expect is_conflict(reply, "doubt_not_seen")
+      } else if exchange.has_open_pad_report and not seen.pad_report {
+        expect is_conflict(reply, "pad_report_not_seen")
       } else {
         expect reply.status() == 201
-        exchange.reviews.push(ModelReview {
-          verdict: finding.name,
-          referee: "hana",
-          reason: "Unaware",
-        })
+        exchange.add_review(finding, :hana, "Unaware")
       }
     }
-    :look(at) => {
-      edit exchange = model[at % model.size]
-      if exchange.standing() != "waiting" { return }
-      html = pool.referee.get("/review").body
-      exchange.open_page = OpenPage { html, was_doubted: exchange.doubt is not none }
-    }
-    :decide(at, finding) => {
-      edit exchange = model[at % model.size]
-      page = exchange.open_page else return
-      has_missed_doubt = exchange.has_open_doubt() and not page.was_doubted
-      is_current = exchange.reviews.is_empty() and not has_missed_doubt
-      reply = try_form(pool.referee, page.html, exchange.id, finding.name)
-      if is_refused_as_final(reply, events, exchange.team) { return }
-      expect reply.status() == if is_current { 303 } else { 409 }
-      expect reply.contains("a doubt has come in since") == has_missed_doubt
-      if is_current {
-        exchange.reviews.push(ModelReview {
-          verdict: finding.name,
-          referee: "ray",
-          reason: "Seen on video",
-        })
-      }
-    }
+    :look(at, page) => look(pool, events, edit model[at % model.size], page)
+    :decide(at, finding) => decide(pool, events, edit model[at % model.size], finding)
+  }
+}
+
+fn look(pool: Pool, events: ModelEvents, edit exchange: ModelExchange, page: Page) {
+  event = events.event_of(exchange.team)
+  (path, has_card): (Text, Bool) = match page {
+    :of_referees => ("/review", exchange.standing() == "waiting")
+    :of_event => ("/review/meets/{event.meet}/events/{event.number}", exchange.needs_decision())
+  }
+
+  if not has_card { return }
+  exchange.open_page = OpenPage {
+    html: pool.referee.get(path).body,
+    action: "{path}/exchanges/{exchange.id}",
+    event: if page == :of_event { event } else { none },
+    reviews: exchange.reviews.size,
+    seen: Seen {
+      doubt: exchange.doubt is not none,
+      pad_report: exchange.pad_reported_by is not none,
+    },
+  }
+}
+
+fn decide(pool: Pool, events: ModelEvents, edit exchange: ModelExchange, finding: Finding) {
+  page = exchange.open_page else return
+  reply = try_form_at(pool.referee, page.html, page.action, finding.name)
+  if page.event is some(event) and event != events.event_of(exchange.team) {
+    expect reply.status() == 404
+    return
+  }
+
+  if is_refused_as_final(reply, events, exchange.team) { return }
+  refusal: Str? = if exchange.reviews.size != page.reviews {
+    "has been reviewed since"
+  } else if exchange.has_open_doubt() and not page.seen.doubt {
+    "a doubt has come in since"
+  } else if exchange.has_open_pad_report and not page.seen.pad_report {
+    "pad has been reported failed since"
+  } else {
+    none
+  }
+
+  if refusal is some(words) {
+    expect reply.status() == 409 and reply.contains(words)
+  } else {
+    expect reply.status() == 303
+    exchange.add_review(finding, :ray, "Seen on video")
   }
 }
 
@@ -502,6 +546,9 @@ fn compare_report(pool: Pool, exchange: ModelExchange) {
     expect report.text_at("doubted_by") == doubt.by.name and report.text_at("doubt") == doubt.reason
   }
 
+  expect report.contains("pad_reported_by") == (exchange.pad_reported_by is not none)
+  if exchange.pad_reported_by is some(by) { expect report.text_at("pad_reported_by") == by.name }
+
   reviews = List.filled_by(report.int_at("reviews.size"), i => ModelReview {
     verdict: report.text_at("reviews.{i}.verdict"),
     referee: report.text_at("reviews.{i}.referee"),
@@ -509,6 +556,22 @@ fn compare_report(pool: Pool, exchange: ModelExchange) {
   })
 
   expect reviews == exchange.reviews
+}
+
+// The page has a card for it, which shows any pad report and each of its reviews.
+fn compare_card(page: Str, exchange: ModelExchange) {
+  cards = page.split_text("<article>").filter(card => card.contains("/exchanges/{exchange.id}\""))
+  expect cards.size == 1
+  card = cards[0]
+  expect card.contains("Pad reported failed") == (exchange.pad_reported_by is not none)
+  if exchange.pad_reported_by is some(by) {
+    expect card.contains("Pad reported failed by {by.name}")
+  }
+
+  expect card.count("<p>Found ") == exchange.reviews.size
+  for review in exchange.reviews {
+    expect card.contains("Found {review.verdict} by {review.referee}: <q>{review.reason}</q>")
+  }
 }
 
 fn compare_waiting(pool: Pool, events: ModelEvents, waiting: [ModelExchange]) {
@@ -525,6 +588,7 @@ fn compare_waiting(pool: Pool, events: ModelEvents, waiting: [ModelExchange]) {
 
     expect listed.int_at("items.{i}.tolerance") == tolerance_of(exchange.team.meet)
     expect shown.contains("/review/exchanges/{exchange.id}\"")
+    compare_card(shown, exchange)
   }
 }
 
@@ -547,7 +611,7 @@ fn compare_event_page(pool: Pool, model: [ModelExchange], events: ModelEvents, e
   teams = events.teams_in(event)
   undecided = model.filter(exchange => teams.has(exchange.team) and exchange.needs_decision())
   expect shown.count("<article>") == undecided.size
-  expect undecided.all(exchange => shown.contains("/exchanges/{exchange.id}\""))
+  for exchange in undecided { compare_card(shown, exchange) }
   expect shown.contains("/final\"")
     == (can_be_final(model, events, event) and not events.finals.has(event))
   for team in teams {
@@ -594,7 +658,7 @@ test "the reports, the waiting list and the results agree with a plain model" (a
 test "they agree on what follows final results" (actions: Actions) {
   set_time_limit(5m)
   var start: List<Action> = [:record(:rays, 1, :left_early_by(4), :jo), :review(0, :early, :ray)]
-  start.extend([:record(:eels, 1, :left_early_by(0), :jo), :report_pad(1, true, :jo)])
+  start.extend([:record(:eels, 1, :left_early_by(0), :jo), :report_pad(1, :both, :jo)])
   start.push(:review(1, :legal, :ray))
   for number in 1..=3 { start.push(:record(:otters, number, :left_early_by(0), :jo)) }
   for team in [Team.otters, Team.eels] {
@@ -629,12 +693,32 @@ test "they agree through each history of the exchange that decides a relay" {
 // Another exchange on the page has a doubt all along, and seeing that one doesn't count.
 test "they agree wherever a report comes between a referee's looks and decisions" {
   times = each(Times.no_touch, Times.left_early_by(4))
-  decision: Action = each(:decide(1, :legal), :unaware_review(1, :legal))
-  var steps: List<Action> = [:look(1), decision, :stale_review(1, :early), :look(1), decision]
-  report: Action = each(:doubt(1, :jo), :report_pad(1, true, :jo), :report_pad(1, false, :jo))
+  decision: Action = each(:decide(1, :legal), :unaware_review(1, :legal, Seen {}))
+  looking: Action = :look(1, :of_referees)
+  var steps: List<Action> = [looking, decision, :stale_review(1, :early), looking, decision]
+  report: Action = each(:doubt(1, :jo), :report_pad(1, :both, :jo), :report_pad(1, :departure, :jo))
   steps.insert(each(0..=steps.size), report)
-  steps.push(:report_pad(1, false, :hana))
+  steps.push(:report_pad(1, :departure, :hana))
   play([:record(:rays, 1, :no_touch, :jo), :doubt(0, :jo), :record(:eels, 1, times, :jo)] + steps)
+}
+
+test "they agree wherever a pad report comes among an exchange's doubt and reviews" {
+  set_time_limit(5m)
+  looking: Action = :look(0, each(Page.all))
+  var steps: List<Action> = [
+    looking,
+    :doubt(0, :jo),
+    :decide(0, :legal),
+    looking,
+    :unaware_review(0, :early, Seen { pad_report: true }),
+    :unaware_review(0, :early, Seen { doubt: true }),
+    :decide(0, :legal),
+    :unaware_review(0, :legal, Seen {}),
+  ]
+  steps.insert(each(0..=steps.size), :report_pad(0, :neither, :jo))
+  steps.extend([:on_event(:make_final(:eels)), looking, :decide(0, :early)])
+  steps.extend([:report_pad(0, :touch, :hana), :on_event(:make_final(:eels))])
+  play(steps, [:record(:eels, 1, :left_early_by(4), :jo), :on_event(:finish(:eels, :slow))])
 }
 
 test "they agree on each kind of readings that's sent after each other kind" {

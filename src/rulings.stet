@@ -61,13 +61,16 @@ pub fn Readings.is_late_pad_report(self, first: Readings) -> Bool {
     and (@touch is none or @touch == first.touch)
 }
 
-// Any recording with a good pad can be reported failed, with its touch or without, and nothing else
-// is such a report.
+// Any recording with a good pad can be reported failed, with either of its times, both or neither,
+// and nothing else is such a report.
 claim every first: Readings, later: Readings {
-  with_touch = Readings { ..first, pad_failed: true }
+  whole = Readings { ..first, pad_failed: true }
   later.is_late_pad_report(first)
     == (not first.pad_failed
-      and (later == with_touch or later == Readings { ..with_touch, touch: none }))
+      and (later == whole
+        or later == Readings { ..whole, touch: none }
+        or later == Readings { ..whole, departure: none }
+        or later == Readings { pad_failed: true }))
 }
 
 // What a referee finds.
