@@ -11,7 +11,7 @@ None.
 5. The scoreboard never disqualifies or clears a team on an exchange that's unrecorded or still waiting for a referee.
 6. Once the head referee has signed out the tablets, only the one that they used still works.
 7. A doubt that was accepted is never settled by a review whose referee hadn't seen it, however the two are timed.
-8. Once a late pad report is accepted, that exchange neither disqualifies nor clears its team until a referee has decided it.
+8. Until its event is final, a late pad report always reaches a referee. That exchange then neither disqualifies nor clears its team until a review that has seen the report, however they're timed.
 9. The first readings and their ruling never change.
 10. While an event is final, its export never changes, however requests are timed.
 11. Only a legal relay has a place, and never behind a slower one.
@@ -31,15 +31,17 @@ None.
 - Exchange 1 is from leg 1 to leg 2. Its two times come from one clock, which may start anywhere. Times and tolerances are from 0 to fifteen digits.
 - A time of 0 is a real time, and not a missing or failed reading.
 - A missing block reading goes to a referee, as a missing pad reading does.
-- Doubtful means referred, or doubted by an official. A close margin isn't doubtful by itself.
+- Doubtful means referred, doubted by an official, or held by a late pad report. A close margin isn't doubtful by itself.
 - A referee may find an exchange early after a failed pad, with a reason. Its own ruling stays `referred`, or stays as it first was if the failure came in a late pad report.
 - An exchange is recorded once. The same readings may be sent again, and different ones get 409 `already_recorded`, unless they're a late pad report. A reply of 200 only ever carries the readings that were sent. The cure for a mistyped time is to doubt the ruling, so that a referee decides it.
-- A recording is a *late pad report* when the exchange was recorded without `pad_failed`, and the new one has `pad_failed` true, the same departure, and the same touch or none. It doubts the exchange in the sender's name, with the reason "The pad was reported failed.", and gets 202 with the exchange as it's now stored.
-- If the exchange already has a doubt in those words, a late pad report gets 202 and changes nothing, even after a review. Otherwise it's refused as a doubt would be: 409 `already_reviewed` after a review, or else 409 `already_doubted` after another doubt.
+- A recording is a *late pad report* when the exchange was recorded without `pad_failed`, and the new one has `pad_failed` true. It may leave out either time or both, and a time that it gives must be the recorded one. It gets 202 with the exchange as it's now stored, which names the first sender in `pad_reported_by`. A repeat, by anyone, changes nothing, even after a review.
+- With no earlier doubt or review, the report doubts the exchange in the sender's name, with the reason "The pad was reported failed.". Otherwise the doubt and the reviews are kept, and the exchange is waiting until its next review.
+- A doubt that an official writes in those same words isn't a report. But one that was saved before exchanges had `pad_reported_by` counts as one, since the two were stored alike.
 - An exchange can be doubted once, and not after a review. A doubt can't be withdrawn. A referee may review any exchange until its event is final, and the latest review counts. Upholding a ruling needs a reason too.
 - A review gets 409 `already_reviewed` if its `reviews_seen` is wrong, as when the exchange has gained one since the referee looked at it. It may also get 409 if its referee is removed at that moment.
 - If `reviews_seen` is right, the first review of a doubted exchange gets 409 `doubt_not_seen` unless it has `doubt_seen` true, and the exchange goes on waiting. Left out, `doubt_seen` is false, and for any other review it makes no difference.
-- A decision on the page has seen the doubt if that page showed it. If not, the refusal says that a doubt has come in since, and links to the list's first page, or to the event's page if it was made there.
+- The first review after a late pad report that didn't become the doubt gets 409 `pad_report_not_seen` unless it has `pad_report_seen` true. That check comes last. Left out, the field is false, and for any other review it makes no difference.
+- A card, on either page, shows its exchange's doubt, reviews and late pad report, and a decision from it has seen just those. If one has come in since, the refusal says so, and links to the list's first page, or to the event's page if it was made there.
 - The referees' page shows only what's waiting, 50 at a time, and links to the results and the events of the ten newest meets. An early ruling that has no review is decided on its event's page. Other rulings are overruled through the JSON route.
 
 **Finishes**

@@ -45,11 +45,11 @@ The roles are `judge`, `referee` and `head_referee`, and each includes those bef
 | `POST /meets/:id/relays` | referee | `event`, `heat`, `lane`, `team`, and `legs` if not 4 |
 | `PATCH /relays/:id` | referee | One or more of `event`, `heat`, `lane` and `team`. Corrects the entry, unless that would change a final event |
 | `GET /meets`, `GET /meets/:id/relays` | judge | Lists them |
-| `PUT /relays/:id/exchanges/:number` | judge | `touch` and `departure`, each left out if missing, and `pad_failed` if it did. Adding `pad_failed` to readings that are already recorded doubts the ruling, and gets 202 |
-| `GET /relays/:id/exchanges`, `GET /exchanges/:id` | judge | The readings, the original `ruling`, the `reviews`, and the `standing` that counts now |
+| `PUT /relays/:id/exchanges/:number` | judge | `touch` and `departure`, each left out if missing, and `pad_failed` if it did. Sending `pad_failed` for an exchange that's already recorded, with its times or without, holds it for a referee, and gets 202 |
+| `GET /relays/:id/exchanges`, `GET /exchanges/:id` | judge | The readings, the original `ruling`, the `reviews`, any `doubt` or `pad_reported_by`, and the `standing` that counts now |
 | `POST /exchanges/:id/doubt` | judge | `reason`. Holds the ruling for a referee |
 | `GET /waiting`, `GET /review` | referee | What waits for a referee, as JSON or as a page |
-| `POST /exchanges/:id/reviews` | referee | `verdict` (`legal` or `early`), `reason`, `reviews_seen` if it has reviews already, and `doubt_seen` if the referee was shown its doubt |
+| `POST /exchanges/:id/reviews` | referee | `verdict` (`legal` or `early`), `reason`, `reviews_seen` if it has reviews already, `doubt_seen` if the referee was shown its doubt, and `pad_report_seen` if they were shown that its pad was reported failed |
 | `GET /meets/:id/results.csv` | referee | `event,heat,lane,team,result,early_exchanges` |
 | `PUT /relays/:id/finish` | judge | `time`, or `no_time` (`scratched` or `did_not_finish`) |
 | `POST /relays/:id/finish/corrections` | referee | `time` or `no_time`, `reason`, and `corrections_seen` if it has corrections already |
@@ -74,8 +74,8 @@ The proofs stop at the database. Where a rule below says that something is saved
 **The rules** (src/rulings.stet)
 - With two good readings, an exchange is ruled early exactly when touch minus departure exceeds the tolerance, and is otherwise legal. A swimmer who waits for the touch is never ruled early, and leaving later never makes an exchange early.
 - First readings with a missing time or a failed pad are always referred, and nothing else is.
-- A second recording is a *late pad report* exactly when it repeats the first and adds `pad_failed`. It may leave out the touch.
-- An exchange counts as its referee found. Until it has a review, a referred or doubted one is *waiting*, and counts as neither legal nor early. Any other counts as it was ruled.
+- A second recording is a *late pad report* exactly when it repeats the first and adds `pad_failed`. It may leave out either time, or both.
+- An exchange is *waiting*, and counts as neither legal nor early, from a late pad report until its next review. So is a referred or doubted one that has no review. Any other counts as its referee found, or else as it was ruled. That the lists' and exports' statements find such a report is only tested.
 - A relay is disqualified exactly when one of its exchanges counts as early.
 
 **Correcting an entry** (src/meets.stet)
@@ -84,14 +84,14 @@ The proofs stop at the database. Where a rule below says that something is saved
 
 **Recording** (src/exchanges.stet)
 - An exchange is saved with the readings that were sent, the sender's name, and the ruling that its meet's tolerance gives.
-- Word of a failed pad is never accepted and then dropped: the exchange either has `pad_failed`, or is doubted for it. Such a report can be refused, as NOTES.md says.
-- A recording only doubts an exchange if it's a late pad report, and does so in the sender's name.
+- Word of a failed pad is never accepted and then dropped: the exchange has `pad_failed`, or has a late pad report already, or is saved with this one. That a report is always accepted until its event is final is only tested.
+- The first late pad report is saved in the sender's name, and leaves the exchange waiting, whatever doubt or reviews it has. Its readings, its ruling and an earlier doubt stay as they were.
 
 **Reviewing, and correcting a finish** (src/reviews.stet, src/finishes.stet)
 - An accepted review is saved for that exchange, with the referee's name and the verdict and reason that they sent.
 - An accepted correction is saved for that relay, with the referee's name and the finish and reason that they sent.
 - That these two save nothing else isn't proved.
-- The first review of a doubted exchange is never saved without `doubt_seen`. That the page only sends this where it showed the doubt is only tested. A tablet's app is taken at its word, so it must do the same.
+- The first review of a doubted exchange is never saved without `doubt_seen`, nor the first after any other late pad report without `pad_report_seen`. That a card only sends these for what it showed is only tested. A tablet's app is taken at its word, so it must do the same.
 
 **The meet's export** (src/scoreboard.stet)
 - Each relay gets one row, with its event, heat, lane and team. Its result is the first of these that fits:
@@ -117,14 +117,14 @@ The proofs stop at the database. Where a rule below says that something is saved
 
 ### Checked by the compiler
 - A statement can only add or change an entry, add a review or a correction, or make an event final, if its code was given a referee. It can only add a meet or an official, or reopen an event, if it was given the head referee. The exceptions are changing one's own password, and appointing the head referee at startup.
-- Only the one function that checks `reviews_seen` and `doubt_seen` can add a review.
+- Only the one function that checks what its referee has seen can add a review.
 - Only the one function that checks that an event is settled can make it final.
 - Only the two sign-in routes begin a session, and only they use a name's limited attempts to sign in.
 
 ### Checked at run time
 **By the database, on each write from any program** (src/database.stet). A rule that was added later doesn't go back over the rows that were already there.
 - An exchange's ruling is the one that its readings and its meet's tolerance give, so a missing or failed reading can only be stored as referred. Its number is one that its relay has, and isn't used twice.
-- A meet's tolerance, a relay's id, meet and legs, an exchange's readings and ruling, a doubt, and a review with its referee and reason can't be changed. No relay, exchange, doubt or review can be deleted.
+- A meet's tolerance, a relay's id, meet and legs, an exchange's readings and ruling, a doubt, a late pad report, and a review with its referee and reason can't be changed. No relay, exchange, doubt or review can be deleted.
 - No two of a meet's relays have the same event, heat and lane.
 - A review is in the name of someone who is a referee at that time, and is next in line for its exchange. A doubt can't come after a review.
 - A relay has one first finish. It and each correction have exactly one of a time above 0 and `no_time`, and can't be changed or deleted. A correction has a reason, and is next in line.
@@ -139,7 +139,7 @@ The proofs stop at the database. Where a rule below says that something is saved
 
 ### Only tested
 - **What's shown.** After each of a generated series of recordings, late pad reports, doubts, reviews, finishes, corrections of finishes and entries, makings final and reopenings, some from pages that were left open, every exchange's report, the waiting list, the pages and both exports are compared with a plain model (src/model.tests). Every page of the waiting list leads to all that's waiting.
-- **Late reports.** When a doubt or a late pad report races a review that hasn't seen it, only one side is accepted. A late pad report can be sent again after a lost reply (src/late_reports.tests, src/reviews.tests).
+- **Late reports.** When a doubt races a review that hasn't seen it, only one side is accepted. When a late pad report does, the report is accepted, and the exchange is left waiting. A report can be sent again after a lost reply, and one that an older build saved still counts (src/late_reports.tests, src/reviews.tests).
 - **Corrected entries.** A relay's exchanges, doubts, reviews and finish read the same afterward. When relays race for a lane, one gets it and the others get `lane_taken`. Corrections of different fields, and recordings, that come at once are all saved (src/entries.tests, and on the built server in test/entry_races.py).
 - **Final results.** Each kind of change gets `event_final` in a final event, and a repeat still succeeds. When one races the making final, it's either refused, or is saved first and then counts, so a final export never changes (src/finality.tests, and on the built server in test/largest_event.py and test/entry_races.py).
 - **Roles.** Every route is tried as each role, but for the three that sign tablets out, which have scenes of their own. That only a referee exports results rests on these tests.

@@ -296,5 +296,32 @@ pub Migrations is db.Schema {
         """,
     ),
     db_rules.drop("relay_is_fixed"),
+    // Until this step, a late pad report was only kept as a doubt in these words. The column starts
+    // as a generated one, since `final_event_is_fixed` would refuse an update that filled it.
+    db.step(
+      "add_exchange_pad_report",
+      """
+        alter table exchange add column pad_reported_by text generated always as
+          (case when doubt = 'The pad was reported failed.' and not pad_failed then doubted_by end)
+          stored;
+        alter table exchange
+          alter column pad_reported_by drop expression,
+          add foreign key (pad_reported_by) references official,
+          add column reviews_before_pad_report int check (reviews_before_pad_report >= 0),
+          add check (reviews_before_pad_report is null or pad_reported_by is not null);
+        drop index exchange_for_review;
+        create index exchange_for_review on exchange (id)
+          where ruling = 'referred' or doubt is not null or pad_reported_by is not null
+        """,
+    ),
+    db_rules.on_update(
+      "pad_report_is_kept",
+      "exchange",
+      """
+        old.pad_reported_by is null
+        or (new.pad_reported_by, new.reviews_before_pad_report)
+          is not distinct from (old.pad_reported_by, old.reviews_before_pad_report)
+        """,
+    ),
   ]
 }

@@ -1,7 +1,7 @@
 // The pages that list a meet's events, and where referees settle an event and make it final.
 import error
 import markup
-import server/db { Page, Tx }
+import server/db { Tx }
 import server/http { Response }
 import server/owned
 import server/row_ids { Id }
@@ -13,8 +13,8 @@ import ./finality { Status }
 import ./meets { Event, Number }
 import ./placings { Line }
 import ./results
-import ./review_page { Decision, back_link, respond }
-import ./reviews { Waiting }
+import ./review_page { Card, Decision, back_link, respond }
+import ./reviews
 import ./rulings { FinishTime }
 import ./scoreboard { Swim }
 
@@ -57,6 +57,7 @@ fn show_event(
   status = finality.find_status(referee.caller, edit tx, event)
   swims = results.find_swims(referee.caller, edit tx, event)
   undecided = reviews.list_undecided(referee, edit tx, event, paging.page())
+  cards = review_page.find_cards(referee, edit tx, undecided.items)
   respond(
     200,
     "{meet.name}, event {number}",
@@ -64,7 +65,7 @@ fn show_event(
       <p>These results are <strong>{status.name}</strong>.</p>
       {results_table(placings.lines(swims))}
       {next_step(event, status, swims)}
-      {cards(event, undecided, is_first_page: paging.page().after is none)}
+      {queue(event, cards, undecided.next, is_first_page: paging.page().after is none)}
       <p><a href='/meets/{meet_id.value}/events/{number}/results.csv'>Results for the scoreboard</a></p>
       <p><a href='/review/meets/{meet_id.value}'>All of the meet's events</a></p>{back_link}
       """,
@@ -166,7 +167,7 @@ fn needs_item(swim: Swim) -> Html? {
   item
 }
 
-fn cards(event: Event, undecided: Page<Waiting>, is_first_page: Bool) -> Html {
+fn queue(event: Event, cards: [Card], next: Str?, is_first_page: Bool) -> Html {
   (meet, number) = (event.meet_id.value, event.number)
   earlier: Html = if is_first_page {
     ""
@@ -174,22 +175,22 @@ fn cards(event: Event, undecided: Page<Waiting>, is_first_page: Bool) -> Html {
     "<p><a href='/review/meets/{meet}/events/{number}'>Earlier exchanges</a></p>"
   }
 
-  later: Html = if undecided.next is some(next) {
-    "<p><a href='/review/meets/{meet}/events/{number}?after={next}'>Later exchanges</a></p>"
+  later: Html = if next is some(after) {
+    "<p><a href='/review/meets/{meet}/events/{number}?after={after}'>Later exchanges</a></p>"
   } else {
     ""
   }
 
-  "{earlier}{undecided.items.map(item => card(event, item))}{later}"
+  "{earlier}{cards.map(card => article(event, card))}{later}"
 }
 
-fn card(event: Event, undecided: Waiting) -> Html {
-  (meet, id) = (event.meet_id.value, undecided.exchange.id.value)
+fn article(event: Event, card: Card) -> Html {
+  (meet, id) = (event.meet_id.value, card.waiting.exchange.id.value)
   """
     <article>
-      {review_page.describe_exchange(undecided)}
+      {review_page.describe_exchange(card)}
       <form method="post" action="/review/meets/{meet}/events/{event.number}/exchanges/{id}">
-        {review_page.decision_fields(undecided.exchange)}
+        {review_page.decision_fields(card)}
       </form>
     </article>
     """

@@ -20,7 +20,7 @@ pub fn add_routes(edit router: http.Router<Text>) {
 }
 
 // Exchange number n is from leg n to the next one.
-pub data Exchange is Json, Row {
+pub data Exchange is Row {
   id: Id<Exchanges>,
   relay_id: Id<Relays>,
   number: Int,
@@ -30,7 +30,12 @@ pub data Exchange is Json, Row {
   recorded_at: Moment,
   doubt: Text?,  // Why an official asked for a review.
   doubted_by: Text?,
+  pad_reported_by: Text?,  // Who sent the first late pad report.
+  reviews_before_pad_report: Int?,  // It's none if that report became the exchange's doubt.
 }
+
+pub Exchange is Json { skip reviews_before_pad_report }
+pub Exchange is row_ids.Searchable
 
 pub data Review is Json, Row {
   id: Id<Reviews>,
@@ -43,11 +48,23 @@ pub data Review is Json, Row {
 // An exchange as it was recorded, with each review of it, oldest first.
 pub data Report is Json { exchange: Flat<Exchange>, reviews: List<Review>, standing: Standing }
 
+// Whether a late pad report came after a doubt or a review, and no review has followed it.
+pub fn Exchange.has_open_pad_report(self, reviews: [Review]) -> Bool {
+  @reviews_before_pad_report == some(reviews.size)
+}
+
+fn Exchange.standing(self, reviews: [Review]) -> Standing {
+  verdict = reviews.last()?.verdict
+  rulings.standing(@ruling, @doubt is not none, verdict, @has_open_pad_report(reviews))
+}
+
+pub fn find_reviews(official: Official, edit tx: Tx, id: Id<Exchanges>) -> List<Review> {
+  tx.all<Review>("select * from {access.reviews(official)} where exchange_id = {id} order by number")
+}
+
 fn report_on(official: Official, edit tx: Tx, take exchange: Exchange) -> Report {
-  reviews = tx.all<Review>("""
-    select * from {access.reviews(official)} where exchange_id = {exchange.id} order by number
-    """)
-  standing = rulings.standing(exchange.ruling, exchange.doubt is not none, reviews.last()?.verdict)
+  reviews = find_reviews(official, edit tx, exchange.id)
+  standing = exchange.standing(reviews)
   Report { exchange: Flat(exchange), reviews, standing }
 }
 
@@ -75,28 +92,50 @@ pub fn add_doubt(official: Official, edit tx: Tx, id: Id<Exchanges>, reason: Str
   find_report(official, edit tx, id)
 }
 
-// A repeated report is known by these words, so they have to match those that are stored.
 const pad_doubt: Str = "The pad was reported failed."
+
+// The exchange once `sender` has sent its first late pad report.
+fn Exchange.with_pad_report(self, sender: Str, reviews: [Review]) -> Exchange {
+  // Whatever came before, it waits for a referee, and names the sender.
+  claim result.standing(reviews) == :waiting and result.pad_reported_by == sender
+
+  // It only becomes the doubt if it's the first word against the ruling. Nothing else changes.
+  claim if @doubt is none and reviews.is_empty() {
+    result.doubt == pad_doubt and result.doubted_by == sender
+  } else {
+    result.doubt == @doubt and result.doubted_by == @doubted_by
+  }
+
+  claim (result.id, result.readings, result.ruling) == (@id, @readings, @ruling)
+
+  reported = Exchange { ..self, pad_reported_by: sender }
+  if @doubt is none and reviews.is_empty() {
+    Exchange { ..reported, doubt: pad_doubt, doubted_by: sender }
+  } else {
+    Exchange { ..reported, reviews_before_pad_report: reviews.size }
+  }
+}
 
 // Whether recording these would only repeat the first readings, or the late pad report.
 fn Exchange.already_has(self, readings: Readings) -> Bool {
-  readings == @readings or (readings.is_late_pad_report(@readings) and @doubt == pad_doubt)
+  readings == @readings
+    or (readings.is_late_pad_report(@readings) and @pad_reported_by is not none)
 }
 
 // A late pad report's reply has the first readings, so it's told apart by its status.
-type Recording = ruled(Report) | pad_doubted(Report)
+type Recording = ruled(Report) | pad_reported(Report)
 
 Recording is Reply {
   fn respond(take self) -> Response {
     match take self {
       :ruled(report) => Reply.respond(report)
-      :pad_doubted(report) => Accepted(report).respond()
+      :pad_reported(report) => Accepted(report).respond()
     }
   }
 }
 
 // An exchange is recorded once. A tablet may send the same readings again, as when it loses a
-// reply, or report that the pad failed, which doubts the exchange.
+// reply, or report that the pad failed, which holds the exchange for a referee.
 fn record_exchange(
   official: Official,
   edit tx: Tx,
@@ -124,17 +163,19 @@ fn record_exchange(
   claim if succeeds and readings.pad_failed {
     any save_once(_, _, _, _, _, _) returned stored {
       stored.readings.pad_failed
-        or stored.doubt == pad_doubt
-        or any add_doubt(_, _, id, _) returned _ { id == stored.id }
+        or stored.pad_reported_by is not none
+        or Tx.save<Exchanges, sql.Everyone, Exchange>(_, _, stored, _) returned _
     }
   }
 
-  // Only a late pad report doubts the exchange, and it does so in the sender's name.
-  claim before add_doubt(by, _, id, reason) {
-    by.id == official.id
-      and reason == pad_doubt
-      and any save_once(_, _, _, _, _, _) returned stored {
-        id == stored.id and readings.is_late_pad_report(stored.readings)
+  // Only the first late pad report changes a stored exchange. It does so in the sender's name, and
+  // leaves it waiting after all the reviews that it has.
+  claim before Tx.save<Exchanges, sql.Everyone, Exchange>(_, _, was, now) {
+    save_once(_, _, _, _, _, _) returned was
+      and readings.is_late_pad_report(was.readings)
+      and was.pad_reported_by is none
+      and any find_reviews(_, _, id) returned reviews {
+        id == was.id and now == was.with_pad_report(official.id, reviews)
       }
   }
 
@@ -150,8 +191,12 @@ fn record_exchange(
   ruling = rulings.rule(readings, meet.tolerance)
   saved = save_once(official, edit tx, relay_id, number, readings, ruling)
   if readings.is_late_pad_report(saved.readings) {
-    if saved.doubt == pad_doubt { return :pad_doubted(report_on(official, edit tx, saved)) }
-    return :pad_doubted(add_doubt(official, edit tx, saved.id, pad_doubt))
+    if saved.pad_reported_by is none {
+      reported = saved.with_pad_report(official.id, find_reviews(official, edit tx, saved.id))
+      tx.save(access.exchanges(official), saved, reported)
+    }
+
+    return :pad_reported(find_report(official, edit tx, saved.id))
   }
 
   if saved.readings != readings {

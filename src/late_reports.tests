@@ -1,10 +1,15 @@
 // What an official reports after an exchange was recorded has to reach a referee.
 import json
 import keys { FakeKeys }
+import sql
 import tasks
+import server/db { Schema }
 import server/scenarios
+import server/test_db
+import ./database
+import ./main
 import ./scenes {
-  Pool, add_official, is_conflict, try_doubt, try_final, try_form, try_form_at, try_reopen,
+  Pool, add_official, breaks, is_conflict, try_doubt, try_final, try_form, try_form_at, try_reopen,
   try_review, with_pool,
 }
 
@@ -254,5 +259,51 @@ test "a tablet that loses the reply to a late pad report can send it again" {
     again = tablet.put(path, pad_report)
     expect again.status() == 202 and again.text_at("doubted_by") == "hana"
     expect exported(pool) == "pending,"
+  })
+}
+
+// ## What the database keeps
+
+test "the database refuses to alter or clear a late pad report" {
+  with_pool(pool => {
+    pike = pool.swim(1, 1, 4, "Pike", 10320, first_times)
+    expect try_review(pool.referee, pike.exchange, "early").status() == 201
+    expect pool.record(pike.relay, 1, bare_report).status() == 202
+    changes: List<sql.Statement> = [
+      "update exchange set pad_reported_by = null, reviews_before_pad_report = null",
+      "update exchange set pad_reported_by = 'ray'",
+      "update exchange set reviews_before_pad_report = 0",
+    ]
+    for change in changes { expect breaks("pad_report_is_kept", change) }
+  })
+}
+
+test "a report that an older build kept as a doubt still counts as one, even in a final event" {
+  older = database.Migrations.steps[..37]  // Those before `add_exchange_pad_report`.
+  rows: List<Sql> = [
+    "insert into official values ('jim', 'judge', null), ('rae', 'referee', 'a hash')",
+    "insert into meet (name, tolerance) values ('Gala', 3)",
+    "insert into relay (meet_id, event, heat, lane, team, legs) values (1, 1, 1, 4, 'Pike', 3)",
+    """
+      insert into exchange
+        (relay_id, number, touch, departure, pad_failed, ruling, recorded_by, doubt, doubted_by)
+      values (1, 1, 2540, 2500, false, 'early', 'rae', 'The pad was reported failed.', 'jim'),
+        (1, 2, 2540, 2500, false, 'early', 'rae', 'Looked close', 'jim')
+      """,
+    """
+      insert into review (exchange_id, number, verdict, reason, referee)
+      select id, 1, 'early', 'Seen on video', 'rae' from exchange
+      """,
+    """
+      insert into status_change (meet_id, event, number, action, referee)
+      values (1, 1, 1, 'made_final', 'rae')
+      """,
+  ]
+  test_db.run(main.main, older, settings: scenes.settings, inserts: rows, () => {
+    hana = scenes.sign_in("hana")
+    repeated = hana.put("/relays/1/exchanges/1", bare_report)
+    expect repeated.status() == 202 and repeated.text_at("pad_reported_by") == "jim"
+    expect repeated.text_at("standing") == "early"
+    expect is_conflict(hana.put("/relays/1/exchanges/2", bare_report), "event_final")
   })
 }

@@ -64,7 +64,10 @@ fn find_recorded(official: Official, edit tx: Tx, relays: sql.Rows<Relays>) -> L
   tx.all<Recorded>("""
     select relay_id, number, ruling, doubt is not null as is_doubted,
       (select verdict from {access.reviews(official)} where exchange_id = exchange.id
-        order by review.number desc limit 1) as latest_verdict
+        order by review.number desc limit 1) as latest_verdict,
+      reviews_before_pad_report is not null and reviews_before_pad_report =
+        (select count(*) from {access.reviews(official)} where exchange_id = exchange.id)
+        as has_open_pad_report
     from {access.exchanges(official)}
     join {relays} on relay.id = exchange.relay_id
     """)

@@ -3,14 +3,14 @@
 import error
 import markup
 import server/account { Password }
-import server/db { Page, Tx }
+import server/db { Tx }
 import server/http { Anyone, NoLimit, Request, Response }
 import server/page
 import server/row_ids { Id }
 import server/session
 import server/verbs { Verbs }
 import ./access { Exchanges, HeadReferee, Official, Referee, Role }
-import ./exchanges { Exchange }
+import ./exchanges { Review }
 import ./meets { Meet }
 import ./reviews { NewReview, Reason, Waiting }
 import ./rulings { Hundredths, Verdict }
@@ -32,17 +32,40 @@ pub fn has_path(path: Str) -> Bool { path == "/review" or path.starts_with("/rev
 
 fn show_waiting(referee: Referee, edit tx: Tx, paging: reviews.Paging) -> Response {
   is_first_page = paging.page().after is none
-  waiting = queue(reviews.list_waiting(referee, edit tx, paging), is_first_page)
+  listed = reviews.list_waiting(referee, edit tx, paging)
+  waiting = queue(find_cards(referee, edit tx, listed.items), listed.next, is_first_page)
   results = result_links(meets.latest_meets(referee.caller, edit tx))
   respond(200, "Waiting for review", "{waiting}{results}{session_forms(referee.caller)}")
 }
 
-pub data Decision is http.Form { verdict: Verdict, reason: Reason, doubt_seen: Bool }
+// What a page shows of an exchange that a referee has to decide.
+pub data Card { waiting: Waiting, reviews: List<Review> }
 
-// A page only shows exchanges that have no review, so this is refused if one has come since.
-// A form has `doubt_seen` only if its card showed the doubt.
+pub fn find_cards(referee: Referee, edit tx: Tx, items: [Waiting]) -> List<Card> {
+  items.map(waiting => {
+    // Only a late pad report brings back an exchange that has reviews.
+    if waiting.exchange.reviews_before_pad_report is none { return Card { waiting, reviews: [] } }
+    Card { waiting, reviews: exchanges.find_reviews(referee.caller, edit tx, waiting.exchange.id) }
+  })
+}
+
+// Apart from the verdict and the reason, these are hidden fields that say what the card showed.
+pub data Decision is http.Form {
+  verdict: Verdict,
+  reason: Reason,
+  reviews_seen: Size = 0,
+  doubt_seen: Bool,
+  pad_report_seen: Bool,
+}
+
 pub fn Decision.review(self) -> NewReview {
-  NewReview { verdict: @verdict, reason: @reason, reviews_seen: 0, doubt_seen: @doubt_seen }
+  NewReview {
+    verdict: @verdict,
+    reason: @reason,
+    reviews_seen: @reviews_seen,
+    doubt_seen: @doubt_seen,
+    pad_report_seen: @pad_report_seen,
+  }
 }
 
 fn decide(referee: Referee, edit tx: Tx, id: Id<Exchanges>, decision: Decision) -> Response {
@@ -98,39 +121,45 @@ pub fn respond(status: u16, title: Str, content: Html) -> Response {
     """)
 }
 
-fn queue(waiting: Page<Waiting>, is_first_page: Bool) -> Html {
+fn queue(cards: [Card], next: Str?, is_first_page: Bool) -> Html {
   earlier: Html = if is_first_page { "" } else { "<p><a href='/review'>Earlier exchanges</a></p>" }
-  if waiting.items.is_empty() {
+  if cards.is_empty() {
     if is_first_page { return "<p>No exchanges are waiting.</p>" }
     return "<p>Earlier exchanges may still be waiting.</p>{earlier}"
   }
 
-  more: Html = if waiting.next is some(next) {
-    "<p><a href='/review?after={next}'>Later exchanges</a></p>"
+  more: Html = if next is some(after) {
+    "<p><a href='/review?after={after}'>Later exchanges</a></p>"
   } else {
     ""
   }
 
-  "{earlier}{waiting.items.map(card)}{more}"
+  "{earlier}{cards.map(article)}{more}"
 }
 
-fn card(waiting: Waiting) -> Html {
+fn article(card: Card) -> Html {
   """
     <article>
-      {describe_exchange(waiting)}
-      <form method="post" action="/review/exchanges/{waiting.exchange.id.value}">
-        {decision_fields(waiting.exchange)}
+      {describe_exchange(card)}
+      <form method="post" action="/review/exchanges/{card.waiting.exchange.id.value}">
+        {decision_fields(card)}
       </form>
     </article>
     """
 }
 
-pub fn describe_exchange(waiting: Waiting) -> Html {
-  exchange = waiting.exchange
+pub fn describe_exchange(card: Card) -> Html {
+  (waiting, exchange) = (card.waiting, card.waiting.exchange)
   readings = exchange.readings
   failed = if readings.pad_failed { " (pad failed)" } else { "" }
   doubt: Html = if exchange.doubt is some(reason) and exchange.doubted_by is some(official) {
     "<p>Doubted by {official}: <q>{reason}</q></p>"
+  } else {
+    ""
+  }
+
+  pad_report: Html = if exchange.pad_reported_by is some(official) {
+    "<p><b>Pad reported failed by {official}.</b></p>"
   } else {
     ""
   }
@@ -145,21 +174,22 @@ pub fn describe_exchange(waiting: Waiting) -> Html {
       <div><dt>Tolerance</dt><dd>{seconds(waiting.tolerance)}</dd></div>
       <div><dt>Ruling</dt><dd>{exchange.ruling.name}</dd></div>
     </dl>
-    {doubt}
+    {doubt}{card.reviews.map(describe_review)}{pad_report}
     """
 }
 
-// These say that any doubt was seen, so they always go with `describe_exchange`. The verdict is a
-// choice, and not two buttons, since the Enter key would press the first of those.
-pub fn decision_fields(exchange: Exchange) -> Html {
-  doubt_seen: Html = if exchange.doubt is none {
-    ""
-  } else {
-    "<input type='hidden' name='doubt_seen' value='true'>"
-  }
+fn describe_review(review: Review) -> Html {
+  "<p>Found {review.verdict.name} by {review.referee}: <q>{review.reason}</q></p>"
+}
 
+// These say that all of the card was seen, so they always go with `describe_exchange`. The verdict
+// is a choice, and not two buttons, since the Enter key would press the first of those.
+pub fn decision_fields(card: Card) -> Html {
+  exchange = card.waiting.exchange
   """
-    {doubt_seen}
+    <input type='hidden' name='reviews_seen' value='{card.reviews.size}'>
+    <input type='hidden' name='doubt_seen' value='{exchange.doubt is not none}'>
+    <input type='hidden' name='pad_report_seen' value='{exchange.pad_reported_by is not none}'>
     <label><input type="radio" name="verdict" value="legal" required> Legal</label>
     <label><input type="radio" name="verdict" value="early" required> Early</label>
     <label>Reason <input name="reason" maxlength="1000" required></label>

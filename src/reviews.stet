@@ -44,20 +44,27 @@ pub data Waiting is Json, Row {
 
 pub type Paging = owned.Wanted<50>
 
+// Those that have no review, or none since their late pad report.
 fn unreviewed(official: Official, relays: sql.Rows<Relays>) -> sql.Rows<Waiting> {
   """
     select meet.name as meet, tolerance, event, heat, lane, team, exchange.*
     from {access.exchanges(official)}
     join {relays} on relay.id = exchange.relay_id
     join {access.meets(official)} on meet.id = relay.meet_id
-    where not exists (select 1 from {access.reviews(official)} where exchange_id = exchange.id)
+    where not exists (select 1 from {access.reviews(official)}
+      where exchange_id = exchange.id
+        and review.number > coalesce(exchange.reviews_before_pad_report, 0))
     """
 }
 
 // Oldest first. The condition has to pick just those that `rulings.standing` calls waiting.
 pub fn list_waiting(referee: Referee, edit tx: Tx, paging: Paging) -> Page<Waiting> {
   rows = unreviewed(referee.caller, access.relays(referee.caller))
-  tx.page<Waiting>(rows.where("ruling = 'referred' or doubt is not null"), "id", paging.page())
+  tx.page<Waiting>(
+    rows.where("ruling = 'referred' or doubt is not null or pad_reported_by is not null"),
+    "id",
+    paging.page(),
+  )
 }
 
 // The condition has to pick just those that `Recorded.needs_decision` does.
@@ -69,20 +76,21 @@ pub fn list_undecided(
 ) -> Page<Waiting> {
   rows = unreviewed(referee.caller, meets.relays_in(referee.caller, event))
   tx.page<Waiting>(
-    rows.where("ruling <> 'legal' or doubt is not null"),
+    rows.where("ruling <> 'legal' or doubt is not null or pad_reported_by is not null"),
     "heat, lane, number",
     wanted,
   )
 }
 
-// `reviews_seen` and `doubt_seen` say what the exchange had when the referee looked at it, so that
-// nobody overrules a colleague or settles a doubt without knowing. A Bool is enough for the doubt,
-// since an exchange has at most one, and it never changes.
+// The last three fields say what the exchange had when the referee looked at it, so that nobody
+// overrules a colleague, or settles a doubt or a late pad report, without knowing. A Bool is enough
+// for each of those two, since an exchange has at most one, and it never changes.
 pub data NewReview is Json {
   verdict: Verdict,
   reason: Reason,
   reviews_seen: Size = 0,
   doubt_seen: Bool = false,
+  pad_report_seen: Bool = false,
 }
 
 data ReviewRow is Row {
@@ -116,6 +124,15 @@ pub fn review_exchange(
     }
   }
 
+  // So is a late pad report that came after a doubt or a review.
+  claim before Tx.insert(_, _, _) {
+    any exchanges.find_report(_, _, asked) returned found {
+      asked == id
+        and (new.pad_report_seen
+          or found.exchange.value.reviews_before_pad_report != some(found.reviews.size))
+    }
+  }
+
   claim if succeeds { Tx.insert.calls.size == 1 }
 
   report = exchanges.find_report(referee.caller, edit tx, id)
@@ -130,6 +147,13 @@ pub fn review_exchange(
 
   if earlier == 0 and report.exchange.value.doubt is not none and not new.doubt_seen {
     fail error.conflict("a doubt has come in since you saw that exchange", code: "doubt_not_seen")
+  }
+
+  if report.exchange.value.has_open_pad_report(report.reviews) and not new.pad_report_seen {
+    fail error.conflict(
+      "the pad has been reported failed since you saw that exchange",
+      code: "pad_report_not_seen",
+    )
   }
 
   tx.insert(access.reviews_to_add(referee), ReviewRow {

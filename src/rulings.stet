@@ -57,8 +57,8 @@ claim every readings: Readings, later: Hundredths, tolerance: Hundredths {
 pub fn Readings.is_late_pad_report(self, first: Readings) -> Bool {
   @pad_failed
     and not first.pad_failed
-    and @departure == first.departure
     and (@touch is none or @touch == first.touch)
+    and (@departure is none or @departure == first.departure)
 }
 
 // Any recording with a good pad can be reported failed, with either of its times, both or neither,
@@ -82,19 +82,29 @@ pub Verdict is Row
 pub type Standing = legal | early | waiting
 pub Standing is Json
 
-// `verdict` is that of the latest review, if there has been one.
-pub fn standing(ruling: Ruling, is_doubted: Bool, verdict: Verdict?) -> Standing {
-  // A referee has the last word.
-  claim if verdict is some(found) {
+// `verdict` is that of the latest review, if there has been one. A late pad report is open if it
+// came after a doubt or a review, and no review has followed it.
+pub fn standing(
+  ruling: Ruling,
+  is_doubted: Bool,
+  verdict: Verdict?,
+  has_open_pad_report: Bool,
+) -> Standing {
+  // Nothing that was found before the report counts.
+  claim if has_open_pad_report { result == :waiting }
+
+  // Otherwise a referee has the last word.
+  claim if not has_open_pad_report and verdict is some(found) {
     result == if found == :early { Standing.early } else { Standing.legal }
   }
 
   // Until then the ruling stands, unless it's doubted or referred.
-  claim if verdict is none {
+  claim if not has_open_pad_report and verdict is none {
     (result == :early) == (ruling == :early and not is_doubted)
       and (result == :legal) == (ruling == :legal and not is_doubted)
   }
 
+  if has_open_pad_report { return :waiting }
   match (verdict, is_doubted, ruling) {
     (some(:legal), _, _) | (none, false, :legal) => :legal
     (some(:early), _, _) | (none, false, :early) => :early
@@ -103,9 +113,9 @@ pub fn standing(ruling: Ruling, is_doubted: Bool, verdict: Verdict?) -> Standing
 }
 
 // A bad pad alone neither costs a team its race nor lets it off.
-claim every readings: Readings, tolerance: Hundredths, is_doubted: Bool {
+claim every readings: Readings, tolerance: Hundredths, is_doubted: Bool, has_open_pad_report: Bool {
   if readings.pad_failed or readings.touch is none {
-    standing(rule(readings, tolerance), is_doubted, none) == :waiting
+    standing(rule(readings, tolerance), is_doubted, none, has_open_pad_report) == :waiting
   }
 }
 

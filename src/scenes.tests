@@ -9,8 +9,9 @@ import ./main
 
 pub fn password_of(name: Str) -> Text { "{name} at the pool" }
 
+pub const settings: [Str] = ["HEAD_REFEREE=hana", "HEAD_REFEREE_PASSWORD=hana at the pool"]
+
 pub fn with_server(scene: fn()) {
-  settings = ["HEAD_REFEREE=hana", "HEAD_REFEREE_PASSWORD=hana at the pool"]
   test_db.run(main.main, database.Migrations.steps, settings: settings, scene)
 }
 

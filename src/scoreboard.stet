@@ -12,12 +12,15 @@ pub data Recorded is Row {
   ruling: Ruling,
   is_doubted: Bool,
   latest_verdict: Verdict?,
+  has_open_pad_report: Bool,
 }
 
-fn Recorded.standing(self) -> Standing { rulings.standing(@ruling, @is_doubted, @latest_verdict) }
+fn Recorded.standing(self) -> Standing { rulings.standing(@ruling, @is_doubted, @latest_verdict, @has_open_pad_report) }
 
 // Whether it's waiting, or was ruled early and no referee has reviewed that.
-pub fn Recorded.needs_decision(self) -> Bool { @latest_verdict is none and @standing() != :legal }
+pub fn Recorded.needs_decision(self) -> Bool {
+  @standing() == :waiting or (@standing() == :early and @latest_verdict is none)
+}
 
 // A relay, with the finish that counts now. Without a finish, it has neither field.
 pub data Entry is Row { relay: Relay, time: FinishTime?, no_time: NoTime? }
@@ -115,8 +118,10 @@ spec fn has_no_repeats(recorded: [Recorded]) -> Bool {
   }
 }
 
-// A referee has found so, or else the readings say so and nobody has doubted them.
+// A referee has found so, or else the readings say so and nobody has doubted them. In either case,
+// no late pad report has come since.
 pub spec fn is_settled_as(exchange: Recorded, found: Verdict) -> Bool {
+  if exchange.has_open_pad_report { return false }
   match exchange.latest_verdict {
     some(verdict) => verdict == found
     none => not exchange.is_doubted

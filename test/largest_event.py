@@ -57,6 +57,19 @@ def correct_largest_event(head):
     assert call(head, "GET", "/relays/1/exchanges")[1] == exchanges
 
 
+def report_largest_event(head):
+    """Each relay has a pad that's reported failed after its review, one of them by the route."""
+    call(head, "PUT", f"/relays/2/exchanges/{LEGS - 1}", {"pad_failed": True}, 202)
+    sql("""
+        update exchange set pad_reported_by = 'hana', reviews_before_pad_report = 1
+          where number = 1;
+        analyze exchange""")
+    for path, cards in [("/review/meets/1/events/1", 500), ("/review", 50)]:
+        page = timed_get(head, path)
+        assert page.count("Pad reported failed by hana") == page.count("Found legal by hana") == cards
+    assert timed_get(head, "/meets/1/results.csv").count(",pending,") == RELAYS
+
+
 def race_final_results(head, tablets):
     """Ten events at a time are each made final, just as an exchange is doubted or a relay entered."""
     def race(event):
@@ -88,6 +101,7 @@ def check():
     head = sign_in()
     settle_largest_event(head)
     correct_largest_event(head)
+    report_largest_event(head)
     race_final_results(head, [sign_in() for _ in range(LANES)])
 
 

@@ -48,17 +48,17 @@ def race_late_reports(head, tablets, relays):
             statuses = list(pool.map(lambda request: call(*request, None)[0].status, requests))
 
         stored = json.loads(call(head, "GET", f"/exchanges/{exchange['id']}")[1])
-        outcome = (statuses, "doubt" in stored, stored["standing"])
-        assert outcome in (([202, 409], True, "waiting"), ([409, 201], False, "early")), outcome
-        return stored["standing"]
+        outcome = (statuses, "doubt" in stored, len(stored["reviews"]), stored["standing"])
+        assert outcome in (([202, 409], True, 0, "waiting"), ([202, 201], False, 1, "waiting")), outcome
+        return "doubt" in stored
 
-    standings = [
+    came_first = [
         race(tablet, exchange)
         for relay, tablet in zip(relays, tablets)
         for exchange in json.loads(call(head, "GET", f"/relays/{relay}/exchanges")[1])["items"]
     ]
-    assert len(standings) == LANES * (LEGS - 1)
-    print(f"{standings.count('waiting')} of {len(standings)} late pad reports came before the review")
+    assert len(came_first) == LANES * (LEGS - 1)
+    print(f"{sum(came_first)} of {len(came_first)} late pad reports came before the review")
 
 
 def check():
