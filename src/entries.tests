@@ -164,6 +164,28 @@ test "an event's page that was left open can't decide for a relay that has moved
   })
 }
 
+test "a card that was left open can't decide for a relay whose entry has changed" {
+  (path, back) = each(
+    ("/review", "<a href='/review'>"),
+    ("/review/meets/1/events/5", "<a href='/review/meets/1/events/5'>"),
+  )
+
+  with_pool(pool => {
+    pike = pool.swim(5, 1, 4, "Pike", 9900, `{"departure":2500}`)
+    (stale, action) = (pool.referee.get(path).body, "{path}/exchanges/{pike.exchange}")
+    expect try_correct_entry(pool.head, pike.relay, `{"lane":5,"team":"Cod"}`).status() == 200
+
+    refused = try_form_at(pool.referee, stale, action, "early")
+    expect refused.status() == 409 and refused.contains("entry has changed")
+    expect refused.contains(back)
+    expect pool.judge.get("/exchanges/{pike.exchange}").int_at("reviews.size") == 0
+    expect pool.event_rows(5) == [",1,5,Cod,,pending,,provisional"]
+
+    expect try_form_at(pool.referee, pool.referee.get(path).body, action, "early").status() == 303
+    expect pool.event_rows(5) == [",1,5,Cod,,disqualified,1,provisional"]
+  })
+}
+
 test "an event's history stays with its number" {
   with_pool(pool => {
     (pike, events) = (pool.swim(3, 1, 4, "Pike", 9900).relay, "/meets/{pool.meet}/events")
