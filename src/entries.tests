@@ -5,7 +5,7 @@ import tasks
 import server/scenarios
 import ./scenes {
   Pool, add_official, clean, is_conflict, no_touch, open_meet, scratched, timed, try_correct,
-  try_correct_entry, try_doubt, try_enter, try_final, try_form_at, try_reopen, try_review,
+  try_correct_entry, try_doubt, try_enter, try_final, try_form, try_form_at, try_reopen, try_review,
   with_pool,
 }
 
@@ -186,6 +186,32 @@ test "a card that was left open can't decide for a relay whose entry has changed
   })
 }
 
+// A browser would alter a line break in a form's field, and the others are easily taken as one.
+test "a card tells its team from any other, whatever their names have in them" {
+  names = ["O'Neil \"A\" <&>", "Sea\nBass", "Sea\r\nBass", "Sea Bass", "Sea+Bass", "Sea Bass "]
+  with_pool(pool => {
+    for lane, name in names {
+      swum = pool.swim(1, 1, lane, name, 9900, no_touch)
+      page = pool.referee.get("/review").body
+      for other in names.filter(other => other != name) + [name] {
+        _ = try_correct_entry(pool.head, swum.relay, json.object().put("team", other).finish())
+        reply = try_form(pool.referee, page, swum.exchange, "early")
+        expect reply.status() == if other == name { 303 } else { 409 }
+      }
+    }
+  })
+}
+
+test "a form that doesn't say which entry its card showed can't decide" {
+  with_pool(pool => {
+    id = pool.swim(5, 1, 4, "Pike", 9900, no_touch).exchange
+    for path in ["/review", "/review/meets/{pool.meet}/events/5"] {
+      refused = pool.referee.post("{path}/exchanges/{id}", "verdict=early&reason=Jumped", :form)
+      expect refused.status() == 409 and refused.contains("entry has changed")
+    }
+  })
+}
+
 test "an event's history stays with its number" {
   with_pool(pool => {
     (pike, events) = (pool.swim(3, 1, 4, "Pike", 9900).relay, "/meets/{pool.meet}/events")
@@ -276,5 +302,30 @@ test "what's recorded as a relay is moved stays with it" {
 
     expect replies.all(reply => reply.status() == 200)
     expect pool.event_rows(6) == ["1,1,2,Bass,10320,legal,,provisional"]
+  })
+}
+
+test "a decision that races a correction is saved first, or is refused" {
+  with_pool(pool => {
+    pike = pool.swim(5, 1, 4, "Pike", 9900, no_touch)
+    page = pool.referee.get("/review").body
+    (decided, seen) = simulate(
+      only: [],
+      () => tasks.all(
+        () => try_form(pool.referee, page, pike.exchange, "early"),
+        () => {
+          expect try_correct_entry(pool.head, pike.relay, `{"team":"Cod"}`).status() == 200
+          pool.event_rows(5)
+        },
+      ),
+    )
+
+    // Once Cod have been seen without the decision, it can't land on them.
+    expect pool.event_rows(5) == seen
+    expect if decided.status() == 303 {
+      seen == [",1,4,Cod,,disqualified,1,provisional"]
+    } else {
+      decided.contains("entry has changed") and seen == [",1,4,Cod,,pending,,provisional"]
+    }
   })
 }

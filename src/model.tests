@@ -119,7 +119,14 @@ data ModelDoubt { by: Person, reason: Text }
 data ModelReview { verdict: Text, referee: Text, reason: Text }
 
 // `event` is none for the referees' page.
-data OpenPage { html: Text, action: Text, event: ModelEvent?, reviews: Int, seen: Seen }
+data OpenPage {
+  html: Text,
+  action: Text,
+  event: ModelEvent?,
+  entry: ModelEntry,
+  reviews: Int,
+  seen: Seen,
+}
 
 data ModelExchange {
   id: Int,
@@ -498,6 +505,7 @@ fn look(pool: Pool, events: ModelEvents, edit exchange: ModelExchange, page: Pag
     html: pool.referee.get(path).body,
     action: "{path}/exchanges/{exchange.id}",
     event: if page == :of_event { event } else { none },
+    entry: events.entry(exchange.team),
     reviews: exchange.reviews.size,
     seen: Seen {
       doubt: exchange.doubt is not none,
@@ -519,6 +527,8 @@ fn decide(pool: Pool, events: ModelEvents, edit exchange: ModelExchange, finding
     "has been reviewed since"
   } else if exchange.has_open_doubt() and not page.seen.doubt {
     "a doubt has come in since"
+  } else if events.entry(exchange.team) != page.entry {
+    "entry has changed"
   } else if exchange.has_open_pad_report and not page.seen.pad_report {
     "pad has been reported failed since"
   } else {
@@ -779,4 +789,25 @@ test "they agree on each kind of correction to an entry" {
     Fields { event: 2, heat: 1 },
   ]
   play(corrections.map(fields => Action.on_event(:correct_entry(:rays, fields))), start)
+}
+
+// Some corrections leave the entry as it was, and after some, another refusal comes first.
+test "they agree on a decision from a card whose entry may have been corrected" {
+  set_time_limit(5m)
+  looking: Action = :look(0, each(Page.all))
+  (first, others): (Fields, List<Action>) = each(
+    (Fields { event: 2 }, []),
+    (Fields { heat: 2 }, []),
+    (Fields { lane: 4 }, []),
+    (Fields { is_in_capitals: true }, []),
+    (Fields { event: 1, heat: 1, lane: 3, is_in_capitals: false }, []),
+    (Fields { lane: 4 }, [:on_event(:correct_entry(:rays, Fields { lane: 3 }))]),
+    (Fields { lane: 4 }, [:doubt(0, :jo)]),
+    (Fields { lane: 4 }, [:review(0, :early, :hana)]),
+    (Fields { lane: 4 }, [:review(0, :early, :hana), :on_event(:make_final(:rays))]),
+  )
+
+  var start: List<Action> = [:record(:rays, 1, :no_touch, :jo), looking]
+  start.extend([:on_event(:finish(:otters, :scratched)), :on_event(:correct_entry(:rays, first))])
+  play([:decide(0, :early), looking, :decide(0, :legal)], start + others)
 }
