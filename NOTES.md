@@ -19,6 +19,7 @@ None.
 13. An event isn't made final while a relay is pending, an exchange is waiting, or an exchange that was ruled early has no review.
 14. Correcting an entry never loses or alters that relay's readings, rulings, doubts, reviews or finish.
 15. A lane in a heat never has two relays, however requests are timed.
+16. A decision from a page never lands on an entry other than the one that its card showed.
 
 ## Other rules
 **Entries**
@@ -42,6 +43,7 @@ None.
 - If `reviews_seen` is right, the first review of a doubted exchange gets 409 `doubt_not_seen` unless it has `doubt_seen` true, and the exchange goes on waiting. Left out, `doubt_seen` is false, and for any other review it makes no difference.
 - The first review after a late pad report that didn't become the doubt gets 409 `pad_report_not_seen` unless it has `pad_report_seen` true. That check comes last. Left out, the field is false, and for any other review it makes no difference.
 - A card, on either page, shows its exchange's doubt, reviews and late pad report, and a decision from it has seen just those. If one has come in since, the refusal says so, and links to the list's first page, or to the event's page if it was made there.
+- A decision from either page gets 409, with the same link, if the relay's event, heat, lane or team isn't what its card showed, or if its form doesn't say, as an older build's doesn't. Only the check for a late pad report comes after that one. An entry that was changed and changed back still matches. A review that's sent as JSON doesn't say which entry was seen.
 - The referees' page shows only what's waiting, 50 at a time, and links to the results and the events of the ten newest meets. An early ruling that has no review is decided on its event's page. Other rulings are overruled through the JSON route.
 
 **Finishes**

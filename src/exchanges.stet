@@ -30,7 +30,7 @@ pub data Exchange is Row {
   recorded_at: Moment,
   doubt: Text?,  // Why an official asked for a review.
   doubted_by: Text?,
-  pad_reported_by: Text?,  // Who sent the first late pad report.
+  pad_reported_by: Text?,           // Who sent the first late pad report.
   reviews_before_pad_report: Int?,  // It's none if that report became the exchange's doubt.
 }
 
@@ -59,7 +59,9 @@ fn Exchange.standing(self, reviews: [Review]) -> Standing {
 }
 
 pub fn find_reviews(official: Official, edit tx: Tx, id: Id<Exchanges>) -> List<Review> {
-  tx.all<Review>("select * from {access.reviews(official)} where exchange_id = {id} order by number")
+  tx.all<Review>(
+    "select * from {access.reviews(official)} where exchange_id = {id} order by number"
+  )
 }
 
 fn report_on(official: Official, edit tx: Tx, take exchange: Exchange) -> Report {
@@ -118,8 +120,7 @@ fn Exchange.with_pad_report(self, sender: Str, reviews: [Review]) -> Exchange {
 
 // Whether recording these would only repeat the first readings, or the late pad report.
 fn Exchange.already_has(self, readings: Readings) -> Bool {
-  readings == @readings
-    or (readings.is_late_pad_report(@readings) and @pad_reported_by is not none)
+  readings == @readings or (readings.is_late_pad_report(@readings) and @pad_reported_by is not none)
 }
 
 // A late pad report's reply has the first readings, so it's told apart by its status.

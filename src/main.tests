@@ -2,7 +2,7 @@
 import json
 import keys { FakeKeys }
 import server/access_test { Customer }
-import server/scenarios { anonymous, as_user, start }
+import server/scenarios { TestClient, anonymous, as_user, start }
 import server/test_db
 import ./scenes { add_official, is_signed_in, sign_in, try_add_official, try_sign_in, with_server }
 
@@ -89,6 +89,12 @@ test "an official changes the password that they were given" {
   })
 }
 
+fn decide_on(referee: TestClient, page: Str, exchange: Int, reason: Str) {
+  path = "{page}/exchanges/{exchange}"
+  seen = scenes.hidden_fields(referee.get(page).body, path)
+  expect referee.post(path, "verdict=early&reason={reason}{seen}", :form).status() == 303
+}
+
 // Every official works at the same meets, so the two crews here only differ in their names.
 fn set_up_crew(name: Str) -> Customer {
   head = sign_in("hana")
@@ -100,7 +106,7 @@ fn set_up_crew(name: Str) -> Customer {
   _ = scenes.try_doubt(judge, ids[0], name)
   _ = scenes.try_review(referee, ids[0], "legal", name, doubt_seen: true)
   _ = anonymous().post("/review/sign-in", "name=hana&password=hana+at+the+pool", :form)
-  _ = referee.post("/review/exchanges/{ids[1]}", "verdict=early&reason={name}", :form)
+  decide_on(referee, "/review", ids[1], name)
   _ = pool.finish(relay, scenes.timed(10320))
   _ = scenes.try_correct(referee, relay, scenes.timed(10255), name)
   absent = pool.enter(4, name)
@@ -114,11 +120,7 @@ fn set_up_crew(name: Str) -> Customer {
   _ = referee.post("/review/meets/{pool.meet}/events/2/final", "", :form)
   _ = referee.get("/review/meets/{pool.meet}/events/2")
   undecided = pool.record(absent, 1, scenes.no_touch).int_at("id")
-  _ = referee.post(
-    "/review/meets/{pool.meet}/events/1/exchanges/{undecided}",
-    "verdict=early&reason={name}",
-    :form,
-  )
+  decide_on(referee, "/review/meets/{pool.meet}/events/1", undecided, name)
   _ = referee.get("/meets/{pool.meet}/events/2/results.csv")
   for lane, pad_failed in [false, true] {
     readings = json.object().put("touch", 2500).put("departure", 2400).put("pad_failed", pad_failed)

@@ -1,4 +1,5 @@
 // A meet states its tolerance, and lists the relays that will swim.
+import codec
 import error
 import json { Json }
 import sql { Row }
@@ -71,6 +72,16 @@ pub data Relay is Json, Row {
 
 pub fn find_relay(official: Official, edit tx: Tx, id: Id<Relays>) -> Relay {
   error.found(tx.find<Relay>(access.relays(official), id))
+}
+
+// Nobody can correct its entry until the transaction ends.
+pub fn lock_relay(referee: Referee, edit tx: Tx, id: Id<Relays>) -> Relay {
+  error.found(tx.find_for_update<Relay>(access.relays_to_change(referee), id))
+}
+
+// Stands for an entry in a form. The team is in hex, since a browser would alter a line break.
+pub fn entry_key(event: Int, heat: Int, lane: Int, team: Str) -> Text {
+  "{event}.{heat}.{lane}.{codec.hex(team)}"
 }
 
 // The relays of one meet that have the same event number.

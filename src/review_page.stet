@@ -56,6 +56,7 @@ pub data Decision is http.Form {
   reviews_seen: Size = 0,
   doubt_seen: Bool,
   pad_report_seen: Bool,
+  entry_seen: Text = "",  // An older build's card has none, and so matches no entry.
 }
 
 pub fn Decision.review(self) -> NewReview {
@@ -65,6 +66,7 @@ pub fn Decision.review(self) -> NewReview {
     reviews_seen: @reviews_seen,
     doubt_seen: @doubt_seen,
     pad_report_seen: @pad_report_seen,
+    entry_seen: @entry_seen,
   }
 }
 
@@ -185,8 +187,10 @@ fn describe_review(review: Review) -> Html {
 // These say that all of the card was seen, so they always go with `describe_exchange`. The verdict
 // is a choice, and not two buttons, since the Enter key would press the first of those.
 pub fn decision_fields(card: Card) -> Html {
-  exchange = card.waiting.exchange
+  (waiting, exchange) = (card.waiting, card.waiting.exchange)
+  entry = meets.entry_key(waiting.event, waiting.heat, waiting.lane, waiting.team)
   """
+    <input type='hidden' name='entry_seen' value='{entry}'>
     <input type='hidden' name='reviews_seen' value='{card.reviews.size}'>
     <input type='hidden' name='doubt_seen' value='{exchange.doubt is not none}'>
     <input type='hidden' name='pad_report_seen' value='{exchange.pad_reported_by is not none}'>

@@ -1,7 +1,8 @@
 import keys { FakeKeys }
 import server/scenarios { BrowserClient, TestClient, anonymous }
 import ./scenes {
-  early_times, is_signed_in, legal_times, no_touch, try_doubt, try_review, with_pool,
+  early_times, hidden_fields, is_signed_in, legal_times, no_touch, try_doubt, try_form, try_review,
+  with_pool,
 }
 
 with scenarios, Keys, KeyChecks = FakeKeys.with_keys([("DATABASE_URL", "".bytes)])
@@ -48,13 +49,17 @@ test "a referee decides on the page, unless a colleague got there first" {
     (mine, taken) =
       (pool.record(relay, 1, no_touch).int_at("id"), pool.record(relay, 2, no_touch).int_at("id"))
     var browser = browser_of("ray")
+    page = browser.get("/review").body
     expect try_review(pool.head, taken, "legal").status() == 201
-    expect browser.post("/review/exchanges/{taken}", "verdict=early&reason=Jumped").status() == 409
+    late = try_form(pool.referee, page, taken, "early")
+    expect late.status() == 409 and late.contains("has been reviewed since")
 
     path = "/review/exchanges/{mine}"
-    expect browser.post(path, "verdict=early&reason=+").status() == 400
-    expect browser.post_cross_site(path, "verdict=legal&reason=Forged").status() == 403
-    expect browser.post(path, "verdict=early&reason=Jumped").contains("No exchanges are waiting")
+    seen = hidden_fields(page, path)
+    expect browser.post(path, "verdict=early&reason=+{seen}").status() == 400
+    expect browser.post_cross_site(path, "verdict=legal&reason=Forged{seen}").status() == 403
+    decided = browser.post(path, "verdict=early&reason=Jumped{seen}")
+    expect decided.contains("No exchanges are waiting")
     report = pool.judge.get("/exchanges/{mine}")
     expect report.text_at("standing") == "early" and report.text_at("reviews.0.referee") == "ray"
   })

@@ -82,16 +82,19 @@ pub fn list_undecided(
   )
 }
 
-// The last three fields say what the exchange had when the referee looked at it, so that nobody
-// overrules a colleague, or settles a doubt or a late pad report, without knowing. A Bool is enough
-// for each of those two, since an exchange has at most one, and it never changes.
-pub data NewReview is Json {
+// The `_seen` fields say what there was when the referee looked, so that nobody overrules a
+// colleague, settles a doubt or a late pad report, or decides for another team without knowing. A
+// Bool is enough for a doubt or a report, since an exchange has at most one, and it never changes.
+pub data NewReview {
   verdict: Verdict,
   reason: Reason,
   reviews_seen: Size = 0,
   doubt_seen: Bool = false,
   pad_report_seen: Bool = false,
+  entry_seen: Text? = none,  // A `meets.entry_key`, which only a page gives.
 }
+
+pub NewReview is Json { skip entry_seen }
 
 data ReviewRow is Row {
   exchange_id: Id<Exchanges>,
@@ -133,6 +136,18 @@ pub fn review_exchange(
     }
   }
 
+  // A review that names an entry is only saved while its relay has that entry, and is locked.
+  claim before Tx.insert(_, _, _) {
+    if new.entry_seen is some(seen) {
+      any exchanges.find_report(_, _, asked) returned found {
+        asked == id and any meets.lock_relay(_, _, locked) returned relay {
+          locked == found.exchange.value.relay_id
+            and seen == meets.entry_key(relay.event, relay.heat, relay.lane, relay.team)
+        }
+      }
+    }
+  }
+
   claim if succeeds { Tx.insert.calls.size == 1 }
 
   report = exchanges.find_report(referee.caller, edit tx, id)
@@ -147,6 +162,14 @@ pub fn review_exchange(
 
   if earlier == 0 and report.exchange.value.doubt is not none and not new.doubt_seen {
     fail error.conflict("a doubt has come in since you saw that exchange", code: "doubt_not_seen")
+  }
+
+  if new.entry_seen is some(seen) {
+    // Without the lock, this could be saved after a correction had been, as if it had come first.
+    relay = meets.lock_relay(referee, edit tx, report.exchange.value.relay_id)
+    if seen != meets.entry_key(relay.event, relay.heat, relay.lane, relay.team) {
+      fail error.conflict("that relay's entry has changed since you saw it", code: "entry_changed")
+    }
   }
 
   if report.exchange.value.has_open_pad_report(report.reviews) and not new.pad_report_seen {

@@ -182,14 +182,19 @@ pub fn try_form(by: TestClient, page: Str, exchange: Int, verdict: Str) -> Reply
 }
 
 pub fn try_form_at(by: TestClient, page: Str, path: Str, verdict: Str) -> Reply {
+  by.post(path, "verdict={verdict}&reason=Seen+on+video{hidden_fields(page, path)}", :form)
+}
+
+// Each has an & before it.
+pub fn hidden_fields(page: Str, path: Str) -> Text {
   form = (page.cut_text("action=\"{path}\"").1 else panic("no such form")).cut_text("</form>").0
-  var body = "verdict={verdict}&reason=Seen+on+video"
+  var fields = ""
   for field in form.split_text("<input type='hidden' ").list()[1..] {
     ["name=", name, " value=", value, ..] = field.split('\'').list() else panic("an odd field")
-    body.add("&{name}={value}")
+    fields.add("&{name}={value}")
   }
 
-  by.post(path, body, :form)
+  fields
 }
 
 // Sends a statement that no route would, and returns why the database refused it, if it did.

@@ -15,7 +15,9 @@ pub data Recorded is Row {
   has_open_pad_report: Bool,
 }
 
-fn Recorded.standing(self) -> Standing { rulings.standing(@ruling, @is_doubted, @latest_verdict, @has_open_pad_report) }
+fn Recorded.standing(self) -> Standing {
+  rulings.standing(@ruling, @is_doubted, @latest_verdict, @has_open_pad_report)
+}
 
 // Whether it's waiting, or was ruled early and no referee has reviewed that.
 pub fn Recorded.needs_decision(self) -> Bool {
