@@ -1,7 +1,7 @@
 // A time or a tolerance that's written with a decimal point is probably in seconds.
 import keys { FakeKeys }
 import server/scenarios { Reply }
-import ./scenes { clean, timed, try_correct, with_pool }
+import ./scenes { Pool, clean, timed, try_correct, with_pool }
 
 with scenarios, Keys, KeyChecks = FakeKeys.with_keys([("DATABASE_URL", "".bytes)])
 
@@ -25,5 +25,48 @@ test "seconds aren't taken as hundredths, even if they're whole" {
 
     expect is_refused_for(pool.head.post("/meets", `{"name":"Gala","tolerance":3.0}`), "tolerance")
     expect pool.try_enter_in(60, 1, 4, "Otters 2.0").text_at("team") == "Otters 2.0"
+  })
+}
+
+type Field = touch | departure | reported_touch | finish | corrected_finish | tolerance
+
+// Sends a request that's valid apart from how that number is written. Returns the field's name too.
+fn send(pool: Pool, field: Field, number: Str) -> (Reply, Text) {
+  relay = pool.enter(Int(field))
+  (name, others): (Text, Str) = match field {
+    :touch => ("touch", `,"departure":2400`)
+    :departure => ("departure", `,"touch":2500`)
+    :reported_touch => ("touch", `,"pad_failed":true`)
+    :finish | :corrected_finish => ("time", "")
+    :tolerance => ("tolerance", `,"name":"Gala"`)
+  }
+
+  body = "\{\"{name}\": {number} {others}}"
+  reply = match field {
+    :touch | :departure | :reported_touch => pool.record(relay, 1, body)
+    :finish => pool.finish(relay, body)
+    :corrected_finish => {
+      expect pool.finish(relay, timed(10300)).status() == 200
+      try_correct(pool.referee, relay, body)
+    }
+    :tolerance => pool.head.post("/meets", body)
+  }
+
+  (reply, name)
+}
+
+type Whole = Int where 1 <= it <= 999_999_999_999_999
+
+test "each time and tolerance is taken exactly if it's written with no point" (whole: Whole) {
+  suffix = each("", ".0", ".00", ".2", ".0e0")
+  with_pool(pool => {
+    for field in Field.all {
+      (reply, name) = send(pool, field, "{whole}{suffix}")
+      if suffix.is_empty() {
+        expect reply.status() is 200 | 201 and reply.body.contains("\"{name}\":{whole}")
+      } else {
+        expect is_refused_for(reply, name)
+      }
+    }
   })
 }
