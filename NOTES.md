@@ -30,6 +30,7 @@ None.
 
 **Exchanges**
 - Exchange 1 is from leg 1 to leg 2. Its two times come from one clock, which may start anywhere. Times and tolerances are from 0 to fifteen digits.
+- A touch, a departure, a finish or a tolerance that's written with a decimal point gets 400, even `2500.0`, and the refusal names the field. Other numbers, such as a lane, may still end in `.0`.
 - A time of 0 is a real time, and not a missing or failed reading.
 - A missing block reading goes to a referee, as a missing pad reading does.
 - Doubtful means referred, doubted by an official, or held by a late pad report. A close margin isn't doubtful by itself.

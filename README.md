@@ -133,6 +133,7 @@ The proofs stop at the database. Where a rule below says that something is saved
 - A final event takes no relay, exchange, doubt, review, finish or correction. A copy of an older build gets 500 for one. Its entries can't be changed, and no relay can be moved in or out. If the write races the making final, this only stops a program whose transactions are serializable, as the server's are and psql's aren't.
 
 **By the server, on each request**
+- No time or tolerance is written with a decimal point, whichever route reads it (src/hundredths.stet).
 - A reason has a visible character. The database only checks that it isn't empty, and not for a doubt.
 - A review, a finish, a correction, a making final or a reopening is saved in the caller's own name, whichever route saves it.
 - Whoever adds a meet, adds or removes an official, reopens an event, or signs out the tablets still holds the head referee's post in that transaction.

@@ -130,7 +130,7 @@ fn result_row(line: Line) -> Html {
 fn cell(text: Str) -> Html { "<td>{text}</td>" }
 
 fn minutes_and_seconds(time: FinishTime) -> Text {
-  "{time / 6000}:{(time / 100 % 60).zero_pad(2)}.{(time % 100).zero_pad(2)}"
+  "{time / 6000}:{Int(time / 100 % 60).zero_pad(2)}.{Int(time % 100).zero_pad(2)}"
 }
 
 fn name_exchanges(numbers: [Int]) -> Text {

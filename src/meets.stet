@@ -12,7 +12,7 @@ import server/verbs { Verbs }
 import ./access { HeadReferee, Meets, Official, Referee, Relays }
 import ./finality
 import ./readable { has_visible_char }
-import ./rulings { Hundredths }
+import ./hundredths { Hundredths }
 
 pub fn add_routes(edit router: http.Router<Text>) {
   router.query("GET /meets", list_meets)

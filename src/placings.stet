@@ -25,7 +25,7 @@ fn unplaced(swim: Swim) -> Line {
 
 // Those with a time come first, fastest first. Heat and lane settle the rest.
 fn Line.order(self) -> (Int, Int, Int) {
-  (@time else Int.max_value(), @swim.relay.heat, @swim.relay.lane)
+  (if @time is some(time) { Int(time) } else { Int.max_value() }, @swim.relay.heat, @swim.relay.lane)
 }
 
 pub fn lines(swims: [Swim]) -> List<Line> {
@@ -72,7 +72,7 @@ fn in_order(swims: [Swim]) -> List<Line> {
     line.outcome == first_that_fits(line.swim) and line.place is none
   }
 
-  claim every time: Int { lines_faster(result, time) == count_faster(swims, time) }
+  claim every time: FinishTime { lines_faster(result, time) == count_faster(swims, time) }
 
   swims.map(unplaced).sorted_by(line => line.order())
 }
@@ -123,7 +123,7 @@ pub fn row(line: Line, status: Status) -> List<Text> {
     "{relay.heat}",
     "{relay.lane}",
     relay.team,
-    or_blank(line.time),
+    or_blank(line.time.map(time => Int(time))),
     line.outcome.name,
     scoreboard.spaced(line.swim.early_numbers()),
     status.name,
@@ -196,11 +196,11 @@ spec fn legal_time(swim: Swim) -> FinishTime? {
   if first_that_fits(swim) == :legal { swim.time } else { none }
 }
 
-spec fn is_faster(swim: Swim, than: Int) -> Bool { legal_time(swim) is some(time) and time < than }
+spec fn is_faster(swim: Swim, than: FinishTime) -> Bool { legal_time(swim) is some(time) and time < than }
 
-spec fn count_faster(swims: [Swim], than: Int) -> Int { swims.count(swim => is_faster(swim, than)) }
+spec fn count_faster(swims: [Swim], than: FinishTime) -> Int { swims.count(swim => is_faster(swim, than)) }
 
-spec fn lines_faster(all: [Line], than: Int) -> Int {
+spec fn lines_faster(all: [Line], than: FinishTime) -> Int {
   all.count(line => is_faster(line.swim, than))
 }
 

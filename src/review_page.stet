@@ -13,7 +13,8 @@ import ./access { Exchanges, HeadReferee, Official, Referee, Role }
 import ./exchanges { Review }
 import ./meets { Meet }
 import ./reviews { NewReview, Reason, Waiting }
-import ./rulings { Hundredths, Verdict }
+import ./hundredths { Hundredths }
+import ./rulings { Verdict }
 import ./sessions
 
 pub fn add_routes(edit router: http.Router<Text>) {
@@ -173,7 +174,7 @@ pub fn describe_exchange(card: Card) -> Html {
       <div><dt>Touch</dt><dd>{describe_time(readings.touch)}{failed}</dd></div>
       <div><dt>Departure</dt><dd>{describe_time(readings.departure)}</dd></div>
       <div><dt>Left</dt><dd>{describe_margin(readings.early_by())}</dd></div>
-      <div><dt>Tolerance</dt><dd>{seconds(waiting.tolerance)}</dd></div>
+      <div><dt>Tolerance</dt><dd>{seconds(Int(waiting.tolerance))}</dd></div>
       <div><dt>Ruling</dt><dd>{exchange.ruling.name}</dd></div>
     </dl>
     {doubt}{card.reviews.map(describe_review)}{pad_report}
@@ -201,9 +202,9 @@ pub fn decision_fields(card: Card) -> Html {
     """
 }
 
-fn seconds(time: Hundredths) -> Text { "{time / 100}.{(time % 100).zero_pad(2)} s" }
+fn seconds(time: Int) -> Text { "{time / 100}.{(time % 100).zero_pad(2)} s" }
 
-fn describe_time(time: Hundredths?) -> Text { seconds(time else return "missing") }
+fn describe_time(time: Hundredths?) -> Text { seconds(Int(time else return "missing")) }
 
 fn describe_margin(early_by: Int?) -> Text {
   match early_by {

@@ -13,7 +13,8 @@ import ./exchanges { Exchange, Report }
 import ./finality
 import ./meets { Event }
 import ./readable { has_visible_char }
-import ./rulings { Hundredths, Verdict }
+import ./hundredths { Hundredths }
+import ./rulings { Verdict }
 
 pub fn add_routes(edit router: http.Router<Text>) {
   router.change("POST /exchanges/:id/doubt", doubt_ruling)

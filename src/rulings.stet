@@ -1,9 +1,7 @@
 // The rules of a relay exchange, as pure functions.
 import json { Json }
 import sql { Row }
-
-// Hundredths of a second. Fifteen digits is what a tablet's JavaScript holds without rounding.
-pub type Hundredths = Int where 0 <= it <= 999_999_999_999_999
+import ./hundredths { Hundredths }
 
 // What an official records, with both times from the same clock. A time is none if it's missing. A
 // pad that failed may still have shown one, which is kept for the referee.
@@ -21,7 +19,7 @@ pub Ruling is Row
 // How long before the touch the next swimmer left, or none if the readings can't tell.
 pub fn Readings.early_by(self) -> Int? {
   if @pad_failed { return none }
-  (try @touch) - (try @departure)
+  Int(try @touch) - Int(try @departure)
 }
 
 pub fn rule(readings: Readings, tolerance: Hundredths) -> Ruling {
@@ -42,7 +40,7 @@ pub fn rule(readings: Readings, tolerance: Hundredths) -> Ruling {
   }
 
   margin = readings.early_by() else return :referred
-  if margin > tolerance { :early } else { :legal }
+  if margin > Int(tolerance) { :early } else { :legal }
 }
 
 // Leaving later never turns an exchange into an early one.
@@ -120,7 +118,7 @@ claim every readings: Readings, tolerance: Hundredths, is_doubted: Bool, has_ope
 }
 
 // Hundredths since the start.
-pub type FinishTime = Int where 1 <= it <= 999_999_999_999_999
+pub type FinishTime = Hundredths where it >= 1, "can't be 0"
 
 pub type NoTime = scratched | did_not_finish
 pub NoTime is Json

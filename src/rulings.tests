@@ -12,14 +12,14 @@ test "with no tolerance, leaving at the touch is legal" {
 }
 
 test "the ends of the range are ordinary times" {
-  latest = 999_999_999_999_999
+  latest: Hundredths = 999_999_999_999_999
   expect rule(timed(0, latest), 0) == :legal
   expect rule(timed(latest, 0), latest) == :legal
   expect rule(timed(latest, 0), latest - 1) == :early
 }
 
 test "a missing or failed reading is referred, however the other time looks" {
-  time = each(0, 2400, 2500, 2600)
+  time: Hundredths = each(0, 2400, 2500, 2600)
   expect rule(Readings { departure: time }, 3) == :referred
   expect rule(Readings { touch: time }, 3) == :referred
   expect rule(Readings { touch: 2500, departure: time, pad_failed: true }, 3) == :referred
