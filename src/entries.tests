@@ -35,7 +35,8 @@ test "a referee corrects a misspelt team after it has swum" {
 test "a relay that's moved is ordered and placed where it now is, and frees its lane" {
   with_pool(pool => {
     (_, seals) = (pool.swim(1, 1, 4, "Otters", 10320), pool.swim(1, 1, 5, "Seals", 10320).relay)
-    expect try_correct_entry(pool.referee, seals, `{"lane":3,"team":null}`).status() == 200
+    expect try_correct_entry(pool.referee, seals, `{"lane":3,"team":null,"legs":null}`).status()
+      == 200
     expect listed(pool, "items.0.team") == `"Seals"`
     tied: List<Text> = [
       "1,1,3,Seals,10320,legal,,provisional", "1,1,4,Otters,10320,legal,,provisional",
@@ -60,21 +61,21 @@ test "a relay that's moved is ordered and placed where it now is, and frees its 
   })
 }
 
-test "a correction has one or more of the four fields, within the limits of a new entry" {
+test "a correction has one or more of the five fields, within the limits of a new entry" {
   with_pool(pool => {
     seals = pool.swim(1, 1, 3, "Seals", 10320).relay
     before = listed(pool)
     for fields in [
       `{}`,
       `{"team":null}`,
-      `{"event":null,"heat":null,"lane":null,"team":null}`,
+      `{"event":null,"heat":null,"lane":null,"team":null,"legs":null}`,
       `{"team":" "}`,
       json.object().put("team", "水".repeat(101)).finish(),
       `{"event":100000}`,
       `{"heat":-1}`,
       `{"lane":100000}`,
-      `{"lane":6,"legs":4}`,
-      `{"lane":6,"legs":null}`,
+      `{"legs":1}`,
+      `{"legs":21}`,
       `{"lane":6,"meet_id":1}`,
     ] {
       expect try_correct_entry(pool.referee, seals, fields).status() == 400
@@ -235,6 +236,41 @@ test "a correction that's repeated under its idempotency key doesn't undo a late
     again = try_correct_entry(tablet, relay, `{"lane":2}`)
     expect again.status() == 200 and again.body == first.body
     expect listed(pool, "items.0.lane") == "3"
+  })
+}
+
+// ## The number of legs
+
+test "a relay that was entered with too many legs is placed once that's corrected" {
+  with_pool(pool => {
+    pairs = pool.try_enter_in(7, 1, 4, "Pairs", legs: 4).int_at("id")
+    _ = (pool.record(pairs, 1, clean), pool.finish(pairs, timed(5200)))
+    _ = pool.swim(7, 1, 5, "Seals", 5300)
+    expect pool.event_rows(7)
+      == [",1,5,Seals,5300,legal,,provisional", ",1,4,Pairs,,pending,,provisional"]
+
+    corrected = try_correct_entry(pool.referee, pairs, `{"legs":2}`)
+    expect corrected.status() == 200 and corrected.int_at("legs") == 2
+    expect pool.event_rows(7)
+      == ["1,1,4,Pairs,5200,legal,,provisional", "2,1,5,Seals,5300,legal,,provisional"]
+
+    expect try_final(pool.referee, pool.meet, 7).status() == 200
+    expect is_conflict(try_correct_entry(pool.referee, pairs, `{"legs":4}`), "event_final")
+    expect try_correct_entry(pool.referee, pairs, `{"legs":2}`).status() == 200
+  })
+}
+
+test "a relay that was entered with too few legs takes the rest of its exchanges, and keeps them" {
+  with_pool(pool => {
+    fours = pool.swim(8, 1, 4, "Fours", 10320).relay
+    expect try_correct_entry(pool.referee, fours, `{"legs":4}`).status() == 200
+    expect pool.event_rows(8) == [",1,4,Fours,,pending,,provisional"]
+    expect pool.record(fours, 2, `{"touch":5140,"departure":5100}`).status() == 200
+    expect pool.event_rows(8) == [",1,4,Fours,,disqualified,2,provisional"]
+
+    before = listed(pool)
+    refused = try_correct_entry(pool.referee, fours, `{"legs":2,"team":"Twos"}`)
+    expect is_conflict(refused, "exchange_recorded") and listed(pool) == before
   })
 }
 
