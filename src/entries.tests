@@ -365,3 +365,24 @@ test "a decision that races a correction is saved first, or is refused" {
     }
   })
 }
+
+test "when a relay loses a leg as its last exchange is recorded, only one of them is saved" {
+  with_pool(pool => {
+    fours = pool.enter(4)
+    (corrected, recorded) = simulate(
+      only: [],
+      () => tasks.all(
+        () => try_correct_entry(pool.referee, fours, `{"legs":3}`),
+        () => pool.record(fours, 3, clean),
+      ),
+    )
+
+    exchanges = pool.judge.get("/relays/{fours}/exchanges").int_at("items.size")
+    if corrected.status() == 200 {
+      expect recorded.status() == 404 and exchanges == 0 and listed(pool, "items.0.legs") == "3"
+    } else {
+      expect is_conflict(corrected, "exchange_recorded") and recorded.status() == 200
+      expect exchanges == 1 and listed(pool, "items.0.legs") == "4"
+    }
+  })
+}

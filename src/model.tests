@@ -82,12 +82,14 @@ fn Ending.body(self) -> Text {
 // The events, heats and lanes are few, so that relays often want the same one.
 type OneOrTwo = Int where 1 <= it <= 2
 type Lane = Int where 3 <= it <= 5
+type Legs = Int where 2 <= it <= 4
 
 data Fields {
   event: OneOrTwo? = none,
   heat: OneOrTwo? = none,
   lane: Lane? = none,
   is_in_capitals: Bool? = none,
+  legs: Legs? = none,
 }
 
 // To `make_final` or `reopen`, a team stands for the event that it's now in.
@@ -167,17 +169,20 @@ fn ModelExchange.needs_decision(self) -> Bool {
 data ModelEvent { meet: Int, number: Int }
 data ModelEntry { event: Int, heat: Int, lane: Int, name: Text }
 
-// Each team's first finish and its corrections, the entries that were corrected, and the events
-// that are final.
+// Each team's first finish and its corrections, the entries and legs that were corrected, and the
+// events that are final.
 data ModelEvents {
   endings: Map<Team, List<Ending>> = Map(),
   entries: Map<Team, ModelEntry> = Map(),
+  corrected_legs: Map<Team, Int> = Map(),
   finals: Set<ModelEvent> = Set(),
 }
 
 fn ModelEvents.entry(self, team: Team) -> ModelEntry {
   @entries.get(team) else ModelEntry { event: 1, heat: 1, lane: team.lane, name: team.name }
 }
+
+fn ModelEvents.legs(self, team: Team) -> Int { @corrected_legs.get(team) else team.legs }
 
 fn ModelEvents.spot(self, team: Team) -> (Int, Int, Int) {
   entry = @entry(team)
@@ -214,7 +219,7 @@ fn event_result(model: [ModelExchange], events: ModelEvents, team: Team) -> Text
   if count_standing(model, team, "waiting") > 0 { return "pending" }
   ending = events.ending(team) else return "pending"
   if ending.time is none { return ending.name }
-  if count_standing(model, team, "legal") == team.legs - 1 { "legal" } else { "pending" }
+  if count_standing(model, team, "legal") == events.legs(team) - 1 { "legal" } else { "pending" }
 }
 
 fn result_line(model: [ModelExchange], events: ModelEvents, team: Team) -> Text {
@@ -224,7 +229,7 @@ fn result_line(model: [ModelExchange], events: ModelEvents, team: Team) -> Text 
     in_event
   } else if not early.is_empty() {
     "disqualified"
-  } else if count_standing(model, team, "legal") == team.legs - 1 {
+  } else if count_standing(model, team, "legal") == events.legs(team) - 1 {
     "legal"
   } else {
     "pending"
@@ -329,7 +334,13 @@ fn record_again(
   }
 }
 
-fn correct_entry(pool: Pool, edit events: ModelEvents, team: Team, fields: Fields) {
+fn correct_entry(
+  pool: Pool,
+  model: [ModelExchange],
+  edit events: ModelEvents,
+  team: Team,
+  fields: Fields,
+) {
   var body = json.object(), entry = events.entry(team)
   if fields.event is some(event) {
     body = body.put("event", event)
@@ -353,17 +364,26 @@ fn correct_entry(pool: Pool, edit events: ModelEvents, team: Team, fields: Field
 
   var after = events
   after.entries[team] = entry
+  if fields.legs is some(legs) {
+    body = body.put("legs", legs)
+    after.corrected_legs[team] = legs
+  }
+
+  is_changed = entry != events.entry(team) or after.legs(team) != events.legs(team)
   others = events.teams_of(team.meet).filter(other => other != team)
   reply = try_correct_entry(pool.referee, Int(team) + 1, body.finish())
   if fields == Fields {} {
     expect reply.status() == 400
-  } else if entry != events.entry(team) and (events.is_final(team) or after.is_final(team)) {
+  } else if is_changed and (events.is_final(team) or after.is_final(team)) {
     expect is_conflict(reply, "event_final")
   } else if others.any(other => events.spot(other) == after.spot(team)) {
     expect is_conflict(reply, "lane_taken")
+  } else if model.any(exchange => exchange.team == team and exchange.number >= after.legs(team)) {
+    expect is_conflict(reply, "exchange_recorded")
   } else {
     at = after.teams_of(team.meet).find(team) else panic("it's in its own meet")
     expect reply.status() == 200 and reply.int_at("id") == Int(team) + 1
+    expect reply.int_at("legs") == after.legs(team)
     expect reply.body == pool.judge.get("/meets/{team.meet}/relays").json_at("items.{at}")
     events = after
   }
@@ -395,7 +415,7 @@ fn act_on_event(pool: Pool, model: [ModelExchange], edit events: ModelEvents, ac
         events.endings.get_or_insert(team, []).push(ending)
       }
     }
-    :correct_entry(team, fields) => correct_entry(pool, edit events, team, fields)
+    :correct_entry(team, fields) => correct_entry(pool, model, edit events, team, fields)
     :make_final(team) => {
       event = events.event_of(team)
       reply = try_final(pool.referee, event.meet, event.number)
@@ -432,9 +452,9 @@ fn act(pool: Pool, edit model: List<ModelExchange>, edit events: ModelEvents, ac
       }
 
       reply = tablet_of(pool, by).put("/relays/{Int(team) + 1}/exchanges/{number}", readings.body())
-      if number < team.legs and is_refused_as_final(reply, events, team) { return }
-      expect reply.status() == if number < team.legs { 200 } else { 404 }
-      if number < team.legs {
+      if number < events.legs(team) and is_refused_as_final(reply, events, team) { return }
+      expect reply.status() == if number < events.legs(team) { 200 } else { 404 }
+      if number < events.legs(team) {
         model.push(ModelExchange {
           id: reply.int_at("id"),
           team,
@@ -783,6 +803,8 @@ test "they agree on each kind of correction to an entry" {
     Fields { event: 1, lane: 5 },
     Fields { is_in_capitals: true },
     Fields { event: 1 },
+    Fields { legs: 2, lane: 5 },
+    Fields { legs: 2 },
     Fields { heat: 2 },
     Fields { lane: 5 },
     Fields { heat: 1 },
@@ -800,7 +822,7 @@ test "they agree on a decision from a card whose entry may have been corrected" 
     (Fields { heat: 2 }, []),
     (Fields { lane: 4 }, []),
     (Fields { is_in_capitals: true }, []),
-    (Fields { event: 1, heat: 1, lane: 3, is_in_capitals: false }, []),
+    (Fields { event: 1, heat: 1, lane: 3, is_in_capitals: false, legs: 2 }, []),
     (Fields { lane: 4 }, [:on_event(:correct_entry(:rays, Fields { lane: 3 }))]),
     (Fields { lane: 4 }, [:doubt(0, :jo)]),
     (Fields { lane: 4 }, [:review(0, :early, :hana)]),
@@ -810,4 +832,20 @@ test "they agree on a decision from a card whose entry may have been corrected" 
   var start: List<Action> = [:record(:rays, 1, :no_touch, :jo), looking]
   start.extend([:on_event(:finish(:otters, :scratched)), :on_event(:correct_entry(:rays, first))])
   play([:decide(0, :early), looking, :decide(0, :legal)], start + others)
+}
+
+test "they agree on each number of legs, whichever exchange is recorded" {
+  set_time_limit(5m)
+  recorded: Number = each(1..=3)
+  var actions = List<Action>()
+  for legs in [each(2, 3), 4, 2] {
+    actions.push(:on_event(:correct_entry(:otters, Fields { legs })))
+    actions.push(:record(:otters, Number(legs - 1), :left_early_by(0), :jo))
+  }
+
+  start: List<Action> = [
+    :record(:otters, recorded, :left_early_by(0), :jo),
+    :on_event(:finish(:otters, :slow)),
+  ]
+  play(actions, start)
 }
