@@ -20,11 +20,13 @@ None.
 14. Correcting an entry never loses or alters that relay's readings, rulings, doubts, reviews or finish.
 15. A lane in a heat never has two relays, however requests are timed.
 16. A decision from a page never lands on an entry other than the one that its card showed.
+17. No relay has an exchange beyond its legs, however requests are timed.
 
 ## Other rules
 **Entries**
-- A referee may correct a relay's event, heat, lane and team, even after it has swum, and the old values aren't kept. A field that's null counts as left out, and at least one is needed. Its meet and legs can't be changed, and it can't be deleted.
+- A referee may correct a relay's event, heat, lane, team and legs, even after it has swum, and the old values aren't kept. A field that's null counts as left out, and at least one is needed. Its meet can't be changed, and it can't be deleted.
 - A correction gets 409 `lane_taken` if another of the meet's relays is there, even one that's scratched. So two relays swap lanes by way of a free one.
+- A correction gets 409 `exchange_recorded`, after any other refusal, if the relay has a recorded exchange that its new legs have no room for. An exchange can't be deleted, so one that was recorded by mistake keeps that leg. Results follow the corrected number.
 - Because of rule 10, an entry in a final event can't be corrected, and no relay can be moved into one. Both get 409 `event_final` until the head referee reopens it. Sending the values that the relay already has still gets 200.
 - Corrections of one relay's different fields all count, and of the same field the latest does.
 

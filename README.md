@@ -43,7 +43,7 @@ The roles are `judge`, `referee` and `head_referee`, and each includes those bef
 | `GET /officials`, `POST /officials`, `DELETE /officials/:name` | head referee | `name`, `role`, `password` |
 | `POST /meets` | head referee | `name`, `tolerance` |
 | `POST /meets/:id/relays` | referee | `event`, `heat`, `lane`, `team`, and `legs` if not 4 |
-| `PATCH /relays/:id` | referee | One or more of `event`, `heat`, `lane` and `team`. Corrects the entry, unless that would change a final event |
+| `PATCH /relays/:id` | referee | One or more of `event`, `heat`, `lane`, `team` and `legs`. Corrects the entry, unless that would change a final event, or leave no room for a recorded exchange |
 | `GET /meets`, `GET /meets/:id/relays` | judge | Lists them |
 | `PUT /relays/:id/exchanges/:number` | judge | `touch` and `departure`, each left out if missing, and `pad_failed` if it did. Sending `pad_failed` for an exchange that's already recorded, with its times or without, holds it for a referee, and gets 202 |
 | `GET /relays/:id/exchanges`, `GET /exchanges/:id` | judge | The readings, the original `ruling`, the `reviews`, any `doubt` or `pad_reported_by`, and the `standing` that counts now |
@@ -81,6 +81,7 @@ The proofs stop at the database. Where a rule below says that something is saved
 **Correcting an entry** (src/meets.stet)
 - An accepted correction changes the fields that were sent, keeps the rest, and replies with the corrected relay. It saves nothing but that relay's entry.
 - Nothing is saved until both the relay's event and the one that it joins have passed the check that they aren't final. That check itself, and the one for a taken lane, are only tested.
+- Fewer legs are only saved if they have room for the relay's last recorded exchange.
 
 **Recording** (src/exchanges.stet)
 - An exchange is saved with the readings that were sent, the sender's name, and the ruling that its meet's tolerance gives.
@@ -124,8 +125,8 @@ The proofs stop at the database. Where a rule below says that something is saved
 
 ### Checked at run time
 **By the database, on each write from any program** (src/database.stet). A rule that was added later doesn't go back over the rows that were already there.
-- An exchange's ruling is the one that its readings and its meet's tolerance give, so a missing or failed reading can only be stored as referred. Its number is one that its relay has, and isn't used twice.
-- A meet's tolerance, a relay's id, meet and legs, an exchange's readings and ruling, a doubt, a late pad report, and a review with its referee and reason can't be changed. No relay, exchange, doubt or review can be deleted.
+- An exchange's ruling is the one that its readings and its meet's tolerance give, so a missing or failed reading can only be stored as referred. Its number is one that its relay has, even once the legs are corrected, and isn't used twice.
+- A meet's tolerance, a relay's id and meet, an exchange's readings and ruling, a doubt, a late pad report, and a review with its referee and reason can't be changed. No relay, exchange, doubt or review can be deleted.
 - No two of a meet's relays have the same event, heat and lane.
 - A review is in the name of someone who is a referee at that time, and is next in line for its exchange. A doubt can't come after a review.
 - A relay has one first finish. It and each correction have exactly one of a time above 0 and `no_time`, and can't be changed or deleted. A correction has a reason, and is next in line.
@@ -142,7 +143,7 @@ The proofs stop at the database. Where a rule below says that something is saved
 ### Only tested
 - **What's shown.** After each of a generated series of recordings, late pad reports, doubts, reviews, finishes, corrections of finishes and entries, makings final and reopenings, some from pages that were left open, every exchange's report, the waiting list, the pages and both exports are compared with a plain model (src/model.tests). Every page of the waiting list leads to all that's waiting.
 - **Late reports.** When a doubt races a review that hasn't seen it, only one side is accepted. When a late pad report does, the report is accepted, and the exchange is left waiting. A report can be sent again after a lost reply, and one that an older build saved still counts (src/late_reports.tests, src/reviews.tests).
-- **Corrected entries.** A relay's exchanges, doubts, reviews and finish read the same afterward. When relays race for a lane, one gets it and the others get `lane_taken`. Corrections of different fields, and recordings, that come at once are all saved. A card that was left open can't decide for another entry, even if the correction races it (src/entries.tests, and on the built server in test/entry_races.py).
+- **Corrected entries.** A relay's exchanges, doubts, reviews and finish read the same afterward. When relays race for a lane, one gets it and the others get `lane_taken`. Corrections of different fields, and recordings, that come at once are all saved. When fewer legs race an exchange that needs more, only one is saved. A card that was left open can't decide for another entry, even if the correction races it (src/entries.tests, and on the built server in test/entry_races.py).
 - **Final results.** Each kind of change gets `event_final` in a final event, and a repeat still succeeds. When one races the making final, it's either refused, or is saved first and then counts, so a final export never changes (src/finality.tests, and on the built server in test/largest_event.py and test/entry_races.py).
 - **Roles.** Every route is tried as each role, but for the three that sign tablets out, which have scenes of their own. That only a referee exports results rests on these tests.
 - **Signing in and out.** At each point of the head referee's sign-out, an official records, signs in, changes a password, or is removed and added again (src/sign_out_races.tests). The sign-out and a change of password are also run under crashes and lost replies. Other people's wrong passwords don't hold up the sign-out, and any official who can be added can be removed.

@@ -106,7 +106,7 @@ pub type Relays {}
 
 Relays is tables.Shared {
   name = "relay"
-  fixed = ["meet_id", "legs"]
+  fixed = ["meet_id"]
 }
 
 pub Relays is row_ids.Table {

@@ -323,5 +323,14 @@ pub Migrations is db.Schema {
           is not distinct from (old.pad_reported_by, old.reviews_before_pad_report)
         """,
     ),
+    // These take over from the two that are then dropped, so that a relay's legs can be corrected.
+    db_rules.on_update("relay_keeps_its_meet", "relay", "(new.id, new.meet_id) = (old.id, old.meet_id)"),
+    db_rules.always(
+      "exchange_stays_between_legs",
+      "exchange",
+      "number >= 1 and number < (select legs from relay where relay.id = exchange.relay_id)",
+    ),
+    db_rules.drop("relay_keeps_meet_and_legs"),
+    db_rules.drop("exchange_is_between_legs"),
   ]
 }

@@ -99,7 +99,7 @@ test "the database refuses to rule on a failed pad, or to alter or lose a ruling
   with_pool(pool => {
     _ = pool.enter(1)
     expect breaks("bad_readings_are_referred", insertion(1, pad_failed: true))
-    expect breaks("exchange_is_between_legs", insertion(4, pad_failed: false))
+    expect breaks("exchange_stays_between_legs", insertion(4, pad_failed: false))
     expect is_saved(insertion(1, pad_failed: false))
     expect breaks("ruling_is_fixed", "update exchange set ruling = 'legal'")
     expect breaks("ruling_is_fixed", "update exchange set departure = 2500")

@@ -85,6 +85,7 @@ test "no entry is corrected in a final event, or moved in or out, until it's reo
       (seals, `{"team":"Sea Lions"}`),
       (seals, `{"heat":2}`),
       (seals, `{"lane":6}`),
+      (seals, `{"legs":3}`),
       (seals, `{"event":3}`),
       (cod, `{"event":1,"lane":6}`),
       // Each of these would otherwise get `lane_taken`.
@@ -278,6 +279,7 @@ test "the database refuses to correct an entry in a final event, or to move one 
       "update relay set team = 'Sea Lions' where id = 1",
       "update relay set heat = 2 where id = 1",
       "update relay set lane = 6 where id = 1",
+      "update relay set legs = 3 where id = 1",
       "update relay set event = 7 where id = 1",
       "update relay set event = 8 where id = 2",
     ]

@@ -136,9 +136,26 @@ fn lane_taken() -> error.Error {
 }
 
 // A field that's none stays as it was.
-data EntryCorrection is Json { event: Number?, heat: Number?, lane: Number?, team: Name? }
-  where event is not none or heat is not none or lane is not none or team is not none,
-    "must have at least one of event, heat, lane and team"
+data EntryCorrection is Json {
+  event: Number?,
+  heat: Number?,
+  lane: Number?,
+  team: Name?,
+  legs: Legs?,
+}
+  where event is not none
+      or heat is not none
+      or lane is not none
+      or team is not none
+      or legs is not none, "must have at least one of event, heat, lane, team and legs"
+
+// The highest number among the relay's recorded exchanges, if it has any.
+fn find_last_exchange(official: Official, edit tx: Tx, relay_id: Id<Relays>) -> Int? {
+  tx.one<Int>("""
+    select number from {access.exchanges(official)} where relay_id = {relay_id}
+    order by number desc limit 1
+    """)
+}
 
 // All that's recorded of a relay refers to its id, and so follows it to wherever it's moved.
 fn correct_entry(
@@ -151,11 +168,12 @@ fn correct_entry(
   claim if succeeds {
     any find_relay(_, _, asked) returned found {
       asked == relay_id
-        and (result.id, result.meet_id, result.legs) == (found.id, found.meet_id, found.legs)
+        and (result.id, result.meet_id) == (found.id, found.meet_id)
         and result.event == (new.event else found.event)
         and result.heat == (new.heat else found.heat)
         and result.lane == (new.lane else found.lane)
         and result.team == (new.team else found.team)
+        and result.legs == (new.legs else found.legs)
     }
   }
 
@@ -178,6 +196,13 @@ fn correct_entry(
       and finality.check_open(_, _, Event { meet_id: now.meet_id, number: now.event }) returned _
   }
 
+  // It never loses a leg that a recorded exchange leads to.
+  claim before Tx.save<Relays, sql.Everyone, Relay>(_, _, was, now) {
+    now.legs >= was.legs or any find_last_exchange(_, _, asked) returned found {
+      asked == was.id and (found else 0) + 1 <= now.legs
+    }
+  }
+
   relay = find_relay(referee.caller, edit tx, relay_id)
   corrected = Relay {
     ..relay,
@@ -185,6 +210,7 @@ fn correct_entry(
     heat: new.heat else relay.heat,
     lane: new.lane else relay.lane,
     team: new.team else relay.team,
+    legs: new.legs else relay.legs,
   }
 
   if corrected == relay { return relay }
@@ -197,6 +223,15 @@ fn correct_entry(
     where heat = {corrected.heat} and lane = {corrected.lane} and id <> {relay.id}
     """)
   if other is not none { fail lane_taken() }
+
+  if corrected.legs < relay.legs
+      and find_last_exchange(referee.caller, edit tx, relay.id) is some(number)
+      and number >= corrected.legs {
+    fail error.conflict(
+      "that relay has a recorded exchange that needs more legs",
+      code: "exchange_recorded",
+    )
+  }
 
   tx.save(access.relays_to_change(referee), relay, corrected)
   corrected

@@ -46,15 +46,15 @@ test "when two relays are entered in one lane at once, only one gets it" {
   })
 }
 
-test "the database refuses to lose a relay, change its meet or legs, or put two in a lane" {
+test "the database refuses to lose a relay, change its meet, strand an exchange or share a lane" {
   with_pool(pool => {
-    _ = pool.record(pool.enter(1), 1, scenes.legal_times)
+    _ = pool.record(pool.enter(1), 2, scenes.legal_times)
     _ = (pool.enter(2), open_meet(pool.head, 0))
 
-    // With two legs, its one exchange would clear the team.
-    expect breaks("relay_keeps_meet_and_legs", "update relay set legs = 2 where lane = 1")
-    expect breaks("relay_keeps_meet_and_legs", "update relay set meet_id = 2 where lane = 1")
-    expect breaks("relay_keeps_meet_and_legs", "update relay set id = 9 where lane = 2")
+    expect breaks("exchange_stays_between_legs", "update relay set legs = 2 where lane = 1")
+    expect is_saved("update relay set legs = 3 where lane = 1")
+    expect breaks("relay_keeps_its_meet", "update relay set meet_id = 2 where lane = 1")
+    expect breaks("relay_keeps_its_meet", "update relay set id = 9 where lane = 2")
     expect breaks("relay_is_kept", "delete from relay where lane = 2")
     expect breaks("relay_meet_id_event_heat_lane_key", "update relay set lane = 2 where lane = 1")
     expect is_saved("update relay set event = 2, heat = 2, lane = 2, team = 'Eels' where lane = 1")

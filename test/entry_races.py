@@ -74,10 +74,24 @@ def race_into_final(head, event):
     return f"{['the doubt', 'the move', 'making final'][[bool(code) for code in codes].index(True)]} came last"
 
 
+def race_for_leg(head, event):
+    """A relay loses its last leg, as the exchange that leads to it is recorded."""
+    fours = enter(head, event, 1, "Fours")
+    call(head, "PATCH", fours, {"legs": 4})
+    with ThreadPoolExecutor(2) as pool:
+        requests = [("PATCH", fours, {"legs": 3}), ("PUT", f"{fours}/exchanges/3", CLEAN)]
+        (corrected, text), (recorded, _) = pool.map(lambda request: call(head, *request, None), requests)
+
+    exchanges = json.loads(call(head, "GET", f"{fours}/exchanges")[1])["items"]
+    outcome = (corrected.status, json.loads(text).get("code"), recorded.status, len(exchanges))
+    assert outcome in ((200, None, 404, 0), (409, "exchange_recorded", 200, 1)), outcome
+    return f"the {'exchange' if exchanges else 'correction'} was saved"
+
+
 def check():
     head = sign_in()
     call(head, "POST", "/meets", {"name": "Sprints", "tolerance": 3}, 201)
-    for i, race in enumerate([race_for_lane, race_on_relay, race_into_final]):
+    for i, race in enumerate([race_for_lane, race_on_relay, race_into_final, race_for_leg]):
         events = range(2 * ROUNDS * i, 2 * ROUNDS * (i + 1), 2)
         with ThreadPoolExecutor(LANES) as pool:
             print(race.__name__, dict(Counter(pool.map(lambda event: race(head, event), events))))

@@ -46,6 +46,7 @@ def correct_largest_event(head):
     """The slowest relay gets the longest name, and leaves for the last event, heat and lane."""
     exchanges = call(head, "GET", "/relays/1/exchanges")[1]
     assert json.loads(call(head, "PATCH", "/relays/1", {"heat": RELAYS}, 409)[1])["code"] == "lane_taken"
+    assert json.loads(call(head, "PATCH", "/relays/1", {"legs": LEGS - 1}, 409)[1])["code"] == "exchange_recorded"
 
     began = time.monotonic()
     call(head, "PATCH", "/relays/1", {"event": 99_999, "heat": 99_999, "lane": 99_999, "team": "水" * 100})
