@@ -1,9 +1,10 @@
 // Another copy of the server can start, and name a new head referee, while this one is serving.
 import keys { FakeKeys }
+import shlex
 import tasks
-import server/scenarios { BodyType, Reply, TestClient, wait }
+import server/scenarios { BodyType, Reply, TestClient, run_command, start, wait }
 import server/test_db
-import ./scenes { Pool, is_saved, is_signed_in, with_pool }
+import ./scenes { Pool, is_saved, is_signed_in, sign_in, try_sign_in, with_pool, with_server }
 
 with scenarios, Keys, KeyChecks = FakeKeys.with_keys([("DATABASE_URL", "".bytes)])
 
@@ -39,7 +40,7 @@ test "a former head referee's late request does nothing that takes the post" {
   )
 
   with_pool(pool => {
-    (spare, before) = (scenes.sign_in("hana"), saved_rows())
+    (spare, before) = (sign_in("hana"), saved_rows())
     expect during_handover(pool, hana => hana.call(method, path, body, body_type)).status() == 403
     expect saved_rows() == before and [spare, pool.referee, pool.judge].all(is_signed_in)
   })
@@ -48,5 +49,29 @@ test "a former head referee's late request does nothing that takes the post" {
 test "her late request still does what any referee may" {
   with_pool(pool => {
     expect during_handover(pool, hana => scenes.try_enter(hana, pool.meet, 1)).status() == 201
+  })
+}
+
+// ## A start that can't listen
+
+fn naming(name: Str) -> List<Text> {
+  ["HEAD_REFEREE={name}", "HEAD_REFEREE_PASSWORD={scenes.password_of(name)}"]
+}
+
+fn role_of(tablet: TestClient) -> Text { tablet.get("/session").text_at("role") }
+
+test "a second copy on the same port doesn't bring back a head referee who was removed" {
+  with_server(() => {
+    start(naming("ida"))
+    ida = sign_in("ida")
+    expect ida.delete("/officials/hana").status() == 204
+
+    second = run_command(shlex.join(naming("hana")))
+    expect second.exit_code == 1 and second.stderr.contains("in use")
+    expect role_of(ida) == "head_referee"
+    expect try_sign_in("hana", "hana at the pool").status() == 401
+
+    start(naming("hana"))
+    expect role_of(sign_in("hana")) == "head_referee" and role_of(ida) == "referee"
   })
 }
