@@ -1,6 +1,7 @@
 // Another copy of the server can start, and name a new head referee, while this one is serving.
 import keys { FakeKeys }
 import shlex
+import sql
 import tasks
 import server/scenarios { BodyType, Reply, TestClient, run_command, start, wait }
 import server/test_db
@@ -73,5 +74,20 @@ test "a second copy on the same port doesn't bring back a head referee who was r
 
     start(naming("hana"))
     expect role_of(sign_in("hana")) == "head_referee" and role_of(ida) == "referee"
+  })
+}
+
+test "a start that doesn't serve changes no official, password or session, whoever it names" {
+  // With no other setting, it's the port that's in use.
+  mistake = each("", "PORT=8095 HOST=192.0.2.1", "PORT=8095 STET_BEHIND_PROXY=maybe")
+  with_pool(pool => {
+    rows: Sql = "select o::text from official o order by name"
+    before = test_db.rows(rows)
+    for name in ["hana", "ray", "ida"] {
+      settings = "{mistake} HEAD_REFEREE={name} HEAD_REFEREE_PASSWORD='in charge from today'"
+      expect run_command(settings).exit_code != 0
+      expect test_db.rows(rows) == before
+      expect [pool.head, pool.referee, pool.judge].all(is_signed_in)
+    }
   })
 }

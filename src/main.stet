@@ -59,6 +59,9 @@ fn explain_error(request: http.Request, e: error.Error) -> http.Response {
 
 // HOSTS lists the names that the server answers to, and DATABASE_URL names the database.
 fn main() {
+  // A start that can't listen appoints nobody, since another copy may be serving.
+  claim before head_referee.appoint(_) { config.reserve_port returned _ }
+
   system.private_file_modes()
   host = settings.host("HOST") else "127.0.0.1"
   port = settings.port("PORT") else 8080
