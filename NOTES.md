@@ -75,7 +75,7 @@ None.
 
 **Officials**
 - They're one crew. Each can see and record at every meet, and the head referee's sign-out covers all of their tablets.
-- There's one head referee, whose name and password are set from the settings at each start, and can't be changed by a route. Naming someone else makes the former one a referee, even for a request of theirs that's on its way.
+- There's one head referee, whose name and password are set from the settings at each start that serves, and can't be changed by a route. A start that can't listen changes no official, password or session, and a request that comes during a start waits for it. The exception is a start with `STET_TAKE_OVER` set, which expects the port to be in use, and so can't reserve it first. Naming someone else makes the former one a referee, even for a request of theirs that's on its way.
 - Signing out the other tablets takes the head referee's password, so that whoever finds their spare tablet can't use it. If it fails, some may still be signed in, so ask again. Officials can sign back in afterward, and one who signs in while it runs may stay in.
 - After ten wrong passwords, the sign-out allows one try every 30 seconds. Wrong sign-ins don't count toward those. Whoever has the head referee's spare tablet can hold it up by guessing, until the server is started with a new HEAD_REFEREE_PASSWORD, which signs that tablet out.
 - The tablet on which a password is changed keeps its session, and gets no new cookie. So a copy of that cookie works until the tablet is signed out.

@@ -117,6 +117,9 @@ The proofs stop at the database. Where a rule below says that something is saved
 - It only reports success once the session library has said that each of the other officials that it found is signed out.
 - That the head referee's spare tablets are signed out, that the one in their hand stays in, and that an ended session stops working are only tested.
 
+**Starting** (src/main.stet)
+- The head referee isn't appointed until the server library has reserved the port. That nothing else then stops the start is only tested.
+
 ### Checked by the compiler
 - A statement can only add or change an entry, add a review or a correction, or make an event final, if its code was given a referee. It can only add a meet or an official, or reopen an event, if it was given the head referee. The exceptions are changing one's own password, and appointing the head referee at startup.
 - Only the one function that checks what its referee has seen can add a review.
@@ -147,5 +150,6 @@ The proofs stop at the database. Where a rule below says that something is saved
 - **Final results.** Each kind of change gets `event_final` in a final event, and a repeat still succeeds. When one races the making final, it's either refused, or is saved first and then counts, so a final export never changes (src/finality.tests, and on the built server in test/largest_event.py and test/entry_races.py).
 - **Roles.** Every route is tried as each role, but for the three that sign tablets out, which have scenes of their own. That only a referee exports results rests on these tests.
 - **Signing in and out.** At each point of the head referee's sign-out, an official records, signs in, changes a password, or is removed and added again (src/sign_out_races.tests). The sign-out and a change of password are also run under crashes and lost replies. Other people's wrong passwords don't hold up the sign-out, and any official who can be added can be removed.
+- **Starting.** A start that stops because its port is in use, or because it would send cookies without TLS, changes no official, password or session (src/handover.tests).
 - **Secrets.** No reply tells anyone else which password an official chose, or tells a stranger whether a name is an official's (src/secrets.tests). How long a reply takes isn't compared.
 - **Load.** Officials act at the same moment, and a meet or an event of the largest size exports in about a second. Showing that event's page, or making it final, takes about as long.

@@ -78,7 +78,7 @@ test "a second copy on the same port doesn't bring back a head referee who was r
 }
 
 test "a start that doesn't serve changes no official, password or session, whoever it names" {
-  // With no other setting, it's the port that's in use.
+  // The first has the port that's in use, and the second would send cookies without TLS.
   mistake = each("", "PORT=8095 HOST=192.0.2.1", "PORT=8095 STET_BEHIND_PROXY=maybe")
   with_pool(pool => {
     rows: Sql = "select o::text from official o order by name"

@@ -2,6 +2,7 @@
 // database. NOTES.md lists the rules that must always hold.
 import cores
 import error
+import net
 import settings
 import system
 import server/account
@@ -68,8 +69,12 @@ fn main() {
   head_referee_name = head_referee.name_from_settings()
   http_config = http.Config { max_body: 65_536 }
 
-  // Check the settings first, since a migration can't be undone.
+  // Check the settings and take the port first, since a migration can't be undone. The check only
+  // covers what cookies need, such as TLS, if the sessions' provider has been made by then.
+  session_store = session_sql.in_db()
   http_config.validate(host)
+  config.reserve_port(host, port)
+  if port == 0 { _ = net.listen(host, port) }  // That can't be reserved, but its host can be tried.
   account.reserve_hash_memory()
 
   // Transactions behave as if they ran one at a time, across all copies of the server. So what a
@@ -79,7 +84,7 @@ fn main() {
   with Db = opened { head_referee.appoint(head_referee_name) }
 
   cores.each(config.core_count(port), _ => {
-    with Db = opened, session.Sessions = session_sql.in_db() {
+    with Db = opened, session.Sessions = session_store {
       http.serve(host, port, http_config, access.sign_in, explain_error, add_routes)
     }
   })
