@@ -86,7 +86,7 @@ The proofs stop at the database. Where a rule below says that something is saved
 **Recording** (src/exchanges.stet)
 - An exchange is saved with the readings that were sent, the sender's name, and the ruling that its meet's tolerance gives.
 - Word of a failed pad is never accepted and then dropped: the exchange has `pad_failed`, or has a late pad report already, or is saved with this one. That a report is always accepted until its event is final is only tested.
-- The first late pad report is saved in the sender's name, and leaves the exchange waiting, whatever doubt or reviews it has. Its readings, its ruling and an earlier doubt stay as they were.
+- Only the first late pad report changes a stored exchange. It's saved in the sender's name, and leaves the exchange waiting, whatever doubt or reviews it has. Its readings, its ruling and an earlier doubt stay as they were.
 
 **Reviewing, and correcting a finish** (src/reviews.stet, src/finishes.stet)
 - An accepted review is saved for that exchange, with the referee's name and the verdict and reason that they sent.

@@ -324,7 +324,11 @@ pub Migrations is db.Schema {
         """,
     ),
     // These take over from the two that are then dropped, so that a relay's legs can be corrected.
-    db_rules.on_update("relay_keeps_its_meet", "relay", "(new.id, new.meet_id) = (old.id, old.meet_id)"),
+    db_rules.on_update(
+      "relay_keeps_its_meet",
+      "relay",
+      "(new.id, new.meet_id) = (old.id, old.meet_id)",
+    ),
     db_rules.always(
       "exchange_stays_between_legs",
       "exchange",

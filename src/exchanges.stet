@@ -3,7 +3,7 @@ import error
 import format { Flat }
 import json { Json }
 import sql { Row }
-import server/db { Tx }
+import server/db { Db, Tx }
 import server/http { Accepted, Reply, Response }
 import server/row
 import server/row_ids { Id }
@@ -171,6 +171,7 @@ fn record_exchange(
 
   // Only the first late pad report changes a stored exchange. It does so in the sender's name, and
   // leaves it waiting after all the reviews that it has.
+  claim never uses Db.write except [save_once, Tx.save]
   claim before Tx.save<Exchanges, sql.Everyone, Exchange>(_, _, was, now) {
     save_once(_, _, _, _, _, _) returned was
       and readings.is_late_pad_report(was.readings)

@@ -113,7 +113,11 @@ fn set_up_crew(name: Str) -> Customer {
   _ = pool.finish(absent, scenes.scratched)
   _ = pool.finish(pool.enter(5, name), scenes.did_not_finish)
   _ = scenes.try_correct(referee, absent, scenes.did_not_finish, name)
-  _ = scenes.try_correct_entry(referee, absent, `{"event":1,"heat":2,"lane":6,"team":"Eels","legs":3}`)
+  _ = scenes.try_correct_entry(
+    referee,
+    absent,
+    `{"event":1,"heat":2,"lane":6,"team":"Eels","legs":3}`,
+  )
   _ = pool.swim(2, 1, 1, name, 10290)
   _ = scenes.try_final(referee, pool.meet, 2)
   _ = scenes.try_reopen(head, pool.meet, 2, name)

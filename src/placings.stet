@@ -25,7 +25,11 @@ fn unplaced(swim: Swim) -> Line {
 
 // Those with a time come first, fastest first. Heat and lane settle the rest.
 fn Line.order(self) -> (Int, Int, Int) {
-  (if @time is some(time) { Int(time) } else { Int.max_value() }, @swim.relay.heat, @swim.relay.lane)
+  (
+    if @time is some(time) { Int(time) } else { Int.max_value() },
+    @swim.relay.heat,
+    @swim.relay.lane,
+  )
 }
 
 pub fn lines(swims: [Swim]) -> List<Line> {
@@ -196,9 +200,13 @@ spec fn legal_time(swim: Swim) -> FinishTime? {
   if first_that_fits(swim) == :legal { swim.time } else { none }
 }
 
-spec fn is_faster(swim: Swim, than: FinishTime) -> Bool { legal_time(swim) is some(time) and time < than }
+spec fn is_faster(swim: Swim, than: FinishTime) -> Bool {
+  legal_time(swim) is some(time) and time < than
+}
 
-spec fn count_faster(swims: [Swim], than: FinishTime) -> Int { swims.count(swim => is_faster(swim, than)) }
+spec fn count_faster(swims: [Swim], than: FinishTime) -> Int {
+  swims.count(swim => is_faster(swim, than))
+}
 
 spec fn lines_faster(all: [Line], than: FinishTime) -> Int {
   all.count(line => is_faster(line.swim, than))
