@@ -75,7 +75,7 @@ The proofs stop at the database. Where a rule below says that something is saved
 - With two good readings, an exchange is ruled early exactly when touch minus departure exceeds the tolerance, and is otherwise legal. A swimmer who waits for the touch is never ruled early, and leaving later never makes an exchange early.
 - First readings with a missing time or a failed pad are always referred, and nothing else is.
 - A second recording is a *late pad report* exactly when it repeats the first and adds `pad_failed`. It may leave out either time, or both.
-- An exchange is *waiting*, and counts as neither legal nor early, from a late pad report until its next review. So is a referred or doubted one that has no review. Any other counts as its referee found, or else as it was ruled. That the lists' and exports' statements find such a report is only tested.
+- An exchange is *waiting*, and counts as neither legal nor early, from a late pad report until its next review. So is a referred or doubted one that has no review. Any other counts as its referee found, or else as it was ruled. That the lists and the exports find such a report is only tested.
 - A relay is disqualified exactly when one of its exchanges counts as early.
 
 **Correcting an entry** (src/meets.stet)
@@ -86,7 +86,7 @@ The proofs stop at the database. Where a rule below says that something is saved
 **Recording** (src/exchanges.stet)
 - An exchange is saved with the readings that were sent, the sender's name, and the ruling that its meet's tolerance gives.
 - Word of a failed pad is never accepted and then dropped: the exchange has `pad_failed`, or has a late pad report already, or is saved with this one. That a report is always accepted until its event is final is only tested.
-- Only the first late pad report changes a stored exchange. It's saved in the sender's name, and leaves the exchange waiting, whatever doubt or reviews it has. Its readings, its ruling and an earlier doubt stay as they were.
+- The only recording that changes a stored exchange is its first late pad report. That's saved in the sender's name, and leaves the exchange waiting, whatever doubt or reviews it has. Its readings, its ruling and an earlier doubt stay as they were.
 
 **Reviewing, and correcting a finish** (src/reviews.stet, src/finishes.stet)
 - An accepted review is saved for that exchange, with the referee's name and the verdict and reason that they sent.
@@ -118,7 +118,7 @@ The proofs stop at the database. Where a rule below says that something is saved
 - That the head referee's spare tablets are signed out, that the one in their hand stays in, and that an ended session stops working are only tested.
 
 **Starting** (src/main.stet)
-- The head referee isn't appointed until the server library has reserved the port. That nothing else then stops the start is only tested.
+- The head referee isn't appointed until the call that reserves a port has succeeded. That this is the server's port, and that nothing else then stops the start, are only tested. The call does nothing if `STET_TAKE_OVER` is set.
 
 ### Checked by the compiler
 - A statement can only add or change an entry, add a review or a correction, or make an event final, if its code was given a referee. It can only add a meet or an official, or reopen an event, if it was given the head referee. The exceptions are changing one's own password, and appointing the head referee at startup.
