@@ -128,3 +128,11 @@ test "an event's page is for referees, and only takes decisions on its own excha
       == 404
   })
 }
+
+test "the page of a meet with no relays says so, and links back to the referees' page" {
+  with_pool(pool => {
+    page = pool.referee.get("/review/meets/{pool.meet}")
+    expect page.status() == 200 and inside(page.body, "p")[0] == "No relays are entered."
+    expect link_named(page.body, "Back to the exchanges") == "/review"
+  })
+}

@@ -28,6 +28,16 @@ test "seconds aren't taken as hundredths, even if they're whole" {
   })
 }
 
+test "a lane may end in .0, but a time may not have an exponent" {
+  with_pool(pool => {
+    entry = `{"event":3,"heat":1,"lane":4.0,"team":"Otters","legs":2}`
+    otters = pool.referee.post("/meets/{pool.meet}/relays", entry)
+    expect otters.status() == 201 and otters.json_at("lane") == "4"
+    refused = pool.record(otters.int_at("id"), 1, `{"touch":25e2,"departure":2400}`)
+    expect is_refused_for(refused, "touch")
+  })
+}
+
 type Field = touch | departure | reported_touch | finish | corrected_finish | tolerance
 
 // Sends a request that's valid apart from how that number is written. Returns the field's name too.

@@ -4,13 +4,13 @@ import keys { FakeKeys }
 import sql
 import tasks
 import server/db { Schema }
-import server/scenarios
+import server/scenarios { TestClient }
 import server/test_db
 import ./database
 import ./main
 import ./scenes {
-  Pool, add_official, breaks, is_conflict, try_doubt, try_final, try_form, try_form_at, try_reopen,
-  try_review, with_pool,
+  Pool, Swum, add_official, breaks, is_conflict, try_correct_entry, try_doubt, try_final, try_form,
+  try_form_at, try_reopen, try_review, with_pool,
 }
 
 with scenarios, Keys, KeyChecks = FakeKeys.with_keys([("DATABASE_URL", "".bytes)])
@@ -216,6 +216,67 @@ test "a final event takes a late pad report once it's reopened, and its page can
     decided = try_form_at(pool.referee, page, "{path}/exchanges/{eels.exchange}", "early")
     expect decided.status() == 303
     expect pool.event_rows(4) == [",1,4,Eels,,disqualified,1,provisional"]
+  })
+}
+
+// Pike's exchange is doubted, rae opens the referees' page, and then its pad is reported failed.
+// Returns the page that she has open.
+fn report_pad_behind_card(pool: Pool, rae: TestClient) -> (Swum, Text) {
+  relay = pool.try_enter_in(5, 1, 4, "Pike").int_at("id")
+  exchange = pool.record(relay, 1, first_times).int_at("id")
+  expect try_doubt(pool.judge, exchange).status() == 200
+  page = rae.get("/review").body
+  expect pool.record(relay, 1, bare_report).status() == 202
+  (Swum { relay, exchange }, page)
+}
+
+test "a card that missed a corrected entry and a pad report is told of the entry first" {
+  with_pool(pool => {
+    (rae, rob) =
+      (add_official(pool.head, "rae", "referee"), add_official(pool.head, "rob", "referee"))
+    (pike, page) = report_pad_behind_card(pool, rae)
+    for (fields, why) in [
+      (`{"team":"Cod"}`, "entry has changed"),
+      (`{"team":"Pike"}`, "pad has been reported failed"),
+    ] {
+      expect try_correct_entry(rob, pike.relay, fields).status() == 200
+      refused = try_form(rae, page, pike.exchange, "early")
+      expect refused.status() == 409 and refused.contains(why)
+    }
+
+    expect pool.event_rows(5) == [",1,4,Pike,,pending,,provisional"]
+  })
+}
+
+fn field_names(object: Str) -> List<Text> {
+  json.parse(object).root().entries().map(member => "{member.name}")
+}
+
+test "an exchange with a late pad report has just its public fields" {
+  with_pool(pool => {
+    (pike, _) = report_pad_behind_card(pool, add_official(pool.head, "rae", "referee"))
+    fields: List<Text> = [
+      "id", "relay_id", "number", "readings", "ruling", "recorded_by", "recorded_at", "doubt",
+      "doubted_by", "pad_reported_by",
+    ]
+    expect field_names(pool.referee.get("/waiting").json_at("items.0.exchange")) == fields
+    expect field_names(pool.judge.get("/exchanges/{pike.exchange}").body)
+      == fields + ["reviews", "standing"]
+  })
+}
+
+test "a review that's sent as JSON can't say which entry was seen, and needn't" {
+  with_pool(pool => {
+    rae = add_official(pool.head, "rae", "referee")
+    (pike, _) = report_pad_behind_card(pool, rae)
+    review = json.object()
+      .put("verdict", "legal")
+      .put("reason", "Seen on video")
+      .put("doubt_seen", true)
+      .put("pad_report_seen", true)
+    path = "/exchanges/{pike.exchange}/reviews"
+    expect rae.post(path, review.put("entry_seen", "x").finish()).status() == 400
+    expect rae.post(path, review.finish()).status() == 201
   })
 }
 

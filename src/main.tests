@@ -9,6 +9,10 @@ import ./scenes { add_official, is_signed_in, sign_in, try_add_official, try_sig
 // The test database accepts any client, so its password is empty.
 with scenarios, Keys, KeyChecks = FakeKeys.with_keys([("DATABASE_URL", "".bytes)])
 
+test "anyone may ask whether the server is up" {
+  with_server(() => { expect anonymous().get("/healthz").status() == 200 })
+}
+
 test "the head referee signs in with the password from the settings" {
   with_server(() => {
     expect try_sign_in("hana", "hana at the pool").status() == 204

@@ -156,3 +156,16 @@ test "only a referee downloads an event's results, and only if it has a relay" {
     }
   })
 }
+
+test "an export downloads under the number of its meet, and of its event" {
+  with_pool(pool => {
+    _ = pool.swim(3, 1, 4, "Otters", 10320)
+    for (path, name) in [
+      ("/meets/1/results.csv", "meet-1-results.csv"),
+      ("/meets/1/events/3/results.csv", "meet-1-event-3-results.csv"),
+    ] {
+      disposition = pool.referee.get(path).header("content-disposition")
+      expect disposition.starts_with("attachment; filename=\"{name}\"")
+    }
+  })
+}

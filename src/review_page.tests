@@ -65,6 +65,23 @@ test "a referee decides on the page, unless a colleague got there first" {
   })
 }
 
+test "the page links to the ten newest meets, and an older one is still there" {
+  with_pool(pool => {
+    for meet in 2..=11 { expect scenes.open_meet(pool.head, 3) == meet }
+    newest_first = List.filled_by(11, i => 11 - i)
+    page = pool.referee.get("/review").body
+    for address in ["/meets/", "/review/meets/"] {
+      links = page.split_text("<a href='{address}").list()[1..]
+      expect links.filter_map(rest => rest.cut('\'').0.cut('/').0.to_int()) == newest_first[..10]
+    }
+
+    expect pool.referee.get("/review/meets/1").status() == 200
+    listed = pool.judge.get("/meets")
+    expect List.filled_by(listed.int_at("items.size"), i => listed.int_at("items.{i}.id"))
+      == newest_first
+  })
+}
+
 test "anyone but a referee is asked to sign in" {
   with_pool(pool => {
     _ = pool.record(pool.enter(1), 1, no_touch)
