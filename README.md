@@ -78,7 +78,7 @@ The proofs stop at the database. Where a rule below says that something is saved
 - An exchange is *waiting*, and counts as neither legal nor early, from a late pad report until its next review. So is a referred or doubted one that has no review. Any other counts as its referee found, or else as it was ruled. That the lists and the exports find such a report is only tested.
 - A relay is disqualified exactly when one of its exchanges counts as early.
 
-**Correcting an entry** (src/meets.stet)
+**Correcting an entry** (src/entries.stet)
 - An accepted correction changes the fields that were sent, keeps the rest, and replies with the corrected relay. It saves nothing but that relay's entry.
 - Nothing is saved until both the relay's event and the one that it joins have passed the check that they aren't final. That check itself, and the one for a taken lane, are only tested.
 - Fewer legs are only saved if they have room for the relay's last recorded exchange.
@@ -105,7 +105,7 @@ The proofs stop at the database. Where a rule below says that something is saved
 - `early_exchanges` has the numbers of just the early ones, in order.
 - This assumes that no exchange is stored twice, which the database checks.
 
-**An event's results** (src/placings.stet, src/events.stet)
+**An event's results** (src/placings.stet, src/final_results.stet)
 - Each relay gets one line. Its result is as in the meet's export, except that it stays `pending`, and not `legal`, until it has a time.
 - Only legal relays show a time. They come first, by time, heat and lane, and the rest follow by heat and lane.
 - No relay has a place while one is pending. Otherwise a legal relay's place is one more than the number of legal relays that were faster. Only a legal relay has a place, and never behind a slower one.

@@ -7,11 +7,13 @@ import server/owned
 import server/row_ids { Id }
 import server/verbs { Verbs }
 import ./access { Exchanges, Meets, Referee }
-import ./events
+import ./events { Event }
 import ./exchanges
+import ./final_results
 import ./finality { Status }
-import ./meets { Event, Number }
+import ./meets
 import ./placings { Line }
+import ./relays { Number }
 import ./results
 import ./review_page { Card, Decision, back_link, respond }
 import ./reviews
@@ -37,7 +39,7 @@ pub fn link_back_from(path: Str) -> Html? {
 
 fn show_meet(referee: Referee, edit tx: Tx, meet_id: Id<Meets>) -> Response {
   meet = meets.find_meet(referee.caller, edit tx, meet_id)
-  links = meets.list_events(referee.caller, edit tx, meet_id).map(event_link)
+  links = events.list_events(referee.caller, edit tx, meet_id).map(event_link)
   list: Html = if links.is_empty() { "<p>No relays are entered.</p>" } else { "<ul>{links}</ul>" }
   respond(200, meet.name, "{list}{back_link}")
 }
@@ -52,7 +54,7 @@ fn show_event(
   number: Number,
   paging: Paging,
 ) -> Response {
-  event = meets.find_event(referee.caller, edit tx, meet_id, number)
+  event = events.find_event(referee.caller, edit tx, meet_id, number)
   meet = meets.find_meet(referee.caller, edit tx, meet_id)
   status = finality.find_status(referee.caller, edit tx, event)
   swims = results.find_swims(referee.caller, edit tx, event)
@@ -81,7 +83,7 @@ fn decide(
   decision: Decision,
 ) -> Response {
   exchange = exchanges.find_report(referee.caller, edit tx, id).exchange.value
-  event = Event.of(meets.find_relay(referee.caller, edit tx, exchange.relay_id))
+  event = Event.of(relays.find_relay(referee.caller, edit tx, exchange.relay_id))
   if event.meet_id != meet_id or event.number != number {
     fail error.not_found("the event has no such exchange")
   }
@@ -91,7 +93,7 @@ fn decide(
 }
 
 fn make_final(referee: Referee, edit tx: Tx, meet_id: Id<Meets>, number: Number) -> Response {
-  _ = events.make_final(referee, edit tx, meet_id, number)
+  _ = final_results.make_final(referee, edit tx, meet_id, number)
   http.redirect("/review/meets/{meet_id.value}/events/{number}")
 }
 

@@ -1,78 +1,29 @@
-// A referee makes an event's results final, and the head referee may reopen it.
+// An event has no row of its own, so it's found by its relays.
 import error
-import json { Json }
+import sql
 import server/db { Tx }
-import server/http
 import server/row_ids { Id }
-import server/verbs { Verbs }
-import ./access { HeadReferee, Meets, Official, Referee }
-import ./finality { Status, StatusChange }
-import ./meets { Number }
-import ./placings
-import ./results
-import ./reviews { Reason }
+import ./access { Meets, Official, Relays }
+import ./relays { Number, Relay }
 
-pub fn add_routes(edit router: http.Router<Text>) {
-  router.query("GET /meets/:meet_id/events/:number", find_report)
-  router.change("POST /meets/:meet_id/events/:number/final", make_final)
-  router.change("POST /meets/:meet_id/events/:number/reopen", reopen)
+// The relays of one meet that have the same event number.
+pub data Event { meet_id: Id<Meets>, number: Int }
+
+pub fn Event.of(relay: Relay) -> Event { Event { meet_id: relay.meet_id, number: relay.event } }
+
+pub fn relays_in(official: Official, event: Event) -> sql.Rows<Relays> {
+  access.relays(official).where("meet_id = {event.meet_id} and event = {event.number}")
 }
 
-pub data Report is Json { status: Status, history: List<StatusChange> }
-
-fn find_report(official: Official, edit tx: Tx, meet_id: Id<Meets>, number: Number) -> Report {
-  event = meets.find_event(official, edit tx, meet_id, number)
-  history = finality.find_history(official, edit tx, event)
-  Report { status: finality.status_after(history), history }
+pub fn find_event(official: Official, edit tx: Tx, meet_id: Id<Meets>, number: Number) -> Event {
+  event = Event { meet_id, number }
+  _ = error.found(tx.one<Int>("select id from {relays_in(official, event)} limit 1"))
+  event
 }
 
-// This has to read all that the event's export depends on, in this transaction. That's how Postgres
-// knows that a change which races it can't be saved too.
-pub fn make_final(referee: Referee, edit tx: Tx, meet_id: Id<Meets>, number: Number) -> Report {
-  // Nothing is saved unless this event's relays were looked up, and found to be settled.
-  claim before Tx.execute(_, _) {
-    any results.find_swims(_, _, event) returned swims {
-      event.meet_id == meet_id and event.number == number and placings.is_settled(swims)
-    }
-  }
-
-  report = find_report(referee.caller, edit tx, meet_id, number)
-  if report.status == :final { return report }
-
-  swims = results.find_swims(referee.caller, edit tx, meets.Event { meet_id, number })
-  if not placings.is_settled(swims) {
-    fail error.conflict(
-      "that event has a relay that's pending, or an exchange that a referee has to decide",
-      code: "not_settled",
-    )
-  }
-
-  tx.execute("""
-    insert into {access.finals_to_add(referee)} (meet_id, event, number, action, referee)
-    values ({meet_id}, {number}, {report.history.size + 1}, 'made_final', {referee.caller.id})
+pub fn list_events(official: Official, edit tx: Tx, meet_id: Id<Meets>) -> List<Event> {
+  numbers = tx.all<Int>("""
+    select distinct event from {access.relays(official)} where meet_id = {meet_id} order by event
     """)
-  find_report(referee.caller, edit tx, meet_id, number)
-}
-
-data Reopening is Json { reason: Reason }
-
-fn reopen(
-  head: HeadReferee,
-  edit tx: Tx,
-  meet_id: Id<Meets>,
-  number: Number,
-  reopening: Reopening,
-) -> Report {
-  reopenings = access.reopenings_to_add(head, edit tx)
-  report = find_report(head.caller, edit tx, meet_id, number)
-  if report.status != :final {
-    fail error.conflict("that event isn't final", code: "not_final")
-  }
-
-  tx.execute("""
-    insert into {reopenings} (meet_id, event, number, action, reason, referee)
-    values ({meet_id}, {number}, {report.history.size + 1}, 'reopened', {reopening.reason},
-      {head.caller.id})
-    """)
-  find_report(head.caller, edit tx, meet_id, number)
+  numbers.map(number => Event { meet_id, number })
 }

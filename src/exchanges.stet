@@ -9,8 +9,10 @@ import server/row
 import server/row_ids { Id }
 import server/verbs { Verbs }
 import ./access { Exchanges, Official, Relays, Reviews }
+import ./events { Event }
 import ./finality
-import ./meets { Event }
+import ./meets
+import ./relays
 import ./rulings { Readings, Ruling, Standing, Verdict }
 
 pub fn add_routes(edit router: http.Router<Text>) {
@@ -150,7 +152,7 @@ fn record_exchange(
       and saved_relay == relay_id
       and saved_number == number
       and saved_readings == readings
-      and any meets.find_relay(_, _, asked) returned relay {
+      and any relays.find_relay(_, _, asked) returned relay {
         asked == relay_id and any meets.find_meet(_, _, meet_id) returned meet {
           meet_id == relay.meet_id and ruling == rulings.rule(readings, meet.tolerance)
         }
@@ -181,7 +183,7 @@ fn record_exchange(
       }
   }
 
-  relay = meets.find_relay(official, edit tx, relay_id)
+  relay = relays.find_relay(official, edit tx, relay_id)
   if not (1 <= number < relay.legs) { fail error.not_found("the relay has no such exchange") }
 
   if finality.find_status(official, edit tx, Event.of(relay)) == :final {
@@ -237,7 +239,7 @@ fn find_stored(official: Official, edit tx: Tx, relay_id: Id<Relays>, number: In
 data Reports is Json { items: List<Report> }
 
 fn list_exchanges(official: Official, edit tx: Tx, relay_id: Id<Relays>) -> Reports {
-  relay = meets.find_relay(official, edit tx, relay_id)
+  relay = relays.find_relay(official, edit tx, relay_id)
   exchanges = tx.all<Exchange>("""
     select * from {access.exchanges(official)} where relay_id = {relay.id} order by number
     """)

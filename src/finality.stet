@@ -5,7 +5,8 @@ import sql { Row }
 import server/db { Tx }
 import server/row_ids { Id }
 import ./access { Official, Relays, StatusChanges }
-import ./meets { Event }
+import ./events { Event }
+import ./relays
 
 pub type Status = provisional | final
 pub Status is Json
@@ -46,5 +47,5 @@ pub fn check_open(official: Official, edit tx: Tx, event: Event) {
 }
 
 pub fn check_relay_open(official: Official, edit tx: Tx, relay_id: Id<Relays>) {
-  check_open(official, edit tx, Event.of(meets.find_relay(official, edit tx, relay_id)))
+  check_open(official, edit tx, Event.of(relays.find_relay(official, edit tx, relay_id)))
 }

@@ -9,9 +9,10 @@ import server/http { Created }
 import server/row_ids { Id }
 import server/verbs { Verbs }
 import ./access { Corrections, Finishes, Official, Referee, Relays }
+import ./events { Event }
 import ./finality
-import ./meets { Event }
-import ./reviews { Reason }
+import ./readable { Reason }
+import ./relays
 import ./rulings { Finish }
 
 pub fn add_routes(edit router: http.Router<Text>) {
@@ -56,7 +57,7 @@ fn record_finish(official: Official, edit tx: Tx, relay_id: Id<Relays>, finish: 
   // It's only accepted if it's the first finish.
   claim if succeeds { result.first.finish.value == finish }
 
-  relay = meets.find_relay(official, edit tx, relay_id)
+  relay = relays.find_relay(official, edit tx, relay_id)
   if finality.find_status(official, edit tx, Event.of(relay)) == :final
       and find_first(official, edit tx, relay_id)?.finish.value != some(finish) {
     fail finality.refusal()

@@ -13,9 +13,10 @@ import server/session
 import server/session_sql
 import ./access
 import ./database
+import ./entries
 import ./event_page
-import ./events
 import ./exchanges
+import ./final_results
 import ./finishes
 import ./head_referee
 import ./meets
@@ -36,17 +37,18 @@ claim never uses account.authenticate except [sessions.begin]
 claim never uses access.reviews_to_add except [reviews.review_exchange]
 
 // Any other way to make an event final could leave it unsettled.
-claim never uses access.finals_to_add except [events.make_final]
+claim never uses access.finals_to_add except [final_results.make_final]
 
 fn add_routes(edit router: http.Router<Text>) {
   sessions.add_routes(edit router)
   officials.add_routes(edit router)
   meets.add_routes(edit router)
+  entries.add_routes(edit router)
   exchanges.add_routes(edit router)
   reviews.add_routes(edit router)
   finishes.add_routes(edit router)
   results.add_routes(edit router)
-  events.add_routes(edit router)
+  final_results.add_routes(edit router)
   review_page.add_routes(edit router)
   event_page.add_routes(edit router)
   router.health("/healthz", () => true)

@@ -1,8 +1,17 @@
-// Tells text that a person can see from text that only looks blank.
+// Names and reasons, which need text that a person can see, and not text that only looks blank.
 import unicode
 
+// Of a meet or a team.
+pub type Name = Text
+  where it.char_count() <= 100 and has_visible_char(it),
+    "must have 1 to 100 characters, and not be blank"
+
+pub type Reason = Text
+  where it.char_count() <= 1000 and has_visible_char(it),
+    "must have 1 to 1000 characters, and not be blank"
+
 // Invisible characters may come with it, since many scripts and emoji need them.
-pub fn has_visible_char(text: Str) -> Bool { text.char_list().any(is_visible) }
+fn has_visible_char(text: Str) -> Bool { text.char_list().any(is_visible) }
 
 fn is_visible(c: Char) -> Bool {
   // Unicode counts these as symbols: a blank braille cell, a missing picture and a blank note.

@@ -7,9 +7,11 @@ import server/row_ids { Id }
 import server/sheets
 import server/verbs { Verbs }
 import ./access { Meets, Official, Referee, Relays }
+import ./events { Event }
 import ./finality
-import ./meets { Event, Number }
+import ./meets
 import ./placings
+import ./relays { Number }
 import ./scoreboard { Entry, Recorded, Swim }
 
 pub fn add_routes(edit router: http.Router<Text>) {
@@ -31,7 +33,7 @@ fn export_results(referee: Referee, edit tx: Tx, meet_id: Id<Meets>) -> Response
 }
 
 fn export_event(referee: Referee, edit tx: Tx, meet_id: Id<Meets>, number: Number) -> Response {
-  event = meets.find_event(referee.caller, edit tx, meet_id, number)
+  event = events.find_event(referee.caller, edit tx, meet_id, number)
   lines = placings.lines(find_swims(referee.caller, edit tx, event))
   status = finality.find_status(referee.caller, edit tx, event)
 
@@ -42,7 +44,7 @@ fn export_event(referee: Referee, edit tx: Tx, meet_id: Id<Meets>, number: Numbe
 }
 
 pub fn find_swims(official: Official, edit tx: Tx, event: Event) -> List<Swim> {
-  relays = meets.relays_in(official, event)
+  relays = events.relays_in(official, event)
   entries = find_entries(official, edit tx, relays)
   scoreboard.swims(entries, find_recorded(official, edit tx, relays))
 }

@@ -1,8 +1,8 @@
 import keys { FakeKeys }
 import server/scenarios
 import ./scenes {
-  Pool, clean, is_conflict, did_not_finish, scratched, timed, try_correct, early_times, legal_times,
-  no_touch, open_meet, try_doubt, try_enter, try_review, with_pool,
+  Pool, clean, did_not_finish, early_times, is_conflict, legal_times, no_touch, open_meet,
+  scratched, timed, try_correct, try_doubt, try_enter, try_review, with_pool,
 }
 
 with scenarios, Keys, KeyChecks = FakeKeys.with_keys([("DATABASE_URL", "".bytes)])

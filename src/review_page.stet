@@ -11,9 +11,11 @@ import server/session
 import server/verbs { Verbs }
 import ./access { Exchanges, HeadReferee, Official, Referee, Role }
 import ./exchanges { Review }
-import ./meets { Meet }
-import ./reviews { NewReview, Reason, Waiting }
 import ./hundredths { Hundredths }
+import ./meets { Meet }
+import ./readable { Reason }
+import ./relays
+import ./reviews { NewReview, Waiting }
 import ./rulings { Verdict }
 import ./sessions
 
@@ -189,7 +191,7 @@ fn describe_review(review: Review) -> Html {
 // is a choice, and not two buttons, since the Enter key would press the first of those.
 pub fn decision_fields(card: Card) -> Html {
   (waiting, exchange) = (card.waiting, card.waiting.exchange)
-  entry = meets.entry_key(waiting.event, waiting.heat, waiting.lane, waiting.team)
+  entry = relays.entry_key(waiting.event, waiting.heat, waiting.lane, waiting.team)
   """
     <input type='hidden' name='entry_seen' value='{entry}'>
     <input type='hidden' name='reviews_seen' value='{card.reviews.size}'>

@@ -9,11 +9,12 @@ import server/owned
 import server/row_ids { Id }
 import server/verbs { Verbs }
 import ./access { Exchanges, Official, Referee, Relays, Reviews }
+import ./events { Event }
 import ./exchanges { Exchange, Report }
 import ./finality
-import ./meets { Event }
-import ./readable { has_visible_char }
 import ./hundredths { Hundredths }
+import ./readable { Reason }
+import ./relays
 import ./rulings { Verdict }
 
 pub fn add_routes(edit router: http.Router<Text>) {
@@ -21,10 +22,6 @@ pub fn add_routes(edit router: http.Router<Text>) {
   router.query("GET /waiting", list_waiting)
   router.change("POST /exchanges/:id/reviews", review_exchange)
 }
-
-pub type Reason = Text
-  where it.char_count() <= 1000 and has_visible_char(it),
-    "must have 1 to 1000 characters, and not be blank"
 
 data Doubt is Json { reason: Reason }
 
@@ -75,7 +72,7 @@ pub fn list_undecided(
   event: Event,
   wanted: db.PageRequest,
 ) -> Page<Waiting> {
-  rows = unreviewed(referee.caller, meets.relays_in(referee.caller, event))
+  rows = unreviewed(referee.caller, events.relays_in(referee.caller, event))
   tx.page<Waiting>(
     rows.where("ruling <> 'legal' or doubt is not null or pad_reported_by is not null"),
     "heat, lane, number",
@@ -92,7 +89,7 @@ pub data NewReview {
   reviews_seen: Size = 0,
   doubt_seen: Bool = false,
   pad_report_seen: Bool = false,
-  entry_seen: Text? = none,  // A `meets.entry_key`, which only a page gives.
+  entry_seen: Text? = none,  // A `relays.entry_key`, which only a page gives.
 }
 
 pub NewReview is Json { skip entry_seen }
@@ -141,9 +138,9 @@ pub fn review_exchange(
   claim before Tx.insert(_, _, _) {
     if new.entry_seen is some(seen) {
       any exchanges.find_report(_, _, asked) returned found {
-        asked == id and any meets.lock_relay(_, _, locked) returned relay {
+        asked == id and any relays.lock_relay(_, _, locked) returned relay {
           locked == found.exchange.value.relay_id
-            and seen == meets.entry_key(relay.event, relay.heat, relay.lane, relay.team)
+            and seen == relays.entry_key(relay.event, relay.heat, relay.lane, relay.team)
         }
       }
     }
@@ -167,8 +164,8 @@ pub fn review_exchange(
 
   if new.entry_seen is some(seen) {
     // Without the lock, this could be saved after a correction had been, as if it had come first.
-    relay = meets.lock_relay(referee, edit tx, report.exchange.value.relay_id)
-    if seen != meets.entry_key(relay.event, relay.heat, relay.lane, relay.team) {
+    relay = relays.lock_relay(referee, edit tx, report.exchange.value.relay_id)
+    if seen != relays.entry_key(relay.event, relay.heat, relay.lane, relay.team) {
       fail error.conflict("that relay's entry has changed since you saw it", code: "entry_changed")
     }
   }

@@ -1,6 +1,6 @@
 // What the scoreboard is told of a meet, as pure functions of its rows.
 import sql { Row }
-import ./meets { Relay }
+import ./relays { Relay }
 import ./rulings { FinishTime, NoTime, Outcome, Ruling, Standing, Verdict }
 
 pub const columns: List<Text> = ["event", "heat", "lane", "team", "result", "early_exchanges"]
