@@ -71,7 +71,7 @@ The proofs stop at the database. Where a rule below says that something is saved
 - that a page passes on what its form says, and that the pages and CSV files show the results that were worked out
 
 ### Proved, for all inputs
-**The rules** (src/rulings.stet)
+**The rules** (src/rulings.stet, src/outcomes.stet)
 - With two good readings, an exchange is ruled early exactly when touch minus departure exceeds the tolerance, and is otherwise legal. A swimmer who waits for the touch is never ruled early, and leaving later never makes an exchange early.
 - First readings with a missing time or a failed pad are always referred, and nothing else is.
 - A second recording is a *late pad report* exactly when it repeats the first and adds `pad_failed`. It may leave out either time, or both.

@@ -12,12 +12,12 @@ import ./exchanges
 import ./final_results
 import ./finality { Status }
 import ./meets
+import ./outcomes { FinishTime }
 import ./placings { Line }
 import ./relays { Number }
 import ./results
 import ./review_page { Card, Decision, back_link, respond }
 import ./reviews
-import ./rulings { FinishTime }
 import ./scoreboard { Swim }
 
 pub fn add_routes(edit router: http.Router<Text>) {

@@ -11,9 +11,9 @@ import server/verbs { Verbs }
 import ./access { Corrections, Finishes, Official, Referee, Relays }
 import ./events { Event }
 import ./finality
+import ./outcomes { Finish }
 import ./readable { Reason }
 import ./relays
-import ./rulings { Finish }
 
 pub fn add_routes(edit router: http.Router<Text>) {
   router.change("PUT /relays/:relay_id/finish", record_finish)

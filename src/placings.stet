@@ -1,6 +1,6 @@
 // An event's results, as pure functions of its swims.
 import ./finality { Status }
-import ./rulings { FinishTime, Outcome }
+import ./outcomes { FinishTime, Outcome }
 import ./scoreboard { Swim, counts_as, is_waiting }
 
 pub const columns: List<Text> = [

@@ -1,7 +1,8 @@
 // What the scoreboard is told of a meet, as pure functions of its rows.
 import sql { Row }
+import ./outcomes { FinishTime, NoTime, Outcome }
 import ./relays { Relay }
-import ./rulings { FinishTime, NoTime, Outcome, Ruling, Standing, Verdict }
+import ./rulings { Ruling, Standing, Verdict }
 
 pub const columns: List<Text> = ["event", "heat", "lane", "team", "result", "early_exchanges"]
 
@@ -64,7 +65,7 @@ fn index(recorded: [Recorded]) -> Index {
 pub fn Swim.outcome(self) -> Outcome {
   claim result == outcome_by_exchanges(self)
 
-  rulings.outcome(@exchanges.map(exchange => exchange?.standing()), @no_time)
+  outcomes.outcome(@exchanges.map(exchange => exchange?.standing()), @no_time)
 }
 
 // The numbers of the exchanges that pass the test, in order.
