@@ -161,18 +161,23 @@ pub fn finishes_to_add(official: Official) -> sql.Writable<Finishes, sql.Everyon
   Finishes.rows().restrict_to("recorded_by = {official.id}")
 }
 
-pub type Corrections {}
-Corrections is tables.Shared { name = "correction" }
+// The table was named before entries could be corrected, and only has corrections of finishes.
+pub type FinishCorrections {}
+FinishCorrections is tables.Shared { name = "correction" }
 
-pub Corrections is row_ids.Table {
+pub FinishCorrections is row_ids.Table {
   Key = Int
-  fn column() -> row_ids.Column { Corrections.whole().ids_in("id") }
+  fn column() -> row_ids.Column { FinishCorrections.whole().ids_in("id") }
 }
 
-pub fn corrections(_: Official) -> sql.Rows<Corrections> { Corrections.rows().read_only() }
+pub fn finish_corrections(_: Official) -> sql.Rows<FinishCorrections> {
+  FinishCorrections.rows().read_only()
+}
 
-pub fn corrections_to_add(referee: Referee) -> sql.Writable<Corrections, sql.Everyone> {
-  Corrections.rows().restrict_to("referee = {referee.caller.id}")
+pub fn finish_corrections_to_add(
+  referee: Referee,
+) -> sql.Writable<FinishCorrections, sql.Everyone> {
+  FinishCorrections.rows().restrict_to("referee = {referee.caller.id}")
 }
 
 // ## Events

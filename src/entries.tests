@@ -6,7 +6,7 @@ import tasks
 import server/scenarios
 import ./scenes {
   Pool, add_official, breaks, clean, is_conflict, is_saved, no_touch, open_meet, scratched, timed,
-  try_correct, try_correct_entry, try_doubt, try_enter, try_final, try_form, try_form_at,
+  try_correct_entry, try_correct_finish, try_doubt, try_enter, try_final, try_form, try_form_at,
   try_reopen, try_review, with_pool,
 }
 
@@ -158,7 +158,7 @@ test "a correction leaves a relay's exchanges, doubts, reviews and finish as the
     pike = pool.swim(3, 1, 4, "Pike", 9900, no_touch)
     _ = try_doubt(pool.judge, pike.exchange)
     expect try_review(pool.referee, pike.exchange, "legal", doubt_seen: true).status() == 201
-    expect try_correct(pool.referee, pike.relay, timed(9950)).status() == 201
+    expect try_correct_finish(pool.referee, pike.relay, timed(9950)).status() == 201
     paths = ["/relays/{pike.relay}/exchanges", "/relays/{pike.relay}/finish"]
     before = paths.map(path => pool.judge.get(path).body)
 

@@ -82,7 +82,7 @@ fn decide(
   id: Id<Exchanges>,
   decision: Decision,
 ) -> Response {
-  exchange = exchanges.find_report(referee.caller, edit tx, id).exchange.value
+  exchange = exchanges.find_history(referee.caller, edit tx, id).exchange.value
   event = Event.of(relays.find_relay(referee.caller, edit tx, exchange.relay_id))
   if event.meet_id != meet_id or event.number != number {
     fail error.not_found("the event has no such exchange")

@@ -18,7 +18,7 @@ import ./rulings { Readings, Ruling, Standing, Verdict }
 pub fn add_routes(edit router: http.Router<Text>) {
   router.change("PUT /relays/:relay_id/exchanges/:number", record_exchange)
   router.query("GET /relays/:relay_id/exchanges", list_exchanges)
-  router.query("GET /exchanges/:id", find_report)
+  router.query("GET /exchanges/:id", find_history)
 }
 
 // Exchange number n is from leg n to the next one.
@@ -48,7 +48,11 @@ pub data Review is Json, Row {
 }
 
 // An exchange as it was recorded, with each review of it, oldest first.
-pub data Report is Json { exchange: Flat<Exchange>, reviews: List<Review>, standing: Standing }
+pub data ExchangeHistory is Json {
+  exchange: Flat<Exchange>,
+  reviews: List<Review>,
+  standing: Standing,
+}
 
 // Whether a late pad report came after a doubt or a review, and no review has followed it.
 pub fn Exchange.has_open_pad_report(self, reviews: [Review]) -> Bool {
@@ -66,22 +70,27 @@ pub fn find_reviews(official: Official, edit tx: Tx, id: Id<Exchanges>) -> List<
   )
 }
 
-fn report_on(official: Official, edit tx: Tx, take exchange: Exchange) -> Report {
+fn history_of(official: Official, edit tx: Tx, take exchange: Exchange) -> ExchangeHistory {
   reviews = find_reviews(official, edit tx, exchange.id)
   standing = exchange.standing(reviews)
-  Report { exchange: Flat(exchange), reviews, standing }
+  ExchangeHistory { exchange: Flat(exchange), reviews, standing }
 }
 
-pub fn find_report(official: Official, edit tx: Tx, id: Id<Exchanges>) -> Report {
+pub fn find_history(official: Official, edit tx: Tx, id: Id<Exchanges>) -> ExchangeHistory {
   exchange = error.found(tx.find<Exchange>(access.exchanges(official), id))
-  report_on(official, edit tx, exchange)
+  history_of(official, edit tx, exchange)
 }
 
 // Any official may hold a ruling for review, but can't reopen what a referee has decided.
-pub fn add_doubt(official: Official, edit tx: Tx, id: Id<Exchanges>, reason: Str) -> Report {
-  report = find_report(official, edit tx, id)
-  finality.check_relay_open(official, edit tx, report.exchange.value.relay_id)
-  if not report.reviews.is_empty() {
+pub fn add_doubt(
+  official: Official,
+  edit tx: Tx,
+  id: Id<Exchanges>,
+  reason: Str,
+) -> ExchangeHistory {
+  history = find_history(official, edit tx, id)
+  finality.check_relay_open(official, edit tx, history.exchange.value.relay_id)
+  if not history.reviews.is_empty() {
     fail error.conflict("a referee has reviewed that exchange", code: "already_reviewed")
   }
 
@@ -93,7 +102,7 @@ pub fn add_doubt(official: Official, edit tx: Tx, id: Id<Exchanges>, reason: Str
     fail error.conflict("that ruling is already doubted", code: "already_doubted")
   }
 
-  find_report(official, edit tx, id)
+  find_history(official, edit tx, id)
 }
 
 const pad_doubt: Str = "The pad was reported failed."
@@ -126,13 +135,13 @@ fn Exchange.already_has(self, readings: Readings) -> Bool {
 }
 
 // A late pad report's reply has the first readings, so it's told apart by its status.
-type Recording = ruled(Report) | pad_reported(Report)
+type Recording = ruled(ExchangeHistory) | pad_reported(ExchangeHistory)
 
 Recording is Reply {
   fn respond(take self) -> Response {
     match take self {
-      :ruled(report) => Reply.respond(report)
-      :pad_reported(report) => Accepted(report).respond()
+      :ruled(history) => Reply.respond(history)
+      :pad_reported(history) => Accepted(history).respond()
     }
   }
 }
@@ -160,7 +169,7 @@ fn record_exchange(
   }
 
   // A reply of 200 only ever carries the readings that were sent.
-  claim if succeeds and result is :ruled(report) { report.exchange.value.readings == readings }
+  claim if succeeds and result is :ruled(history) { history.exchange.value.readings == readings }
 
   // Word of a failed pad is never accepted and then dropped.
   claim if succeeds and readings.pad_failed {
@@ -200,14 +209,14 @@ fn record_exchange(
       tx.save(access.exchanges(official), saved, reported)
     }
 
-    return :pad_reported(find_report(official, edit tx, saved.id))
+    return :pad_reported(find_history(official, edit tx, saved.id))
   }
 
   if saved.readings != readings {
     fail error.conflict("that exchange has other readings", code: "already_recorded")
   }
 
-  :ruled(report_on(official, edit tx, saved))
+  :ruled(history_of(official, edit tx, saved))
 }
 
 // Returns the exchange as it's now stored, which is an earlier one if there was one.
@@ -236,12 +245,12 @@ fn find_stored(official: Official, edit tx: Tx, relay_id: Id<Relays>, number: In
     """)
 }
 
-data Reports is Json { items: List<Report> }
+data ExchangeHistories is Json { items: List<ExchangeHistory> }
 
-fn list_exchanges(official: Official, edit tx: Tx, relay_id: Id<Relays>) -> Reports {
+fn list_exchanges(official: Official, edit tx: Tx, relay_id: Id<Relays>) -> ExchangeHistories {
   relay = relays.find_relay(official, edit tx, relay_id)
   exchanges = tx.all<Exchange>("""
     select * from {access.exchanges(official)} where relay_id = {relay.id} order by number
     """)
-  Reports { items: exchanges.map(exchange => report_on(official, edit tx, exchange)) }
+  ExchangeHistories { items: exchanges.map(exchange => history_of(official, edit tx, exchange)) }
 }

@@ -5,7 +5,7 @@ import tasks
 import server/scenarios { Reply }
 import ./scenes {
   Pool, Swum, breaks, clean, is_conflict, is_saved, no_touch, open_meet, scratched, timed,
-  try_correct, try_correct_entry, try_doubt, try_final, try_reopen, try_review, with_pool,
+  try_correct_entry, try_correct_finish, try_doubt, try_final, try_reopen, try_review, with_pool,
 }
 
 with scenarios, Keys, KeyChecks = FakeKeys.with_keys([("DATABASE_URL", "".bytes)])
@@ -17,7 +17,7 @@ test "a final event refuses every change until it's reopened" {
     _ = (pool.swim(1, 1, 4, "Otters", 10320), pool.swim(1, 2, 3, "Orcas", 10320))
     (seals, rays) = (pool.swim(1, 1, 5, "Seals", 10290), pool.swim(1, 2, 4, "Rays", 10455))
     eels = pool.try_enter_in(1, 1, 3, "Eels").int_at("id")
-    _ = (pool.finish(eels, scratched), try_correct(pool.referee, rays.relay, timed(10255)))
+    _ = (pool.finish(eels, scratched), try_correct_finish(pool.referee, rays.relay, timed(10255)))
     rows = pool.event_rows(1).map(row => row.replace("provisional", "final"))
     for _ in 0..2 { expect try_final(pool.referee, pool.meet, 1).status() == 200 }
 
@@ -26,14 +26,14 @@ test "a final event refuses every change until it's reopened" {
       pool.record(seals.relay, 1, pad_report),
       try_review(pool.referee, seals.exchange, "early"),
       pool.record(eels, 1, clean),
-      try_correct(pool.referee, rays.relay, timed(10200), corrections_seen: 1),
+      try_correct_finish(pool.referee, rays.relay, timed(10200), corrections_seen: 1),
       pool.try_enter_in(1, 3, 1, "Cod"),
       // Each of these would otherwise get another 409.
       pool.try_enter_in(1, 1, 4, "Cod"),
       pool.record(seals.relay, 1, no_touch),
       try_review(pool.referee, seals.exchange, "early", reviews_seen: 1),
       pool.finish(rays.relay, timed(10255)),
-      try_correct(pool.referee, rays.relay, timed(10200)),
+      try_correct_finish(pool.referee, rays.relay, timed(10200)),
     ] {
       expect is_conflict(reply, "event_final")
     }
@@ -69,7 +69,7 @@ test "a final event takes a late pad report again, but no first finish or second
     expect repeated.status() == 202 and repeated.body == reviewed.body
     expect is_conflict(try_doubt(pool.judge, id), "event_final")
     expect is_conflict(pool.finish(relay, timed(10320)), "event_final")
-    expect try_correct(pool.referee, relay, timed(10320)).status() == 404
+    expect try_correct_finish(pool.referee, relay, timed(10320)).status() == 404
     expect pool.record(relay, 4, clean).status() == 404
   })
 }
@@ -113,9 +113,9 @@ test "a request that's repeated under its idempotency key gets its reply, even o
   with_pool(pool => {
     seals = pool.swim(1, 1, 5, "Seals", 10290)
     tablet = pool.referee.with_header("idempotency-key", "k")
-    corrected = try_correct(tablet, seals.relay, timed(10255))
+    corrected = try_correct_finish(tablet, seals.relay, timed(10255))
     expect try_final(pool.referee, pool.meet, 1).status() == 200
-    again = try_correct(tablet, seals.relay, timed(10255))
+    again = try_correct_finish(tablet, seals.relay, timed(10255))
     expect again.status() == 201 and again.body == corrected.body
   })
 }
@@ -132,7 +132,7 @@ fn send(pool: Pool, change: Change, seals: Swum, eels: Int) -> Reply {
     :entry => pool.try_enter_in(8, 1, 6, "Cod")
     :recording => pool.record(eels, 2, no_touch)
     :review => try_review(pool.head, seals.exchange, "early")
-    :correction => try_correct(pool.head, seals.relay, timed(10255))
+    :correction => try_correct_finish(pool.head, seals.relay, timed(10255))
     :finish => pool.finish(eels, scratched)
   }
 }

@@ -8,7 +8,7 @@ import server/db { Tx }
 import server/http { Created }
 import server/row_ids { Id }
 import server/verbs { Verbs }
-import ./access { Corrections, Finishes, Official, Referee, Relays }
+import ./access { FinishCorrections, Finishes, Official, Referee, Relays }
 import ./events { Event }
 import ./finality
 import ./outcomes { Finish }
@@ -17,7 +17,7 @@ import ./relays
 
 pub fn add_routes(edit router: http.Router<Text>) {
   router.change("PUT /relays/:relay_id/finish", record_finish)
-  router.query("GET /relays/:relay_id/finish", find_report)
+  router.query("GET /relays/:relay_id/finish", find_history)
   router.change("POST /relays/:relay_id/finish/corrections", correct_finish)
 }
 
@@ -28,8 +28,8 @@ data First is Json, Row {
   recorded_at: Moment,
 }
 
-data Correction is Json, Row {
-  id: Id<Corrections>,
+data FinishCorrection is Json, Row {
+  id: Id<FinishCorrections>,
   finish: Flat<Finish>,
   reason: Text,
   referee: Text,
@@ -37,23 +37,28 @@ data Correction is Json, Row {
 }
 
 // The corrections are oldest first.
-data Report is Json { first: First, corrections: List<Correction>, current: Finish }
+data FinishHistory is Json { first: First, corrections: List<FinishCorrection>, current: Finish }
 
 fn find_first(official: Official, edit tx: Tx, relay_id: Id<Relays>) -> First? {
   tx.one<First>("select * from {access.finishes(official)} where relay_id = {relay_id}")
 }
 
-fn find_report(official: Official, edit tx: Tx, relay_id: Id<Relays>) -> Report {
+fn find_history(official: Official, edit tx: Tx, relay_id: Id<Relays>) -> FinishHistory {
   first = error.found(find_first(official, edit tx, relay_id))
-  corrections = tx.all<Correction>("""
-    select * from {access.corrections(official)} where relay_id = {relay_id} order by number
+  corrections = tx.all<FinishCorrection>("""
+    select * from {access.finish_corrections(official)} where relay_id = {relay_id} order by number
     """)
   current = (corrections.last()?.finish else first.finish).value
-  Report { first, corrections, current }
+  FinishHistory { first, corrections, current }
 }
 
 // A finish is recorded once. A tablet may send it again, as when it loses a reply.
-fn record_finish(official: Official, edit tx: Tx, relay_id: Id<Relays>, finish: Finish) -> Report {
+fn record_finish(
+  official: Official,
+  edit tx: Tx,
+  relay_id: Id<Relays>,
+  finish: Finish,
+) -> FinishHistory {
   // It's only accepted if it's the first finish.
   claim if succeeds { result.first.finish.value == finish }
 
@@ -69,19 +74,23 @@ fn record_finish(official: Official, edit tx: Tx, relay_id: Id<Relays>, finish: 
     on conflict (relay_id) do nothing
     """)
 
-  report = find_report(official, edit tx, relay_id)
-  if report.first.finish.value != finish {
+  history = find_history(official, edit tx, relay_id)
+  if history.first.finish.value != finish {
     fail error.conflict("that relay has another finish", code: "already_recorded")
   }
 
-  report
+  history
 }
 
 // `corrections_seen` says how many there were when the referee looked, so that nobody overrules a
 // colleague without knowing.
-data NewCorrection is Json { finish: Flat<Finish>, reason: Reason, corrections_seen: Size = 0 }
+data NewFinishCorrection is Json {
+  finish: Flat<Finish>,
+  reason: Reason,
+  corrections_seen: Size = 0,
+}
 
-data CorrectionRow is Row {
+data FinishCorrectionRow is Row {
   relay_id: Id<Relays>,
   number: Int,
   finish: Finish,
@@ -93,10 +102,10 @@ fn correct_finish(
   referee: Referee,
   edit tx: Tx,
   relay_id: Id<Relays>,
-  new: NewCorrection,
-) -> Created<Report> {
+  new: NewFinishCorrection,
+) -> Created<FinishHistory> {
   // What's saved names the referee who asked, with their own finish and reason.
-  claim before Tx.insert<Corrections, sql.Everyone, CorrectionRow>(_, _, saved) {
+  claim before Tx.insert<FinishCorrections, sql.Everyone, FinishCorrectionRow>(_, _, saved) {
     saved.referee == referee.caller.id
       and saved.relay_id == relay_id
       and saved.finish == new.finish.value
@@ -106,7 +115,7 @@ fn correct_finish(
 
   claim if succeeds { Tx.insert.calls.size == 1 }
 
-  earlier = find_report(referee.caller, edit tx, relay_id).corrections.size
+  earlier = find_history(referee.caller, edit tx, relay_id).corrections.size
   finality.check_relay_open(referee.caller, edit tx, relay_id)
   if new.corrections_seen != earlier {
     fail error.conflict(
@@ -115,7 +124,7 @@ fn correct_finish(
     )
   }
 
-  tx.insert(access.corrections_to_add(referee), CorrectionRow {
+  tx.insert(access.finish_corrections_to_add(referee), FinishCorrectionRow {
     relay_id,
     number: earlier + 1,
     finish: new.finish.value,
@@ -123,5 +132,5 @@ fn correct_finish(
     referee: referee.caller.id,
   })
 
-  Created(find_report(referee.caller, edit tx, relay_id))
+  Created(find_history(referee.caller, edit tx, relay_id))
 }

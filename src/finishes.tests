@@ -2,7 +2,7 @@ import keys { FakeKeys }
 import tasks
 import server/scenarios { kill, start }
 import ./scenes {
-  breaks, did_not_finish, is_conflict, is_saved, scratched, timed, try_correct, with_pool,
+  breaks, did_not_finish, is_conflict, is_saved, scratched, timed, try_correct_finish, with_pool,
 }
 
 with scenarios, Keys, KeyChecks = FakeKeys.with_keys([("DATABASE_URL", "".bytes)])
@@ -86,12 +86,12 @@ test "a corrected finish keeps the original, who changed it and why" {
   with_pool(pool => {
     relay = pool.enter(1)
     first = pool.finish(relay, timed(10455)).json_at("first")
-    corrected = try_correct(pool.referee, relay, timed(10255))
+    corrected = try_correct_finish(pool.referee, relay, timed(10255))
     expect corrected.status() == 201 and corrected.json_at("current") == timed(10255)
     expect corrected.body == pool.judge.get("/relays/{relay}/finish").body
 
     // It all outlasts another correction, the first referee's removal and a crash.
-    expect try_correct(pool.head, relay, did_not_finish, "Wrong lane", 1).status() == 201
+    expect try_correct_finish(pool.head, relay, did_not_finish, "Wrong lane", 1).status() == 201
     expect pool.head.delete("/officials/ray").status() == 204
     kill()
     start([])
@@ -114,9 +114,9 @@ test "a corrected finish keeps the original, who changed it and why" {
 test "a correction needs a referee, a finish to correct, one answer, a reason and the right count" {
   with_pool(pool => {
     relay = pool.enter(1)
-    expect try_correct(pool.referee, relay, timed(10255)).status() == 404
+    expect try_correct_finish(pool.referee, relay, timed(10255)).status() == 404
     recorded = pool.finish(relay, timed(10455))
-    expect try_correct(pool.judge, relay, timed(10255)).status() == 403
+    expect try_correct_finish(pool.judge, relay, timed(10255)).status() == 403
     for body in [
       `{"reason":"Backup watch"}`,
       `{"time":0,"reason":"Backup watch"}`,
@@ -129,7 +129,7 @@ test "a correction needs a referee, a finish to correct, one answer, a reason an
       expect pool.referee.post("/relays/{relay}/finish/corrections", body).status() == 400
     }
 
-    ahead = try_correct(pool.referee, relay, timed(10255), corrections_seen: 1)
+    ahead = try_correct_finish(pool.referee, relay, timed(10255), corrections_seen: 1)
     expect is_conflict(ahead, "already_corrected")
     expect pool.judge.get("/relays/{relay}/finish").body == recorded.body
   })
@@ -141,7 +141,7 @@ test "when two referees correct a finish at once, the second is told" {
     _ = pool.finish(relay, scratched)
     referees = [pool.head, pool.referee]
     replies = simulate(only: [], () => tasks.map_index(2, i => {
-      try_correct(referees[i], relay, timed(i + 1))
+      try_correct_finish(referees[i], relay, timed(i + 1))
     }))
 
     first = replies.find_where(reply => reply.status() == 201) else panic("one was saved")

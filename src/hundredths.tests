@@ -1,7 +1,7 @@
 // A time or a tolerance that's written with a decimal point is probably in seconds.
 import keys { FakeKeys }
 import server/scenarios { Reply }
-import ./scenes { Pool, clean, timed, try_correct, with_pool }
+import ./scenes { Pool, clean, timed, try_correct_finish, with_pool }
 
 with scenarios, Keys, KeyChecks = FakeKeys.with_keys([("DATABASE_URL", "".bytes)])
 
@@ -20,7 +20,7 @@ test "seconds aren't taken as hundredths, even if they're whole" {
 
     expect pool.record(otters, 1, clean).status() == 200
     expect pool.finish(otters, timed(10300)).status() == 200
-    expect is_refused_for(try_correct(pool.referee, otters, `{"time":104.0}`), "time")
+    expect is_refused_for(try_correct_finish(pool.referee, otters, `{"time":104.0}`), "time")
     expect pool.event_rows(6) == ["1,1,4,Otters,10300,legal,,provisional"]
 
     expect is_refused_for(pool.head.post("/meets", `{"name":"Gala","tolerance":3.0}`), "tolerance")
@@ -57,7 +57,7 @@ fn send(pool: Pool, field: Field, number: Str) -> (Reply, Text) {
     :finish => pool.finish(relay, body)
     :corrected_finish => {
       expect pool.finish(relay, timed(10300)).status() == 200
-      try_correct(pool.referee, relay, body)
+      try_correct_finish(pool.referee, relay, body)
     }
     :tolerance => pool.head.post("/meets", body)
   }

@@ -112,11 +112,11 @@ fn set_up_crew(name: Str) -> Customer {
   _ = anonymous().post("/review/sign-in", "name=hana&password=hana+at+the+pool", :form)
   decide_on(referee, "/review", ids[1], name)
   _ = pool.finish(relay, scenes.timed(10320))
-  _ = scenes.try_correct(referee, relay, scenes.timed(10255), name)
+  _ = scenes.try_correct_finish(referee, relay, scenes.timed(10255), name)
   absent = pool.enter(4, name)
   _ = pool.finish(absent, scenes.scratched)
   _ = pool.finish(pool.enter(5, name), scenes.did_not_finish)
-  _ = scenes.try_correct(referee, absent, scenes.did_not_finish, name)
+  _ = scenes.try_correct_finish(referee, absent, scenes.did_not_finish, name)
   _ = scenes.try_correct_entry(
     referee,
     absent,

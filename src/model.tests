@@ -5,8 +5,8 @@ import json
 import keys { FakeKeys }
 import server/scenarios { Reply, TestClient }
 import ./scenes {
-  Pool, is_conflict, open_meet, try_correct, try_correct_entry, try_doubt, try_final, try_form_at,
-  try_reopen, try_review, with_pool,
+  Pool, is_conflict, open_meet, try_correct_entry, try_correct_finish, try_doubt, try_final,
+  try_form_at, try_reopen, try_review, with_pool,
 }
 
 with scenarios, Keys, KeyChecks = FakeKeys.with_keys([("DATABASE_URL", "".bytes)])
@@ -407,7 +407,7 @@ fn act_on_event(pool: Pool, model: [ModelExchange], edit events: ModelEvents, ac
     }
     :correct(team, ending) => {
       seen = (events.endings.get(team)?.size else 1) - 1
-      reply = try_correct(pool.referee, Int(team) + 1, ending.body(), corrections_seen: seen)
+      reply = try_correct_finish(pool.referee, Int(team) + 1, ending.body(), corrections_seen: seen)
       if not events.endings.has(team) {
         expect reply.status() == 404
       } else if not is_refused_as_final(reply, events, team) {

@@ -12,7 +12,7 @@ import ./finality
 import ./meets
 import ./placings
 import ./relays { Number }
-import ./scoreboard { Entry, Recorded, Swim }
+import ./scoreboard { Recorded, RelayWithFinish, Swim }
 
 pub fn add_routes(edit router: http.Router<Text>) {
   router.query("GET /meets/:meet_id/results.csv", export_results)
@@ -22,13 +22,13 @@ pub fn add_routes(edit router: http.Router<Text>) {
 fn export_results(referee: Referee, edit tx: Tx, meet_id: Id<Meets>) -> Response {
   meet = meets.find_meet(referee.caller, edit tx, meet_id)
   relays = access.relays(referee.caller).where("meet_id = {meet.id}")
-  entries = find_entries(referee.caller, edit tx, relays)
+  listing = find_relays_with_finishes(referee.caller, edit tx, relays)
   recorded = find_recorded(referee.caller, edit tx, relays)
 
   // A scoreboard is a program, which would show the marks that a spreadsheet needs.
   var sheet = csv.Writer.for_programs(',')
   sheet.write_row(scoreboard.columns)
-  for row in scoreboard.rows(entries, recorded) { sheet.write_row(row) }
+  for row in scoreboard.rows(listing, recorded) { sheet.write_row(row) }
   sheets.download("meet-{meet.id.value}-results.csv", sheet)
 }
 
@@ -45,18 +45,23 @@ fn export_event(referee: Referee, edit tx: Tx, meet_id: Id<Meets>, number: Numbe
 
 pub fn find_swims(official: Official, edit tx: Tx, event: Event) -> List<Swim> {
   relays = events.relays_in(official, event)
-  entries = find_entries(official, edit tx, relays)
-  scoreboard.swims(entries, find_recorded(official, edit tx, relays))
+  listing = find_relays_with_finishes(official, edit tx, relays)
+  scoreboard.swims(listing, find_recorded(official, edit tx, relays))
 }
 
 // In the order of the program. A correction replaces both of a finish's columns, even with a null.
-fn find_entries(official: Official, edit tx: Tx, relays: sql.Rows<Relays>) -> List<Entry> {
-  tx.all<Entry>("""
+fn find_relays_with_finishes(
+  official: Official,
+  edit tx: Tx,
+  relays: sql.Rows<Relays>,
+) -> List<RelayWithFinish> {
+  tx.all<RelayWithFinish>("""
     select relay.*, latest.time, latest.no_time from {relays}
     left join lateral (
       select 0 as number, time, no_time from {access.finishes(official)} where relay_id = relay.id
       union all
-      select number, time, no_time from {access.corrections(official)} where relay_id = relay.id
+      select number, time, no_time from {access.finish_corrections(official)}
+      where relay_id = relay.id
       order by number desc limit 1) latest on true
     order by event, heat, lane
     """)

@@ -2,7 +2,7 @@ import keys { FakeKeys }
 import server/scenarios
 import ./scenes {
   Pool, clean, did_not_finish, early_times, is_conflict, legal_times, no_touch, open_meet,
-  scratched, timed, try_correct, try_doubt, try_enter, try_review, with_pool,
+  scratched, timed, try_correct_finish, try_doubt, try_enter, try_review, with_pool,
 }
 
 with scenarios, Keys, KeyChecks = FakeKeys.with_keys([("DATABASE_URL", "".bytes)])
@@ -69,9 +69,9 @@ test "a relay's latest finish says if it has no time, once its exchanges are dec
     expect exported(pool)[0] == "1,1,1,Otters,pending,"
     _ = try_review(pool.referee, ids[1], "legal")
     expect exported(pool)[0] == "1,1,1,Otters,scratched,"
-    _ = try_correct(pool.referee, relay, timed(10320))
+    _ = try_correct_finish(pool.referee, relay, timed(10320))
     expect exported(pool)[0] == "1,1,1,Otters,legal,"
-    _ = try_correct(pool.referee, relay, did_not_finish, corrections_seen: 1)
+    _ = try_correct_finish(pool.referee, relay, did_not_finish, corrections_seen: 1)
     expect exported(pool)[0] == "1,1,1,Otters,did_not_finish,"
     _ = try_review(pool.referee, ids[0], "early")
     expect exported(pool) == ["1,1,1,Otters,disqualified,1", "1,1,2,Otters,pending,"]
@@ -111,8 +111,8 @@ test "places run across the heats, wait for every relay, and follow a correction
     expect exported(pool)[0] == "1,1,3,Eels,scratched,"
 
     expect is_conflict(pool.finish(rays, timed(10255)), "already_recorded")
-    expect try_correct(pool.referee, rays, timed(10255)).status() == 201
-    expect is_conflict(try_correct(pool.referee, rays, timed(10200)), "already_corrected")
+    expect try_correct_finish(pool.referee, rays, timed(10255)).status() == 201
+    expect is_conflict(try_correct_finish(pool.referee, rays, timed(10200)), "already_corrected")
     expect pool.finish(rays, timed(10455)).int_at("current.time") == 10255
     expect pool.event_rows(1) == [
       "1,2,4,Rays,10255,legal,,provisional",

@@ -10,7 +10,7 @@ import server/row_ids { Id }
 import server/verbs { Verbs }
 import ./access { Exchanges, Official, Referee, Relays, Reviews }
 import ./events { Event }
-import ./exchanges { Exchange, Report }
+import ./exchanges { Exchange, ExchangeHistory }
 import ./finality
 import ./hundredths { Hundredths }
 import ./readable { Reason }
@@ -25,7 +25,12 @@ pub fn add_routes(edit router: http.Router<Text>) {
 
 data Doubt is Json { reason: Reason }
 
-fn doubt_ruling(official: Official, edit tx: Tx, id: Id<Exchanges>, doubt: Doubt) -> Report {
+fn doubt_ruling(
+  official: Official,
+  edit tx: Tx,
+  id: Id<Exchanges>,
+  doubt: Doubt,
+) -> ExchangeHistory {
   exchanges.add_doubt(official, edit tx, id, doubt.reason)
 }
 
@@ -107,7 +112,7 @@ pub fn review_exchange(
   edit tx: Tx,
   id: Id<Exchanges>,
   new: NewReview,
-) -> Created<Report> {
+) -> Created<ExchangeHistory> {
   // What's saved names the referee who asked, with their own verdict and reason.
   claim before Tx.insert<Reviews, sql.Everyone, ReviewRow>(_, _, saved) {
     saved.referee == referee.caller.id
@@ -119,7 +124,7 @@ pub fn review_exchange(
 
   // A doubt that's waiting is only settled by a referee who has seen it.
   claim before Tx.insert(_, _, _) {
-    any exchanges.find_report(_, _, asked) returned found {
+    any exchanges.find_history(_, _, asked) returned found {
       asked == id
         and (new.doubt_seen or found.exchange.value.doubt is none or not found.reviews.is_empty())
     }
@@ -127,7 +132,7 @@ pub fn review_exchange(
 
   // So is a late pad report that came after a doubt or a review.
   claim before Tx.insert(_, _, _) {
-    any exchanges.find_report(_, _, asked) returned found {
+    any exchanges.find_history(_, _, asked) returned found {
       asked == id
         and (new.pad_report_seen
           or found.exchange.value.reviews_before_pad_report != some(found.reviews.size))
@@ -137,7 +142,7 @@ pub fn review_exchange(
   // A review that names an entry is only saved while its relay has that entry, and is locked.
   claim before Tx.insert(_, _, _) {
     if new.entry_seen is some(seen) {
-      any exchanges.find_report(_, _, asked) returned found {
+      any exchanges.find_history(_, _, asked) returned found {
         asked == id and any relays.lock_relay(_, _, locked) returned relay {
           locked == found.exchange.value.relay_id
             and seen == relays.entry_key(relay.event, relay.heat, relay.lane, relay.team)
@@ -148,9 +153,9 @@ pub fn review_exchange(
 
   claim if succeeds { Tx.insert.calls.size == 1 }
 
-  report = exchanges.find_report(referee.caller, edit tx, id)
-  finality.check_relay_open(referee.caller, edit tx, report.exchange.value.relay_id)
-  earlier = report.reviews.size
+  history = exchanges.find_history(referee.caller, edit tx, id)
+  finality.check_relay_open(referee.caller, edit tx, history.exchange.value.relay_id)
+  earlier = history.reviews.size
   if new.reviews_seen != earlier {
     fail error.conflict(
       "that exchange has been reviewed since you saw it",
@@ -158,19 +163,19 @@ pub fn review_exchange(
     )
   }
 
-  if earlier == 0 and report.exchange.value.doubt is not none and not new.doubt_seen {
+  if earlier == 0 and history.exchange.value.doubt is not none and not new.doubt_seen {
     fail error.conflict("a doubt has come in since you saw that exchange", code: "doubt_not_seen")
   }
 
   if new.entry_seen is some(seen) {
     // Without the lock, this could be saved after a correction had been, as if it had come first.
-    relay = relays.lock_relay(referee, edit tx, report.exchange.value.relay_id)
+    relay = relays.lock_relay(referee, edit tx, history.exchange.value.relay_id)
     if seen != relays.entry_key(relay.event, relay.heat, relay.lane, relay.team) {
       fail error.conflict("that relay's entry has changed since you saw it", code: "entry_changed")
     }
   }
 
-  if report.exchange.value.has_open_pad_report(report.reviews) and not new.pad_report_seen {
+  if history.exchange.value.has_open_pad_report(history.reviews) and not new.pad_report_seen {
     fail error.conflict(
       "the pad has been reported failed since you saw that exchange",
       code: "pad_report_not_seen",
@@ -185,5 +190,5 @@ pub fn review_exchange(
     referee: referee.caller.id,
   })
 
-  Created(exchanges.find_report(referee.caller, edit tx, id))
+  Created(exchanges.find_history(referee.caller, edit tx, id))
 }

@@ -88,7 +88,7 @@ pub fn Pool.finish(self, relay: Int, finish: Str) -> Reply {
   @judge.put("/relays/{relay}/finish", finish)
 }
 
-pub fn try_correct(
+pub fn try_correct_finish(
   by: TestClient,
   relay: Int,
   finish: Str,

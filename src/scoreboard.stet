@@ -26,22 +26,25 @@ pub fn Recorded.needs_decision(self) -> Bool {
 }
 
 // A relay, with the finish that counts now. Without a finish, it has neither field.
-pub data Entry is Row { relay: Relay, time: FinishTime?, no_time: NoTime? }
+pub data RelayWithFinish is Row { relay: Relay, time: FinishTime?, no_time: NoTime? }
 
 // All that a relay's result depends on. Exchange n is at n - 1, and is none until it's recorded.
 pub data Swim { relay: Relay, time: FinishTime?, no_time: NoTime?, exchanges: List<Recorded?> }
 
-pub fn swims(entries: [Entry], recorded: [Recorded]) -> List<Swim> {
+pub fn swims(listing: [RelayWithFinish], recorded: [Recorded]) -> List<Swim> {
   // Each relay gets its own finish and its own exchanges, in whatever order they come.
-  claim result.size == entries.size
-  claim every i, entry in entries { is_swim_of(result[i], entry, recorded) }
+  claim result.size == listing.size
+  claim every i, listed in listing { is_swim_of(result[i], listed, recorded) }
 
   by_key = index(recorded)
-  entries.map(entry => Swim {
-    relay: entry.relay,
-    time: entry.time,
-    no_time: entry.no_time,
-    exchanges: List.filled_by(entry.relay.legs - 1, i => by_key.get((entry.relay.id.value, i + 1))),
+  listing.map(listed => Swim {
+    relay: listed.relay,
+    time: listed.time,
+    no_time: listed.no_time,
+    exchanges: List.filled_by(
+      listed.relay.legs - 1,
+      i => by_key.get((listed.relay.id.value, i + 1)),
+    ),
   })
 }
 
@@ -79,22 +82,22 @@ pub fn Swim.early_numbers(self) -> List<Int> {
   @numbers_where(exchange => exchange?.standing() == some(:early))
 }
 
-pub fn rows(entries: [Entry], recorded: [Recorded]) -> List<List<Text>> {
+pub fn rows(listing: [RelayWithFinish], recorded: [Recorded]) -> List<List<Text>> {
   // Every relay has a row, so one that isn't final shows as pending and doesn't just go missing.
-  claim result.size == entries.size
+  claim result.size == listing.size
 
   // Its result and its early exchanges follow from its own finish and exchanges, in whatever order
   // they come.
   claim if has_no_repeats(recorded) {
-    every i, entry in entries { is_row_of(result[i], entry, recorded) }
+    every i, listed in listing { is_row_of(result[i], listed, recorded) }
   }
 
-  all = swims(entries, recorded)
+  all = swims(listing, recorded)
   cells = all.map(row)
-  prove every i, entry in entries {
-    if has_no_repeats(recorded) { is_row_of(cells[i], entry, recorded) }
+  prove every i, listed in listing {
+    if has_no_repeats(recorded) { is_row_of(cells[i], listed, recorded) }
   } by {
-    reads_as_recorded(all[i], entry, recorded)
+    reads_as_recorded(all[i], listed, recorded)
   }
 
   cells
@@ -164,12 +167,12 @@ spec fn is_index_of(by_key: Index, recorded: [Recorded]) -> Bool {
   }
 }
 
-spec fn is_swim_of(swim: Swim, entry: Entry, recorded: [Recorded]) -> Bool {
-  swim.relay == entry.relay
-    and swim.time == entry.time
-    and swim.no_time == entry.no_time
-    and swim.exchanges.size == entry.relay.legs - 1
-    and every i, found in swim.exchanges { is_found(found, entry.relay.id.value, i + 1, recorded) }
+spec fn is_swim_of(swim: Swim, listed: RelayWithFinish, recorded: [Recorded]) -> Bool {
+  swim.relay == listed.relay
+    and swim.time == listed.time
+    and swim.no_time == listed.no_time
+    and swim.exchanges.size == listed.relay.legs - 1
+    and every i, found in swim.exchanges { is_found(found, listed.relay.id.value, i + 1, recorded) }
 }
 
 // The numbers of the early exchanges before that leg, in order.
@@ -177,25 +180,25 @@ spec fn early_before(leg: Int, recorded: [Recorded], relay_id: Int) -> [Int] {
   range_list(1, leg).filter(number => has_exchange(recorded, relay_id, number, :early))
 }
 
-spec fn result_in(entry: Entry, recorded: [Recorded]) -> Str {
-  relay = entry.relay
+spec fn result_in(listed: RelayWithFinish, recorded: [Recorded]) -> Str {
+  relay = listed.relay
   if early_before(relay.legs, recorded, relay.id.value).size > 0 { return "disqualified" }
   if has_waiting(recorded, relay) { return "pending" }
-  if entry.no_time == some(:scratched) { return "scratched" }
-  if entry.no_time == some(:did_not_finish) { return "did_not_finish" }
+  if listed.no_time == some(:scratched) { return "scratched" }
+  if listed.no_time == some(:did_not_finish) { return "did_not_finish" }
   is_cleared = every n in 1..relay.legs { has_exchange(recorded, relay.id.value, n, :legal) }
   if is_cleared { "legal" } else { "pending" }
 }
 
-spec fn is_row_of(cells: [Text], entry: Entry, recorded: [Recorded]) -> Bool {
-  relay = entry.relay
+spec fn is_row_of(cells: [Text], listed: RelayWithFinish, recorded: [Recorded]) -> Bool {
+  relay = listed.relay
   early = early_before(relay.legs, recorded, relay.id.value)
   cells.size == 6
     and cells[0] == "{relay.event}"
     and cells[1] == "{relay.heat}"
     and cells[2] == "{relay.lane}"
     and cells[3] == relay.team
-    and cells[4] == result_in(entry, recorded)
+    and cells[4] == result_in(listed, recorded)
     and cells[5] == spaced(early)
 }
 
@@ -221,18 +224,18 @@ spec fn outcome_by_exchanges(swim: Swim) -> Outcome {
   if every found in swim.exchanges { counts_as(found, :legal) } { :legal } else { :pending }
 }
 
-proof fn reads_as_recorded(swim: Swim, entry: Entry, recorded: [Recorded]) {
-  require is_swim_of(swim, entry, recorded)
+proof fn reads_as_recorded(swim: Swim, listed: RelayWithFinish, recorded: [Recorded]) {
+  require is_swim_of(swim, listed, recorded)
   claim if has_no_repeats(recorded) {
-    early_in(swim) == early_before(entry.relay.legs, recorded, entry.relay.id.value)
+    early_in(swim) == early_before(listed.relay.legs, recorded, listed.relay.id.value)
   }
 
   claim if has_no_repeats(recorded) {
-    outcome_by_exchanges(swim).name == result_in(entry, recorded)
+    outcome_by_exchanges(swim).name == result_in(listed, recorded)
   }
 
   if not has_no_repeats(recorded) { return }
-  (id, legs) = (entry.relay.id.value, entry.relay.legs)
+  (id, legs) = (listed.relay.id.value, listed.relay.legs)
   prove every n in 1..legs {
     counts_as(swim.exchanges[n - 1], :early) == has_exchange(recorded, id, n, :early)
       and counts_as(swim.exchanges[n - 1], :legal) == has_exchange(recorded, id, n, :legal)
@@ -245,5 +248,5 @@ proof fn reads_as_recorded(swim: Swim, entry: Entry, recorded: [Recorded]) {
     }
   }
 
-  prove (any found in swim.exchanges { is_waiting(found) }) == has_waiting(recorded, entry.relay)
+  prove (any found in swim.exchanges { is_waiting(found) }) == has_waiting(recorded, listed.relay)
 }
