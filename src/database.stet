@@ -7,7 +7,8 @@ import server/session_sql
 pub type Migrations {}
 
 // At startup the server runs any of these that it hasn't run before. To change a table, add a step
-// at the end, and never edit one that has run.
+// at the end, and never edit one that has run. So a rule that has been dropped is still listed,
+// under a comment that begins with "Dropped". Every other rule is in force.
 pub Migrations is db.Schema {
   steps = [
     db.app_id("98b8784ea2874343"),
@@ -66,6 +67,7 @@ pub Migrations is db.Schema {
             check ((ruling = 'referred') = (pad_failed or touch is null or departure is null)))
         """,
     ),
+    // Dropped below. `exchange_stays_between_legs` has taken its place.
     db_rules.on_insert(
       "exchange_is_between_legs",
       "exchange",
@@ -112,6 +114,7 @@ pub Migrations is db.Schema {
           where ruling = 'referred' or doubt is not null
         """,
     ),
+    // Dropped below. `relay_keeps_its_meet` and `final_entries_are_fixed` have taken its place.
     db_rules.on_update("relay_is_fixed", "relay", "false"),
     db_rules.on_delete("relay_is_kept", "relay", "false"),
     db_rules.on_update(
@@ -270,13 +273,14 @@ pub Migrations is db.Schema {
           for each row execute function check_event_is_open()
         """,
     ),
-    // These two take over from `relay_is_fixed`, so that an entry can be corrected.
+    // Dropped below. `relay_keeps_its_meet` and `exchange_stays_between_legs` have taken its place.
     db_rules.on_update(
       "relay_keeps_meet_and_legs",
       "relay",
       "(new.id, new.meet_id, new.legs) = (old.id, old.meet_id, old.legs)",
     ),
-    // This is a trigger like `final_event_is_fixed`, since db_rules would slow down making final.
+    // An entry can be corrected, but not in a final event. This is a trigger like
+    // `final_event_is_fixed`, since db_rules would slow down making final.
     db.step(
       "final_entries_are_fixed",
       """
@@ -323,7 +327,7 @@ pub Migrations is db.Schema {
           is not distinct from (old.pad_reported_by, old.reviews_before_pad_report)
         """,
     ),
-    // These take over from the two that are then dropped, so that a relay's legs can be corrected.
+    // Unlike the two that are then dropped, these allow for a correction of a relay's legs.
     db_rules.on_update(
       "relay_keeps_its_meet",
       "relay",
