@@ -81,30 +81,6 @@ pub fn find_history(official: Official, edit tx: Tx, id: Id<Exchanges>) -> Excha
   history_of(official, edit tx, exchange)
 }
 
-// Any official may hold a ruling for review, but can't reopen what a referee has decided.
-pub fn add_doubt(
-  official: Official,
-  edit tx: Tx,
-  id: Id<Exchanges>,
-  reason: Str,
-) -> ExchangeHistory {
-  history = find_history(official, edit tx, id)
-  finality.check_relay_open(official, edit tx, history.exchange.value.relay_id)
-  if not history.reviews.is_empty() {
-    fail error.conflict("a referee has reviewed that exchange", code: "already_reviewed")
-  }
-
-  changed = tx.execute_and_count("""
-    update {access.exchanges(official)} set doubt = {reason}, doubted_by = {official.id}
-    where id = {id} and doubt is null
-    """)
-  if changed == 0 {
-    fail error.conflict("that ruling is already doubted", code: "already_doubted")
-  }
-
-  find_history(official, edit tx, id)
-}
-
 const pad_doubt: Str = "The pad was reported failed."
 
 // The exchange once `sender` has sent its first late pad report.

@@ -13,6 +13,7 @@ import server/session
 import server/session_sql
 import ./access
 import ./database
+import ./doubts
 import ./entries
 import ./event_page
 import ./exchanges
@@ -45,6 +46,7 @@ fn add_routes(edit router: http.Router<Text>) {
   meets.add_routes(edit router)
   entries.add_routes(edit router)
   exchanges.add_routes(edit router)
+  doubts.add_routes(edit router)
   reviews.add_routes(edit router)
   finishes.add_routes(edit router)
   results.add_routes(edit router)

@@ -1,5 +1,4 @@
-// Officials doubt rulings, and referees review them. A review is added beside the ruling, and never
-// replaces anything.
+// Referees review rulings. A review is added beside the ruling, and never replaces anything.
 import error
 import json { Json }
 import sql { Row }
@@ -18,20 +17,8 @@ import ./relays
 import ./rulings { Verdict }
 
 pub fn add_routes(edit router: http.Router<Text>) {
-  router.change("POST /exchanges/:id/doubt", doubt_ruling)
   router.query("GET /waiting", list_waiting)
   router.change("POST /exchanges/:id/reviews", review_exchange)
-}
-
-data Doubt is Json { reason: Reason }
-
-fn doubt_ruling(
-  official: Official,
-  edit tx: Tx,
-  id: Id<Exchanges>,
-  doubt: Doubt,
-) -> ExchangeHistory {
-  exchanges.add_doubt(official, edit tx, id, doubt.reason)
 }
 
 // An exchange that a referee has yet to decide, with what they need to find it and decide.
