@@ -1,5 +1,8 @@
 // Who is calling, and which rows they may reach. A statement takes each table from one of these
 // functions, whose parameter says which role it needs.
+//
+// Don't rename a table's type. A reply that's saved under an idempotency key knows its rows by that
+// name, so a retry that crossed the upgrade would get 409.
 import error
 import json { Json }
 import sql { Row }
@@ -161,23 +164,19 @@ pub fn finishes_to_add(official: Official) -> sql.Writable<Finishes, sql.Everyon
   Finishes.rows().restrict_to("recorded_by = {official.id}")
 }
 
-// The table was named before entries could be corrected, and only has corrections of finishes.
-pub type FinishCorrections {}
-FinishCorrections is tables.Shared { name = "correction" }
+// These are only of finishes. A corrected entry has no row of its own.
+pub type Corrections {}
+Corrections is tables.Shared { name = "correction" }
 
-pub FinishCorrections is row_ids.Table {
+pub Corrections is row_ids.Table {
   Key = Int
-  fn column() -> row_ids.Column { FinishCorrections.whole().ids_in("id") }
+  fn column() -> row_ids.Column { Corrections.whole().ids_in("id") }
 }
 
-pub fn finish_corrections(_: Official) -> sql.Rows<FinishCorrections> {
-  FinishCorrections.rows().read_only()
-}
+pub fn finish_corrections(_: Official) -> sql.Rows<Corrections> { Corrections.rows().read_only() }
 
-pub fn finish_corrections_to_add(
-  referee: Referee,
-) -> sql.Writable<FinishCorrections, sql.Everyone> {
-  FinishCorrections.rows().restrict_to("referee = {referee.caller.id}")
+pub fn finish_corrections_to_add(referee: Referee) -> sql.Writable<Corrections, sql.Everyone> {
+  Corrections.rows().restrict_to("referee = {referee.caller.id}")
 }
 
 // ## Events

@@ -8,7 +8,7 @@ import server/db { Tx }
 import server/http { Created }
 import server/row_ids { Id }
 import server/verbs { Verbs }
-import ./access { FinishCorrections, Finishes, Official, Referee, Relays }
+import ./access { Corrections, Finishes, Official, Referee, Relays }
 import ./events { Event }
 import ./finality
 import ./outcomes { Finish }
@@ -29,7 +29,7 @@ data First is Json, Row {
 }
 
 data FinishCorrection is Json, Row {
-  id: Id<FinishCorrections>,
+  id: Id<Corrections>,
   finish: Flat<Finish>,
   reason: Text,
   referee: Text,
@@ -105,7 +105,7 @@ fn correct_finish(
   new: NewFinishCorrection,
 ) -> Created<FinishHistory> {
   // What's saved names the referee who asked, with their own finish and reason.
-  claim before Tx.insert<FinishCorrections, sql.Everyone, FinishCorrectionRow>(_, _, saved) {
+  claim before Tx.insert<Corrections, sql.Everyone, FinishCorrectionRow>(_, _, saved) {
     saved.referee == referee.caller.id
       and saved.relay_id == relay_id
       and saved.finish == new.finish.value
