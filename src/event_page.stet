@@ -88,7 +88,7 @@ fn decide(
     fail error.not_found("the event has no such exchange")
   }
 
-  _ = reviews.review_exchange(referee, edit tx, id, decision.review())
+  decision.save(referee, edit tx, id)
   http.redirect("/review/meets/{meet_id.value}/events/{number}")
 }
 

@@ -1,5 +1,4 @@
 // A relay, and how to find one. Entering one and correcting its entry are in entries.stet.
-import codec
 import error
 import json { Json }
 import sql { Row }
@@ -30,9 +29,4 @@ pub fn find_relay(official: Official, edit tx: Tx, id: Id<Relays>) -> Relay {
 // Nobody can correct its entry until the transaction ends.
 pub fn lock_relay(referee: Referee, edit tx: Tx, id: Id<Relays>) -> Relay {
   error.found(tx.find_for_update<Relay>(access.relays_to_change(referee), id))
-}
-
-// Stands for an entry in a form. The team is in hex, since a browser would alter a line break.
-pub fn entry_key(event: Int, heat: Int, lane: Int, team: Str) -> Text {
-  "{event}.{heat}.{lane}.{codec.hex(team)}"
 }

@@ -1,6 +1,7 @@
 // The page where referees see the exchanges that are waiting for them. Its forms call the same
 // functions as the JSON routes.
 import error
+import format { Flat }
 import markup
 import server/account { Password }
 import server/db { Tx }
@@ -13,10 +14,8 @@ import ./access { Exchanges, HeadReferee, Official, Referee, Role }
 import ./exchanges { Review }
 import ./hundredths { Hundredths }
 import ./meets { Meet }
-import ./readable { Reason }
-import ./relays
-import ./reviews { NewReview, Waiting }
-import ./rulings { Verdict }
+import ./reviews { Waiting }
+import ./seen { CardSeen, NewReview }
 import ./sessions
 
 pub fn add_routes(edit router: http.Router<Text>) {
@@ -52,29 +51,16 @@ pub fn find_cards(referee: Referee, edit tx: Tx, items: [Waiting]) -> List<Card>
   })
 }
 
-// Apart from the verdict and the reason, these are hidden fields that say what the card showed.
-pub data Decision is http.Form {
-  verdict: Verdict,
-  reason: Reason,
-  reviews_seen: Size = 0,
-  doubt_seen: Bool,
-  pad_report_seen: Bool,
-  entry_seen: Text = "",  // An older build's card has none, and so matches no entry.
-}
+// A card's form. Apart from the verdict and the reason, its fields are hidden ones that say what
+// the card showed.
+pub data Decision is http.Form { review: Flat<NewReview>, card: Flat<CardSeen> }
 
-pub fn Decision.review(self) -> NewReview {
-  NewReview {
-    verdict: @verdict,
-    reason: @reason,
-    reviews_seen: @reviews_seen,
-    doubt_seen: @doubt_seen,
-    pad_report_seen: @pad_report_seen,
-    entry_seen: @entry_seen,
-  }
+pub fn Decision.save(self, referee: Referee, edit tx: Tx, id: Id<Exchanges>) {
+  _ = reviews.review_exchange(referee, edit tx, id, @review.value, :card(@card.value))
 }
 
 fn decide(referee: Referee, edit tx: Tx, id: Id<Exchanges>, decision: Decision) -> Response {
-  _ = reviews.review_exchange(referee, edit tx, id, decision.review())
+  decision.save(referee, edit tx, id)
   http.redirect("/review")
 }
 
@@ -155,7 +141,7 @@ fn article(card: Card) -> Html {
 
 pub fn describe_exchange(card: Card) -> Html {
   (waiting, exchange) = (card.waiting, card.waiting.exchange)
-  readings = exchange.readings
+  (entry, readings) = (waiting.entry.value, exchange.readings)
   failed = if readings.pad_failed { " (pad failed)" } else { "" }
   doubt: Html = if exchange.doubt is some(reason) and exchange.doubted_by is some(official) {
     "<p>Doubted by {official}: <q>{reason}</q></p>"
@@ -170,7 +156,7 @@ pub fn describe_exchange(card: Card) -> Html {
   }
 
   """
-    <h2>Event {waiting.event}, heat {waiting.heat}, lane {waiting.lane}: {waiting.team}</h2>
+    <h2>Event {entry.event}, heat {entry.heat}, lane {entry.lane}: {entry.team}</h2>
     <p>{waiting.meet}, leg {exchange.number} to {exchange.number + 1}, recorded by {exchange.recorded_by}</p>
     <dl>
       <div><dt>Touch</dt><dd>{describe_time(readings.touch)}{failed}</dd></div>
@@ -190,10 +176,9 @@ fn describe_review(review: Review) -> Html {
 // These say that all of the card was seen, so they always go with `describe_exchange`. The verdict
 // is a choice, and not two buttons, since the Enter key would press the first of those.
 pub fn decision_fields(card: Card) -> Html {
-  (waiting, exchange) = (card.waiting, card.waiting.exchange)
-  entry = relays.entry_key(waiting.event, waiting.heat, waiting.lane, waiting.team)
+  (entry, exchange) = (card.waiting.entry.value, card.waiting.exchange)
   """
-    <input type='hidden' name='entry_seen' value='{entry}'>
+    <input type='hidden' name='entry_seen' value='{entry.key()}'>
     <input type='hidden' name='reviews_seen' value='{card.reviews.size}'>
     <input type='hidden' name='doubt_seen' value='{exchange.doubt is not none}'>
     <input type='hidden' name='pad_report_seen' value='{exchange.pad_reported_by is not none}'>

@@ -1,5 +1,5 @@
 // Referees review rulings. A review is added beside the ruling, and never replaces anything.
-import error
+import format { Flat }
 import json { Json }
 import sql { Row }
 import server/db { Page, Tx }
@@ -15,20 +15,18 @@ import ./hundredths { Hundredths }
 import ./readable { Reason }
 import ./relays
 import ./rulings { Verdict }
+import ./seen { NewReview, ShownEntry, Source }
 
 pub fn add_routes(edit router: http.Router<Text>) {
   router.query("GET /waiting", list_waiting)
-  router.change("POST /exchanges/:id/reviews", review_exchange)
+  router.change("POST /exchanges/:id/reviews", review_from_app)
 }
 
 // An exchange that a referee has yet to decide, with what they need to find it and decide.
 pub data Waiting is Json, Row {
   meet: Text,
   tolerance: Hundredths,
-  event: Int,
-  heat: Int,
-  lane: Int,
-  team: Text,
+  entry: Flat<ShownEntry>,
   exchange: Exchange,
 }
 
@@ -72,20 +70,6 @@ pub fn list_undecided(
   )
 }
 
-// The `_seen` fields say what there was when the referee looked, so that nobody overrules a
-// colleague, settles a doubt or a late pad report, or decides for another team without knowing. A
-// Bool is enough for a doubt or a report, since an exchange has at most one, and it never changes.
-pub data NewReview {
-  verdict: Verdict,
-  reason: Reason,
-  reviews_seen: Size = 0,
-  doubt_seen: Bool = false,
-  pad_report_seen: Bool = false,
-  entry_seen: Text? = none,  // A `relays.entry_key`, which only a page gives.
-}
-
-pub NewReview is Json { skip entry_seen }
-
 data ReviewRow is Row {
   exchange_id: Id<Exchanges>,
   number: Int,
@@ -94,12 +78,22 @@ data ReviewRow is Row {
   referee: Text,
 }
 
-pub fn review_exchange(
+fn review_from_app(
   referee: Referee,
   edit tx: Tx,
   id: Id<Exchanges>,
   new: NewReview,
 ) -> Created<ExchangeHistory> {
+  Created(review_exchange(referee, edit tx, id, new, :app))
+}
+
+pub fn review_exchange(
+  referee: Referee,
+  edit tx: Tx,
+  id: Id<Exchanges>,
+  new: NewReview,
+  source: Source,
+) -> ExchangeHistory {
   // What's saved names the referee who asked, with their own verdict and reason.
   claim before Tx.insert<Reviews, sql.Everyone, ReviewRow>(_, _, saved) {
     saved.referee == referee.caller.id
@@ -126,13 +120,19 @@ pub fn review_exchange(
     }
   }
 
-  // A review that names an entry is only saved while its relay has that entry, and is locked.
+  // A card's review is only saved while its relay has the entry that it showed, and is locked.
   claim before Tx.insert(_, _, _) {
-    if new.entry_seen is some(seen) {
+    if source is :card(card) {
       any exchanges.find_history(_, _, asked) returned found {
         asked == id and any relays.lock_relay(_, _, locked) returned relay {
           locked == found.exchange.value.relay_id
-            and seen == relays.entry_key(relay.event, relay.heat, relay.lane, relay.team)
+            and card.entry_seen
+              == ShownEntry {
+                event: relay.event,
+                heat: relay.heat,
+                lane: relay.lane,
+                team: relay.team,
+              }.key()
         }
       }
     }
@@ -141,41 +141,23 @@ pub fn review_exchange(
   claim if succeeds { Tx.insert.calls.size == 1 }
 
   history = exchanges.find_history(referee.caller, edit tx, id)
-  finality.check_relay_open(referee.caller, edit tx, history.exchange.value.relay_id)
-  earlier = history.reviews.size
-  if new.reviews_seen != earlier {
-    fail error.conflict(
-      "that exchange has been reviewed since you saw it",
-      code: "already_reviewed",
-    )
+  relay_id = history.exchange.value.relay_id
+  relay = match source {
+    :app => relays.find_relay(referee.caller, edit tx, relay_id)
+    // Without the lock, this could be saved after a corrected entry was, as if it had come first.
+    :card(_) => relays.lock_relay(referee, edit tx, relay_id)
   }
 
-  if earlier == 0 and history.exchange.value.doubt is not none and not new.doubt_seen {
-    fail error.conflict("a doubt has come in since you saw that exchange", code: "doubt_not_seen")
-  }
-
-  if new.entry_seen is some(seen) {
-    // Without the lock, this could be saved after a correction had been, as if it had come first.
-    relay = relays.lock_relay(referee, edit tx, history.exchange.value.relay_id)
-    if seen != relays.entry_key(relay.event, relay.heat, relay.lane, relay.team) {
-      fail error.conflict("that relay's entry has changed since you saw it", code: "entry_changed")
-    }
-  }
-
-  if history.exchange.value.has_open_pad_report(history.reviews) and not new.pad_report_seen {
-    fail error.conflict(
-      "the pad has been reported failed since you saw that exchange",
-      code: "pad_report_not_seen",
-    )
-  }
+  finality.check_open(referee.caller, edit tx, Event.of(relay))
+  if new.first_missed(source, history, relay) is some(missed) { fail missed.refusal() }
 
   tx.insert(access.reviews_to_add(referee), ReviewRow {
     exchange_id: id,
-    number: earlier + 1,
+    number: history.reviews.size + 1,
     verdict: new.verdict,
     reason: new.reason,
     referee: referee.caller.id,
   })
 
-  Created(exchanges.find_history(referee.caller, edit tx, id))
+  exchanges.find_history(referee.caller, edit tx, id)
 }
