@@ -17,8 +17,8 @@ import ./placings { Line }
 import ./relays { Number }
 import ./results
 import ./review_page { Card, Decision, back_link, respond }
-import ./reviews
 import ./scoreboard { Swim }
+import ./undecided
 
 pub fn add_routes(edit router: http.Router<Text>) {
   router.query("GET /review/meets/:meet_id", show_meet)
@@ -58,8 +58,8 @@ fn show_event(
   meet = meets.find_meet(referee.caller, edit tx, meet_id)
   status = finality.find_status(referee.caller, edit tx, event)
   swims = results.find_swims(referee.caller, edit tx, event)
-  undecided = reviews.list_undecided(referee, edit tx, event, paging.page())
-  cards = review_page.find_cards(referee, edit tx, undecided.items)
+  listed = undecided.list_in_event(referee, edit tx, event, paging.page())
+  cards = review_page.find_cards(referee, edit tx, listed.items)
   respond(
     200,
     "{meet.name}, event {number}",
@@ -67,7 +67,7 @@ fn show_event(
       <p>These results are <strong>{status.name}</strong>.</p>
       {results_table(placings.lines(swims))}
       {next_step(event, status, swims)}
-      {queue(event, cards, undecided.next, is_first_page: paging.page().after is none)}
+      {queue(event, cards, listed.next, is_first_page: paging.page().after is none)}
       <p><a href='/meets/{meet_id.value}/events/{number}/results.csv'>Results for the scoreboard</a></p>
       <p><a href='/review/meets/{meet_id.value}'>All of the meet's events</a></p>{back_link}
       """,
@@ -187,7 +187,7 @@ fn queue(event: Event, cards: [Card], next: Str?, is_first_page: Bool) -> Html {
 }
 
 fn article(event: Event, card: Card) -> Html {
-  (meet, id) = (event.meet_id.value, card.waiting.exchange.id.value)
+  (meet, id) = (event.meet_id.value, card.undecided.exchange.id.value)
   """
     <article>
       {review_page.describe_exchange(card)}

@@ -32,8 +32,10 @@ pub data Exchange is Row {
   recorded_at: Moment,
   doubt: Text?,  // Why an official asked for a review.
   doubted_by: Text?,
-  pad_reported_by: Text?,           // Who sent the first late pad report.
-  reviews_before_pad_report: Int?,  // It's none if that report became the exchange's doubt.
+  pad_reported_by: Text?,  // Who sent the first late pad report.
+  // It's none if there's been no such report, and also if the report became the exchange's doubt.
+  // What follows from it is worked out under "Late pad reports".
+  reviews_before_pad_report: Int?,
 }
 
 pub Exchange is Json { skip reviews_before_pad_report }
@@ -54,11 +56,6 @@ pub data ExchangeHistory is Json {
   standing: Standing,
 }
 
-// Whether a late pad report came after a doubt or a review, and no review has followed it.
-pub fn Exchange.has_open_pad_report(self, reviews: [Review]) -> Bool {
-  @reviews_before_pad_report == some(reviews.size)
-}
-
 fn Exchange.standing(self, reviews: [Review]) -> Standing {
   verdict = reviews.last()?.verdict
   rulings.standing(@ruling, @doubt is not none, verdict, @has_open_pad_report(reviews))
@@ -68,6 +65,22 @@ pub fn find_reviews(official: Official, edit tx: Tx, id: Id<Exchanges>) -> List<
   tx.all<Review>(
     "select * from {access.reviews(official)} where exchange_id = {id} order by number"
   )
+}
+
+data ReviewOf is Row { exchange_id: Int, review: Review }
+
+// The reviews of each of these exchanges, in one statement.
+pub fn find_reviews_of(
+  official: Official,
+  edit tx: Tx,
+  ids: [Id<Exchanges>],
+) -> List<List<Review>> {
+  if ids.is_empty() { return [] }
+  found = tx.all<ReviewOf>("""
+    select * from {access.reviews(official)} where exchange_id = any({ids}) order by number
+    """)
+  by_exchange = found.group_by(row => row.exchange_id)
+  ids.map(id => (by_exchange.get(id.value) else []).map(row => row.review))
 }
 
 fn history_of(official: Official, edit tx: Tx, take exchange: Exchange) -> ExchangeHistory {
@@ -80,6 +93,33 @@ pub fn find_history(official: Official, edit tx: Tx, id: Id<Exchanges>) -> Excha
   exchange = error.found(tx.find<Exchange>(access.exchanges(official), id))
   history_of(official, edit tx, exchange)
 }
+
+data ExchangeHistories is Json { items: List<ExchangeHistory> }
+
+fn list_exchanges(official: Official, edit tx: Tx, relay_id: Id<Relays>) -> ExchangeHistories {
+  relay = relays.find_relay(official, edit tx, relay_id)
+  exchanges = tx.all<Exchange>("""
+    select * from {access.exchanges(official)} where relay_id = {relay.id} order by number
+    """)
+  ExchangeHistories { items: exchanges.map(exchange => history_of(official, edit tx, exchange)) }
+}
+
+// ## Late pad reports
+// If a report is the first word against a ruling, it becomes the exchange's doubt, and waits as any
+// doubt does. One that comes after a doubt or a review is *open* until a review follows it.
+
+pub fn Exchange.has_open_pad_report(self, reviews: [Review]) -> Bool {
+  @reviews_before_pad_report == some(reviews.size)
+}
+
+// The exports and the lists read too many exchanges to fetch their reviews, so they ask in SQL.
+// There a report is open if the first of these holds, and no review meets the second.
+pub const pad_report_is_not_the_doubt: Sql = "exchange.reviews_before_pad_report is not null"
+
+pub const review_is_since_any_pad_report: Sql = """
+  review.exchange_id = exchange.id
+    and review.number > coalesce(exchange.reviews_before_pad_report, 0)
+  """
 
 const pad_doubt: Str = "The pad was reported failed."
 
@@ -104,6 +144,8 @@ fn Exchange.with_pad_report(self, sender: Str, reviews: [Review]) -> Exchange {
     Exchange { ..reported, reviews_before_pad_report: reviews.size }
   }
 }
+
+// ## Recording
 
 // Whether recording these would only repeat the first readings, or the late pad report.
 fn Exchange.already_has(self, readings: Readings) -> Bool {
@@ -219,14 +261,4 @@ fn find_stored(official: Official, edit tx: Tx, relay_id: Id<Relays>, number: In
   tx.one<Exchange>("""
     select * from {access.exchanges(official)} where relay_id = {relay_id} and number = {number}
     """)
-}
-
-data ExchangeHistories is Json { items: List<ExchangeHistory> }
-
-fn list_exchanges(official: Official, edit tx: Tx, relay_id: Id<Relays>) -> ExchangeHistories {
-  relay = relays.find_relay(official, edit tx, relay_id)
-  exchanges = tx.all<Exchange>("""
-    select * from {access.exchanges(official)} where relay_id = {relay.id} order by number
-    """)
-  ExchangeHistories { items: exchanges.map(exchange => history_of(official, edit tx, exchange)) }
 }

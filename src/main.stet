@@ -26,6 +26,7 @@ import ./results
 import ./review_page
 import ./reviews
 import ./sessions
+import ./undecided
 
 // Only signing in begins a session. Another route that did could undo the head referee's sign-out.
 claim never uses session.begin except [sessions.begin]
@@ -47,6 +48,7 @@ fn add_routes(edit router: http.Router<Text>) {
   entries.add_routes(edit router)
   exchanges.add_routes(edit router)
   doubts.add_routes(edit router)
+  undecided.add_routes(edit router)
   reviews.add_routes(edit router)
   finishes.add_routes(edit router)
   results.add_routes(edit router)

@@ -8,6 +8,7 @@ import server/sheets
 import server/verbs { Verbs }
 import ./access { Meets, Official, Referee, Relays }
 import ./events { Event }
+import ./exchanges { pad_report_is_not_the_doubt, review_is_since_any_pad_report }
 import ./finality
 import ./meets
 import ./placings
@@ -72,8 +73,8 @@ fn find_recorded(official: Official, edit tx: Tx, relays: sql.Rows<Relays>) -> L
     select relay_id, number, ruling, doubt is not null as is_doubted,
       (select verdict from {access.reviews(official)} where exchange_id = exchange.id
         order by review.number desc limit 1) as latest_verdict,
-      reviews_before_pad_report is not null and reviews_before_pad_report =
-        (select count(*) from {access.reviews(official)} where exchange_id = exchange.id)
+      {pad_report_is_not_the_doubt} and not exists (
+        select 1 from {access.reviews(official)} where {review_is_since_any_pad_report})
         as has_open_pad_report
     from {access.exchanges(official)}
     join {relays} on relay.id = exchange.relay_id

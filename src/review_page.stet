@@ -14,9 +14,10 @@ import ./access { Exchanges, HeadReferee, Official, Referee, Role }
 import ./exchanges { Review }
 import ./hundredths { Hundredths }
 import ./meets { Meet }
-import ./reviews { Waiting }
+import ./reviews
 import ./seen { CardSeen, NewReview }
 import ./sessions
+import ./undecided { Undecided }
 
 pub fn add_routes(edit router: http.Router<Text>) {
   router.query("GET /review", show_waiting)
@@ -32,23 +33,20 @@ pub fn has_path(path: Str) -> Bool { path == "/review" or path.starts_with("/rev
 
 // ## Handlers
 
-fn show_waiting(referee: Referee, edit tx: Tx, paging: reviews.Paging) -> Response {
+fn show_waiting(referee: Referee, edit tx: Tx, paging: undecided.Paging) -> Response {
   is_first_page = paging.page().after is none
-  listed = reviews.list_waiting(referee, edit tx, paging)
+  listed = undecided.list_waiting(referee, edit tx, paging)
   waiting = queue(find_cards(referee, edit tx, listed.items), listed.next, is_first_page)
   results = result_links(meets.latest_meets(referee.caller, edit tx))
   respond(200, "Waiting for review", "{waiting}{results}{session_forms(referee.caller)}")
 }
 
 // What a page shows of an exchange that a referee has to decide.
-pub data Card { waiting: Waiting, reviews: List<Review> }
+pub data Card { undecided: Undecided, reviews: List<Review> }
 
-pub fn find_cards(referee: Referee, edit tx: Tx, items: [Waiting]) -> List<Card> {
-  items.map(waiting => {
-    // Only a late pad report brings back an exchange that has reviews.
-    if waiting.exchange.reviews_before_pad_report is none { return Card { waiting, reviews: [] } }
-    Card { waiting, reviews: exchanges.find_reviews(referee.caller, edit tx, waiting.exchange.id) }
-  })
+pub fn find_cards(referee: Referee, edit tx: Tx, items: [Undecided]) -> List<Card> {
+  found = exchanges.find_reviews_of(referee.caller, edit tx, items.map(item => item.exchange.id))
+  List.filled_by(items.size, i => Card { undecided: items[i], reviews: found[i] })
 }
 
 // A card's form. Apart from the verdict and the reason, its fields are hidden ones that say what
@@ -132,7 +130,7 @@ fn article(card: Card) -> Html {
   """
     <article>
       {describe_exchange(card)}
-      <form method="post" action="/review/exchanges/{card.waiting.exchange.id.value}">
+      <form method="post" action="/review/exchanges/{card.undecided.exchange.id.value}">
         {decision_fields(card)}
       </form>
     </article>
@@ -140,8 +138,8 @@ fn article(card: Card) -> Html {
 }
 
 pub fn describe_exchange(card: Card) -> Html {
-  (waiting, exchange) = (card.waiting, card.waiting.exchange)
-  (entry, readings) = (waiting.entry.value, exchange.readings)
+  (item, exchange) = (card.undecided, card.undecided.exchange)
+  (entry, readings) = (item.entry.value, exchange.readings)
   failed = if readings.pad_failed { " (pad failed)" } else { "" }
   doubt: Html = if exchange.doubt is some(reason) and exchange.doubted_by is some(official) {
     "<p>Doubted by {official}: <q>{reason}</q></p>"
@@ -157,12 +155,12 @@ pub fn describe_exchange(card: Card) -> Html {
 
   """
     <h2>Event {entry.event}, heat {entry.heat}, lane {entry.lane}: {entry.team}</h2>
-    <p>{waiting.meet}, leg {exchange.number} to {exchange.number + 1}, recorded by {exchange.recorded_by}</p>
+    <p>{item.meet}, leg {exchange.number} to {exchange.number + 1}, recorded by {exchange.recorded_by}</p>
     <dl>
       <div><dt>Touch</dt><dd>{describe_time(readings.touch)}{failed}</dd></div>
       <div><dt>Departure</dt><dd>{describe_time(readings.departure)}</dd></div>
       <div><dt>Left</dt><dd>{describe_margin(readings.early_by())}</dd></div>
-      <div><dt>Tolerance</dt><dd>{seconds(Int(waiting.tolerance))}</dd></div>
+      <div><dt>Tolerance</dt><dd>{seconds(Int(item.tolerance))}</dd></div>
       <div><dt>Ruling</dt><dd>{exchange.ruling.name}</dd></div>
     </dl>
     {doubt}{card.reviews.map(describe_review)}{pad_report}
@@ -176,7 +174,7 @@ fn describe_review(review: Review) -> Html {
 // These say that all of the card was seen, so they always go with `describe_exchange`. The verdict
 // is a choice, and not two buttons, since the Enter key would press the first of those.
 pub fn decision_fields(card: Card) -> Html {
-  (entry, exchange) = (card.waiting.entry.value, card.waiting.exchange)
+  (entry, exchange) = (card.undecided.entry.value, card.undecided.exchange)
   """
     <input type='hidden' name='entry_seen' value='{entry.key()}'>
     <input type='hidden' name='reviews_seen' value='{card.reviews.size}'>

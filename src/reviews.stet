@@ -1,73 +1,20 @@
 // Referees review rulings. A review is added beside the ruling, and never replaces anything.
-import format { Flat }
-import json { Json }
 import sql { Row }
-import server/db { Page, Tx }
+import server/db { Tx }
 import server/http { Created }
-import server/owned
 import server/row_ids { Id }
 import server/verbs { Verbs }
-import ./access { Exchanges, Official, Referee, Relays, Reviews }
+import ./access { Exchanges, Referee, Reviews }
 import ./events { Event }
-import ./exchanges { Exchange, ExchangeHistory }
+import ./exchanges { ExchangeHistory }
 import ./finality
-import ./hundredths { Hundredths }
 import ./readable { Reason }
 import ./relays
 import ./rulings { Verdict }
 import ./seen { NewReview, ShownEntry, Source }
 
 pub fn add_routes(edit router: http.Router<Text>) {
-  router.query("GET /waiting", list_waiting)
   router.change("POST /exchanges/:id/reviews", review_from_app)
-}
-
-// An exchange that a referee has yet to decide, with what they need to find it and decide.
-pub data Waiting is Json, Row {
-  meet: Text,
-  tolerance: Hundredths,
-  entry: Flat<ShownEntry>,
-  exchange: Exchange,
-}
-
-pub type Paging = owned.Wanted<50>
-
-// Those that have no review, or none since their late pad report.
-fn unreviewed(official: Official, relays: sql.Rows<Relays>) -> sql.Rows<Waiting> {
-  """
-    select meet.name as meet, tolerance, event, heat, lane, team, exchange.*
-    from {access.exchanges(official)}
-    join {relays} on relay.id = exchange.relay_id
-    join {access.meets(official)} on meet.id = relay.meet_id
-    where not exists (select 1 from {access.reviews(official)}
-      where exchange_id = exchange.id
-        and review.number > coalesce(exchange.reviews_before_pad_report, 0))
-    """
-}
-
-// Oldest first. The condition has to pick just those that `rulings.standing` calls waiting.
-pub fn list_waiting(referee: Referee, edit tx: Tx, paging: Paging) -> Page<Waiting> {
-  rows = unreviewed(referee.caller, access.relays(referee.caller))
-  tx.page<Waiting>(
-    rows.where("ruling = 'referred' or doubt is not null or pad_reported_by is not null"),
-    "id",
-    paging.page(),
-  )
-}
-
-// The condition has to pick just those that `Recorded.needs_decision` does.
-pub fn list_undecided(
-  referee: Referee,
-  edit tx: Tx,
-  event: Event,
-  wanted: db.PageRequest,
-) -> Page<Waiting> {
-  rows = unreviewed(referee.caller, events.relays_in(referee.caller, event))
-  tx.page<Waiting>(
-    rows.where("ruling <> 'legal' or doubt is not null or pad_reported_by is not null"),
-    "heat, lane, number",
-    wanted,
-  )
 }
 
 data ReviewRow is Row {
