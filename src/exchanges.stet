@@ -147,15 +147,19 @@ fn Exchange.with_pad_report(self, sender: Str, reviews: [Review]) -> Exchange {
 
 // ## Recording
 
-// Whether recording these would only repeat the first readings, or the late pad report.
-fn Exchange.already_has(self, readings: Readings) -> Bool {
-  readings == @readings or (readings.is_late_pad_report(@readings) and @pad_reported_by is not none)
+// How a recording compares with the stored exchange. One that was just saved has the same readings.
+type RecordingKind = same_readings | first_pad_report | repeated_pad_report | other_readings
+
+fn Exchange.kind_of(self, readings: Readings) -> RecordingKind {
+  if readings == @readings { return :same_readings }
+  if not readings.is_late_pad_report(@readings) { return :other_readings }
+  if @pad_reported_by is none { :first_pad_report } else { :repeated_pad_report }
 }
 
 // A late pad report's reply has the first readings, so it's told apart by its status.
-type Recording = ruled(ExchangeHistory) | pad_reported(ExchangeHistory)
+type RecordingReply = ruled(ExchangeHistory) | pad_reported(ExchangeHistory)
 
-Recording is Reply {
+RecordingReply is Reply {
   fn respond(take self) -> Response {
     match take self {
       :ruled(history) => Reply.respond(history)
@@ -172,7 +176,7 @@ fn record_exchange(
   relay_id: Id<Relays>,
   number: Int,
   readings: Readings,
-) -> Recording {
+) -> RecordingReply {
   // The readings that were sent are saved, with the ruling that their relay's own meet gives them.
   claim before save_once(by, _, saved_relay, saved_number, saved_readings, ruling) {
     by.id == official.id
@@ -191,10 +195,12 @@ fn record_exchange(
 
   // Word of a failed pad is never accepted and then dropped.
   claim if succeeds and readings.pad_failed {
-    any save_once(_, _, _, _, _, _) returned stored {
-      stored.readings.pad_failed
-        or stored.pad_reported_by is not none
-        or Tx.save<Exchanges, sql.Everyone, Exchange>(_, _, stored, _) returned _
+    any find_stored(_, _, asked_relay, asked_number) returned found {
+      (asked_relay, asked_number) == (relay_id, number)
+        and found is some(stored)
+        and (stored.readings.pad_failed
+          or stored.pad_reported_by is not none
+          or Tx.save<Exchanges, sql.Everyone, Exchange>(_, _, stored, _) returned _)
     }
   }
 
@@ -213,28 +219,26 @@ fn record_exchange(
   relay = relays.find_relay(official, edit tx, relay_id)
   if not (1 <= number < relay.legs) { fail error.not_found("the relay has no such exchange") }
 
-  if finality.find_status(official, edit tx, Event.of(relay)) == :final {
-    stored = find_stored(official, edit tx, relay_id, number) else fail finality.refusal()
-    if not stored.already_has(readings) { fail finality.refusal() }
+  is_final = finality.find_status(official, edit tx, Event.of(relay)) == :final
+  stored = if is_final {
+    find_stored(official, edit tx, relay_id, number) else fail finality.refusal()
+  } else {
+    meet = meets.find_meet(official, edit tx, relay.meet_id)
+    save_once(official, edit tx, relay_id, number, readings, rulings.rule(readings, meet.tolerance))
   }
 
-  meet = meets.find_meet(official, edit tx, relay.meet_id)
-  ruling = rulings.rule(readings, meet.tolerance)
-  saved = save_once(official, edit tx, relay_id, number, readings, ruling)
-  if readings.is_late_pad_report(saved.readings) {
-    if saved.pad_reported_by is none {
-      reported = saved.with_pad_report(official.id, find_reviews(official, edit tx, saved.id))
-      tx.save(access.exchanges(official), saved, reported)
+  match stored.kind_of(readings) {
+    :same_readings => :ruled(history_of(official, edit tx, stored))
+    :repeated_pad_report => :pad_reported(history_of(official, edit tx, stored))
+    :first_pad_report | :other_readings if is_final => fail finality.refusal()
+    :first_pad_report => {
+      reported = stored.with_pad_report(official.id, find_reviews(official, edit tx, stored.id))
+      tx.save(access.exchanges(official), stored, reported)
+      :pad_reported(find_history(official, edit tx, stored.id))
     }
-
-    return :pad_reported(find_history(official, edit tx, saved.id))
+    :other_readings =>
+      fail error.conflict("that exchange has other readings", code: "already_recorded")
   }
-
-  if saved.readings != readings {
-    fail error.conflict("that exchange has other readings", code: "already_recorded")
-  }
-
-  :ruled(history_of(official, edit tx, saved))
 }
 
 // Returns the exchange as it's now stored, which is an earlier one if there was one.
@@ -246,6 +250,8 @@ fn save_once(
   readings: Readings,
   ruling: Ruling,
 ) -> Exchange {
+  claim if succeeds { find_stored(_, _, relay_id, number) returned some(result) }
+
   exchanges = access.exchanges(official)
   tx.execute("""
     insert into {exchanges} (relay_id, number, touch, departure, pad_failed, ruling, recorded_by)
