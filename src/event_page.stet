@@ -7,16 +7,17 @@ import server/owned
 import server/row_ids { Id }
 import server/verbs { Verbs }
 import ./access { Exchanges, Meets, Referee }
+import ./cards { Decision }
 import ./events { Event }
 import ./exchanges
 import ./final_results
 import ./finality { Status }
 import ./meets
 import ./outcomes { FinishTime }
+import ./pages { back_link, event_address, respond }
 import ./placings { Line }
 import ./relays { Number }
 import ./results
-import ./review_page { Card, Decision, back_link, respond }
 import ./scoreboard { Swim }
 import ./undecided
 
@@ -25,14 +26,6 @@ pub fn add_routes(edit router: http.Router<Text>) {
   router.query("GET /review/meets/:meet_id/events/:number", show_event)
   router.change("POST /review/meets/:meet_id/events/:number/exchanges/:id", decide)
   router.change("POST /review/meets/:meet_id/events/:number/final", make_final)
-}
-
-// The link back from one of an event's forms, if that's what the path is.
-pub fn link_back_from(path: Str) -> Html? {
-  ["", "review", "meets", meet, "events", event, _, ..] = path.split('/').list() else return none
-  (meet_id, number) = (try meet.to_u64(), try event.to_u64())
-  link: Html = "<p><a href='/review/meets/{meet_id}/events/{number}'>Back to the event</a></p>"
-  link
 }
 
 // ## Handlers
@@ -59,7 +52,7 @@ fn show_event(
   status = finality.find_status(referee.caller, edit tx, event)
   swims = results.find_swims(referee.caller, edit tx, event)
   listed = undecided.list_in_event(referee, edit tx, event, paging.page())
-  cards = review_page.find_cards(referee, edit tx, listed.items)
+  queue = cards.find_queue(referee, edit tx, listed, paging.page())
   respond(
     200,
     "{meet.name}, event {number}",
@@ -67,7 +60,7 @@ fn show_event(
       <p>These results are <strong>{status.name}</strong>.</p>
       {results_table(placings.lines(swims))}
       {next_step(event, status, swims)}
-      {queue(event, cards, listed.next, is_first_page: paging.page().after is none)}
+      {queue.html(event_address(event))}
       <p><a href='/meets/{meet_id.value}/events/{number}/results.csv'>Results for the scoreboard</a></p>
       <p><a href='/review/meets/{meet_id.value}'>All of the meet's events</a></p>{back_link}
       """,
@@ -89,20 +82,18 @@ fn decide(
   }
 
   decision.save(referee, edit tx, id)
-  http.redirect("/review/meets/{meet_id.value}/events/{number}")
+  http.redirect(event_address(event))
 }
 
 fn make_final(referee: Referee, edit tx: Tx, meet_id: Id<Meets>, number: Number) -> Response {
   _ = final_results.make_final(referee, edit tx, meet_id, number)
-  http.redirect("/review/meets/{meet_id.value}/events/{number}")
+  http.redirect(event_address(Event { meet_id, number }))
 }
 
 // ## Markup
 
 fn event_link(event: Event) -> Html {
-  """
-    <li><a href='/review/meets/{event.meet_id.value}/events/{event.number}'>Event {event.number}</a></li>
-    """
+  "<li><a href='{event_address(event)}'>Event {event.number}</a></li>"
 }
 
 fn results_table(lines: [Line]) -> Html {
@@ -147,7 +138,7 @@ fn next_step(event: Event, status: Status, swims: [Swim]) -> Html {
   }
 
   """
-    <form method="post" action="/review/meets/{event.meet_id.value}/events/{event.number}/final">
+    <form method="post" action="{event_address(event)}/final">
       <button>Make this event final</button>
     </form>
     """
@@ -167,33 +158,4 @@ fn needs_item(swim: Swim) -> Html? {
   item: Html =
     "<li>{relay.team} (heat {relay.heat}, lane {relay.lane}) needs {parts.join(" and ")}.</li>"
   item
-}
-
-fn queue(event: Event, cards: [Card], next: Str?, is_first_page: Bool) -> Html {
-  (meet, number) = (event.meet_id.value, event.number)
-  earlier: Html = if is_first_page {
-    ""
-  } else {
-    "<p><a href='/review/meets/{meet}/events/{number}'>Earlier exchanges</a></p>"
-  }
-
-  later: Html = if next is some(after) {
-    "<p><a href='/review/meets/{meet}/events/{number}?after={after}'>Later exchanges</a></p>"
-  } else {
-    ""
-  }
-
-  "{earlier}{cards.map(card => article(event, card))}{later}"
-}
-
-fn article(event: Event, card: Card) -> Html {
-  (meet, id) = (event.meet_id.value, card.undecided.exchange.id.value)
-  """
-    <article>
-      {review_page.describe_exchange(card)}
-      <form method="post" action="/review/meets/{meet}/events/{event.number}/exchanges/{id}">
-        {review_page.decision_fields(card)}
-      </form>
-    </article>
-    """
 }

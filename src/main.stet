@@ -15,6 +15,7 @@ import ./access
 import ./database
 import ./doubts
 import ./entries
+import ./error_page
 import ./event_page
 import ./exchanges
 import ./final_results
@@ -22,6 +23,7 @@ import ./finishes
 import ./head_referee
 import ./meets
 import ./officials
+import ./pages
 import ./results
 import ./review_page
 import ./reviews
@@ -58,10 +60,10 @@ fn add_routes(edit router: http.Router<Text>) {
   router.health("/healthz", () => true)
 }
 
-// The review page's errors are read by people, and the rest by programs.
+// The pages' errors are read by people, and the rest by programs.
 fn explain_error(request: http.Request, e: error.Error) -> http.Response {
-  if not review_page.has_path(request.path) { return http.json_errors(request, e) }
-  review_page.explain_error(e, event_page.link_back_from(request.path) else review_page.back_link)
+  if pages.has_path(request.path) { return error_page.explain(request.path, e) }
+  http.json_errors(request, e)
 }
 
 // HOSTS lists the names that the server answers to, and DATABASE_URL names the database.
