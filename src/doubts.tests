@@ -8,7 +8,7 @@ with scenarios, Keys, KeyChecks = FakeKeys.with_keys([("DATABASE_URL", "".bytes)
 
 test "a doubted ruling waits, and can't be reopened once a referee has reviewed it" {
   with_pool(pool => {
-    id = pool.record(pool.enter(1), 1, early_times).int_at("id")
+    id = pool.record(pool.enter(), 1, early_times).int_at("id")
     doubted = try_doubt(pool.judge, id)
     expect doubted.text_at("ruling") == "early" and doubted.text_at("standing") == "waiting"
     expect try_doubt(pool.head, id, "Me too").text_at("code") == "already_doubted"
@@ -22,7 +22,7 @@ test "a doubted ruling waits, and can't be reopened once a referee has reviewed 
 
 test "the database refuses to alter or clear a doubt, or to add one after a review" {
   with_pool(pool => {
-    relay = pool.enter(1)
+    relay = pool.enter()
     ids = [1, 2, 3].map(number => pool.record(relay, number, early_times).int_at("id"))
     expect try_doubt(pool.judge, ids[0]).status() == 200
     expect try_review(pool.referee, ids[1], "early").status() == 201
@@ -43,7 +43,7 @@ fn doubting(exchange: Int) -> sql.Statement {
 test "of a doubt and a review that race, exactly one is accepted" {
   readings = each(early_times, `{"departure":2500}`)
   with_pool(pool => {
-    id = pool.record(pool.enter(1), 1, readings).int_at("id")
+    id = pool.record(pool.enter(), 1, readings).int_at("id")
     replies = simulate(only: [], () => tasks.map_index(2, i => {
       if i == 0 { try_doubt(pool.judge, id) } else { try_review(pool.referee, id, "legal") }
     }))

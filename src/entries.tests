@@ -6,8 +6,8 @@ import tasks
 import server/scenarios
 import ./scenes {
   Pool, add_official, breaks, clean, is_conflict, is_saved, no_touch, open_meet, scratched, timed,
-  try_correct_entry, try_correct_finish, try_doubt, try_enter, try_final, try_form, try_form_at,
-  try_reopen, try_review, with_pool,
+  try_correct_entry, try_correct_finish, try_doubt, try_final, try_form, try_form_at, try_reopen,
+  try_review, with_pool,
 }
 
 with scenarios, Keys, KeyChecks = FakeKeys.with_keys([("DATABASE_URL", "".bytes)])
@@ -18,11 +18,11 @@ fn listed(pool: Pool, field: Str = "items") -> Text {
 
 test "referees enter relays, which are listed by meet in the order of the program" {
   with_pool(pool => {
-    _ = (pool.enter(10), pool.enter(2))
-    expect try_enter(pool.referee, open_meet(pool.head, 0), 2).status() == 201
-    expect try_enter(pool.judge, pool.meet, 3).status() == 403
-    expect try_enter(pool.referee, 99, 3).status() == 404
-    expect try_enter(pool.referee, pool.meet, 3, "\u{200b}").status() == 400
+    _ = (pool.enter(lane: 10), pool.enter(lane: 2))
+    expect pool.at_new_meet(0).try_enter(lane: 2).status() == 201
+    expect pool.try_enter(lane: 3, by: pool.judge).status() == 403
+    expect Pool { ..pool, meet: 99 }.try_enter(lane: 3).status() == 404
+    expect pool.try_enter(lane: 3, team: "\u{200b}").status() == 400
 
     listed = pool.judge.get("/meets/{pool.meet}/relays")
     expect listed.int_at("items.size") == 2 and listed.int_at("items.0.legs") == 4
@@ -110,12 +110,12 @@ test "a correction has one or more of the five fields, within the limits of a ne
 
 test "a lane is taken by a scratched relay, but not by one of another heat, event or meet" {
   with_pool(pool => {
-    (seals, eels) = (pool.enter(1), pool.enter(2))
+    (seals, eels) = (pool.enter(), pool.enter(lane: 2))
     expect pool.finish(eels, scratched).status() == 200
     expect is_conflict(try_correct_entry(pool.referee, seals, `{"lane":2}`), "lane_taken")
 
-    _ = (pool.try_enter_in(1, 2, 3, "Cod"), pool.try_enter_in(2, 1, 3, "Bass"))
-    expect try_enter(pool.referee, open_meet(pool.head, 3), 3).status() == 201
+    _ = (pool.enter(1, 2, 3, "Cod", legs: 2), pool.enter(2, 1, 3, "Bass", legs: 2))
+    expect pool.at_new_meet().try_enter(lane: 3).status() == 201
     expect try_correct_entry(pool.referee, seals, `{"lane":3}`).status() == 200
     for fields in [`{"heat":2}`, `{"event":2}`] {
       expect is_conflict(try_correct_entry(pool.referee, seals, fields), "lane_taken")
@@ -125,7 +125,7 @@ test "a lane is taken by a scratched relay, but not by one of another heat, even
 
 test "a waiting exchange follows its relay, and the event that it leaves empty is gone" {
   with_pool(pool => {
-    pike = pool.try_enter_in(3, 1, 4, "Pike").int_at("id")
+    pike = pool.enter(3, 1, 4, "Pike", legs: 2)
     id = pool.record(pike, 1, `{"touch":2540,"departure":2500}`).int_at("id")
     expect try_doubt(pool.judge, id).status() == 200
     exchange = pool.referee.get("/waiting").json_at("items.0.exchange")
@@ -247,7 +247,7 @@ test "an event's history stays with its number" {
 
 test "a correction that's repeated under its idempotency key doesn't undo a later one" {
   with_pool(pool => {
-    (relay, tablet) = (pool.enter(1), pool.referee.with_header("idempotency-key", "k"))
+    (relay, tablet) = (pool.enter(), pool.referee.with_header("idempotency-key", "k"))
     first = try_correct_entry(tablet, relay, `{"lane":2}`)
     expect try_correct_entry(pool.head, relay, `{"lane":3}`).status() == 200
     again = try_correct_entry(tablet, relay, `{"lane":2}`)
@@ -260,7 +260,7 @@ test "a correction that's repeated under its idempotency key doesn't undo a late
 
 test "a relay that was entered with too many legs is placed once that's corrected" {
   with_pool(pool => {
-    pairs = pool.try_enter_in(7, 1, 4, "Pairs", legs: 4).int_at("id")
+    pairs = pool.enter(7, 1, 4, "Pairs", legs: 4)
     _ = (pool.record(pairs, 1, clean), pool.finish(pairs, timed(5200)))
     _ = pool.swim(7, 1, 5, "Seals", 5300)
     expect pool.event_rows(7)
@@ -296,7 +296,7 @@ test "a relay that was entered with too few legs takes the rest of its exchanges
 test "when two relays are entered in one lane at once, only one gets it" {
   with_pool(pool => {
     referees = [pool.head, pool.referee]
-    statuses = tasks.map_index(2, i => try_enter(referees[i], pool.meet, 4).status())
+    statuses = tasks.map_index(2, i => pool.try_enter(lane: 4, by: referees[i]).status())
     expect statuses.sorted() == [201, 409]
   })
 }
@@ -304,7 +304,7 @@ test "when two relays are entered in one lane at once, only one gets it" {
 test "when two relays are moved to one lane at once, only one gets it" {
   with_pool(pool => {
     referees = [pool.referee, add_official(pool.head, "rob", "referee")]
-    relays = [pool.try_enter_in(5, 1, 1, "Bass"), pool.try_enter_in(5, 1, 2, "Cod")]
+    relays = [pool.try_enter(5, 1, 1, "Bass", legs: 2), pool.try_enter(5, 1, 2, "Cod", legs: 2)]
     replies = simulate(only: [], () => tasks.map_index(2, i => {
       try_correct_entry(referees[i], relays[i].int_at("id"), `{"lane":3}`)
     }))
@@ -317,12 +317,12 @@ test "when two relays are moved to one lane at once, only one gets it" {
 
 test "when a relay is moved to a lane as another is entered there, only one gets it" {
   with_pool(pool => {
-    bass = pool.try_enter_in(5, 1, 1, "Bass")
+    bass = pool.try_enter(5, 1, 1, "Bass", legs: 2)
     (moved, entered) = simulate(
       only: [],
       () => tasks.all(
         () => try_correct_entry(pool.head, bass.int_at("id"), `{"lane":3}`),
-        () => pool.try_enter_in(5, 1, 3, "Cod"),
+        () => pool.try_enter(5, 1, 3, "Cod", legs: 2),
       ),
     )
 
@@ -337,7 +337,7 @@ test "when a relay is moved to a lane as another is entered there, only one gets
 test "when two referees correct different fields at once, the relay has both changes" {
   with_pool(pool => {
     rob = add_official(pool.head, "rob", "referee")
-    bass = pool.try_enter_in(5, 1, 1, "Bass").int_at("id")
+    bass = pool.enter(5, 1, 1, "Bass", legs: 2)
     (first, second) = simulate(
       only: [],
       () => tasks.all(
@@ -354,7 +354,7 @@ test "when two referees correct different fields at once, the relay has both cha
 
 test "what's recorded as a relay is moved stays with it" {
   with_pool(pool => {
-    bass = pool.try_enter_in(5, 1, 1, "Bass").int_at("id")
+    bass = pool.enter(5, 1, 1, "Bass", legs: 2)
     replies = simulate(only: [], () => tasks.map_index(3, i => match i {
       0 => try_correct_entry(pool.referee, bass, `{"event":6,"lane":2}`)
       1 => pool.record(bass, 1, clean)
@@ -393,7 +393,7 @@ test "a decision that races a correction is saved first, or is refused" {
 
 test "when a relay loses a leg as its last exchange is recorded, only one of them is saved" {
   with_pool(pool => {
-    fours = pool.enter(4)
+    fours = pool.enter(lane: 4)
     (corrected, recorded) = simulate(
       only: [],
       () => tasks.all(
@@ -416,8 +416,8 @@ test "when a relay loses a leg as its last exchange is recorded, only one of the
 
 test "the database refuses to lose a relay, change its meet, strand an exchange or share a lane" {
   with_pool(pool => {
-    _ = pool.record(pool.enter(1), 2, scenes.legal_times)
-    _ = (pool.enter(2), open_meet(pool.head, 0))
+    _ = pool.record(pool.enter(), 2, scenes.legal_times)
+    _ = (pool.enter(lane: 2), open_meet(pool.head, 0))
 
     expect breaks("exchange_stays_between_legs", "update relay set legs = 2 where lane = 1")
     expect is_saved("update relay set legs = 3 where lane = 1")

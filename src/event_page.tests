@@ -59,7 +59,7 @@ test "a referee follows links to an event, decides its early exchange there, and
 
 test "the page names all that keeps an event from being final, and nothing else" {
   with_pool(pool => {
-    relays = [1, 2, 3, 4, 5, 6].map(lane => pool.enter(lane, "<b>{lane}"))
+    relays = [1, 2, 3, 4, 5, 6].map(lane => pool.enter(lane: lane, team: "<b>{lane}"))
     _ = (pool.finish(relays[1], timed(10000)), pool.record(relays[1], 2, no_touch))
     _ = (pool.finish(relays[2], did_not_finish), pool.record(relays[2], 1, no_touch))
     _ = (pool.record(relays[3], 1, early_times), pool.record(relays[3], 3, no_touch))
@@ -98,7 +98,7 @@ test "a decision from an event's page is refused if it missed a doubt, and leads
 
 test "an event's forms come a page at a time, and each page leads to the others" {
   with_pool(pool => {
-    relay = pool.enter(1)
+    relay = pool.enter()
     ids = [1, 2, 3].map(number => pool.record(relay, number, early_times).int_at("id"))
     path = "/review/meets/{pool.meet}/events/1"
     first = pool.referee.get("{path}?limit=2").body
@@ -113,7 +113,7 @@ test "an event's forms come a page at a time, and each page leads to the others"
 
 test "an event's page is for referees, and only takes decisions on its own exchanges" {
   with_pool(pool => {
-    (_, other) = (pool.enter(1), pool.swim(2, 1, 4, "Pike", 9900, early_times))
+    (_, other) = (pool.enter(), pool.swim(2, 1, 4, "Pike", 9900, early_times))
     (meet, form) = ("/review/meets/{pool.meet}", "verdict=early&reason=Jumped")
     for (client, status) in [(anonymous(), 401), (pool.judge, 403)] {
       for path in [meet, "{meet}/events/1"] { expect client.get(path).status() == status }

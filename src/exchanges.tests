@@ -1,21 +1,19 @@
 import keys { FakeKeys }
 import tasks
 import server/scenarios
-import ./scenes {
-  breaks, early_times, is_saved, legal_times, no_touch, open_meet, try_enter, with_pool,
-}
+import ./scenes { breaks, early_times, is_saved, legal_times, no_touch, with_pool }
 
 with scenarios, Keys, KeyChecks = FakeKeys.with_keys([("DATABASE_URL", "".bytes)])
 
 test "an exchange is ruled by its own meet's tolerance" {
   with_pool(pool => {
-    relay = pool.enter(1)
+    relay = pool.enter()
     expect pool.record(relay, 1, legal_times).text_at("ruling") == "legal"
     expect pool.record(relay, 2, early_times).text_at("ruling") == "early"
 
-    lenient = try_enter(pool.referee, open_meet(pool.head, 4), 1).int_at("id")
+    lenient = pool.at_new_meet(4).enter()
     expect pool.record(lenient, 1, early_times).text_at("ruling") == "legal"
-    strict = try_enter(pool.referee, open_meet(pool.head, 2), 1).int_at("id")
+    strict = pool.at_new_meet(2).enter()
     expect pool.record(strict, 1, legal_times).text_at("ruling") == "early"
 
     listed = pool.referee.get("/relays/{relay}/exchanges")
@@ -34,21 +32,22 @@ test "a missing or failed reading is referred" {
       `{"departure":2400,"pad_failed":true}`,
       `{"touch":2500}`,
     ] {
-      expect pool.record(pool.enter(lane), 1, readings).text_at("ruling") == "referred"
+      expect pool.record(pool.enter(lane: lane), 1, readings).text_at("ruling") == "referred"
     }
   })
 }
 
 test "a time of 0 is a real time" {
   with_pool(pool => {
-    expect pool.record(pool.enter(1), 1, `{"touch":3,"departure":0}`).text_at("ruling") == "legal"
-    expect pool.record(pool.enter(2), 1, `{"touch":4,"departure":0}`).text_at("ruling") == "early"
+    expect pool.record(pool.enter(), 1, `{"touch":3,"departure":0}`).text_at("ruling") == "legal"
+    expect pool.record(pool.enter(lane: 2), 1, `{"touch":4,"departure":0}`).text_at("ruling")
+      == "early"
   })
 }
 
 test "times that aren't whole hundredths, and exchanges that a relay lacks, are refused" {
   with_pool(pool => {
-    relay = pool.enter(1)
+    relay = pool.enter()
     for readings in [
       `{"touch":25.04,"departure":2500}`,
       `{"touch":"2504","departure":2500}`,
@@ -69,7 +68,7 @@ test "times that aren't whole hundredths, and exchanges that a relay lacks, are 
 
 test "when two officials record different readings at once, the second is told" {
   with_pool(pool => {
-    path = "/relays/{pool.enter(1)}/exchanges/1"
+    path = "/relays/{pool.enter()}/exchanges/1"
     (tablets, readings) = ([pool.judge, pool.referee], [legal_times, early_times])
     replies = tasks.map_index(2, i => tablets[i].put(path, readings[i]))
     expect replies.map(reply => reply.status()).sorted() == [200, 409]
@@ -81,7 +80,7 @@ test "when two officials record different readings at once, the second is told" 
 
 test "a tablet that loses a reply can send its readings again" {
   with_pool(pool => {
-    relay = pool.enter(1)
+    relay = pool.enter()
     _ = simulate(only: [:lost_reply], () => pool.record(relay, 1, early_times))
     expect pool.record(relay, 1, early_times).text_at("ruling") == "early"
     expect pool.judge.get("/relays/{relay}/exchanges").int_at("items.size") == 1
@@ -97,7 +96,7 @@ fn insertion(number: Int, pad_failed: Bool) -> sql.Statement {
 
 test "the database refuses to rule on a failed pad, or to alter or lose a ruling" {
   with_pool(pool => {
-    _ = pool.enter(1)
+    _ = pool.enter()
     expect breaks("bad_readings_are_referred", insertion(1, pad_failed: true))
     expect breaks("exchange_stays_between_legs", insertion(4, pad_failed: false))
     expect is_saved(insertion(1, pad_failed: false))
@@ -128,7 +127,7 @@ test "the database takes the ruling that the readings and their meet give, and n
       (latest, 0, latest, "legal", "early"),
       (latest, 0, latest - 1, "early", "legal"),
     ] {
-      relay = try_enter(pool.referee, open_meet(pool.head, tolerance), 1).int_at("id")
+      relay = pool.at_new_meet(tolerance).enter()
       expect breaks("ruling_follows_readings", ruled(relay, touch, departure, wrong))
       expect breaks("bad_readings_are_referred", ruled(relay, touch, departure, "referred"))
 

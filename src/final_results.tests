@@ -3,8 +3,8 @@ import sql
 import tasks
 import server/scenarios
 import ./scenes {
-  Pool, breaks, clean, did_not_finish, is_conflict, is_saved, no_touch, open_meet, scratched, timed,
-  try_doubt, try_final, try_reopen, try_review, with_pool,
+  Pool, breaks, clean, did_not_finish, is_conflict, is_saved, no_touch, scratched, timed, try_doubt,
+  try_final, try_reopen, try_review, with_pool,
 }
 
 with scenarios, Keys, KeyChecks = FakeKeys.with_keys([("DATABASE_URL", "".bytes)])
@@ -20,7 +20,7 @@ fn meet_export(pool: Pool) -> Text { pool.referee.get("/meets/{pool.meet}/result
 test "a referee makes an event final, the head referee reopens it, and both are kept" {
   with_pool(pool => {
     _ = (pool.swim(1, 1, 5, "Seals", 10290), pool.swim(2, 1, 5, "Seals", 10290))
-    other_meet = Pool { ..pool, meet: open_meet(pool.head, 3) }
+    other_meet = pool.at_new_meet()
     _ = other_meet.swim(1, 1, 5, "Seals", 10290)
     path = "/meets/{pool.meet}/events/1"
     expect pool.judge.get(path).body == `{"status":"provisional","history":[]}`
@@ -58,7 +58,7 @@ test "a referee makes an event final, the head referee reopens it, and both are 
 
 test "an event with no relays isn't found" {
   with_pool(pool => {
-    _ = pool.enter(1)
+    _ = pool.enter()
     for (meet, event) in [(pool.meet, 7), (pool.meet + 1, 1)] {
       expect pool.judge.get("/meets/{meet}/events/{event}").status() == 404
       expect try_final(pool.referee, meet, event).status() == 404
@@ -70,11 +70,11 @@ test "an event with no relays isn't found" {
 test "an event isn't final while a relay is pending" {
   with_pool(pool => {
     _ = pool.swim(1, 1, 5, "Seals", 10290)
-    (eels, cod) = (pool.try_enter_in(1, 1, 3, "Eels"), pool.try_enter_in(1, 2, 3, "Cod"))
+    (eels, cod) = (pool.enter(1, 1, 3, "Eels", legs: 2), pool.enter(1, 2, 3, "Cod", legs: 2))
     expect is_unsettled(pool, 1)
-    _ = (pool.finish(eels.int_at("id"), scratched), pool.finish(cod.int_at("id"), timed(10000)))
+    _ = (pool.finish(eels, scratched), pool.finish(cod, timed(10000)))
     expect is_unsettled(pool, 1)
-    id = pool.record(cod.int_at("id"), 1, clean).int_at("id")
+    id = pool.record(cod, 1, clean).int_at("id")
     _ = try_doubt(pool.judge, id)
     expect is_unsettled(pool, 1)
     _ = try_review(pool.referee, id, "legal", doubt_seen: true)
@@ -94,7 +94,7 @@ test "a team's disqualification isn't final until a referee has reviewed it" {
 
 test "a relay that didn't finish needs its waiting exchange decided, but not its missing one" {
   with_pool(pool => {
-    relay = pool.try_enter_in(4, 1, 1, "Sole", legs: 4).int_at("id")
+    relay = pool.enter(4, 1, 1, "Sole", legs: 4)
     _ = (pool.record(relay, 1, clean), pool.finish(relay, did_not_finish))
     id = pool.record(relay, 2, no_touch).int_at("id")
     expect pool.event_rows(4) == [",1,1,Sole,,pending,,provisional"] and is_unsettled(pool, 4)
@@ -109,7 +109,7 @@ test "a relay that didn't finish needs its waiting exchange decided, but not its
 
 test "a disqualified relay's waiting exchange still has to be decided" {
   with_pool(pool => {
-    relay = pool.try_enter_in(5, 1, 1, "Sole", legs: 4).int_at("id")
+    relay = pool.enter(5, 1, 1, "Sole", legs: 4)
     _ = pool.finish(relay, scratched)
     _ = try_review(pool.referee, pool.record(relay, 1, jumped).int_at("id"), "early")
     id = pool.record(relay, 2, no_touch).int_at("id")

@@ -4,8 +4,8 @@ import sql
 import tasks
 import server/scenarios { Reply }
 import ./scenes {
-  Pool, Swum, breaks, clean, is_conflict, is_saved, no_touch, open_meet, scratched, timed,
-  try_correct_entry, try_correct_finish, try_doubt, try_final, try_reopen, try_review, with_pool,
+  Pool, Swum, breaks, clean, is_conflict, is_saved, no_touch, scratched, timed, try_correct_entry,
+  try_correct_finish, try_doubt, try_final, try_reopen, try_review, with_pool,
 }
 
 with scenarios, Keys, KeyChecks = FakeKeys.with_keys([("DATABASE_URL", "".bytes)])
@@ -16,7 +16,7 @@ test "a final event refuses every change until it's reopened" {
   with_pool(pool => {
     _ = (pool.swim(1, 1, 4, "Otters", 10320), pool.swim(1, 2, 3, "Orcas", 10320))
     (seals, rays) = (pool.swim(1, 1, 5, "Seals", 10290), pool.swim(1, 2, 4, "Rays", 10455))
-    eels = pool.try_enter_in(1, 1, 3, "Eels").int_at("id")
+    eels = pool.enter(1, 1, 3, "Eels", legs: 2)
     _ = (pool.finish(eels, scratched), try_correct_finish(pool.referee, rays.relay, timed(10255)))
     rows = pool.event_rows(1).map(row => row.replace("provisional", "final"))
     for _ in 0..2 { expect try_final(pool.referee, pool.meet, 1).status() == 200 }
@@ -27,9 +27,9 @@ test "a final event refuses every change until it's reopened" {
       try_review(pool.referee, seals.exchange, "early"),
       pool.record(eels, 1, clean),
       try_correct_finish(pool.referee, rays.relay, timed(10200), corrections_seen: 1),
-      pool.try_enter_in(1, 3, 1, "Cod"),
+      pool.try_enter(1, 3, 1, "Cod", legs: 2),
       // Each of these would otherwise get another 409.
-      pool.try_enter_in(1, 1, 4, "Cod"),
+      pool.try_enter(1, 1, 4, "Cod", legs: 2),
       pool.record(seals.relay, 1, no_touch),
       try_review(pool.referee, seals.exchange, "early", reviews_seen: 1),
       pool.finish(rays.relay, timed(10255)),
@@ -41,8 +41,8 @@ test "a final event refuses every change until it's reopened" {
     expect pool.record(seals.relay, 1, clean).status() == 200
     expect pool.finish(seals.relay, timed(10290)).status() == 200
     expect pool.finish(rays.relay, timed(10455)).int_at("current.time") == 10255
-    expect pool.try_enter_in(2, 1, 4, "Otters").status() == 201
-    expect scenes.try_enter(pool.referee, open_meet(pool.head, 3), 4).status() == 201
+    expect pool.try_enter(2, 1, 4, "Otters", legs: 2).status() == 201
+    expect pool.at_new_meet().try_enter(lane: 4).status() == 201
     expect pool.event_rows(1) == rows
 
     expect try_reopen(pool.head, pool.meet, 1).int_at("history.size") == 2
@@ -59,7 +59,7 @@ test "a final event refuses every change until it's reopened" {
 
 test "a final event takes a late pad report again, but no first finish or second doubt" {
   with_pool(pool => {
-    relay = pool.enter(1)
+    relay = pool.enter()
     id = pool.record(relay, 1, clean).int_at("id")
     expect pool.record(relay, 1, pad_report).status() == 202
     reviewed = try_review(pool.referee, id, "early", doubt_seen: true)
@@ -129,7 +129,7 @@ fn send(pool: Pool, change: Change, seals: Swum, eels: Int) -> Reply {
   match change {
     :doubt => try_doubt(pool.judge, seals.exchange)
     :pad_report => pool.record(seals.relay, 1, pad_report)
-    :entry => pool.try_enter_in(8, 1, 6, "Cod")
+    :entry => pool.try_enter(8, 1, 6, "Cod", legs: 2)
     :recording => pool.record(eels, 2, no_touch)
     :review => try_review(pool.head, seals.exchange, "early")
     :correction => try_correct_finish(pool.head, seals.relay, timed(10255))
@@ -142,7 +142,7 @@ test "a change that races the making final is either in the final results or ref
   change = each(Change.all)
   with_pool(pool => {
     seals = pool.swim(8, 1, 5, "Seals", 10290)
-    eels = pool.try_enter_in(8, 1, 3, "Eels", legs: 4).int_at("id")
+    eels = pool.enter(8, 1, 3, "Eels", legs: 4)
     _ = try_review(pool.referee, pool.record(eels, 1, clean).int_at("id"), "early")
     before = pool.event_rows(8).map(row => row.replace("provisional", "final"))
 
@@ -261,7 +261,7 @@ fn statement(change: Change) -> sql.Statement {
 test "the database refuses any program's change to a final event" {
   with_pool(pool => {
     _ = pool.swim(8, 1, 5, "Seals", 10290)
-    eels = pool.try_enter_in(8, 1, 3, "Eels", legs: 4).int_at("id")
+    eels = pool.enter(8, 1, 3, "Eels", legs: 4)
     _ = try_review(pool.referee, pool.record(eels, 1, clean).int_at("id"), "early")
     expect try_final(pool.referee, pool.meet, 8).status() == 200
     for change in Change.all { expect breaks("final_event_is_fixed", statement(change)) }

@@ -11,7 +11,7 @@ test "a finish is recorded once, with who and when, and may be sent again" {
   with_pool(pool => {
     finishes = [timed(1), timed(999_999_999_999_999), "{scratched}", "{did_not_finish}"]
     for lane, finish in finishes {
-      path = "/relays/{pool.enter(lane)}/finish"
+      path = "/relays/{pool.enter(lane: lane)}/finish"
       expect pool.judge.get(path).status() == 404
       recorded = pool.judge.put(path, finish)
       expect recorded.status() == 200 and recorded.json_at("current") == finish
@@ -35,7 +35,7 @@ test "a finish is recorded once, with who and when, and may be sent again" {
 
 test "a finish needs exactly one of a time above 0 and a reason for having none" {
   with_pool(pool => {
-    relay = pool.enter(1)
+    relay = pool.enter()
     for finish in [
       `{}`,
       `{"time":null}`,
@@ -59,7 +59,7 @@ test "a finish needs exactly one of a time above 0 and a reason for having none"
 
 test "when two officials record different finishes at once, the second is told" {
   with_pool(pool => {
-    path = "/relays/{pool.enter(1)}/finish"
+    path = "/relays/{pool.enter()}/finish"
     tablets = [pool.judge, pool.referee]
     replies = simulate(only: [], () => tasks.map_index(2, i => tablets[i].put(path, timed(i + 1))))
     first = replies.find_where(reply => reply.status() == 200) else panic("one was saved")
@@ -70,12 +70,12 @@ test "when two officials record different finishes at once, the second is told" 
 
 test "the database refuses to alter or lose a finish, or to keep half of one" {
   with_pool(pool => {
-    expect pool.finish(pool.enter(1), timed(10320)).status() == 200
+    expect pool.finish(pool.enter(), timed(10320)).status() == 200
     expect breaks("finish_is_fixed", "update finish set time = 10255")
     expect breaks("finish_is_kept", "delete from finish")
     expect breaks(
       "finish_has_one_answer",
-      "insert into finish (relay_id, recorded_by) values ({pool.enter(2)}, 'jo')",
+      "insert into finish (relay_id, recorded_by) values ({pool.enter(lane: 2)}, 'jo')",
     )
   })
 }
@@ -84,7 +84,7 @@ test "the database refuses to alter or lose a finish, or to keep half of one" {
 
 test "a corrected finish keeps the original, who changed it and why" {
   with_pool(pool => {
-    relay = pool.enter(1)
+    relay = pool.enter()
     first = pool.finish(relay, timed(10455)).json_at("first")
     corrected = try_correct_finish(pool.referee, relay, timed(10255))
     expect corrected.status() == 201 and corrected.json_at("current") == timed(10255)
@@ -113,7 +113,7 @@ test "a corrected finish keeps the original, who changed it and why" {
 
 test "a correction needs a referee, a finish to correct, one answer, a reason and the right count" {
   with_pool(pool => {
-    relay = pool.enter(1)
+    relay = pool.enter()
     expect try_correct_finish(pool.referee, relay, timed(10255)).status() == 404
     recorded = pool.finish(relay, timed(10455))
     expect try_correct_finish(pool.judge, relay, timed(10255)).status() == 403
@@ -137,7 +137,7 @@ test "a correction needs a referee, a finish to correct, one answer, a reason an
 
 test "when two referees correct a finish at once, the second is told" {
   with_pool(pool => {
-    relay = pool.enter(1)
+    relay = pool.enter()
     _ = pool.finish(relay, scratched)
     referees = [pool.head, pool.referee]
     replies = simulate(only: [], () => tasks.map_index(2, i => {
@@ -159,7 +159,7 @@ fn correcting(relay: Int, number: Int) -> sql.Statement {
 
 test "the database only takes a correction as the next in line, and never alters or loses it" {
   with_pool(pool => {
-    relay = pool.enter(1)
+    relay = pool.enter()
     expect breaks("correction_relay_id_fkey", correcting(relay, 1))
     _ = pool.finish(relay, timed(10455))
     expect breaks("corrections_have_no_gaps", correcting(relay, 2))

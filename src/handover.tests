@@ -49,7 +49,7 @@ test "a former head referee's late request does nothing that takes the post" {
 
 test "her late request still does what any referee may" {
   with_pool(pool => {
-    expect during_handover(pool, hana => scenes.try_enter(hana, pool.meet, 1)).status() == 201
+    expect during_handover(pool, hana => pool.try_enter(by: hana)).status() == 201
   })
 }
 

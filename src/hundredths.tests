@@ -13,7 +13,7 @@ fn is_refused_for(reply: Reply, field: Str) -> Bool {
 
 test "seconds aren't taken as hundredths, even if they're whole" {
   with_pool(pool => {
-    otters = pool.try_enter_in(6, 1, 4, "Otters").int_at("id")
+    otters = pool.enter(6, 1, 4, "Otters", legs: 2)
     expect is_refused_for(pool.record(otters, 1, `{"touch":25.0,"departure":24.0}`), "touch")
     expect is_refused_for(pool.record(otters, 1, `{"touch":2500,"departure":2400.0}`), "departure")
     expect is_refused_for(pool.finish(otters, `{"time":103.0}`), "time")
@@ -24,12 +24,13 @@ test "seconds aren't taken as hundredths, even if they're whole" {
     expect pool.event_rows(6) == ["1,1,4,Otters,10300,legal,,provisional"]
 
     expect is_refused_for(pool.head.post("/meets", `{"name":"Gala","tolerance":3.0}`), "tolerance")
-    expect pool.try_enter_in(60, 1, 4, "Otters 2.0").text_at("team") == "Otters 2.0"
+    expect pool.try_enter(60, 1, 4, "Otters 2.0", legs: 2).text_at("team") == "Otters 2.0"
   })
 }
 
 test "a lane may end in .0, but a time may not have an exponent" {
   with_pool(pool => {
+    // No helper can write a lane in this way.
     entry = `{"event":3,"heat":1,"lane":4.0,"team":"Otters","legs":2}`
     otters = pool.referee.post("/meets/{pool.meet}/relays", entry)
     expect otters.status() == 201 and otters.json_at("lane") == "4"
@@ -42,7 +43,7 @@ type Field = touch | departure | reported_touch | finish | corrected_finish | to
 
 // Sends a request that's valid apart from how that number is written. Returns the field's name too.
 fn send(pool: Pool, field: Field, number: Str) -> (Reply, Text) {
-  relay = pool.enter(Int(field))
+  relay = pool.enter(lane: Int(field))
   (name, others): (Text, Str) = match field {
     :touch => ("touch", `,"departure":2400`)
     :departure => ("departure", `,"touch":2500`)

@@ -15,12 +15,6 @@ import ./scenes {
 
 with scenarios, Keys, KeyChecks = FakeKeys.with_keys([("DATABASE_URL", "".bytes)])
 
-// Enters a relay of two legs, so that its one exchange decides it.
-fn enter_pair(pool: Pool, lane: Int = 1) -> Int {
-  entry = json.object().put("event", 1).put("heat", 1).put("lane", lane).put("team", "Otters")
-  pool.referee.post("/meets/{pool.meet}/relays", entry.put("legs", 2).finish()).int_at("id")
-}
-
 // The export's result and early exchanges, for the meet's last relay.
 fn exported(pool: Pool) -> Text {
   pool.referee.get("/meets/{pool.meet}/results.csv").body.trim().split_text("Otters,").last()
@@ -32,7 +26,7 @@ fn exported(pool: Pool) -> Text {
 test "a page that was opened before a doubt can't settle it, and leads to one that can" {
   with_pool(pool => {
     jim = add_official(pool.head, "jim", "judge")
-    id = pool.record(enter_pair(pool), 1, `{"departure":2500}`).int_at("id")
+    id = pool.record(pool.enter(legs: 2), 1, `{"departure":2500}`).int_at("id")
     stale = pool.referee.get("/review").body
     expect try_doubt(jim, id, "I saw her leave before the touch").status() == 200
 
@@ -58,7 +52,7 @@ const bare_report: Str = `{"pad_failed":true}`
 test "a late pad report holds a disqualification until a referee has seen it" {
   with_pool(pool => {
     jim = add_official(pool.head, "jim", "judge")
-    path = "/relays/{enter_pair(pool)}/exchanges/1"
+    path = "/relays/{pool.enter(legs: 2)}/exchanges/1"
     id = pool.judge.put(path, first_times).int_at("id")
     expect exported(pool) == "disqualified,1"
 
@@ -92,7 +86,7 @@ test "a late pad report holds a disqualification until a referee has seen it" {
 
 test "a late pad report with no touch holds a team that was cleared" {
   with_pool(pool => {
-    relay = enter_pair(pool)
+    relay = pool.enter(legs: 2)
     _ = pool.record(relay, 1, `{"touch":2500,"departure":2520}`)
     expect exported(pool) == "legal,"
 
@@ -104,7 +98,7 @@ test "a late pad report with no touch holds a team that was cleared" {
 
 test "any other change of readings isn't a late pad report" {
   with_pool(pool => {
-    relay = enter_pair(pool)
+    relay = pool.enter(legs: 2)
     first = pool.record(relay, 1, first_times)
     for sent in [
       `{"touch":2540,"departure":2501,"pad_failed":true}`,
@@ -222,7 +216,7 @@ test "a final event takes a late pad report once it's reopened, and its page can
 // Pike's exchange is doubted, rae opens the referees' page, and then its pad is reported failed.
 // Returns the page that she has open.
 fn report_pad_behind_card(pool: Pool, rae: TestClient) -> (Swum, Text) {
-  relay = pool.try_enter_in(5, 1, 4, "Pike").int_at("id")
+  relay = pool.enter(5, 1, 4, "Pike", legs: 2)
   exchange = pool.record(relay, 1, first_times).int_at("id")
   expect try_doubt(pool.judge, exchange).status() == 200
   page = rae.get("/review").body
@@ -287,7 +281,7 @@ test "when two officials report a pad as a referee decides, the report is left w
   set_time_limit(5m)
   earlier = each(Earlier.all)
   with_pool(pool => {
-    path = "/relays/{enter_pair(pool)}/exchanges/1"
+    path = "/relays/{pool.enter(legs: 2)}/exchanges/1"
     id = pool.judge.put(path, first_times).int_at("id")
     if earlier == :doubt { expect try_doubt(pool.judge, id).status() == 200 }
     if earlier == :review { expect try_review(pool.referee, id, "legal").status() == 201 }
@@ -313,7 +307,7 @@ test "when two officials report a pad as a referee decides, the report is left w
 test "a tablet that loses the reply to a late pad report can send it again" {
   has_key = each(false, true)
   with_pool(pool => {
-    path = "/relays/{enter_pair(pool)}/exchanges/1"
+    path = "/relays/{pool.enter(legs: 2)}/exchanges/1"
     _ = pool.judge.put(path, first_times)
     tablet = if has_key { pool.head.with_header("idempotency-key", "k") } else { pool.head }
     _ = simulate(only: [:lost_reply], () => tablet.put(path, pad_report))

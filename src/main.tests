@@ -105,7 +105,7 @@ fn set_up_crew(name: Str) -> Customer {
   referee = add_official(head, "{name} referee", "referee")
   judge = add_official(head, "{name} judge", "judge")
   pool = scenes.Pool { head, referee, judge, meet: scenes.open_meet(head, 3) }
-  relay = pool.enter(1, name)
+  relay = pool.enter(lane: 1, team: name)
   ids = [1, 2, 3].map(number => pool.record(relay, number, scenes.no_touch).int_at("id"))
   _ = scenes.try_doubt(judge, ids[0], name)
   _ = scenes.try_review(referee, ids[0], "legal", name, doubt_seen: true)
@@ -113,9 +113,9 @@ fn set_up_crew(name: Str) -> Customer {
   decide_on(referee, "/review", ids[1], name)
   _ = pool.finish(relay, scenes.timed(10320))
   _ = scenes.try_correct_finish(referee, relay, scenes.timed(10255), name)
-  absent = pool.enter(4, name)
+  absent = pool.enter(lane: 4, team: name)
   _ = pool.finish(absent, scenes.scratched)
-  _ = pool.finish(pool.enter(5, name), scenes.did_not_finish)
+  _ = pool.finish(pool.enter(lane: 5, team: name), scenes.did_not_finish)
   _ = scenes.try_correct_finish(referee, absent, scenes.did_not_finish, name)
   _ = scenes.try_correct_entry(
     referee,
@@ -132,7 +132,7 @@ fn set_up_crew(name: Str) -> Customer {
   _ = referee.get("/meets/{pool.meet}/events/2/results.csv")
   for lane, pad_failed in [false, true] {
     readings = json.object().put("touch", 2500).put("departure", 2400).put("pad_failed", pad_failed)
-    _ = pool.record(pool.enter(lane + 2, name), 1, readings.finish())
+    _ = pool.record(pool.enter(lane: lane + 2, team: name), 1, readings.finish())
   }
 
   Customer {

@@ -656,13 +656,7 @@ fn play(actions: [Action], start: [Action] = []) {
   with_pool(pool => {
     expect pool.meet == 1 and open_meet(pool.head, tolerance_of(2)) == 2
     for team in Team.all {
-      entry = json.object()
-        .put("event", 1)
-        .put("heat", 1)
-        .put("lane", team.lane)
-        .put("team", team.name)
-        .put("legs", team.legs)
-      expect pool.referee.post("/meets/{team.meet}/relays", entry.finish()).status() == 201
+      _ = Pool { ..pool, meet: team.meet }.enter(1, 1, team.lane, team.name, team.legs)
     }
 
     var model = List<ModelExchange>(), events = ModelEvents {}

@@ -1,8 +1,8 @@
 import keys { FakeKeys }
 import server/scenarios
 import ./scenes {
-  Pool, clean, did_not_finish, early_times, is_conflict, legal_times, no_touch, open_meet,
-  scratched, timed, try_correct_finish, try_doubt, try_enter, try_review, with_pool,
+  Pool, clean, did_not_finish, early_times, is_conflict, legal_times, no_touch, scratched, timed,
+  try_correct_finish, try_doubt, try_review, with_pool,
 }
 
 with scenarios, Keys, KeyChecks = FakeKeys.with_keys([("DATABASE_URL", "".bytes)])
@@ -24,14 +24,17 @@ fn swim(pool: Pool, relay: Int, readings: [Str]) -> List<Int> {
 test "the results have each of the meet's relays, in the order of the program" {
   with_pool(pool => {
     expect exported(pool).is_empty()
-    _ = swim(pool, pool.enter(10, `Otters, "B"`), [legal_times, legal_times, legal_times])
-    _ = swim(pool, pool.enter(2, "Sälar"), [early_times, legal_times, early_times])
-    _ = swim(pool, pool.enter(3, "Eels"), [legal_times, legal_times])
-    _ = swim(pool, pool.enter(4, "Rays"), [no_touch, early_times])
-    _ = pool.enter(5, "Orcas")
-    pair = `{"event":0,"heat":2,"lane":7,"team":"Pair","legs":2}`
-    _ = swim(pool, pool.referee.post("/meets/{pool.meet}/relays", pair).int_at("id"), [legal_times])
-    _ = swim(pool, try_enter(pool.head, open_meet(pool.head, 3), 1).int_at("id"), [early_times])
+    _ = swim(pool, pool.enter(lane: 10, team: `Otters, "B"`), [
+      legal_times,
+      legal_times,
+      legal_times,
+    ])
+    _ = swim(pool, pool.enter(lane: 2, team: "Sälar"), [early_times, legal_times, early_times])
+    _ = swim(pool, pool.enter(lane: 3, team: "Eels"), [legal_times, legal_times])
+    _ = swim(pool, pool.enter(lane: 4, team: "Rays"), [no_touch, early_times])
+    _ = pool.enter(lane: 5, team: "Orcas")
+    _ = swim(pool, pool.enter(0, 2, 7, "Pair", legs: 2), [legal_times])
+    _ = swim(pool, pool.at_new_meet().enter(), [early_times])
 
     expect exported(pool) == [
       "0,2,7,Pair,legal,",
@@ -46,7 +49,7 @@ test "the results have each of the meet's relays, in the order of the program" {
 
 test "a result waits for the referees, and follows their latest word" {
   with_pool(pool => {
-    ids = swim(pool, pool.enter(1), [legal_times, no_touch, early_times])
+    ids = swim(pool, pool.enter(), [legal_times, no_touch, early_times])
     expect exported(pool) == ["1,1,1,Otters,disqualified,3"]
     _ = try_doubt(pool.judge, ids[2])
     expect exported(pool) == ["1,1,1,Otters,pending,"]
@@ -61,8 +64,8 @@ test "a result waits for the referees, and follows their latest word" {
 
 test "a relay's latest finish says if it has no time, once its exchanges are decided" {
   with_pool(pool => {
-    relay = pool.enter(1)
-    _ = pool.finish(pool.enter(2), timed(10320))
+    relay = pool.enter()
+    _ = pool.finish(pool.enter(lane: 2), timed(10320))
     _ = pool.finish(relay, scratched)
     expect exported(pool) == ["1,1,1,Otters,scratched,", "1,1,2,Otters,pending,"]
     ids = swim(pool, relay, [legal_times, no_touch, legal_times])
@@ -103,7 +106,7 @@ test "places run across the heats, wait for every relay, and follow a correction
     ]
     expect pool.event_rows(1) == placed
 
-    eels = pool.try_enter_in(1, 1, 3, "Eels").int_at("id")
+    eels = pool.enter(1, 1, 3, "Eels", legs: 2)
     expect pool.event_rows(1)
       == placed.map(row => "{row[1..]}") + [",1,3,Eels,,pending,,provisional"]
     expect pool.finish(eels, scratched).status() == 200
@@ -129,7 +132,7 @@ test "a disqualified relay has neither a place nor a time, and nor does another 
     _ = pool.swim(3, 1, 4, "Pike", 9900, `{"touch":2540,"departure":2500}`)
     _ = pool.swim(3, 1, 5, "Carp", 10100)
     _ = pool.swim(4, 1, 1, "Another event", 9000)
-    _ = Pool { ..pool, meet: open_meet(pool.head, 3) }.swim(3, 1, 1, "Another meet", 9000)
+    _ = pool.at_new_meet().swim(3, 1, 1, "Another meet", 9000)
     expect pool.event_rows(3)
       == ["1,1,5,Carp,10100,legal,,provisional", ",1,4,Pike,,disqualified,1,provisional"]
   })
@@ -137,8 +140,8 @@ test "a disqualified relay has neither a place nor a time, and nor does another 
 
 test "an event's export needs both a relay's time and its exchanges to clear it" {
   with_pool(pool => {
-    _ = pool.record(pool.try_enter_in(6, 1, 1, "Bass").int_at("id"), 1, clean)
-    _ = pool.finish(pool.try_enter_in(6, 1, 2, "Cod").int_at("id"), timed(10000))
+    _ = pool.record(pool.enter(6, 1, 1, "Bass", legs: 2), 1, clean)
+    _ = pool.finish(pool.enter(6, 1, 2, "Cod", legs: 2), timed(10000))
     expect pool.event_rows(6)
       == [",1,1,Bass,,pending,,provisional", ",1,2,Cod,,pending,,provisional"]
     expect exported(pool) == ["6,1,1,Bass,legal,", "6,1,2,Cod,pending,"]
@@ -147,7 +150,7 @@ test "an event's export needs both a relay's time and its exchanges to clear it"
 
 test "only a referee downloads an event's results, and only if it has a relay" {
   with_pool(pool => {
-    _ = pool.enter(1)
+    _ = pool.enter()
     path = "/meets/{pool.meet}/events/1/results.csv"
     expect pool.judge.get(path).status() == 403
     expect pool.head.get(path).header("content-type") == "text/csv; charset=utf-8"

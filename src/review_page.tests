@@ -15,10 +15,14 @@ fn browser_of(name: Str) -> BrowserClient {
 
 test "the page shows what's waiting, with people's words escaped" {
   with_pool(pool => {
-    _ = pool.record(pool.enter(1, "Settled"), 1, legal_times)
-    _ = pool.record(pool.enter(2, "<b>Eels"), 3, no_touch)
-    _ = pool.record(pool.enter(3), 1, `{"touch":2600,"departure":2400,"pad_failed":true}`)
-    _ = try_doubt(pool.judge, pool.record(pool.enter(4), 1, early_times).int_at("id"), "<i>Splash")
+    _ = pool.record(pool.enter(lane: 1, team: "Settled"), 1, legal_times)
+    _ = pool.record(pool.enter(lane: 2, team: "<b>Eels"), 3, no_touch)
+    _ = pool.record(pool.enter(lane: 3), 1, `{"touch":2600,"departure":2400,"pad_failed":true}`)
+    _ = try_doubt(
+      pool.judge,
+      pool.record(pool.enter(lane: 4), 1, early_times).int_at("id"),
+      "<i>Splash",
+    )
 
     var browser = browser_of("ray")
     shown = browser.get("/review").body
@@ -41,7 +45,7 @@ test "the page shows what's waiting, with people's words escaped" {
 
 test "a referee decides on the page, unless a colleague got there first" {
   with_pool(pool => {
-    relay = pool.enter(1)
+    relay = pool.enter()
     (mine, taken) =
       (pool.record(relay, 1, no_touch).int_at("id"), pool.record(relay, 2, no_touch).int_at("id"))
     var browser = browser_of("ray")
@@ -80,7 +84,7 @@ test "the page links to the ten newest meets, and an older one is still there" {
 
 test "anyone but a referee is asked to sign in" {
   with_pool(pool => {
-    _ = pool.record(pool.enter(1), 1, no_touch)
+    _ = pool.record(pool.enter(), 1, no_touch)
     for (client, status) in [(anonymous(), 401), (pool.judge, 403)] {
       reply = client.get("/review")
       expect reply.status() == status and reply.contains("/review/sign-in")
@@ -126,7 +130,7 @@ fn pages_from(referee: TestClient, first: Str) -> Text {
 test "whichever page a referee has open, and whatever is decided, it leads to all that's waiting" {
   is_decided = [each(false, true), each(false, true), each(false, true)]
   with_pool(pool => {
-    relay = pool.enter(1)
+    relay = pool.enter()
     ids = [1, 2, 3].map(number => pool.record(relay, number, no_touch).int_at("id"))
     later =
       [1, 2].map(n => "/review?after={pool.referee.get("/waiting?limit={n}").text_at("next")}")

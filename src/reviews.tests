@@ -9,7 +9,7 @@ with scenarios, Keys, KeyChecks = FakeKeys.with_keys([("DATABASE_URL", "".bytes)
 
 test "an overruled ruling keeps the original, the referee and the reason" {
   with_pool(pool => {
-    id = pool.record(pool.enter(1), 1, early_times).int_at("id")
+    id = pool.record(pool.enter(), 1, early_times).int_at("id")
     overruled = try_review(pool.referee, id, "legal", "Soft touch")
     expect overruled.status() == 201 and overruled.text_at("standing") == "legal"
 
@@ -32,7 +32,7 @@ test "an overruled ruling keeps the original, the referee and the reason" {
 test "a failed pad waits for a referee, and its ruling stays referred whatever they find" {
   with_pool(pool => {
     for lane, verdict in ["legal", "early"] {
-      recorded = pool.record(pool.enter(lane), 1, no_touch)
+      recorded = pool.record(pool.enter(lane: lane), 1, no_touch)
       expect recorded.text_at("standing") == "waiting"
       reviewed = try_review(pool.referee, recorded.int_at("id"), verdict)
       expect reviewed.text_at("ruling") == "referred" and reviewed.text_at("standing") == verdict
@@ -42,7 +42,7 @@ test "a failed pad waits for a referee, and its ruling stays referred whatever t
 
 test "only a referee overrules, and only with a reason" {
   with_pool(pool => {
-    id = pool.record(pool.enter(1), 1, legal_times).int_at("id")
+    id = pool.record(pool.enter(), 1, legal_times).int_at("id")
     expect try_review(pool.judge, id, "early").status() == 403
     for reason in ["", " \n", "\u{a0}", "x".repeat(1001)] {
       expect try_review(pool.referee, id, "early", reason).status() == 400
@@ -57,7 +57,7 @@ test "only a referee overrules, and only with a reason" {
 
 test "a reason that nobody can see is refused, for a doubt or a review" {
   with_pool(pool => {
-    id = pool.record(pool.enter(1), 1, early_times).int_at("id")
+    id = pool.record(pool.enter(), 1, early_times).int_at("id")
     for reason in ["\u{200b}", " \u{feff} ", "\u{3164}", "\u{2800}", "\u{0}"] {
       expect try_doubt(pool.judge, id, reason).status() == 400
       expect try_review(pool.referee, id, "legal", reason).status() == 400
@@ -78,7 +78,7 @@ test "a reason that nobody can see is refused, for a doubt or a review" {
 
 test "when two referees review an exchange at once, the second is told" {
   with_pool(pool => {
-    id = pool.record(pool.enter(1), 1, no_touch).int_at("id")
+    id = pool.record(pool.enter(), 1, no_touch).int_at("id")
     (referees, verdicts) = ([pool.head, pool.referee], ["legal", "early"])
     replies = tasks.map_index(2, i => try_review(referees[i], id, verdicts[i]))
     expect replies.map(reply => reply.status()).sorted() == [201, 409]
@@ -92,7 +92,7 @@ test "when two referees review an exchange at once, the second is told" {
 
 test "a review that's sent again after a lost reply is saved once" {
   with_pool(pool => {
-    id = pool.record(pool.enter(1), 1, early_times).int_at("id")
+    id = pool.record(pool.enter(), 1, early_times).int_at("id")
     referee = pool.referee.with_header("idempotency-key", "k")
     _ = simulate(only: [:lost_reply], () => try_review(referee, id, "legal"))
     expect try_review(referee, id, "legal").status() == 201
@@ -102,7 +102,7 @@ test "a review that's sent again after a lost reply is saved once" {
 
 test "the database refuses to alter or lose a review" {
   with_pool(pool => {
-    id = pool.record(pool.enter(1), 1, early_times).int_at("id")
+    id = pool.record(pool.enter(), 1, early_times).int_at("id")
     expect try_review(pool.referee, id, "legal").status() == 201
     expect breaks("review_is_fixed", "update review set referee = 'hana'")
     expect breaks("review_is_kept", "delete from review")
@@ -119,7 +119,7 @@ fn reviewing(exchange: Int, number: Int, referee: Str) -> sql.Statement {
 
 test "the database only takes a review from a current referee, and as the next in line" {
   with_pool(pool => {
-    id = pool.record(pool.enter(1), 1, early_times).int_at("id")
+    id = pool.record(pool.enter(), 1, early_times).int_at("id")
     not_a_referee = "only a current referee"
     expect breaks(not_a_referee, reviewing(id, 1, "jo"))
     expect breaks("reviews_have_no_gaps", reviewing(id, 2, "ray"))
@@ -139,7 +139,7 @@ test "a review that's on its way when its referee is made a judge isn't saved" {
   // If the body is several seconds late, the library turns it away itself, as never started.
   (delay, refusal) = each((2s, 401), (10s, 503))
   with_pool(pool => {
-    id = pool.record(pool.enter(1), 1, early_times).int_at("id")
+    id = pool.record(pool.enter(), 1, early_times).int_at("id")
     statuses = tasks.map_index(2, i => {
       if i == 0 {
         return try_review(pool.referee.with_slow_body(delay), id, "legal").status()

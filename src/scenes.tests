@@ -50,11 +50,6 @@ pub fn open_meet(head: TestClient, tolerance: Int) -> Int {
   head.post("/meets", body.finish()).int_at("id")
 }
 
-pub fn try_enter(by: TestClient, meet: Int, lane: Int, team: Str = "Otters") -> Reply {
-  body = json.object().put("event", 1).put("heat", 1).put("lane", lane).put("team", team)
-  by.post("/meets/{meet}/relays", body.finish())
-}
-
 // A meet whose tolerance is 3, with a signed-in official in each role.
 pub data Pool { head: TestClient, referee: TestClient, judge: TestClient, meet: Int }
 
@@ -66,9 +61,42 @@ pub fn with_pool(scene: fn(Pool)) {
   })
 }
 
-// Enters a relay of four legs, and returns its id.
-pub fn Pool.enter(self, lane: Int, team: Str = "Otters") -> Int {
-  try_enter(@referee, @meet, lane, team).int_at("id")
+// The same officials, at another meet that's added for them.
+pub fn Pool.at_new_meet(self, tolerance: Int = 3) -> Pool {
+  Pool { ..self, meet: open_meet(@head, tolerance) }
+}
+
+// The pool's referee sends it, unless `by` is given. With no `legs`, the server gives it four.
+pub fn Pool.try_enter(
+  self,
+  event: Int = 1,
+  heat: Int = 1,
+  lane: Int = 1,
+  team: Str = "Otters",
+  legs: Int? = none,
+  by: TestClient? = none,
+) -> Reply {
+  var body = json.object().put("event", event).put("heat", heat).put("lane", lane).put("team", team)
+  if legs is some(number) { body = body.put("legs", number) }
+  (by else @referee).post("/meets/{@meet}/relays", body.finish())
+}
+
+// Returns the relay's id.
+pub fn Pool.enter(
+  self,
+  event: Int = 1,
+  heat: Int = 1,
+  lane: Int = 1,
+  team: Str = "Otters",
+  legs: Int? = none,
+) -> Int {
+  reply = @try_enter(event, heat, lane, team, legs)
+  expect reply.status() == 201
+  reply.int_at("id")
+}
+
+pub fn try_correct_entry(by: TestClient, relay: Int, fields: Str) -> Reply {
+  by.patch("/relays/{relay}", fields)
 }
 
 pub const legal_times: Str = `{"touch":2500,"departure":2497}`
@@ -127,22 +155,6 @@ pub fn try_review(
 
 pub const clean: Str = `{"touch":2500,"departure":2510}`
 
-pub fn Pool.try_enter_in(
-  self,
-  event: Int,
-  heat: Int,
-  lane: Int,
-  team: Str,
-  legs: Int = 2,
-) -> Reply {
-  body = json.object().put("event", event).put("heat", heat).put("lane", lane).put("team", team)
-  @referee.post("/meets/{@meet}/relays", body.put("legs", legs).finish())
-}
-
-pub fn try_correct_entry(by: TestClient, relay: Int, fields: Str) -> Reply {
-  by.patch("/relays/{relay}", fields)
-}
-
 pub data Swum { relay: Int, exchange: Int }
 
 // Enters a relay of two legs, and records its exchange and its time.
@@ -155,7 +167,7 @@ pub fn Pool.swim(
   time: Int,
   readings: Str = clean,
 ) -> Swum {
-  relay = @try_enter_in(event, heat, lane, team).int_at("id")
+  relay = @enter(event, heat, lane, team, legs: 2)
   expect @finish(relay, timed(time)).status() == 200
   Swum { relay, exchange: @record(relay, 1, readings).int_at("id") }
 }

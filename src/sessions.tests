@@ -8,7 +8,7 @@ with scenarios, Keys, KeyChecks = FakeKeys.with_keys([("DATABASE_URL", "".bytes)
 test "the head referee signs out every tablet but the one in their hand" {
   with_pool(pool => {
     others = [pool.judge, pool.referee, scenes.sign_in("jo"), scenes.sign_in("hana")]
-    relay = pool.enter(1)
+    relay = pool.enter()
     expect try_end_others(pool.head).status() == 204
     expect is_signed_in(pool.head) and not others.any(is_signed_in)
     expect pool.record(relay, 1, legal_times).status() == 401

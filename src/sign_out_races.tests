@@ -66,7 +66,7 @@ fn Raced.was_accepted(self, success: Int) -> Bool {
 test "a recording is saved before the sign-out ends, or is refused" {
   with_pool(pool => {
     for round in 0..rounds {
-      relay = scenes.try_enter(pool.head, pool.meet, round).int_at("id")
+      relay = pool.try_enter(lane: round, by: pool.head).int_at("id")
       (jo, exchanges) = (sign_in("jo"), "/relays/{relay}/exchanges")
       raced = race(pool, round, () => jo.put("{exchanges}/1", legal_times))
       expect raced.was_accepted(200) == (pool.head.get(exchanges).int_at("items.size") == 1)

@@ -11,7 +11,7 @@ test "referees are listed every exchange that's waiting, and no other" {
       for is_doubted in [false, true] {
         for is_reviewed in [false, true] {
           lane += 1
-          id = pool.record(pool.enter(lane), 1, readings).int_at("id")
+          id = pool.record(pool.enter(lane: lane), 1, readings).int_at("id")
           if is_doubted { expect try_doubt(pool.judge, id).status() == 200 }
           if is_reviewed {
             expect try_review(pool.referee, id, "legal", doubt_seen: is_doubted).status() == 201
