@@ -2,7 +2,7 @@ import keys { FakeKeys }
 import sql
 import tasks
 import server/scenarios
-import ./scenes { breaks, early_times, is_saved, try_doubt, try_review, with_pool }
+import ./scenes { breaks, early_times, is_conflict, is_saved, try_doubt, try_review, with_pool }
 
 with scenarios, Keys, KeyChecks = FakeKeys.with_keys([("DATABASE_URL", "".bytes)])
 
@@ -11,12 +11,12 @@ test "a doubted ruling waits, and can't be reopened once a referee has reviewed 
     id = pool.record(pool.enter(), 1, early_times).int_at("id")
     doubted = try_doubt(pool.judge, id)
     expect doubted.text_at("ruling") == "early" and doubted.text_at("standing") == "waiting"
-    expect try_doubt(pool.head, id, "Me too").text_at("code") == "already_doubted"
+    expect is_conflict(try_doubt(pool.head, id, "Me too"), "already_doubted")
 
     upheld = try_review(pool.referee, id, "early", doubt_seen: true)
     expect upheld.text_at("standing") == "early" and upheld.text_at("doubted_by") == "jo"
     expect upheld.text_at("doubt") == "Splash on the pad"
-    expect try_doubt(pool.judge, id).text_at("code") == "already_reviewed"
+    expect is_conflict(try_doubt(pool.judge, id), "already_reviewed")
   })
 }
 
@@ -50,10 +50,10 @@ test "of a doubt and a review that race, exactly one is accepted" {
 
     (doubted, reviewed, stored) = (replies[0], replies[1], pool.judge.get("/exchanges/{id}"))
     if doubted.status() == 200 {
-      expect reviewed.status() == 409 and reviewed.text_at("code") == "doubt_not_seen"
+      expect is_conflict(reviewed, "doubt_not_seen")
       expect stored.body == doubted.body and stored.text_at("standing") == "waiting"
     } else {
-      expect doubted.status() == 409 and doubted.text_at("code") == "already_reviewed"
+      expect is_conflict(doubted, "already_reviewed")
       expect reviewed.status() == 201 and reviewed.text_at("standing") == "legal"
       expect stored.body == reviewed.body and not stored.contains("doubted_by")
     }

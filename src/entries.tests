@@ -5,9 +5,9 @@ import keys { FakeKeys }
 import tasks
 import server/scenarios
 import ./scenes {
-  Pool, add_official, breaks, clean, is_conflict, is_saved, no_touch, open_meet, scratched, timed,
-  try_correct_entry, try_correct_finish, try_doubt, try_final, try_form, try_form_at, try_reopen,
-  try_review, with_pool,
+  Pool, add_official, breaks, clean, is_conflict, is_conflict_saying, is_saved, jumped, no_touch,
+  open_meet, scratched, timed, try_correct_entry, try_correct_finish, try_doubt, try_final,
+  try_form, try_form_at, try_reopen, try_review, with_pool,
 }
 
 with scenarios, Keys, KeyChecks = FakeKeys.with_keys([("DATABASE_URL", "".bytes)])
@@ -44,8 +44,7 @@ test "a referee corrects a misspelt team after it has swum" {
     }
 
     expect pool.event_rows(1) == ["1,1,4,Otters,10320,legal,,provisional"]
-    expect pool.referee.get("/meets/{pool.meet}/results.csv").body.lines()[1..]
-      == ["1,1,4,Otters,legal,"]
+    expect pool.meet_rows() == ["1,1,4,Otters,legal,"]
   })
 }
 
@@ -126,7 +125,7 @@ test "a lane is taken by a scratched relay, but not by one of another heat, even
 test "a waiting exchange follows its relay, and the event that it leaves empty is gone" {
   with_pool(pool => {
     pike = pool.enter(3, 1, 4, "Pike", legs: 2)
-    id = pool.record(pike, 1, `{"touch":2540,"departure":2500}`).int_at("id")
+    id = pool.record(pike, 1, jumped).int_at("id")
     expect try_doubt(pool.judge, id).status() == 200
     exchange = pool.referee.get("/waiting").json_at("items.0.exchange")
     expect try_correct_entry(pool.referee, pike, `{"event":4,"heat":2,"lane":6}`).status() == 200
@@ -194,7 +193,7 @@ test "a card that was left open can't decide for a relay whose entry has changed
     expect try_correct_entry(pool.head, pike.relay, `{"lane":5,"team":"Cod"}`).status() == 200
 
     refused = try_form_at(pool.referee, stale, action, "early")
-    expect refused.status() == 409 and refused.contains("entry has changed")
+    expect is_conflict_saying(refused, "entry has changed")
     expect refused.contains(back)
     expect pool.judge.get("/exchanges/{pike.exchange}").int_at("reviews.size") == 0
     expect pool.event_rows(5) == [",1,5,Cod,,pending,,provisional"]
@@ -225,7 +224,7 @@ test "a form that doesn't say which entry its card showed can't decide" {
     id = pool.swim(5, 1, 4, "Pike", 9900, no_touch).exchange
     for path in ["/review", "/review/meets/{pool.meet}/events/5"] {
       refused = pool.referee.post("{path}/exchanges/{id}", "verdict=early&reason=Jumped", :form)
-      expect refused.status() == 409 and refused.contains("entry has changed")
+      expect is_conflict_saying(refused, "entry has changed")
     }
   })
 }

@@ -1,8 +1,8 @@
 import keys { FakeKeys }
 import server/scenarios { anonymous }
 import ./scenes {
-  clean, did_not_finish, early_times, no_touch, scratched, timed, try_doubt, try_final, try_form_at,
-  try_review, with_pool,
+  clean, did_not_finish, early_times, is_conflict_saying, jumped, no_touch, scratched, timed,
+  try_doubt, try_final, try_form_at, try_review, with_pool,
 }
 
 with scenarios, Keys, KeyChecks = FakeKeys.with_keys([("DATABASE_URL", "".bytes)])
@@ -27,7 +27,7 @@ fn link_named(page: Str, name: Str) -> Text {
 
 test "a referee follows links to an event, decides its early exchange there, and makes it final" {
   with_pool(pool => {
-    pike = pool.swim(3, 1, 4, "Pike", 9900, `{"touch":2540,"departure":2500}`)
+    pike = pool.swim(3, 1, 4, "Pike", 9900, jumped)
     _ = (pool.swim(3, 1, 5, "Carp", 10100), pool.swim(12, 1, 5, "Others", 10100, no_touch))
     meet_page = pool.referee.get(link_named(pool.referee.get("/review").body, "Events")).body
     expect inside(meet_page, "li").size == 2
@@ -86,7 +86,7 @@ test "a decision from an event's page is refused if it missed a doubt, and leads
     expect try_doubt(pool.judge, id).status() == 200
 
     refused = try_form_at(pool.referee, stale, action, "early")
-    expect refused.status() == 409 and refused.contains("a doubt has come in since")
+    expect is_conflict_saying(refused, "a doubt has come in since")
     fresh = pool.referee.get(link_named(refused.body, "Back to the event")).body
     expect fresh.contains("Doubted by jo")
     expect try_form_at(pool.referee, fresh, action, "legal").status() == 303

@@ -3,19 +3,15 @@ import sql
 import tasks
 import server/scenarios
 import ./scenes {
-  Pool, breaks, clean, did_not_finish, is_conflict, is_saved, no_touch, scratched, timed, try_doubt,
-  try_final, try_reopen, try_review, with_pool,
+  Pool, breaks, clean, did_not_finish, is_conflict, is_saved, jumped, no_touch, scratched, timed,
+  try_doubt, try_final, try_reopen, try_review, with_pool,
 }
 
 with scenarios, Keys, KeyChecks = FakeKeys.with_keys([("DATABASE_URL", "".bytes)])
 
-const jumped: Str = `{"touch":2540,"departure":2500}`
-
 fn is_unsettled(pool: Pool, event: Int) -> Bool {
   is_conflict(try_final(pool.referee, pool.meet, event), "not_settled")
 }
-
-fn meet_export(pool: Pool) -> Text { pool.referee.get("/meets/{pool.meet}/results.csv").body }
 
 test "a referee makes an event final, the head referee reopens it, and both are kept" {
   with_pool(pool => {
@@ -98,11 +94,11 @@ test "a relay that didn't finish needs its waiting exchange decided, but not its
     _ = (pool.record(relay, 1, clean), pool.finish(relay, did_not_finish))
     id = pool.record(relay, 2, no_touch).int_at("id")
     expect pool.event_rows(4) == [",1,1,Sole,,pending,,provisional"] and is_unsettled(pool, 4)
-    expect meet_export(pool).contains("4,1,1,Sole,pending,")
+    expect pool.meet_rows() == ["4,1,1,Sole,pending,"]
 
     _ = try_review(pool.referee, id, "legal")
     expect pool.event_rows(4) == [",1,1,Sole,,did_not_finish,,provisional"]
-    expect meet_export(pool).contains("4,1,1,Sole,did_not_finish,")
+    expect pool.meet_rows() == ["4,1,1,Sole,did_not_finish,"]
     expect try_final(pool.referee, pool.meet, 4).status() == 200
   })
 }

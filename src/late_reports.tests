@@ -9,17 +9,11 @@ import server/test_db
 import ./database
 import ./main
 import ./scenes {
-  Pool, Swum, add_official, breaks, is_conflict, try_correct_entry, try_doubt, try_final, try_form,
-  try_form_at, try_reopen, try_review, with_pool,
+  Pool, Swum, add_official, breaks, is_conflict, is_conflict_saying, jumped, try_correct_entry,
+  try_doubt, try_final, try_form, try_form_at, try_reopen, try_review, with_pool,
 }
 
 with scenarios, Keys, KeyChecks = FakeKeys.with_keys([("DATABASE_URL", "".bytes)])
-
-// The export's result and early exchanges, for the meet's last relay.
-fn exported(pool: Pool) -> Text {
-  pool.referee.get("/meets/{pool.meet}/results.csv").body.trim().split_text("Otters,").last()
-    else panic("a split has a part")
-}
 
 // ## A doubt that comes after the referee has looked
 
@@ -31,21 +25,21 @@ test "a page that was opened before a doubt can't settle it, and leads to one th
     expect try_doubt(jim, id, "I saw her leave before the touch").status() == 200
 
     refused = try_form(pool.referee, stale, id, "legal")
-    expect refused.status() == 409 and refused.contains("a doubt has come in since")
+    expect is_conflict_saying(refused, "a doubt has come in since")
     expect refused.contains("<a href='/review'>")
     expect pool.judge.get("/exchanges/{id}").int_at("reviews.size") == 0
-    expect exported(pool) == "pending,"
+    expect pool.meet_rows() == ["1,1,1,Otters,pending,"]
 
     fresh = pool.referee.get("/review").body
     expect fresh.contains("Doubted by jim: <q>I saw her leave before the touch</q>")
     expect try_form(pool.referee, fresh, id, "early").status() == 303
-    expect exported(pool) == "disqualified,1"
+    expect pool.meet_rows() == ["1,1,1,Otters,disqualified,1"]
   })
 }
 
 // ## A pad that's reported failed after its time was recorded
 
-const first_times: Str = `{"touch":2540,"departure":2500}`
+// Both are late reports of `jumped`.
 const pad_report: Str = `{"touch":2540,"departure":2500,"pad_failed":true}`
 const bare_report: Str = `{"pad_failed":true}`
 
@@ -53,8 +47,8 @@ test "a late pad report holds a disqualification until a referee has seen it" {
   with_pool(pool => {
     jim = add_official(pool.head, "jim", "judge")
     path = "/relays/{pool.enter(legs: 2)}/exchanges/1"
-    id = pool.judge.put(path, first_times).int_at("id")
-    expect exported(pool) == "disqualified,1"
+    id = pool.judge.put(path, jumped).int_at("id")
+    expect pool.meet_rows() == ["1,1,1,Otters,disqualified,1"]
 
     reported = jim.put(path, pad_report)
     expect reported.status() == 202 and reported.body == jim.get("/exchanges/{id}").body
@@ -64,18 +58,18 @@ test "a late pad report holds a disqualification until a referee has seen it" {
     ) == ["early", "jo", "The pad was reported failed.", "jim", "waiting"]
     expect pool.referee.get("/waiting").int_at("items.0.exchange.id") == id
     expect pool.referee.get("/review").contains("Doubted by jim: <q>The pad was reported failed.")
-    expect exported(pool) == "pending,"
+    expect pool.meet_rows() == ["1,1,1,Otters,pending,"]
 
     // Neither the report nor the first readings change anything when they're sent again.
-    for (sent, status) in [(pad_report, 202), (first_times, 200)] {
+    for (sent, status) in [(pad_report, 202), (jumped, 200)] {
       again = pool.judge.put(path, sent)
       expect again.status() == status and again.body == reported.body
     }
 
     unaware = try_review(pool.referee, id, "legal")
-    expect unaware.status() == 409 and unaware.text_at("code") == "doubt_not_seen"
+    expect is_conflict(unaware, "doubt_not_seen")
     cleared = try_review(pool.referee, id, "legal", doubt_seen: true)
-    expect cleared.status() == 201 and exported(pool) == "legal,"
+    expect cleared.status() == 201 and pool.meet_rows() == ["1,1,1,Otters,legal,"]
 
     repeated = jim.put(path, pad_report)
     expect repeated.status() == 202 and repeated.text_at("standing") == "legal"
@@ -88,18 +82,18 @@ test "a late pad report with no touch holds a team that was cleared" {
   with_pool(pool => {
     relay = pool.enter(legs: 2)
     _ = pool.record(relay, 1, `{"touch":2500,"departure":2520}`)
-    expect exported(pool) == "legal,"
+    expect pool.meet_rows() == ["1,1,1,Otters,legal,"]
 
     reported = pool.record(relay, 1, `{"departure":2520,"pad_failed":true}`)
     expect reported.status() == 202 and reported.int_at("readings.touch") == 2500
-    expect reported.text_at("ruling") == "legal" and exported(pool) == "pending,"
+    expect reported.text_at("ruling") == "legal" and pool.meet_rows() == ["1,1,1,Otters,pending,"]
   })
 }
 
 test "any other change of readings isn't a late pad report" {
   with_pool(pool => {
     relay = pool.enter(legs: 2)
-    first = pool.record(relay, 1, first_times)
+    first = pool.record(relay, 1, jumped)
     for sent in [
       `{"touch":2540,"departure":2501,"pad_failed":true}`,
       `{"touch":2541,"departure":2500,"pad_failed":true}`,
@@ -108,18 +102,18 @@ test "any other change of readings isn't a late pad report" {
       `{"departure":2500}`,
     ] {
       refused = pool.record(relay, 1, sent)
-      expect refused.status() == 409 and refused.text_at("code") == "already_recorded"
+      expect is_conflict(refused, "already_recorded")
     }
 
     expect pool.judge.get("/exchanges/{first.int_at("id")}").body == first.body
-    expect not first.contains("doubt") and exported(pool) == "disqualified,1"
+    expect not first.contains("doubt") and pool.meet_rows() == ["1,1,1,Otters,disqualified,1"]
   })
 }
 
 test "a late pad report needs no times, and as the first doubt it only has to be seen as one" {
   with_pool(pool => {
     jim = add_official(pool.head, "jim", "judge")
-    rays = pool.swim(3, 1, 4, "Rays", 10320, first_times)
+    rays = pool.swim(3, 1, 4, "Rays", 10320, jumped)
     reported = jim.put("/relays/{rays.relay}/exchanges/1", bare_report)
     expect reported.status() == 202
     expect ["pad_reported_by", "doubted_by", "doubt"].map(field => reported.text_at(field))
@@ -132,7 +126,7 @@ test "a late pad report after a review holds the exchange until a referee has se
   with_pool(pool => {
     (jim, rob) =
       (add_official(pool.head, "jim", "judge"), add_official(pool.head, "rob", "referee"))
-    pike = pool.swim(1, 1, 4, "Pike", 10320, first_times)
+    pike = pool.swim(1, 1, 4, "Pike", 10320, jumped)
     (path, id) = ("/relays/{pike.relay}/exchanges/1", pike.exchange)
     reviewed = try_review(pool.referee, id, "early")
 
@@ -152,8 +146,7 @@ test "a late pad report after a review holds the exchange until a referee has se
     }
 
     expect pool.event_rows(1) == [",1,4,Pike,,pending,,provisional"]
-    expect pool.referee.get("/meets/{pool.meet}/results.csv").body.lines()[1..]
-      == ["1,1,4,Pike,pending,"]
+    expect pool.meet_rows() == ["1,1,4,Pike,pending,"]
     expect is_conflict(try_final(pool.referee, pool.meet, 1), "not_settled")
 
     expect is_conflict(try_review(rob, id, "legal"), "already_reviewed")
@@ -173,7 +166,7 @@ test "a late pad report after any doubt can only be decided from a card that sho
   reason = each("Looked close", "The pad was reported failed.")
   with_pool(pool => {
     jim = add_official(pool.head, "jim", "judge")
-    bass = pool.swim(2, 1, 4, "Bass", 10320, first_times)
+    bass = pool.swim(2, 1, 4, "Bass", 10320, jumped)
     expect try_doubt(pool.judge, bass.exchange, reason).status() == 200
     stale = pool.referee.get("/review").body
 
@@ -182,7 +175,7 @@ test "a late pad report after any doubt can only be decided from a card that sho
     expect reported.text_at("doubted_by") == "jo" and reported.text_at("doubt") == reason
 
     refused = try_form(pool.referee, stale, bass.exchange, "early")
-    expect refused.status() == 409 and refused.contains("pad has been reported failed since")
+    expect is_conflict_saying(refused, "pad has been reported failed since")
     expect jim.get("/exchanges/{bass.exchange}").body == reported.body
 
     fresh = pool.referee.get("/review").body
@@ -195,7 +188,7 @@ test "a late pad report after any doubt can only be decided from a card that sho
 
 test "a final event takes a late pad report once it's reopened, and its page can decide it" {
   with_pool(pool => {
-    eels = pool.swim(4, 1, 4, "Eels", 10320, first_times)
+    eels = pool.swim(4, 1, 4, "Eels", 10320, jumped)
     expect try_review(pool.referee, eels.exchange, "early", "<b>Jumped").status() == 201
     expect try_final(pool.referee, pool.meet, 4).status() == 200
     expect is_conflict(pool.record(eels.relay, 1, bare_report), "event_final")
@@ -217,7 +210,7 @@ test "a final event takes a late pad report once it's reopened, and its page can
 // Returns the page that she has open.
 fn report_pad_behind_card(pool: Pool, rae: TestClient) -> (Swum, Text) {
   relay = pool.enter(5, 1, 4, "Pike", legs: 2)
-  exchange = pool.record(relay, 1, first_times).int_at("id")
+  exchange = pool.record(relay, 1, jumped).int_at("id")
   expect try_doubt(pool.judge, exchange).status() == 200
   page = rae.get("/review").body
   expect pool.record(relay, 1, bare_report).status() == 202
@@ -235,7 +228,7 @@ test "a card that missed a corrected entry and a pad report is told of the entry
     ] {
       expect try_correct_entry(rob, pike.relay, fields).status() == 200
       refused = try_form(rae, page, pike.exchange, "early")
-      expect refused.status() == 409 and refused.contains(why)
+      expect is_conflict_saying(refused, why)
     }
 
     expect pool.event_rows(5) == [",1,4,Pike,,pending,,provisional"]
@@ -282,7 +275,7 @@ test "when two officials report a pad as a referee decides, the report is left w
   earlier = each(Earlier.all)
   with_pool(pool => {
     path = "/relays/{pool.enter(legs: 2)}/exchanges/1"
-    id = pool.judge.put(path, first_times).int_at("id")
+    id = pool.judge.put(path, jumped).int_at("id")
     if earlier == :doubt { expect try_doubt(pool.judge, id).status() == 200 }
     if earlier == :review { expect try_review(pool.referee, id, "legal").status() == 201 }
     seen = if earlier == :review { 1 } else { 0 }
@@ -294,7 +287,7 @@ test "when two officials report a pad as a referee decides, the report is left w
 
     (reviewed, stored) = (replies[2], pool.judge.get("/exchanges/{id}"))
     expect replies[..2].all(reply => reply.status() == 202 and reply.body == stored.body)
-    expect stored.text_at("standing") == "waiting" and exported(pool) == "pending,"
+    expect stored.text_at("standing") == "waiting" and pool.meet_rows() == ["1,1,1,Otters,pending,"]
     if reviewed.status() == 201 {
       expect not reviewed.contains("pad_reported_by") and stored.int_at("reviews.size") == seen + 1
     } else {
@@ -308,12 +301,12 @@ test "a tablet that loses the reply to a late pad report can send it again" {
   has_key = each(false, true)
   with_pool(pool => {
     path = "/relays/{pool.enter(legs: 2)}/exchanges/1"
-    _ = pool.judge.put(path, first_times)
+    _ = pool.judge.put(path, jumped)
     tablet = if has_key { pool.head.with_header("idempotency-key", "k") } else { pool.head }
     _ = simulate(only: [:lost_reply], () => tablet.put(path, pad_report))
     again = tablet.put(path, pad_report)
     expect again.status() == 202 and again.text_at("doubted_by") == "hana"
-    expect exported(pool) == "pending,"
+    expect pool.meet_rows() == ["1,1,1,Otters,pending,"]
   })
 }
 
@@ -321,7 +314,7 @@ test "a tablet that loses the reply to a late pad report can send it again" {
 
 test "the database refuses to alter or clear a late pad report" {
   with_pool(pool => {
-    pike = pool.swim(1, 1, 4, "Pike", 10320, first_times)
+    pike = pool.swim(1, 1, 4, "Pike", 10320, jumped)
     expect try_review(pool.referee, pike.exchange, "early").status() == 201
     expect pool.record(pike.relay, 1, bare_report).status() == 202
     changes: List<sql.Statement> = [
@@ -333,8 +326,15 @@ test "the database refuses to alter or clear a late pad report" {
   })
 }
 
+// The migrations before the first whose statement has these words.
+fn steps_before(words: Str) -> List<db.Step> {
+  steps = database.Migrations.steps
+  at = steps.find_where(step => step.statement().with_placeholders().contains(words))
+  copy steps[..at else panic("no migration has those words")]
+}
+
 test "a report that an older build kept as a doubt still counts as one, even in a final event" {
-  older = database.Migrations.steps[..37]  // Those before `add_exchange_pad_report`.
+  older = steps_before("add column pad_reported_by")
   rows: List<Sql> = [
     "insert into official values ('jim', 'judge', null), ('rae', 'referee', 'a hash')",
     "insert into meet (name, tolerance) values ('Gala', 3)",

@@ -5,8 +5,8 @@ import json
 import keys { FakeKeys }
 import server/scenarios { Reply, TestClient }
 import ./scenes {
-  Pool, is_conflict, open_meet, try_correct_entry, try_correct_finish, try_doubt, try_final,
-  try_form_at, try_reopen, try_review, with_pool,
+  Pool, is_conflict, is_conflict_saying, open_meet, try_correct_entry, try_correct_finish,
+  try_doubt, try_final, try_form_at, try_reopen, try_review, with_pool,
 }
 
 with scenarios, Keys, KeyChecks = FakeKeys.with_keys([("DATABASE_URL", "".bytes)])
@@ -293,9 +293,7 @@ fn Sent.body(self) -> Text {
 
 // Whether the team's event is final, in which case that has to be the reply.
 fn is_refused_as_final(reply: Reply, events: ModelEvents, team: Team) -> Bool {
-  if events.is_final(team) {
-    expect reply.status() == 409 and reply.contains("that event is final")
-  }
+  if events.is_final(team) { expect is_conflict_saying(reply, "that event is final") }
 
   events.is_final(team)
 }
@@ -318,7 +316,7 @@ fn record_again(
   } else if events.is_final(exchange.team) {
     expect is_conflict(reply, "event_final")
   } else if not is_report {
-    expect reply.status() == 409 and reply.text_at("code") == "already_recorded"
+    expect is_conflict(reply, "already_recorded")
   } else {
     expect reply.status() == 202
     exchange.pad_reported_by = by
@@ -491,7 +489,7 @@ fn act(pool: Pool, edit model: List<ModelExchange>, edit events: ModelEvents, ac
       wrong = if exchange.reviews.is_empty() { 1 } else { exchange.reviews.size - 1 }
       reply = try_review(pool.referee, exchange.id, finding.name, reviews_seen: wrong)
       if is_refused_as_final(reply, events, exchange.team) { return }
-      expect reply.status() == 409 and reply.text_at("code") == "already_reviewed"
+      expect is_conflict(reply, "already_reviewed")
     }
     :unaware_review(at, finding, seen) => {
       edit exchange = model[at % model.size]
@@ -556,7 +554,7 @@ fn decide(pool: Pool, events: ModelEvents, edit exchange: ModelExchange, finding
   }
 
   if refusal is some(words) {
-    expect reply.status() == 409 and reply.contains(words)
+    expect is_conflict_saying(reply, words)
   } else {
     expect reply.status() == 303
     exchange.add_review(finding, :ray, "Seen on video")
@@ -623,8 +621,8 @@ fn compare_waiting(pool: Pool, events: ModelEvents, waiting: [ModelExchange]) {
 }
 
 fn compare_results(pool: Pool, model: [ModelExchange], events: ModelEvents, meet: Int) {
-  lines = pool.referee.get("/meets/{meet}/results.csv").body.lines().map(line => "{line}")
-  expect lines[1..] == events.teams_of(meet).map(team => result_line(model, events, team))
+  expect Pool { ..pool, meet }.meet_rows()
+    == events.teams_of(meet).map(team => result_line(model, events, team))
   for number in [1, 2] {
     event = ModelEvent { meet, number }
     if events.teams_in(event).is_empty() {

@@ -1,21 +1,14 @@
 import keys { FakeKeys }
 import server/scenarios
 import ./scenes {
-  Pool, clean, did_not_finish, early_times, is_conflict, legal_times, no_touch, scratched, timed,
-  try_correct_finish, try_doubt, try_review, with_pool,
+  Pool, clean, did_not_finish, early_times, is_conflict, jumped, legal_times, no_touch, scratched,
+  timed, try_correct_finish, try_doubt, try_review, with_pool,
 }
 
 with scenarios, Keys, KeyChecks = FakeKeys.with_keys([("DATABASE_URL", "".bytes)])
 
-// The lines after the header.
-fn exported(pool: Pool) -> List<Text> {
-  lines = pool.referee.get("/meets/{pool.meet}/results.csv").body.lines().map(line => "{line}")
-  expect lines[0] == "event,heat,lane,team,result,early_exchanges"
-  copy lines[1..]
-}
-
 // Returns the ids of the exchanges.
-fn swim(pool: Pool, relay: Int, readings: [Str]) -> List<Int> {
+fn record_all(pool: Pool, relay: Int, readings: [Str]) -> List<Int> {
   var ids = List<Int>()
   for i, sent in readings { ids.push(pool.record(relay, i + 1, sent).int_at("id")) }
   ids
@@ -23,20 +16,24 @@ fn swim(pool: Pool, relay: Int, readings: [Str]) -> List<Int> {
 
 test "the results have each of the meet's relays, in the order of the program" {
   with_pool(pool => {
-    expect exported(pool).is_empty()
-    _ = swim(pool, pool.enter(lane: 10, team: `Otters, "B"`), [
+    expect pool.meet_rows().is_empty()
+    _ = record_all(pool, pool.enter(lane: 10, team: `Otters, "B"`), [
       legal_times,
       legal_times,
       legal_times,
     ])
-    _ = swim(pool, pool.enter(lane: 2, team: "Sälar"), [early_times, legal_times, early_times])
-    _ = swim(pool, pool.enter(lane: 3, team: "Eels"), [legal_times, legal_times])
-    _ = swim(pool, pool.enter(lane: 4, team: "Rays"), [no_touch, early_times])
+    _ = record_all(pool, pool.enter(lane: 2, team: "Sälar"), [
+      early_times,
+      legal_times,
+      early_times,
+    ])
+    _ = record_all(pool, pool.enter(lane: 3, team: "Eels"), [legal_times, legal_times])
+    _ = record_all(pool, pool.enter(lane: 4, team: "Rays"), [no_touch, early_times])
     _ = pool.enter(lane: 5, team: "Orcas")
-    _ = swim(pool, pool.enter(0, 2, 7, "Pair", legs: 2), [legal_times])
-    _ = swim(pool, pool.at_new_meet().enter(), [early_times])
+    _ = record_all(pool, pool.enter(0, 2, 7, "Pair", legs: 2), [legal_times])
+    _ = record_all(pool, pool.at_new_meet().enter(), [early_times])
 
-    expect exported(pool) == [
+    expect pool.meet_rows() == [
       "0,2,7,Pair,legal,",
       "1,1,2,Sälar,disqualified,1 3",
       "1,1,3,Eels,pending,",
@@ -49,16 +46,16 @@ test "the results have each of the meet's relays, in the order of the program" {
 
 test "a result waits for the referees, and follows their latest word" {
   with_pool(pool => {
-    ids = swim(pool, pool.enter(), [legal_times, no_touch, early_times])
-    expect exported(pool) == ["1,1,1,Otters,disqualified,3"]
+    ids = record_all(pool, pool.enter(), [legal_times, no_touch, early_times])
+    expect pool.meet_rows() == ["1,1,1,Otters,disqualified,3"]
     _ = try_doubt(pool.judge, ids[2])
-    expect exported(pool) == ["1,1,1,Otters,pending,"]
+    expect pool.meet_rows() == ["1,1,1,Otters,pending,"]
     _ = try_review(pool.referee, ids[2], "legal", doubt_seen: true)
-    expect exported(pool) == ["1,1,1,Otters,pending,"]
+    expect pool.meet_rows() == ["1,1,1,Otters,pending,"]
     _ = try_review(pool.referee, ids[1], "legal")
-    expect exported(pool) == ["1,1,1,Otters,legal,"]
+    expect pool.meet_rows() == ["1,1,1,Otters,legal,"]
     _ = try_review(pool.head, ids[1], "early", reviews_seen: 1)
-    expect exported(pool) == ["1,1,1,Otters,disqualified,2"]
+    expect pool.meet_rows() == ["1,1,1,Otters,disqualified,2"]
   })
 }
 
@@ -67,17 +64,17 @@ test "a relay's latest finish says if it has no time, once its exchanges are dec
     relay = pool.enter()
     _ = pool.finish(pool.enter(lane: 2), timed(10320))
     _ = pool.finish(relay, scratched)
-    expect exported(pool) == ["1,1,1,Otters,scratched,", "1,1,2,Otters,pending,"]
-    ids = swim(pool, relay, [legal_times, no_touch, legal_times])
-    expect exported(pool)[0] == "1,1,1,Otters,pending,"
+    expect pool.meet_rows() == ["1,1,1,Otters,scratched,", "1,1,2,Otters,pending,"]
+    ids = record_all(pool, relay, [legal_times, no_touch, legal_times])
+    expect pool.meet_rows()[0] == "1,1,1,Otters,pending,"
     _ = try_review(pool.referee, ids[1], "legal")
-    expect exported(pool)[0] == "1,1,1,Otters,scratched,"
+    expect pool.meet_rows()[0] == "1,1,1,Otters,scratched,"
     _ = try_correct_finish(pool.referee, relay, timed(10320))
-    expect exported(pool)[0] == "1,1,1,Otters,legal,"
+    expect pool.meet_rows()[0] == "1,1,1,Otters,legal,"
     _ = try_correct_finish(pool.referee, relay, did_not_finish, corrections_seen: 1)
-    expect exported(pool)[0] == "1,1,1,Otters,did_not_finish,"
+    expect pool.meet_rows()[0] == "1,1,1,Otters,did_not_finish,"
     _ = try_review(pool.referee, ids[0], "early")
-    expect exported(pool) == ["1,1,1,Otters,disqualified,1", "1,1,2,Otters,pending,"]
+    expect pool.meet_rows() == ["1,1,1,Otters,disqualified,1", "1,1,2,Otters,pending,"]
   })
 }
 
@@ -111,7 +108,7 @@ test "places run across the heats, wait for every relay, and follow a correction
       == placed.map(row => "{row[1..]}") + [",1,3,Eels,,pending,,provisional"]
     expect pool.finish(eels, scratched).status() == 200
     expect pool.event_rows(1) == placed + [",1,3,Eels,,scratched,,provisional"]
-    expect exported(pool)[0] == "1,1,3,Eels,scratched,"
+    expect pool.meet_rows()[0] == "1,1,3,Eels,scratched,"
 
     expect is_conflict(pool.finish(rays, timed(10255)), "already_recorded")
     expect try_correct_finish(pool.referee, rays, timed(10255)).status() == 201
@@ -129,7 +126,7 @@ test "places run across the heats, wait for every relay, and follow a correction
 
 test "a disqualified relay has neither a place nor a time, and nor does another event's count" {
   with_pool(pool => {
-    _ = pool.swim(3, 1, 4, "Pike", 9900, `{"touch":2540,"departure":2500}`)
+    _ = pool.swim(3, 1, 4, "Pike", 9900, jumped)
     _ = pool.swim(3, 1, 5, "Carp", 10100)
     _ = pool.swim(4, 1, 1, "Another event", 9000)
     _ = pool.at_new_meet().swim(3, 1, 1, "Another meet", 9000)
@@ -144,7 +141,7 @@ test "an event's export needs both a relay's time and its exchanges to clear it"
     _ = pool.finish(pool.enter(6, 1, 2, "Cod", legs: 2), timed(10000))
     expect pool.event_rows(6)
       == [",1,1,Bass,,pending,,provisional", ",1,2,Cod,,pending,,provisional"]
-    expect exported(pool) == ["6,1,1,Bass,legal,", "6,1,2,Cod,pending,"]
+    expect pool.meet_rows() == ["6,1,1,Bass,legal,", "6,1,2,Cod,pending,"]
   })
 }
 

@@ -1,8 +1,8 @@
 import keys { FakeKeys }
 import server/scenarios { BrowserClient, TestClient, anonymous }
 import ./scenes {
-  early_times, hidden_fields, is_signed_in, legal_times, no_touch, try_doubt, try_form, try_review,
-  with_pool,
+  early_times, hidden_fields, is_conflict_saying, is_signed_in, legal_times, no_touch, try_doubt,
+  try_form, try_review, with_pool,
 }
 
 with scenarios, Keys, KeyChecks = FakeKeys.with_keys([("DATABASE_URL", "".bytes)])
@@ -52,7 +52,7 @@ test "a referee decides on the page, unless a colleague got there first" {
     page = browser.get("/review").body
     expect try_review(pool.head, taken, "legal").status() == 201
     late = try_form(pool.referee, page, taken, "early")
-    expect late.status() == 409 and late.contains("has been reviewed since")
+    expect is_conflict_saying(late, "has been reviewed since")
 
     path = "/review/exchanges/{mine}"
     seen = hidden_fields(page, path)

@@ -2,7 +2,8 @@ import keys { FakeKeys }
 import tasks
 import server/scenarios { kill, start }
 import ./scenes {
-  breaks, early_times, is_saved, legal_times, no_touch, try_doubt, try_review, with_pool,
+  breaks, early_times, is_conflict, is_saved, legal_times, no_touch, try_doubt, try_review,
+  with_pool,
 }
 
 with scenarios, Keys, KeyChecks = FakeKeys.with_keys([("DATABASE_URL", "".bytes)])
@@ -84,7 +85,7 @@ test "when two referees review an exchange at once, the second is told" {
     expect replies.map(reply => reply.status()).sorted() == [201, 409]
 
     first = replies.find_where(reply => reply.status() == 201) else panic("one was saved")
-    expect replies[1 - first].text_at("code") == "already_reviewed"
+    expect is_conflict(replies[1 - first], "already_reviewed")
     report = pool.judge.get("/exchanges/{id}")
     expect report.int_at("reviews.size") == 1 and report.text_at("standing") == verdicts[first]
   })

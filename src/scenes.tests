@@ -99,8 +99,11 @@ pub fn try_correct_entry(by: TestClient, relay: Int, fields: Str) -> Reply {
   by.patch("/relays/{relay}", fields)
 }
 
+// The first two are either side of the pool's tolerance, and the next two are well clear of it.
 pub const legal_times: Str = `{"touch":2500,"departure":2497}`
 pub const early_times: Str = `{"touch":2500,"departure":2496}`
+pub const clean: Str = `{"touch":2500,"departure":2510}`
+pub const jumped: Str = `{"touch":2540,"departure":2500}`
 pub const no_touch: Str = `{"departure":2496}`
 
 pub fn Pool.record(self, relay: Int, number: Int, readings: Str) -> Reply {
@@ -116,6 +119,20 @@ pub fn Pool.finish(self, relay: Int, finish: Str) -> Reply {
   @judge.put("/relays/{relay}/finish", finish)
 }
 
+// A writer that has each of that object's fields just as it was written, and can take more.
+fn fields_of(object: Str) -> json.Writer {
+  var writer = json.object()
+  {
+    for field in json.parse(object).root().entries() {
+      writer = writer.raw(field.name, field.value.json())
+    }
+  } catch e {
+    panic("that isn't a JSON object: {e}")
+  }
+
+  writer
+}
+
 pub fn try_correct_finish(
   by: TestClient,
   relay: Int,
@@ -123,14 +140,18 @@ pub fn try_correct_finish(
   reason: Str = "Backup watch",
   corrections_seen: Int = 0,
 ) -> Reply {
-  var rest = json.object().put("reason", reason)
-  if corrections_seen != 0 { rest = rest.put("corrections_seen", corrections_seen) }
-  body = "{finish.trim_suffix("}")},{rest.finish().trim_prefix("\{")}"
-  by.post("/relays/{relay}/finish/corrections", body)
+  var body = fields_of(finish).put("reason", reason)
+  if corrections_seen != 0 { body = body.put("corrections_seen", corrections_seen) }
+  by.post("/relays/{relay}/finish/corrections", body.finish())
 }
 
 pub fn is_conflict(reply: Reply, code: Str) -> Bool {
   reply.status() == 409 and reply.text_at("code") == code
+}
+
+// A page has no code, so this goes by the words that it shows.
+pub fn is_conflict_saying(reply: Reply, words: Str) -> Bool {
+  reply.status() == 409 and reply.contains(words)
 }
 
 pub fn try_doubt(by: TestClient, exchange: Int, reason: Str = "Splash on the pad") -> Reply {
@@ -152,8 +173,6 @@ pub fn try_review(
   if pad_report_seen { body = body.put("pad_report_seen", true) }
   by.post("/exchanges/{exchange}/reviews", body.finish())
 }
-
-pub const clean: Str = `{"touch":2500,"departure":2510}`
 
 pub data Swum { relay: Int, exchange: Int }
 
@@ -180,12 +199,21 @@ pub fn try_reopen(by: TestClient, meet: Int, event: Int, reason: Str = "Protest 
   by.post("/meets/{meet}/events/{event}/reopen", json.object().put("reason", reason).finish())
 }
 
-// The lines of the event's export, after its heading.
-pub fn Pool.event_rows(self, event: Int) -> List<Text> {
-  reply = @referee.get("/meets/{@meet}/events/{event}/results.csv")
-  lines = reply.body.lines().map(line => "{line}")
-  expect lines[0] == "place,heat,lane,team,time,result,early_exchanges,status"
+// The lines of an export, after its heading.
+fn rows_of(export: Reply, heading: Str) -> List<Text> {
+  lines = export.body.lines().map(line => "{line}")
+  expect lines[0] == heading
   copy lines[1..]
+}
+
+pub fn Pool.meet_rows(self) -> List<Text> {
+  export = @referee.get("/meets/{@meet}/results.csv")
+  rows_of(export, "event,heat,lane,team,result,early_exchanges")
+}
+
+pub fn Pool.event_rows(self, event: Int) -> List<Text> {
+  export = @referee.get("/meets/{@meet}/events/{event}/results.csv")
+  rows_of(export, "place,heat,lane,team,time,result,early_exchanges,status")
 }
 
 // Sends the form that `page` has for that exchange, with its hidden fields, as a browser would.
