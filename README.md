@@ -146,8 +146,8 @@ The proofs stop at the database. Where a rule below says that something is saved
 ### Only tested
 - **What's shown.** After each of a generated series of recordings, late pad reports, doubts, reviews, finishes, corrections of finishes and entries, makings final and reopenings, some from pages that were left open, every exchange's report, the waiting list, the pages and both exports are compared with a plain model (src/model.tests). Every page of the waiting list leads to all that's waiting.
 - **Late reports.** When a doubt races a review that hasn't seen it, only one side is accepted. When a late pad report does, the report is accepted, and the exchange is left waiting. A report can be sent again after a lost reply, and one that an older build saved still counts (src/late_reports.tests, src/reviews.tests).
-- **Corrected entries.** A relay's exchanges, doubts, reviews and finish read the same afterward. When relays race for a lane, one gets it and the others get `lane_taken`. Corrections of different fields, and recordings, that come at once are all saved. When fewer legs race an exchange that needs more, only one is saved. A card that was left open can't decide for another entry, even if the correction races it (src/entries.tests, and on the built server in test/entry_races.py).
-- **Final results.** Each kind of change gets `event_final` in a final event, and a repeat still succeeds. When one races the making final, it's either refused, or is saved first and then counts, so a final export never changes (src/finality.tests, and on the built server in test/largest_event.py and test/entry_races.py).
+- **Corrected entries.** A relay's exchanges, doubts, reviews and finish read the same afterward. When relays race for a lane, one gets it and the others get `lane_taken`. Corrections of different fields, and recordings, that come at once are all saved. When fewer legs race an exchange that needs more, only one is saved. A card that was left open can't decide for another entry, even if the correction races it (src/entries.tests, and on the built server in test/races.py).
+- **Final results.** Each kind of change gets `event_final` in a final event, and a repeat still succeeds. When one races the making final, it's either refused, or is saved first and then counts, so a final export never changes (src/finality.tests, and on the built server in test/races.py).
 - **Roles.** Every route is tried as each role, but for the three that sign tablets out, which have scenes of their own. That only a referee exports results rests on these tests.
 - **Signing in and out.** At each point of the head referee's sign-out, an official records, signs in, changes a password, or is removed and added again (src/sign_out_races.tests). The sign-out and a change of password are also run under crashes and lost replies. Other people's wrong passwords don't hold up the sign-out, and any official who can be added can be removed.
 - **Starting.** A start that stops because its port is in use, or because it would send cookies without TLS, changes no official, password or session (src/handover.tests).

@@ -1,13 +1,30 @@
-// Another copy of the server can start, and name a new head referee, while this one is serving.
+// A start can name a new head referee, even while another copy of the server is serving.
 import keys { FakeKeys }
 import shlex
 import sql
 import tasks
-import server/scenarios { BodyType, Reply, TestClient, run_command, start, wait }
+import server/scenarios { BodyType, Reply, TestClient, as_user, run_command, start, wait }
 import server/test_db
-import ./scenes { Pool, is_saved, is_signed_in, sign_in, try_sign_in, with_pool, with_server }
+import ./scenes {
+  Pool, add_official, is_saved, is_signed_in, sign_in, try_sign_in, with_pool, with_server,
+}
 
 with scenarios, Keys, KeyChecks = FakeKeys.with_keys([("DATABASE_URL", "".bytes)])
+
+test "a restart keeps sessions, and new settings hand over the head referee's post" {
+  with_server(() => {
+    hana = sign_in("hana")
+    ray = add_official(hana, "ray", "judge")
+    start([])
+    expect hana.get("/session").text_at("role") == "head_referee"
+
+    start(["HEAD_REFEREE=Ray", "HEAD_REFEREE_PASSWORD=in charge from today"])
+    expect hana.get("/session").text_at("role") == "referee"
+    expect not is_signed_in(ray)
+    ray_again = as_user("ray").with_login(try_sign_in("ray", "in charge from today"))
+    expect ray_again.get("/session").text_at("role") == "head_referee"
+  })
+}
 
 // Ray takes over from hana after her request has been let in, and before its body has arrived.
 fn during_handover(pool: Pool, send: concurrent fn(TestClient) -> Reply) -> Reply {

@@ -1,96 +1,16 @@
-// These tests run the real server beside an empty database, on a simulated network and clock.
+// Tests of the server as a whole, and not of one module's routes.
 import json
 import keys { FakeKeys }
 import server/access_test { Customer }
-import server/scenarios { TestClient, anonymous, as_user, start }
+import server/scenarios { TestClient, anonymous }
 import server/test_db
-import ./scenes { add_official, is_signed_in, sign_in, try_add_official, try_sign_in, with_server }
+import ./scenes { add_official, sign_in, with_server }
 
 // The test database accepts any client, so its password is empty.
 with scenarios, Keys, KeyChecks = FakeKeys.with_keys([("DATABASE_URL", "".bytes)])
 
 test "anyone may ask whether the server is up" {
   with_server(() => { expect anonymous().get("/healthz").status() == 200 })
-}
-
-test "the head referee signs in with the password from the settings" {
-  with_server(() => {
-    expect try_sign_in("hana", "hana at the pool").status() == 204
-    expect try_sign_in("Hana ", "hana at the pool").status() == 204
-    expect try_sign_in("hana", "a wrong guess").status() == 401
-    expect try_sign_in("nobody", "hana at the pool").status() == 401
-  })
-}
-
-test "signing out ends that tablet's session alone" {
-  with_server(() => {
-    (first, second) = (sign_in("hana"), sign_in("hana"))
-    expect first.delete("/session").status() == 204
-    expect not is_signed_in(first) and is_signed_in(second)
-  })
-}
-
-test "a restart keeps sessions, and new settings hand over the head referee's post" {
-  with_server(() => {
-    hana = sign_in("hana")
-    ray = add_official(hana, "ray", "judge")
-    start([])
-    expect hana.get("/session").text_at("role") == "head_referee"
-
-    start(["HEAD_REFEREE=Ray", "HEAD_REFEREE_PASSWORD=in charge from today"])
-    expect hana.get("/session").text_at("role") == "referee"
-    expect not is_signed_in(ray)
-    ray_again = as_user("ray").with_login(try_sign_in("ray", "in charge from today"))
-    expect ray_again.get("/session").text_at("role") == "head_referee"
-  })
-}
-
-test "only the head referee adds officials, each under a name of their own" {
-  with_server(() => {
-    hana = sign_in("hana")
-    ray = add_official(hana, "ray", "referee")
-    expect try_add_official(ray, "jo", "judge").status() == 403
-    expect try_add_official(hana, "RAY", "judge").status() == 409
-    expect try_add_official(hana, "hana", "judge").status() == 409
-    expect try_add_official(hana, "jo", "head_referee").status() == 400
-    expect try_add_official(hana, " ", "judge").status() == 400
-    expect hana.post("/officials", `{"name":"jo","role":"judge","password":"jo"}`).status() == 400
-    expect hana.get("/officials").json_at("items")
-      == `[{"name":"hana","role":"head_referee"},{"name":"ray","role":"referee"}]`
-  })
-}
-
-test "a removed official is signed out, and stays so if they're added again" {
-  with_server(() => {
-    hana = sign_in("hana")
-    (ray, spare) = (add_official(hana, "ray", "referee"), sign_in("ray"))
-    expect ray.delete("/officials/hana").status() == 403
-    expect hana.delete("/officials/hana").status() == 409
-    expect hana.delete("/officials/Ray").status() == 204
-    expect hana.delete("/officials/ray").status() == 404
-    expect not is_signed_in(ray) and try_sign_in("ray", "ray at the pool").status() == 401
-
-    expect add_official(hana, "ray", "judge").get("/session").text_at("role") == "judge"
-    expect not is_signed_in(spare)
-  })
-}
-
-test "an official changes the password that they were given" {
-  with_server(() => {
-    hana = sign_in("hana")
-    (jo, other) = (add_official(hana, "jo", "judge"), sign_in("jo"))
-    wrong = `{"old_password":"a wrong guess","new_password":"known to jo alone"}`
-    expect jo.post("/password", wrong).status() == 403
-
-    changed = jo.post("/password", wrong.replace("a wrong guess", "jo at the pool"))
-    expect changed.status() == 204 and is_signed_in(jo) and not is_signed_in(other)
-    expect try_sign_in("jo", "jo at the pool").status() == 401
-    expect try_sign_in("jo", "known to jo alone").status() == 204
-
-    // The next start would undo this, since the settings have the head referee's password.
-    expect hana.post("/password", wrong.replace("a wrong guess", "hana at the pool")).status()
-      == 409
-  })
 }
 
 fn decide_on(referee: TestClient, page: Str, exchange: Int, reason: Str) {

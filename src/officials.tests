@@ -4,6 +4,38 @@ import ./scenes { is_signed_in, password_of, sign_in, try_add_official, try_sign
 
 with scenarios, Keys, KeyChecks = FakeKeys.with_keys([("DATABASE_URL", "".bytes)])
 
+test "only the head referee adds officials, each under a name of their own" {
+  with_server(() => {
+    hana = sign_in("hana")
+    ray = scenes.add_official(hana, "ray", "referee")
+    expect try_add_official(ray, "jo", "judge").status() == 403
+    expect try_add_official(hana, "RAY", "judge").status() == 409
+    expect try_add_official(hana, "hana", "judge").status() == 409
+    expect try_add_official(hana, "jo", "head_referee").status() == 400
+    expect try_add_official(hana, " ", "judge").status() == 400
+    expect hana.post("/officials", `{"name":"jo","role":"judge","password":"jo"}`).status() == 400
+    expect hana.get("/officials").json_at("items")
+      == `[{"name":"hana","role":"head_referee"},{"name":"ray","role":"referee"}]`
+  })
+}
+
+test "a removed official is signed out, and stays so if they're added again" {
+  with_server(() => {
+    hana = sign_in("hana")
+    (ray, spare) = (scenes.add_official(hana, "ray", "referee"), sign_in("ray"))
+    expect ray.delete("/officials/hana").status() == 403
+    expect hana.delete("/officials/hana").status() == 409
+    expect hana.delete("/officials/Ray").status() == 204
+    expect hana.delete("/officials/ray").status() == 404
+    expect not is_signed_in(ray) and try_sign_in("ray", "ray at the pool").status() == 401
+
+    expect scenes.add_official(hana, "ray", "judge").get("/session").text_at("role") == "judge"
+    expect not is_signed_in(spare)
+  })
+}
+
+// ## Names
+
 test "a name that a path can't hold is refused, since its official couldn't be removed" {
   with_server(() => {
     hana = sign_in("hana")

@@ -1,9 +1,48 @@
 import keys { FakeKeys }
 import tasks
 import server/scenarios { Reply, TestClient, kill, start, wait }
-import ./scenes { is_signed_in, legal_times, try_end_others, with_pool }
+import ./scenes {
+  add_official, is_signed_in, legal_times, try_end_others, try_sign_in, with_pool, with_server,
+}
 
 with scenarios, Keys, KeyChecks = FakeKeys.with_keys([("DATABASE_URL", "".bytes)])
+
+test "the head referee signs in with the password from the settings" {
+  with_server(() => {
+    expect try_sign_in("hana", "hana at the pool").status() == 204
+    expect try_sign_in("Hana ", "hana at the pool").status() == 204
+    expect try_sign_in("hana", "a wrong guess").status() == 401
+    expect try_sign_in("nobody", "hana at the pool").status() == 401
+  })
+}
+
+test "signing out ends that tablet's session alone" {
+  with_server(() => {
+    (first, second) = (scenes.sign_in("hana"), scenes.sign_in("hana"))
+    expect first.delete("/session").status() == 204
+    expect not is_signed_in(first) and is_signed_in(second)
+  })
+}
+
+test "an official changes the password that they were given" {
+  with_server(() => {
+    hana = scenes.sign_in("hana")
+    (jo, other) = (add_official(hana, "jo", "judge"), scenes.sign_in("jo"))
+    wrong = `{"old_password":"a wrong guess","new_password":"known to jo alone"}`
+    expect jo.post("/password", wrong).status() == 403
+
+    changed = jo.post("/password", wrong.replace("a wrong guess", "jo at the pool"))
+    expect changed.status() == 204 and is_signed_in(jo) and not is_signed_in(other)
+    expect try_sign_in("jo", "jo at the pool").status() == 401
+    expect try_sign_in("jo", "known to jo alone").status() == 204
+
+    // The next start would undo this, since the settings have the head referee's password.
+    expect hana.post("/password", wrong.replace("a wrong guess", "hana at the pool")).status()
+      == 409
+  })
+}
+
+// ## Signing out the other tablets
 
 test "the head referee signs out every tablet but the one in their hand" {
   with_pool(pool => {
@@ -60,9 +99,9 @@ test "whatever fails, a password is changed whole or not at all, and its tablet 
     other = scenes.sign_in("jo")
     change = `{"old_password":"jo at the pool","new_password":"known to jo alone"}`
     reply = simulate(() => pool.judge.post("/password", change))
-    is_changed = scenes.try_sign_in("jo", "known to jo alone").status() == 204
+    is_changed = try_sign_in("jo", "known to jo alone").status() == 204
     if reply.end is :status(204) { expect is_changed }
-    expect scenes.try_sign_in("jo", "jo at the pool").status() == if is_changed { 401 } else { 204 }
+    expect try_sign_in("jo", "jo at the pool").status() == if is_changed { 401 } else { 204 }
     expect is_signed_in(pool.judge) and is_signed_in(other) == not is_changed
   })
 }
@@ -90,7 +129,7 @@ test "nobody else's wrong passwords hold up the head referee's sign-out" {
     guess = `{"old_password":"a wrong guess","new_password":"known to jo alone"}`
     while_guessing(
       () => if is_stranger {
-        scenes.try_sign_in("hana", "a wrong guess")
+        try_sign_in("hana", "a wrong guess")
       } else {
         pool.judge.post("/password", guess)
       },

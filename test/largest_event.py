@@ -1,8 +1,7 @@
 #!/usr/bin/env python3
-"""Runs the built server on the largest event that it allows, and races changes with final results."""
-import csv, io, json, time
-from concurrent.futures import ThreadPoolExecutor
-from built_server import LANES, LEGS, RELAYS, call, run, sign_in, sql, timed_get
+"""Runs the built server on the largest event that it allows."""
+import csv, io, time
+from built_server import LEGS, RELAYS, call, refusal, run, sign_in, sql, timed_get
 
 
 def settle_largest_event(head):
@@ -18,7 +17,7 @@ def settle_largest_event(head):
         analyze exchange""")
     page = timed_get(head, "/review/meets/1/events/1")
     assert page.count("needs a decision") == RELAYS and page.count("<article>") == 500
-    assert json.loads(call(head, "POST", "/meets/1/events/1/final", None, 409)[1])["code"] == "not_settled"
+    assert refusal(head, "POST", "/meets/1/events/1/final") == "not_settled"
 
     # Later heats are faster, and each two share a time.
     sql(f"""
@@ -45,8 +44,8 @@ def settle_largest_event(head):
 def correct_largest_event(head):
     """The slowest relay gets the longest name, and leaves for the last event, heat and lane."""
     exchanges = call(head, "GET", "/relays/1/exchanges")[1]
-    assert json.loads(call(head, "PATCH", "/relays/1", {"heat": RELAYS}, 409)[1])["code"] == "lane_taken"
-    assert json.loads(call(head, "PATCH", "/relays/1", {"legs": LEGS - 1}, 409)[1])["code"] == "exchange_recorded"
+    assert refusal(head, "PATCH", "/relays/1", {"heat": RELAYS}) == "lane_taken"
+    assert refusal(head, "PATCH", "/relays/1", {"legs": LEGS - 1}) == "exchange_recorded"
 
     began = time.monotonic()
     call(head, "PATCH", "/relays/1", {"event": 99_999, "heat": 99_999, "lane": 99_999, "team": "水" * 100})
@@ -71,39 +70,11 @@ def report_largest_event(head):
     assert timed_get(head, "/meets/1/results.csv").count(",pending,") == RELAYS
 
 
-def race_final_results(head, tablets):
-    """Ten events at a time are each made final, just as an exchange is doubted or a relay entered."""
-    def race(event):
-        tablet, path = tablets[event % LANES], f"/meets/2/events/{event}"
-        entry = {"event": event, "heat": 1, "lane": 1, "team": "Seals", "legs": 2}
-        relay = json.loads(call(head, "POST", "/meets/2/relays", entry, 201)[1])["id"]
-        readings = {"touch": 2500, "departure": 2510}
-        exchange = json.loads(call(tablet, "PUT", f"/relays/{relay}/exchanges/1", readings)[1])["id"]
-        call(tablet, "PUT", f"/relays/{relay}/finish", {"time": 10290})
-
-        doubt = (tablet, "POST", f"/exchanges/{exchange}/doubt", {"reason": "Splash"})
-        change = doubt if event % 2 else (tablet, "POST", "/meets/2/relays", {**entry, "lane": 2})
-        with ThreadPoolExecutor(2) as pool:
-            replies = pool.map(lambda request: call(*request, None), [change, (head, "POST", f"{path}/final", None)])
-            codes = [json.loads(text)["code"] if reply.status >= 300 else None for reply, text in replies]
-
-        export = call(head, "GET", f"{path}/results.csv")[1]
-        outcome = (codes, "pending" in export, "final" in export)
-        assert outcome in ((["event_final", None], False, True), ([None, "not_settled"], True, False)), outcome
-        return "final" in export
-
-    call(head, "POST", "/meets", {"name": "Sprints", "tolerance": 3}, 201)
-    with ThreadPoolExecutor(LANES) as pool:
-        are_final = list(pool.map(race, range(200)))
-    print(f"{sum(are_final)} of {len(are_final)} events were made final before the change")
-
-
 def check():
     head = sign_in()
     settle_largest_event(head)
     correct_largest_event(head)
     report_largest_event(head)
-    race_final_results(head, [sign_in() for _ in range(LANES)])
 
 
 run(check)

@@ -2,17 +2,17 @@
 """Runs the built server on the largest meet that it allows, with a full heat recording at once."""
 import csv, io, json
 from concurrent.futures import ThreadPoolExecutor
-from built_server import LANES, LEGS, PASSWORD, RELAYS, call, run, sign_in, sql, timed_get
+from built_server import LANES, LEGS, PASSWORD, RELAYS
+from built_server import at_once, call, call_json, enter, entering, refusal, run, sign_in, sql, timed_get
 
 
 def swim_first_heat(head, tablets):
-    """Each lane leaves as many hundredths early as its number. Returns the relays' ids."""
+    """Each lane leaves as many hundredths early as its number. Returns the relays' paths."""
     def swim(lane):
-        entry = {"event": 0, "heat": 0, "lane": lane, "team": "Otters", "legs": LEGS}
-        relay = json.loads(call(head, "POST", "/meets/1/relays", entry, 201)[1])["id"]
+        relay = enter(head, 0, lane, "Otters", heat=0, legs=LEGS)
         for number in range(1, LEGS):
             readings = {"touch": 2500 * number, "departure": 2500 * number - lane}
-            call(tablets[lane], "PUT", f"/relays/{relay}/exchanges/{number}", readings)
+            call(tablets[lane], "PUT", f"{relay}/exchanges/{number}", readings)
         return relay
 
     with ThreadPoolExecutor(LANES) as pool:
@@ -40,22 +40,20 @@ def race_late_reports(head, tablets, relays):
     """Each of the first heat's pads is reported failed, just as a referee finds its exchange early."""
     def race(tablet, exchange):
         report = {"departure": exchange["readings"]["departure"], "pad_failed": True}
-        requests = [
+        answers = at_once(
             (tablet, "PUT", f"/relays/{exchange['relay_id']}/exchanges/{exchange['number']}", report),
             (head, "POST", f"/exchanges/{exchange['id']}/reviews", {"verdict": "early", "reason": "Seen"}),
-        ]
-        with ThreadPoolExecutor(2) as pool:
-            statuses = list(pool.map(lambda request: call(*request, None)[0].status, requests))
+        )
 
-        stored = json.loads(call(head, "GET", f"/exchanges/{exchange['id']}")[1])
-        outcome = (statuses, "doubt" in stored, len(stored["reviews"]), stored["standing"])
-        assert outcome in (([202, 409], True, 0, "waiting"), ([202, 201], False, 1, "waiting")), outcome
+        stored = call_json(head, "GET", f"/exchanges/{exchange['id']}")
+        outcome = (answers, "doubt" in stored, len(stored["reviews"]), stored["standing"])
+        assert outcome in (([202, "doubt_not_seen"], True, 0, "waiting"), ([202, 201], False, 1, "waiting")), outcome
         return "doubt" in stored
 
     came_first = [
         race(tablet, exchange)
         for relay, tablet in zip(relays, tablets)
-        for exchange in json.loads(call(head, "GET", f"/relays/{relay}/exchanges")[1])["items"]
+        for exchange in call_json(head, "GET", f"{relay}/exchanges")["items"]
     ]
     assert len(came_first) == LANES * (LEGS - 1)
     print(f"{sum(came_first)} of {len(came_first)} late pad reports came before the review")
@@ -67,8 +65,7 @@ def check():
     relays = swim_first_heat(head, tablets)
     fill_meet()
 
-    extra = {"event": 0, "heat": 1, "lane": 0, "team": "One too many"}
-    assert json.loads(call(head, "POST", "/meets/1/relays", extra, 409)[1])["code"] == "meet_full"
+    assert refusal(*entering(head, 0, 0, "One too many")) == "meet_full"
 
     rows = csv.DictReader(io.StringIO(timed_get(head, "/meets/1/results.csv")))
     first_heat = ["legal"] * 4 + ["disqualified"] * 6
