@@ -42,7 +42,7 @@ These are the ones that neither SPEC.md nor README.md gives.
 
 **Reviews**
 - A referee may review any exchange, and may find it early even after a failed pad. Upholding a ruling needs a reason too. A review may get 409 if its referee is removed at that moment.
-- A review says what its referee has seen. A card, on either page, says so for just what it showed, and in JSON a field that's left out is 0 or false. A review gets 409, and isn't saved, for the first of these that fits:
+- A review says what its referee has seen. A card, on either page, shows its exchange's doubt, reviews and late pad report, and a decision from it has seen just those. In JSON, a field that's left out is 0 or false. A review gets 409, and isn't saved, for the first of these that fits:
   1. `already_reviewed`, if `reviews_seen` isn't the number of reviews that the exchange has.
   2. `doubt_not_seen`, if it's the first review of a doubted exchange, and `doubt_seen` is false.
   3. `entry_changed`, if it's from a page, and the relay's event, heat, lane or team isn't what its card showed, or its form doesn't say. An entry that was changed and changed back matches.
